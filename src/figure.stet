@@ -1,0 +1,76 @@
+// Where the joints of the stick figure are, seen from the side.
+//
+// Positions are in meters. The bar is at the origin, x points toward the head and y points up. The
+// arms are straight and the torso is level, so a shape and a lean fix the whole figure.
+import vectors { Vec2, vec2 }
+import ./body { Degrees, Segments }
+
+pub type Point = Vec2<F64>
+
+// In the last two columns, 1 is up and -1 is down.
+pub table Hold | title: Str    | shoulder_side: F64 | chest_side: F64 {
+  front_lever  | "Front lever" | -1.0               | 1.0
+  back_lever   | "Back lever"  | -1.0               | -1.0
+  planche      | "Planche"     | 1.0                | -1.0
+}
+
+// How far the hips and knees are bent. Both legs do the same.
+pub data Shape { hip: Degrees, knee: Degrees }
+
+pub type Angle = Decimal(1)  // in degrees
+
+// The arms' angle from the vertical. It's positive with the shoulders ahead of the bar.
+pub type Lean = Angle where -90 <= it <= 90
+
+pub data Figure {
+  elbow: Point,
+  shoulder: Point,
+  crown: Point,
+  hip: Point,
+  knee: Point,
+  ankle: Point,
+}
+
+pub const bar: Point = vec2(0.0, 0.0)
+
+// A limb's center line has to pass at least this far from the bar's, in meters.
+const bar_clearance = 0.05
+
+pub fn Figure.new(segments: Segments, hold: Hold, shape: Shape, lean_degrees: F64) -> Figure {
+  lean = lean_degrees.to_radians()
+  along_arm = vec2(lean.sin(), hold.shoulder_side * lean.cos())
+  elbow = along_arm * segments.forearm.meters()
+  shoulder = elbow + along_arm * segments.upper_arm.meters()
+  crown = shoulder + vec2(segments.head.meters(), 0.0)
+  hip = shoulder - vec2(segments.torso.meters(), 0.0)
+  knee = hip + along_leg(hold, shape.hip) * segments.thigh.meters()
+  ankle = knee + along_leg(hold, shape.hip - shape.knee) * segments.shin.meters()
+  Figure { elbow, shoulder, crown, hip, knee, ankle }
+}
+
+// The direction of a part of the leg that's turned this far from the torso's line, toward the
+// chest.
+fn along_leg(hold: Hold, degrees: Int) -> Point {
+  angle = F64(degrees).to_radians()
+  vec2(-angle.cos(), hold.chest_side * angle.sin())
+}
+
+// The shoulder's flexion. It's negative in a back lever, where the arms are behind the back.
+pub fn Hold.shoulder_angle(self, lean: Lean) -> Angle {
+  match self {
+    :front_lever | :planche => 90 - lean
+    :back_lever => lean - 90
+  }
+}
+
+pub fn Figure.clears_bar(self) -> Bool {
+  [(@shoulder, @hip), (@hip, @knee), (@knee, @ankle)].all(
+    ((from, to)) => distance_to_bar(from, to) >= bar_clearance
+  )
+}
+
+fn distance_to_bar(from: Point, to: Point) -> F64 {
+  span = to - from
+  closest = ((bar - from).dot(span) / span.length_squared()).clamp(0.0, 1.0)
+  (from.mix(to, closest) - bar).length()
+}
