@@ -1,0 +1,87 @@
+// The moments on a figure that holds still, and the leans at which it can.
+//
+// Moments are in newton-meters, for the left and right sides together. A positive one would drop
+// the feet. The hands turn freely on the bar, so a figure balances when the moment there is zero.
+import vectors { vec2 }
+import ./body { Body, Segment }
+import ./figure { Figure, Hold, Lean, Point, Shape, bar }
+
+const gravity = 9.80665
+
+// Everything that stays the same from one rung to the next.
+pub data Setup { body: Body, hold: Hold }
+
+// All of a pose but its lean.
+pub data Stance { shape: Shape }
+
+// The moment about each point, of the loads that are further from the hands than it is.
+pub data Moments { bar: F64, elbow: F64, shoulder: F64, hip: F64, knee: F64 }
+
+// One force, or the sum of several, with its moment about the bar.
+data Load { force: Point, moment: F64 }
+Load is vector
+
+fn Load.at(point: Point, force: Point) -> Load { Load { force, moment: point.cross(force) } }
+
+fn Load.moment_about(self, pivot: Point) -> F64 { @moment - pivot.cross(@force) }
+
+fn weight(segment: Segment, center: Point) -> Load {
+  Load.at(center, vec2(0.0, -segment.mass_kg * gravity))
+}
+
+pub fn moments(setup: Setup, stance: Stance, lean_degrees: F64) -> Moments {
+  segments = setup.body.segments
+  figure = Figure(segments, setup.hold, stance.shape, lean_degrees)
+
+  // The fractions place each center of mass. Those of the limbs and the torso follow Winter's
+  // "Biomechanics and Motor Control of Human Movement", and the head's and forearm's are estimates.
+  shins = weight(segments.shin, figure.knee.mix(figure.ankle, 0.606)) * 2.0
+  thighs = weight(segments.thigh, figure.hip.mix(figure.knee, 0.433)) * 2.0
+  torso = weight(segments.torso, figure.shoulder.mix(figure.hip, 0.5))
+  head = weight(segments.head, figure.shoulder.mix(figure.crown, 0.6))
+  upper_arms = weight(segments.upper_arm, figure.shoulder.mix(figure.elbow, 0.436)) * 2.0
+  forearms = weight(segments.forearm, figure.elbow.mix(bar, 0.53)) * 2.0
+
+  past_knee = shins
+  past_hip = past_knee + thighs
+  past_shoulder = past_hip + torso + head
+  past_elbow = past_shoulder + upper_arms
+  whole = past_elbow + forearms
+  Moments {
+    bar: whole.moment,
+    elbow: past_elbow.moment_about(figure.elbow),
+    shoulder: past_shoulder.moment_about(figure.shoulder),
+    hip: past_hip.moment_about(figure.hip),
+    knee: past_knee.moment_about(figure.knee),
+  }
+}
+
+// Returns each lean at which the moment about the bar changes sign, in rising order, to the nearest
+// tenth of a degree.
+pub fn balancing_leans(setup: Setup, stance: Stance) -> List<Lean> {
+  var leans = List<Lean>(), did_drop = drops_feet(setup, stance, -90.0)
+  for degrees in -90..90 {
+    does_drop = drops_feet(setup, stance, F64(degrees + 1))
+    if does_drop != did_drop { leans.push(crossing_after(setup, stance, degrees, did_drop)) }
+    did_drop = does_drop
+  }
+
+  leans
+}
+
+fn drops_feet(setup: Setup, stance: Stance, lean_degrees: F64) -> Bool {
+  moments(setup, stance, lean_degrees).bar > 0.0
+}
+
+// Finds the tenth that's nearest to a crossing in the degree after `degrees`, by trying the points
+// halfway between tenths.
+fn crossing_after(setup: Setup, stance: Stance, degrees: Int, did_drop: Bool) -> Lean {
+  require -90 <= degrees < 90
+
+  for tenths in degrees * 10..degrees * 10 + 10 {
+    halfway = (F64(tenths) + 0.5) / 10.0
+    if drops_feet(setup, stance, halfway) != did_drop { return Lean.units(tenths) }
+  }
+
+  Lean(degrees + 1)
+}

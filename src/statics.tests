@@ -1,0 +1,54 @@
+import ./body { Degrees }
+import ./samples
+
+const straight = Stance { shape: Shape { hip: 0, knee: 0 } }
+
+fn setup_for(hold: Hold) -> Setup { Setup { body: samples.member(), hold } }
+
+// Worked by hand, in kg·m behind the shoulder:
+//   torso 34.8 × 0.255, thighs 14 × 0.69619, shins 8.5 × 1.20058, head 5.7 × -0.186: 27.76539.
+// The lean has to move the 63 kg at the shoulder (0.64 m from the bar), the upper arms' 4 kg
+// (0.50484 m) and the forearms' 3 kg (0.1551 m) by as much: asin(27.76539 / 42.80466) = 40.44°.
+test "a straight body, worked by hand" {
+  setup = setup_for(each(Hold.all))
+  expect balancing_leans(setup, straight) == [40.4]
+
+  found = moments(setup, straight, 40.44)
+  expect found.bar.abs() < 0.01
+  expect found.shoulder.is_near(27.76539 * 9.80665, 1e-6)
+  expect found.hip.is_near((14.0 * 0.18619 + 8.5 * 0.69058) * 9.80665, 1e-6)
+  expect found.knee.is_near(8.5 * 0.26058 * 9.80665, 1e-6)
+}
+
+test "with no band, the lean is the one that trigonometry gives" (
+  member: Body,
+  hold: Hold,
+  shape: Shape,
+) {
+  setup = Setup { body: member, hold }
+  stance = Stance { shape }
+  sine = moments(setup, stance, 0.0).bar
+    / (moments(setup, stance, 0.0).bar - moments(setup, stance, 90.0).bar)
+  leans = balancing_leans(setup, stance)
+  if sine.abs() > 1.000001 { expect leans.is_empty() }
+  if sine.abs() < 0.999999 {
+    expect leans.size == 1
+    expect F64(leans[0]).is_near(sine.asin().to_degrees(), 0.050001)
+  }
+}
+
+// The code adds up loads from the feet. This starts from the other end, where the bar pushes up on
+// the hands with the body's whole weight.
+test "the arms' torques are the same when they're worked out from the hands" {
+  hip: Degrees = each(0, 45, 90, 130)
+  setup = setup_for(each(Hold.all))
+  stance = Stance { shape: Shape { hip, knee: hip } }
+  lean = F64(balancing_leans(setup, stance)[0])
+  found = moments(setup, stance, lean)
+  reach = lean.to_radians().sin() * 9.80665
+  expect (found.elbow - found.bar).is_near(reach * (70.0 * 0.33 - 3.0 * 0.1749), 1e-6)
+  expect (found.shoulder - found.bar).is_near(
+    reach * (70.0 * 0.64 - 3.0 * 0.4849 - 4.0 * 0.13516),
+    1e-6,
+  )
+}
