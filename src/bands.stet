@@ -1,0 +1,92 @@
+// The crew's elastic bands, and the ways to choose some of them.
+import json { Json }
+import unicode
+
+pub type StretchCm = F64 where 1.0 <= it <= 1000.0, "must be 1 to 1000"
+pub type PullKg = F64 where 0.0 <= it <= 1000.0, "must be 0 to 1000"
+
+// What a luggage scale reads when the band's two ends are this far apart.
+pub data Reading { length_cm: StretchCm, pull_kg: PullKg }
+
+pub data Band { name: Text, owned: Size, curve: List<Reading> }
+  where is_readable(name), "needs a name that can be printed",
+    curve.size >= 2, "needs two readings or more",
+    curve[0].pull_kg == 0.0, "needs a first reading with no pull, where the band goes taut",
+    is_rising(curve), "needs readings that get longer, and never pull less"
+
+// A band that was listed twice could be used twice over.
+pub data Stock { bands: List<Band> } where has_distinct_names(bands), "two bands have the same name"
+
+pub Stock is Json
+
+// How many of each band are in use, in the stock's order.
+pub type Counts = List<Size>
+
+pub fn read(source: [u8]) -> Stock { json.decode_strict<Stock>(source) }
+
+fn is_readable(name: Str) -> Bool {
+  not unicode.trim(name).is_empty() and not name.chars.any(c => c.is_unsafe_to_print())
+}
+
+fn is_rising(curve: [Reading]) -> Bool {
+  every i in 1..curve.size {
+    curve[i - 1].length_cm < curve[i].length_cm and curve[i - 1].pull_kg <= curve[i].pull_kg
+  }
+}
+
+fn has_distinct_names(bands: [Band]) -> Bool {
+  Set.of(bands.map(band => unicode.name_key(band.name))).size == bands.size
+}
+
+pub fn Band.longest_cm(self) -> F64 { @curve[@curve.size - 1].length_cm }
+
+// Joins the readings with straight lines. Past the last one the pull stays level, which only serves
+// to keep the search for a lean continuous, since a pose that stretches a band so far is refused.
+pub fn Band.pull_kg(self, length_cm: F64) -> F64 {
+  after = @curve.partition_point(reading => reading.length_cm < length_cm)
+  if after == 0 { return 0.0 }
+  low = @curve[after - 1]
+  high = @curve.get(after) else return low.pull_kg
+  share = (length_cm - low.length_cm) / (high.length_cm - low.length_cm)
+  low.pull_kg + share * (high.pull_kg - low.pull_kg)
+}
+
+// Bands that are used together hang side by side, so their pulls add up.
+pub fn Stock.pull_kg(self, counts: Counts, length_cm: F64) -> F64 {
+  var total = 0.0
+  for i, count in counts {
+    if count > 0 { total += F64(count) * @bands[i].pull_kg(length_cm) }
+  }
+
+  total
+}
+
+pub spec fn Stock.covers(self, counts: [Size]) -> Bool {
+  counts.size == @bands.size and every i in 0..counts.size { counts[i] <= @bands[i].owned }
+}
+
+pub fn Stock.none_used(self) -> Counts {
+  claim @covers(result) and every count in result { count == 0 }
+
+  List.filled(@bands.size, 0)
+}
+
+// Moves on to the next choice of at most `at_once` bands, as an odometer does. Starting from
+// `none_used`, it visits each choice once, and then returns false.
+pub fn Stock.next_choice(self, edit counts: Counts, at_once: Size) -> Bool {
+  proved require @covers(counts)
+  claim @covers(counts)
+
+  var in_use = counts.sum()
+  for i, band in @bands {
+    if counts[i] < band.owned and in_use < at_once {
+      counts[i] += 1
+      return true
+    }
+
+    in_use -= counts[i]
+    counts[i] = 0
+  }
+
+  false
+}

@@ -1,0 +1,50 @@
+import ./samples
+
+type Few = Int where 0 <= it <= 3
+
+fn complaint(source: Str) -> Text {
+  _ = read(source) catch e { return "{e.reason}" }
+  "accepted"
+}
+
+fn complaint_after(from: Str, to: Str) -> Text { complaint(samples.bands_json.replace(from, to)) }
+
+test "the pull follows the readings, and is nothing while the band is slack" {
+  red = samples.stock().bands[1]
+  expect red.pull_kg(0.0) == 0.0 and red.pull_kg(35.0) == 0.0
+  expect red.pull_kg(50.0) == 6.0 and red.pull_kg(65.0) == 9.0 and red.pull_kg(130.0) == 19.0
+}
+
+test "bands that are used together add up" {
+  expect samples.stock().pull_kg([2, 1, 0], 80.0) == 18.0
+}
+
+test "a mistake in the file is named" {
+  expect complaint_after("red", "Yellow ") == "two bands have the same name"
+  expect complaint_after("red", each(" ", `\u001b[31m`)) == "needs a name that can be printed"
+  expect complaint_after("red", "червона") == "accepted"
+  expect complaint_after(`"pull_kg": 0 `, `"pull_kg": 1 `).starts_with("needs a first reading")
+  expect complaint_after("130", each("80", "70")).starts_with("needs readings that get longer")
+  expect complaint_after("19", "11").starts_with("needs readings that get longer")
+  expect complaint(`{"bands":[{"name":"a","owned":1,"curve":[]}]}`) == "needs two readings or more"
+  expect complaint(`{"bands":[]}`) == "accepted"
+}
+
+test "every choice of bands is visited once" (owned: [Few; 3], at_once: Few) {
+  stock = Stock {
+    bands: List.filled_by(3, i => Band { ..samples.stock().bands[i], owned: owned[i] }),
+  }
+
+  var expected = List<Counts>()
+  for c in 0..=owned[2] {
+    for b in 0..=owned[1] {
+      for a in 0..=owned[0] {
+        if a + b + c <= at_once { expected.push([a, b, c]) }
+      }
+    }
+  }
+
+  var counts = stock.none_used(), visited: List<Counts> = [counts]
+  while stock.next_choice(edit counts, at_once) { visited.push(counts) }
+  expect visited == expected
+}
