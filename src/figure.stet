@@ -31,6 +31,9 @@ pub data Figure {
   ankle: Point,
 }
 
+// Where a band is looped around the body.
+pub type Loop = hips | knees | ankles
+
 pub const bar: Point = vec2(0.0, 0.0)
 
 // A limb's center line has to pass at least this far from the bar's, in meters.
@@ -60,6 +63,14 @@ pub fn Hold.shoulder_angle(self, lean: Lean) -> Angle {
   match self {
     :front_lever | :planche => 90 - lean
     :back_lever => lean - 90
+  }
+}
+
+pub fn Figure.at(self, place: Loop) -> Point {
+  match place {
+    :hips => @hip
+    :knees => @knee
+    :ankles => @ankle
   }
 }
 

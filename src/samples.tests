@@ -1,6 +1,9 @@
 // The example files, for the tests of every module.
+import vectors { vec2 }
 import ./bands { Stock }
 import ./body { Body }
+import ./figure { Hold }
+import ./statics { Rig, Setup }
 
 pub const member_json: Str = embed "../examples/member.json"
 pub const bands_json: Str = embed "../examples/bands.json"
@@ -11,4 +14,10 @@ pub fn member() -> Body {
 
 pub fn stock() -> Stock {
   bands.read(bands_json) catch _ { panic("the example is valid") }
+}
+
+// The bands go to the hips, from the bar, or for a planche from 1.2 m above it.
+pub fn setup(hold: Hold) -> Setup {
+  anchor = vec2(0.0, if hold == :planche { 1.2 } else { 0.0 })
+  Setup { body: member(), hold, stock: stock(), rig: Rig { anchor, loop_at: :hips } }
 }

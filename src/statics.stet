@@ -3,19 +3,31 @@
 // Moments are in newton-meters, for the left and right sides together. A positive one would drop
 // the feet. The hands turn freely on the bar, so a figure balances when the moment there is zero.
 import vectors { vec2 }
+import ./bands { Counts, Stock }
 import ./body { Body, Segment }
-import ./figure { Figure, Hold, Lean, Point, Shape, bar }
+import ./figure { Figure, Hold, Lean, Loop, Point, Shape, bar }
 
-const gravity = 9.80665
+pub const gravity = 9.80665
+
+// Bands run straight from the anchor to the body.
+pub data Rig { anchor: Point, loop_at: Loop }
 
 // Everything that stays the same from one rung to the next.
-pub data Setup { body: Body, hold: Hold }
+pub data Setup { body: Body, hold: Hold, stock: Stock, rig: Rig }
 
 // All of a pose but its lean.
-pub data Stance { shape: Shape }
+pub data Stance { shape: Shape, counts: Counts }
 
 // The moment about each point, of the loads that are further from the hands than it is.
 pub data Moments { bar: F64, elbow: F64, shoulder: F64, hip: F64, knee: F64 }
+
+// What a pose's bands do together.
+pub data Assist {
+  length_cm: F64,
+  pull_kg: F64,
+  force: Point,  // on the body, in newtons
+  relief: F64,   // how much less the moment about the shoulder is for it
+}
 
 // One force, or the sum of several, with its moment about the bar.
 data Load { force: Point, moment: F64 }
@@ -29,9 +41,23 @@ fn weight(segment: Segment, center: Point) -> Load {
   Load.at(center, vec2(0.0, -segment.mass_kg * gravity))
 }
 
+pub fn Setup.figure(self, shape: Shape, lean_degrees: F64) -> Figure {
+  Figure(@body.segments, @hold, shape, lean_degrees)
+}
+
+pub fn assist(setup: Setup, counts: Counts, figure: Figure) -> Assist {
+  looped = figure.at(setup.rig.loop_at)
+  span = setup.rig.anchor - looped
+  length_cm = span.length() * 100.0
+  pull_kg = setup.stock.pull_kg(counts, length_cm)
+  force = span.normalize_or_zero() * (pull_kg * gravity)  // A band of no length is slack.
+  Assist { length_cm, pull_kg, force, relief: force.cross(looped - figure.shoulder) }
+}
+
 pub fn moments(setup: Setup, stance: Stance, lean_degrees: F64) -> Moments {
   segments = setup.body.segments
-  figure = Figure(segments, setup.hold, stance.shape, lean_degrees)
+  figure = setup.figure(stance.shape, lean_degrees)
+  band = Load.at(figure.at(setup.rig.loop_at), assist(setup, stance.counts, figure).force)
 
   // The fractions place each center of mass. Those of the limbs and the torso follow Winter's
   // "Biomechanics and Motor Control of Human Movement", and the head's and forearm's are estimates.
@@ -42,9 +68,13 @@ pub fn moments(setup: Setup, stance: Stance, lean_degrees: F64) -> Moments {
   upper_arms = weight(segments.upper_arm, figure.shoulder.mix(figure.elbow, 0.436)) * 2.0
   forearms = weight(segments.forearm, figure.elbow.mix(bar, 0.53)) * 2.0
 
-  past_knee = shins
-  past_hip = past_knee + thighs
-  past_shoulder = past_hip + torso + head
+  (past_knee, past_hip) = match setup.rig.loop_at {
+    :hips => (shins, shins + thighs)
+    :knees => (shins, shins + thighs + band)
+    :ankles => (shins + band, shins + thighs + band)
+  }
+
+  past_shoulder = shins + thighs + torso + head + band
   past_elbow = past_shoulder + upper_arms
   whole = past_elbow + forearms
   Moments {

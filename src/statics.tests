@@ -1,16 +1,14 @@
 import ./body { Degrees }
 import ./samples
 
-const straight = Stance { shape: Shape { hip: 0, knee: 0 } }
-
-fn setup_for(hold: Hold) -> Setup { Setup { body: samples.member(), hold } }
+const straight = Stance { shape: Shape { hip: 0, knee: 0 }, counts: [0, 0, 0] }
 
 // Worked by hand, in kg·m behind the shoulder:
 //   torso 34.8 × 0.255, thighs 14 × 0.69619, shins 8.5 × 1.20058, head 5.7 × -0.186: 27.76539.
 // The lean has to move the 63 kg at the shoulder (0.64 m from the bar), the upper arms' 4 kg
 // (0.50484 m) and the forearms' 3 kg (0.1551 m) by as much: asin(27.76539 / 42.80466) = 40.44°.
 test "a straight body, worked by hand" {
-  setup = setup_for(each(Hold.all))
+  setup = samples.setup(each(Hold.all))
   expect balancing_leans(setup, straight) == [40.4]
 
   found = moments(setup, straight, 40.44)
@@ -25,8 +23,8 @@ test "with no band, the lean is the one that trigonometry gives" (
   hold: Hold,
   shape: Shape,
 ) {
-  setup = Setup { body: member, hold }
-  stance = Stance { shape }
+  setup = Setup { ..samples.setup(hold), body: member }
+  stance = Stance { ..straight, shape }
   sine = moments(setup, stance, 0.0).bar
     / (moments(setup, stance, 0.0).bar - moments(setup, stance, 90.0).bar)
   leans = balancing_leans(setup, stance)
@@ -41,8 +39,8 @@ test "with no band, the lean is the one that trigonometry gives" (
 // the hands with the body's whole weight.
 test "the arms' torques are the same when they're worked out from the hands" {
   hip: Degrees = each(0, 45, 90, 130)
-  setup = setup_for(each(Hold.all))
-  stance = Stance { shape: Shape { hip, knee: hip } }
+  setup = samples.setup(each(Hold.all))
+  stance = Stance { ..straight, shape: Shape { hip, knee: hip } }
   lean = F64(balancing_leans(setup, stance)[0])
   found = moments(setup, stance, lean)
   reach = lean.to_radians().sin() * 9.80665
@@ -51,4 +49,39 @@ test "the arms' torques are the same when they're worked out from the hands" {
     reach * (70.0 * 0.64 - 3.0 * 0.4849 - 4.0 * 0.13516),
     1e-6,
   )
+}
+
+test "a band that's tied to the bar eases the shoulders, and leaves the lean alone" {
+  setup = Setup { ..samples.setup(:front_lever), rig: Rig { anchor: bar, loop_at: each(Loop.all) } }
+  banded = Stance { ..straight, counts: [0, 1, 0] }
+  expect balancing_leans(setup, banded) == [40.4]
+
+  relief = assist(setup, banded.counts, setup.figure(banded.shape, 40.4)).relief
+  expect relief > 10.0
+  expect moments(setup, banded, 40.4).shoulder.is_near(27.76539 * 9.80665 - relief, 1e-6)
+}
+
+// At a lean of 30° the shoulder is 0.32 m ahead of the bar. The anchor is put 80 cm straight above
+// the loop, where the red band lifts 12 kg, so each moment drops by that times a level distance.
+test "a band from overhead, worked by hand" {
+  (loop_at, behind_shoulder) = each((Loop.hips, 0.51), (Loop.knees, 0.94), (Loop.ankles, 1.37))
+  anchor = vec2(0.32 - behind_shoulder, 0.64 * 0.75.sqrt() + 0.8)
+  setup = Setup { ..samples.setup(:planche), rig: Rig { anchor, loop_at } }
+  plain = moments(setup, straight, 30.0)
+  banded = moments(setup, Stance { ..straight, counts: [0, 1, 0] }, 30.0)
+  lift = 12.0 * 9.80665
+  expect (plain.bar - banded.bar).is_near(lift * (behind_shoulder - 0.32), 1e-6)
+  expect (plain.elbow - banded.elbow).is_near(lift * (behind_shoulder - 0.155), 1e-6)
+  expect (plain.shoulder - banded.shoulder).is_near(lift * behind_shoulder, 1e-6)
+  expect (plain.hip - banded.hip).is_near(lift * (behind_shoulder - 0.51), 1e-6)
+  expect (plain.knee - banded.knee).is_near(lift * max(behind_shoulder - 0.94, 0.0), 1e-6)
+}
+
+test "a band from overhead lets a planche lean less" {
+  setup = samples.setup(:planche)
+  banded = Stance { ..straight, counts: [0, 1, 0] }
+  [lean] = balancing_leans(setup, banded) else panic("there should be one")
+  expect lean < 40
+  expect moments(setup, banded, F64(lean) - 0.05).bar > 0.0
+  expect moments(setup, banded, F64(lean) + 0.05).bar < 0.0
 }
