@@ -1,0 +1,124 @@
+// Turns a stance into a pose that the member can be shown, or says why there is none.
+import ./body { Degrees, JointRange, Ranges }
+import ./figure { Angle, Lean, Shape }
+import ./statics { Setup, Stance, gravity }
+
+// In newton-meters. Torques are compared as they're printed, to one decimal place.
+pub type Torque = Decimal(1)
+
+pub type AngleStep = Int where 1 <= it <= 180
+
+pub data Torques { shoulder: Torque, elbow: Torque, hip: Torque, knee: Torque }
+
+pub data Pose { stance: Stance, lean: Lean, torques: Torques }
+
+pub table Refusal | reason: Str {
+  unbalanced      | "no lean balances it"
+  shoulder_range  | "the lean that balances it is outside the shoulder's range"
+  hits_bar        | "the body would touch the bar"
+  overstretched   | "a band would stretch past its last reading"
+  no_help         | "the bands wouldn't ease the shoulders"
+  no_effort       | "the shoulders would have nothing to hold"
+}
+
+pub const tolerance_mm = 2.0
+
+// How far the body's weight would have to move, to cancel the moment that's left about the bar.
+pub fn imbalance_mm(setup: Setup, stance: Stance, lean: Lean) -> F64 {
+  moment = statics.moments(setup, stance, F64(lean)).bar
+  1000.0 * moment.abs() / (setup.body.segments.total_kg() * gravity)
+}
+
+fn is_overstretched(setup: Setup, stance: Stance, lean: Lean) -> Bool {
+  length_cm = statics.assist(setup, stance.counts, setup.figure(stance.shape, F64(lean))).length_cm
+  any i in 0..stance.counts.size {
+    stance.counts[i] > 0 and length_cm > setup.stock.bands[i].longest_cm()
+  }
+}
+
+spec fn is_within(range: JointRange, tenths: Int) -> Bool {
+  10 * range.min_deg <= tenths <= 10 * range.max_deg
+}
+
+pub spec fn legs_fit(ranges: Ranges, shape: Shape) -> Bool {
+  is_within(ranges.hip, 10 * shape.hip) and is_within(ranges.knee, 10 * shape.knee)
+}
+
+// What the member is promised of every pose that they're shown.
+pub spec fn is_sound(setup: Setup, pose: Pose) -> Bool {
+  arm_to_torso = 900 - pose.lean.units
+  shoulder_flexion = if setup.hold == :back_lever { -arm_to_torso } else { arm_to_torso }
+  is_within(setup.body.ranges.shoulder, shoulder_flexion)
+    and legs_fit(setup.body.ranges, pose.stance.shape)
+    and setup.stock.covers(pose.stance.counts)
+    and imbalance_mm(setup, pose.stance, pose.lean) <= tolerance_mm
+    and not is_overstretched(setup, pose.stance, pose.lean)
+}
+
+// The shins stay level as far as the knees allow, which is easy to check without a protractor.
+fn shape_at(ranges: Ranges, hip: Degrees) -> Shape { Shape { hip, knee: ranges.knee.nearest(hip) } }
+
+pub fn goal_shape(ranges: Ranges) -> Shape {
+  claim legs_fit(ranges, result)
+
+  shape_at(ranges, ranges.hip.nearest(0))
+}
+
+// Returns the shapes from the tightest tuck to the goal. Those between have round hip angles.
+pub fn shapes(ranges: Ranges, step: AngleStep) -> List<Shape> {
+  claim every shape in result { legs_fit(ranges, shape) }
+
+  tuck = ranges.hip.max_deg
+  goal = goal_shape(ranges).hip
+  var found = List<Shape>()
+  for hip in reverse goal..=tuck {
+    if hip == tuck or hip == goal or hip % step == 0 { found.push(shape_at(ranges, hip)) }
+  }
+
+  found
+}
+
+// If several leans would do, this takes the lowest.
+pub fn solve(setup: Setup, stance: Stance) -> Pose {
+  proved require legs_fit(setup.body.ranges, stance.shape), setup.stock.covers(stance.counts)
+  claim if succeeds { result.stance == stance and is_sound(setup, result) }
+
+  var last_refusal = Refusal.unbalanced
+  for lean in statics.balancing_leans(setup, stance) {
+    last_refusal = refusal(setup, stance, lean)
+      else return Pose { stance, lean, torques: torques(setup, stance, lean) }
+  }
+
+  fail last_refusal
+}
+
+// Judges the lean after it's been rounded, since that's the one that the member will try.
+fn refusal(setup: Setup, stance: Stance, lean: Lean) -> Refusal? {
+  if not (imbalance_mm(setup, stance, lean) <= tolerance_mm) { return :unbalanced }
+  range = setup.body.ranges.shoulder
+  flexion = setup.hold.shoulder_angle(lean)
+  if not (Angle(range.min_deg) <= flexion <= Angle(range.max_deg)) { return :shoulder_range }
+  if is_overstretched(setup, stance, lean) { return :overstretched }
+
+  drawn = setup.figure(stance.shape, F64(lean))
+  if not drawn.clears_bar() { return :hits_bar }
+  assist = statics.assist(setup, stance.counts, drawn)
+  if stance.counts.any(count => count > 0) and assist.relief <= 0.0 { return :no_help }
+  is_lifted_off = assist.force.y >= setup.body.segments.total_kg() * gravity
+  if is_lifted_off or torques(setup, stance, lean).shoulder <= 0 { return :no_effort }
+  none
+}
+
+fn torques(setup: Setup, stance: Stance, lean: Lean) -> Torques {
+  moments = statics.moments(setup, stance, F64(lean))
+  Torques {
+    shoulder: rounded(moments.shoulder),
+    elbow: rounded(moments.elbow),
+    hip: rounded(moments.hip),
+    knee: rounded(moments.knee),
+  }
+}
+
+fn rounded(moment: F64) -> Torque {
+  Torque.from_float(moment, :half_even) else panic("bounded measurements give a bounded moment")
+}

@@ -1,0 +1,83 @@
+import vectors { vec2 }
+import ./bands { Band, Counts, Reading, Stock }
+import ./figure { Hold }
+import ./samples
+import ./statics { Rig }
+
+fn stance_of(hip: Degrees, counts: Counts) -> Stance {
+  Stance { shape: Shape { hip, knee: hip }, counts }
+}
+
+fn angles(ranges: Ranges, step: AngleStep) -> Text {
+  shapes(ranges, step).map(shape => "{shape.hip}/{shape.knee}").join(" ")
+}
+
+test "shapes open from the tuck to straight, by round angles" {
+  expect angles(samples.member().ranges, 45) == "130/130 90/90 45/45 0/0"
+}
+
+test "stiff hips and knees bound the shapes" {
+  var ranges = samples.member().ranges
+  ranges.hip.min_deg = 10
+  ranges.knee = JointRange { min_deg: 20, max_deg: 100 }
+  expect angles(ranges, 45) == "130/100 90/90 45/45 10/20"
+  ranges.hip.max_deg = 10
+  expect angles(ranges, 45) == "10/20"
+}
+
+test "a full front lever has the torques that were worked by hand" {
+  pose = solve(samples.setup(:front_lever), stance_of(0, [0, 0, 0]))
+  expect pose.lean == 40.4
+  expect pose.torques == Torques { shoulder: 272.3, elbow: 143.7, hip: 83.1, knee: 21.7 }
+}
+
+test "a full back lever needs 49.6° of shoulder extension" {
+  var setup = samples.setup(:back_lever)
+  setup.body.ranges.shoulder.min_deg = -50
+  expect solve(setup, stance_of(0, [0, 0, 0])).lean == 40.4
+  setup.body.ranges.shoulder.min_deg = -49
+  expect solve(setup, stance_of(0, [0, 0, 0])) fails :shoulder_range
+}
+
+test "arms that are too short can't bring the weight under the bar" {
+  var setup = samples.setup(each(Hold.all))
+  setup.body.segments.upper_arm.length_cm = 5.0
+  expect solve(setup, stance_of(0, [0, 0, 0])) fails :unbalanced
+}
+
+test "legs that would pass through the bar are refused" {
+  folded = Stance { shape: Shape { hip: 115, knee: 0 }, counts: [0, 0, 0] }
+  expect solve(samples.setup(:front_lever), folded) fails :hits_bar
+}
+
+test "a band isn't used past its last reading" {
+  var setup = samples.setup(:front_lever)
+  setup.rig = Rig { anchor: vec2(0.0, 0.7), loop_at: :hips }  // 119 cm from the hips
+  expect solve(setup, stance_of(0, [0, 1, 0])).torques.shoulder < 272.3
+  expect solve(setup, stance_of(0, [0, 0, 1])) fails :overstretched
+}
+
+test "a band that pulls the hips down, or hangs slack, is no help" {
+  var setup = samples.setup(:planche)
+  setup.rig.anchor = vec2(0.0, each(-0.5, 0.6))
+  expect solve(setup, stance_of(0, [0, 1, 0])) fails :no_help
+}
+
+test "bands that do all the work make no pose" {
+  var setup = samples.setup(:front_lever)
+  setup.stock.bands[2].owned = 5
+  expect solve(setup, stance_of(0, [0, 0, 5])) fails :no_effort
+}
+
+// The hips are 72 cm from the anchor with no band, so this one stops them short, as a rope would.
+test "a band so stiff that no tenth of a degree balances is refused" {
+  var setup = samples.setup(:planche)
+  curve: List<Reading> = [
+    Reading { length_cm: 69.0, pull_kg: 0.0 },
+    Reading { length_cm: 69.001, pull_kg: 20.0 },
+    Reading { length_cm: 300.0, pull_kg: 20.0 },
+  ]
+  setup.stock = Stock { bands: [Band { name: "rope", owned: 1, curve }] }
+  expect statics.balancing_leans(setup, stance_of(0, [1])).size == 1
+  expect solve(setup, stance_of(0, [1])) fails :unbalanced
+}
