@@ -12,6 +12,11 @@ pub data Torques { shoulder: Torque, elbow: Torque, hip: Torque, knee: Torque }
 
 pub data Pose { stance: Stance, lean: Lean, torques: Torques }
 
+// Poses are ranked by this.
+pub fn Pose.effort(self) -> Torque { @torques.shoulder }
+
+pub fn Pose.band_count(self) -> Int { @stance.counts.sum() }
+
 pub table Refusal | reason: Str {
   unbalanced      | "no lean balances it"
   shoulder_range  | "the lean that balances it is outside the shoulder's range"
