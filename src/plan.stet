@@ -1,0 +1,107 @@
+// Tries every shape with every choice of bands, and makes a ladder of the poses that hold.
+import ./figure { Shape }
+import ./ladder { Rung, Step, is_ranked, rises_and_marks_gaps }
+import ./poses { AngleStep, Pose, Refusal, Torque, is_sound, legs_fit }
+import ./statics { Setup, Stance }
+
+pub data Request {
+  step: Step,
+  angle_step: AngleStep,
+  bands_at_once: Size,
+  start: Torque?,  // none starts from the tuck
+}
+
+pub data Plan {
+  rungs: List<Rung>,
+  tuck_refusal: Refusal?,  // why the tightest tuck can't be held without a band
+}
+
+pub data NoGoal { refusal: Refusal }
+
+pub fn make(setup: Setup, request: Request) -> Plan {
+  claim if succeeds {
+    every rung in result.rungs { is_sound(setup, rung.pose) }
+  }
+
+  claim if succeeds { rises_and_marks_gaps(result.rungs, request.step) }
+  claim if succeeds {
+    is_goal(setup, result.rungs[result.rungs.size - 1].pose.stance)
+  }
+
+  goal_shape = poses.goal_shape(setup.body.ranges)
+  goal = unassisted(setup, goal_shape) catch refusal { fail NoGoal { refusal } }
+  shapes = poses.shapes(setup.body.ranges, request.angle_step)
+  ranked = ranked_up_to(goal, setup, shapes, request.bands_at_once)
+
+  start = request.start else (tightest_unassisted(setup, shapes) else goal).effort()
+  first = ranked.find_last_where(pose => pose.effort() <= start) else 0  // or else the easiest
+  Plan {
+    rungs: ladder.climb(ranked[first..], request.step),
+    tuck_refusal: refusal_of(setup, shapes[0]),
+  }
+}
+
+// It uses no band, and the hips are as straight as their range allows.
+spec fn is_goal(setup: Setup, stance: Stance) -> Bool {
+  hips = setup.body.ranges.hip
+  stance.counts.all(count => count == 0)
+    and every hip in hips.min_deg..=hips.max_deg { stance.shape.hip.abs() <= hip.abs() }
+}
+
+fn unassisted(setup: Setup, shape: Shape) -> Pose {
+  proved require legs_fit(setup.body.ranges, shape)
+
+  poses.solve(setup, Stance { shape, counts: setup.stock.none_used() })
+}
+
+fn tightest_unassisted(setup: Setup, shapes: [Shape]) -> Pose? {
+  proved require every shape in shapes { legs_fit(setup.body.ranges, shape) }
+
+  for shape in shapes {
+    return unassisted(setup, shape) catch _ { continue }
+  }
+
+  none
+}
+
+fn refusal_of(setup: Setup, shape: Shape) -> Refusal? {
+  proved require legs_fit(setup.body.ranges, shape)
+
+  _ = unassisted(setup, shape) catch refusal { return refusal }
+  none
+}
+
+// Returns a pose for each torque that can be had below the goal's, and then the goal.
+fn ranked_up_to(goal: Pose, setup: Setup, shapes: [Shape], bands_at_once: Size) -> List<Pose> {
+  proved require is_sound(setup, goal), every shape in shapes { legs_fit(setup.body.ranges, shape) }
+  claim is_ranked(result) and result.size > 0 and result[result.size - 1] == goal
+  claim every pose in result { is_sound(setup, pose) }
+
+  var ranked = List<Pose>(), counts = setup.stock.none_used()
+  loop {
+    for shape in shapes {
+      // Many stances can't be held, and they just aren't on offer.
+      pose = poses.solve(setup, Stance { shape, counts: copy counts }) catch _ { continue }
+      if pose.effort() < goal.effort() { offer(edit ranked, pose) }
+    }
+
+    if not setup.stock.next_choice(edit counts, bands_at_once) { break }
+  }
+
+  ranked.push(goal)
+  ranked
+}
+
+// Of two poses with the same torque, this keeps the one with fewer bands, or else the earlier.
+fn offer(edit ranked: List<Pose>, take pose: Pose) {
+  proved require is_ranked(ranked)
+  claim is_ranked(ranked)
+  claim every kept in ranked { kept == old pose or (old ranked).has(kept) }
+
+  at = ranked.partition_point(other => other.effort() < pose.effort())
+  if at == ranked.size or ranked[at].effort() > pose.effort() {
+    ranked.insert(at, pose)
+  } else if pose.band_count() < ranked[at].band_count() {
+    ranked[at] = pose
+  }
+}

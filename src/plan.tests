@@ -1,0 +1,53 @@
+import ./figure { Hold }
+import ./samples
+
+const usual = Request { step: 10, angle_step: 15, bands_at_once: 2, start: none }
+
+fn first_pose(setup: Setup, request: Request) -> Pose { make(setup, request).rungs[0].pose }
+
+fn gap_count(setup: Setup, request: Request) -> Int {
+  make(setup, request).rungs.count(rung => rung.is_gap)
+}
+
+test "a ladder runs from the tuck to the full hold, both without a band" {
+  plan = make(samples.setup(each(Hold.front_lever, Hold.planche)), usual)
+  stances = plan.rungs.map(rung => rung.pose.stance)
+  expect stances.first() == Stance { shape: Shape { hip: 130, knee: 130 }, counts: [0, 0, 0] }
+  expect stances.last() == Stance { shape: Shape { hip: 0, knee: 0 }, counts: [0, 0, 0] }
+  expect plan.tuck_refusal is none
+}
+
+// The torque is a constant plus 61.4 N·m × cos(hip), so each 15° from 120° to 45° adds over 10.
+test "bands or finer angles close the gaps" {
+  setup = samples.setup(:front_lever)
+  expect gap_count(setup, Request { ..usual, bands_at_once: 0 }) == 5
+  expect gap_count(setup, Request { ..usual, bands_at_once: 0, angle_step: 5 }) == 0
+  expect gap_count(setup, usual) == 0
+}
+
+test "a ladder starts at the hardest pose that the member can already hold" {
+  setup = samples.setup(:front_lever)
+  expect 115 < first_pose(setup, Request { ..usual, start: 120 }).effort() <= 120
+  expect first_pose(setup, Request { ..usual, start: 120 }).band_count() > 0
+  expect first_pose(setup, Request { ..usual, start: 0, bands_at_once: 0 }).stance.shape.hip == 130
+  expect make(setup, Request { ..usual, start: 999 }).rungs.size == 1
+}
+
+test "a back lever skips the tucks that stiff shoulders don't allow" {
+  plan = make(samples.setup(:back_lever), usual)
+  expect plan.tuck_refusal == :shoulder_range
+  expect plan.rungs[0].pose.stance.shape.hip == 90  // It leans 30.2°, so it needs 59.8° of the 60°.
+}
+
+test "there's no ladder to a goal that can't be held" {
+  var setup = samples.setup(:back_lever)
+  setup.body.ranges.shoulder.min_deg = -40
+  expect make(setup, usual) fails NoGoal { refusal: :shoulder_range }
+}
+
+test "hips that can't bend make a ladder of bands alone" {
+  var setup = samples.setup(:front_lever)
+  setup.body.ranges.hip.max_deg = 0
+  expect make(setup, usual).rungs.size == 1
+  expect make(setup, Request { ..usual, start: 0 }).rungs.size > 5
+}
