@@ -1,0 +1,73 @@
+// These tests run the real main on a simulated machine.
+import server/scenarios { CommandResult, run_command, write_file }
+import ./samples
+
+fn with_tool(scene: fn()) {
+  scenarios.run(
+    main,
+    autostart: false,
+    files: [("me.json", samples.member_json), ("crew.json", samples.bands_json)],
+    scene,
+  )
+}
+
+fn refused(exit_code: u8, message: Str) -> CommandResult {
+  CommandResult { exit_code, stderr: "hold-ladder: {message}\n" }
+}
+
+test "a table lists each rung, and marks the gaps" with scenarios {
+  expected = """
+    Front lever for 70.0 kg, in steps of up to 40.0 N·m
+    Torques are for both sides together. Lean is the arms' angle from the vertical.
+
+    Rung  Hip°  Knee°  Lean°  Shoulder   Jump       Elbow    Hip  Knee  Bands
+       1   130    130   24.1     171.4      -        90.4  -17.7  21.7  none
+       2    90     90   30.2     210.9  +39.5       111.1   21.7  21.7  none
+       3     0      0   40.4     272.3  +61.4  GAP  143.7   83.1  21.7  none
+
+    3 rungs, 1 gap above 40.0 N·m. A smaller --angle-step or more bands may help.
+
+    """
+  with_tool(() => {
+    expect run_command("me.json --step 40 --angle-step 90") == CommandResult { stdout: expected }
+  })
+}
+
+test "the heading says how to rig the bands, and why a ladder starts where it does" with scenarios {
+  with_tool(() => {
+    for (options, line) in [
+      ("", "Bands run to the hips from the bar."),
+      ("--hold planche", "Bands run to the hips from 120 cm above the bar."),
+      ("--loop knees --anchor-up 20 --anchor-ahead -30", "knees from 20 cm above and 30 cm behind"),
+      ("--hold back-lever", "The tightest tuck is left out: the lean that balances it is outside"),
+      ("--from 5", "No pose is as easy as 5.0 N·m, so the ladder starts at the easiest."),
+      ("--from 0 --max-bands 4", "  2×yellow + 1×red + 1×purple\n"),
+    ] {
+      expect run_command("me.json --bands crew.json {options}").stdout.contains(line)
+    }
+  })
+}
+
+test "a goal that can't be held exits with 1" with scenarios {
+  with_tool(() => {
+    write_file("stiff.json", samples.member_json.replace("-60", "-40"))
+    expect run_command("stiff.json --hold back-lever") == refused(
+      1,
+      "the goal can't be held: the lean that balances it is outside the shoulder's range",
+    )
+  })
+}
+
+test "a mistake in a file or an option exits with 2" with scenarios {
+  with_tool(() => {
+    write_file("meters.json", samples.member_json.replace("51", "0.51"))
+    write_file("debt.json", samples.bands_json.replace(`"owned": 2`, `"owned": -2`))
+    expect run_command("nobody.json") == refused(2, `"nobody.json": no such file or folder`)
+    expect run_command("meters.json")
+      == refused(2, `meters.json: "segments.torso.length_cm": must be 5 to 100`)
+    expect run_command("me.json --bands debt.json")
+      == refused(2, `debt.json: "bands[0].owned": must be at least 0, and not too large`)
+    expect run_command("me.json --step 0") == refused(2, "--step: must be above 0 (see --help)")
+    expect run_command("me.json --angle-step 0").exit_code == 2
+  })
+}

@@ -1,0 +1,84 @@
+// Puts a plan into words.
+import unicode
+import ./bands { Stock }
+import ./figure
+import ./ladder { Rung, Step }
+import ./plan { Plan, Request }
+import ./poses
+import ./statics { Setup }
+
+pub fn heading(setup: Setup, request: Request, plan: Plan) -> Text {
+  mass = setup.body.segments.total_kg().to_fixed(1)
+  var text = "{setup.hold.title} for {mass} kg, in steps of up to {request.step} N·m\n"
+  text += "Torques are for both sides together. Lean is the arms' angle from the vertical.\n"
+  if plan.rungs.any(rung => rung.pose.band_count() > 0) {
+    text += "Bands run to the {setup.rig.loop_at.name} from {anchor(setup.rig.anchor)}.\n"
+  }
+
+  if plan.tuck_refusal is some(refusal) {
+    text += "The tightest tuck is left out: {refusal.reason}.\n"
+  }
+
+  if request.start is some(start) and plan.rungs[0].pose.effort() > start {
+    text += "No pose is as easy as {start} N·m, so the ladder starts at the easiest.\n"
+  }
+
+  text
+}
+
+fn anchor(point: figure.Point) -> Text {
+  offsets = [offset(point.y, "above", "below"), offset(point.x, "ahead of", "behind")].filter_map(
+    words => words
+  )
+  if offsets.is_empty() { "the bar" } else { "{offsets.join(" and ")} the bar" }
+}
+
+fn offset(meters: F64, positive: Str, negative: Str) -> Text? {
+  if meters == 0.0 { return none }
+  "{(meters.abs() * 100.0).to_fixed(0)} cm {if meters > 0.0 { positive } else { negative }}"
+}
+
+pub fn summary(rungs: [Rung], step: Step) -> Text {
+  gaps = rungs.count(rung => rung.is_gap)
+  count = rungs.size.with_noun("rung", "rungs")
+  if gaps == 0 { return "{count}, no gaps.\n" }
+  "{count}, {gaps.with_noun("gap", "gaps")} above {step} N·m. "
+    + "A smaller --angle-step or more bands may help.\n"
+}
+
+pub fn rung_table(stock: Stock, rungs: [Rung]) -> Text {
+  var rows: List<List<Text>> = [
+    ["Rung", "Hip°", "Knee°", "Lean°", "Shoulder", "Jump", "", "Elbow", "Hip", "Knee", "Bands"],
+  ]
+  for at, rung in rungs {
+    pose = rung.pose
+    rows.push([
+      "{at + 1}",
+      "{pose.stance.shape.hip}",
+      "{pose.stance.shape.knee}",
+      "{pose.lean}",
+      "{pose.torques.shoulder}",
+      if at == 0 { "-" } else { "+{jump_to(rungs, at)}" },
+      if rung.is_gap { "GAP" } else { "" },
+      "{pose.torques.elbow}",
+      "{pose.torques.hip}",
+      "{pose.torques.knee}",
+      band_list(stock, pose.stance.counts),
+    ])
+  }
+
+  unicode.format_table(rows, List.filled(10, unicode.Align.right))
+}
+
+pub fn jump_to(rungs: [Rung], at: Int) -> poses.Torque {
+  rungs[at].pose.effort() - rungs[at - 1].pose.effort()
+}
+
+pub fn band_list(stock: Stock, counts: bands.Counts) -> Text {
+  var used = List<Text>()
+  for i, count in counts {
+    if count > 0 { used.push("{count}×{stock.bands[i].name}") }
+  }
+
+  if used.is_empty() { "none" } else { used.join(" + ") }
+}
