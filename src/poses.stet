@@ -19,6 +19,7 @@ pub fn Pose.band_count(self) -> Int { @stance.counts.sum() }
 
 pub table Refusal | reason: Str {
   unbalanced      | "no lean balances it"
+  leans_back      | "it only balances with the shoulders behind the bar"
   shoulder_range  | "the lean that balances it is outside the shoulder's range"
   hits_bar        | "the body would touch the bar"
   overstretched   | "a band would stretch past its last reading"
@@ -83,13 +84,13 @@ pub fn shapes(ranges: Ranges, step: AngleStep) -> List<Shape> {
   found
 }
 
-// If several leans would do, this takes the lowest.
+// If several leans would do, this takes the furthest forward, which is the most like the goal.
 pub fn solve(setup: Setup, stance: Stance) -> Pose {
   proved require legs_fit(setup.body.ranges, stance.shape), setup.stock.covers(stance.counts)
   claim if succeeds { result.stance == stance and is_sound(setup, result) }
 
   var last_refusal = Refusal.unbalanced
-  for lean in statics.balancing_leans(setup, stance) {
+  for lean in reverse statics.balancing_leans(setup, stance) {
     last_refusal = refusal(setup, stance, lean)
       else return Pose { stance, lean, torques: torques(setup, stance, lean) }
   }
@@ -100,6 +101,7 @@ pub fn solve(setup: Setup, stance: Stance) -> Pose {
 // Judges the lean after it's been rounded, since that's the one that the member will try.
 fn refusal(setup: Setup, stance: Stance, lean: Lean) -> Refusal? {
   if not (imbalance_mm(setup, stance, lean) <= tolerance_mm) { return :unbalanced }
+  if lean < 0 { return :leans_back }
   range = setup.body.ranges.shoulder
   flexion = setup.hold.shoulder_angle(lean)
   if not (Angle(range.min_deg) <= flexion <= Angle(range.max_deg)) { return :shoulder_range }

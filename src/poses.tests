@@ -81,3 +81,7 @@ test "a band so stiff that no tenth of a degree balances is refused" {
   expect statics.balancing_leans(setup, stance_of(0, [1])).size == 1
   expect solve(setup, stance_of(0, [1])) fails :unbalanced
 }
+
+test "a band that drags the shoulders behind the bar doesn't make a planche" {
+  expect solve(samples.setup(:planche), stance_of(30, [0, 1, 1])) fails :leans_back
+}
