@@ -41,13 +41,18 @@ pub fn climb(ranked: [Pose], step: Step) -> List<Rung> {
 }
 
 // What a ladder costs, where less is better. A rung is one unit of bother and so is each band to
-// rig for it. The sum of the squared jumps settles a tie, in favor of even spacing.
-data Cost { bother: Int, unevenness: Int }
+// rig for it. A tie goes to the ladder whose hips swing back and forth the least, and then to the
+// least sum of squared jumps, which is the most even spacing.
+data Cost { bother: Int, hip_travel: Int, unevenness: Int }
 Cost is Ordered
 
 fn Cost.with_move(self, from: Pose, to: Pose) -> Cost {
   jump = (to.effort() - from.effort()).units
-  Cost { bother: @bother + 1 + to.band_count(), unevenness: @unevenness + jump * jump }
+  Cost {
+    bother: @bother + 1 + to.band_count(),
+    hip_travel: @hip_travel + (to.stance.shape.hip - from.stance.shape.hip).abs(),
+    unevenness: @unevenness + jump * jump,
+  }
 }
 
 // For each pose but the last, returns where the cheapest ladder from there goes next. A move either
@@ -60,7 +65,7 @@ fn best_moves(ranked: [Pose], step: Step) -> List<Int> {
   }
 
   var next = List.filled_by(ranked.size - 1, at => at + 1)
-  var costs = List.filled(ranked.size, Cost { bother: 0, unevenness: 0 })
+  var costs = List.filled(ranked.size, Cost { bother: 0, hip_travel: 0, unevenness: 0 })
   for at in reverse 0..next.size {
     costs[at] = costs[at + 1].with_move(ranked[at], ranked[at + 1])
     for to in at + 2..ranked.size {

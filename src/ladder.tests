@@ -1,10 +1,11 @@
+import ./body { Degrees }
 import ./figure { Shape }
 import ./poses { Torques }
 import ./statics { Stance }
 
-fn pose_of(effort: Int, bands: Size) -> Pose {
+fn pose_of(effort: Int, bands: Size, hip: Degrees = 0) -> Pose {
   Pose {
-    stance: Stance { shape: Shape { hip: 0, knee: 0 }, counts: [bands] },
+    stance: Stance { shape: Shape { hip, knee: 0 }, counts: [bands] },
     lean: 0,
     torques: Torques { shoulder: Torque(effort), elbow: 0, hip: 0, knee: 0 },
   }
@@ -37,31 +38,40 @@ test "a rung with no band is preferred, and then even spacing" {
   expect climbed([(10, 0), (14, 0), (17, 0), (20, 0), (24, 0)], 10) == "10 17 24"
 }
 
+test "of two banded rungs, the one that's shaped like its neighbors is preferred" {
+  ranked = [pose_of(10, 0, 105), pose_of(18, 1, 15), pose_of(20, 1, 90), pose_of(26, 0, 90)]
+  expect climb(ranked, 10).map(rung => rung.pose.stance.shape.hip) == [105, 90, 90]
+}
+
 type Small = Int where 1 <= it <= 9
 type BandCount = Int where 0 <= it <= 2
 
-// Returns the bother and the unevenness, or none if a jump above the step passes over a pose.
-fn model_cost(chosen: [Pose], ranked: [Pose], step: Step) -> (Int, Int)? {
-  var bother = 0, unevenness = 0
+// Returns the parts of the cost, or none if a jump above the step passes over a pose.
+fn model_cost(chosen: [Pose], ranked: [Pose], step: Step) -> (Int, Int, Int)? {
+  var bother = 0, hip_travel = 0, unevenness = 0
   for i in 1..chosen.size {
     (low, high) = (chosen[i - 1].effort(), chosen[i].effort())
     if high - low > step and ranked.any(pose => low < pose.effort() < high) { return none }
     bother += 1 + chosen[i].stance.counts[0]
+    hip_travel += (chosen[i].stance.shape.hip - chosen[i - 1].stance.shape.hip).abs()
     unevenness += (high - low).units.pow(2)
   }
 
-  (bother, unevenness)
+  (bother, hip_travel, unevenness)
 }
 
-test "no other choice of rungs is cheaper" (rises: [(Small, BandCount); 8], whole_step: Small) {
+test "no other choice of rungs is cheaper" (
+  rises: [(Small, BandCount, Small); 8],
+  whole_step: Small,
+) {
   step: Step = Torque(whole_step * 2)
   var ranked = List<Pose>(), effort = 0
-  for (rise, bands) in rises {
+  for (rise, bands, hip) in rises {
     effort += rise
-    ranked.push(pose_of(effort, bands))
+    ranked.push(pose_of(effort, bands, hip))
   }
 
-  var costs = List<(Int, Int)>()
+  var costs = List<(Int, Int, Int)>()
   for middle in 0..64 {
     mask = 0b1000_0001 | (middle << 1)
     var chosen = List<Pose>()
