@@ -5,6 +5,7 @@ import system
 import vectors { vec2 }
 import ./bands { Stock }
 import ./body
+import ./drawing
 import ./figure { Hold, Loop }
 import ./ladder { Step }
 import ./plan { Request }
@@ -27,6 +28,7 @@ data Options {
   loop_at: Loop = :hips,  // where bands go around the body
   anchor_up: OffsetCm?,  // how far above the bar bands are tied (default 0, or 120 for a planche)
   anchor_ahead: OffsetCm = 0,  // how far from the bar they're tied, toward the head
+  as_table: Bool,  // print a table in place of the drawing
 }
 
 Options is cli.Cli {
@@ -35,6 +37,7 @@ Options is cli.Cli {
   hold as "--hold"
   step as "--step TORQUE"
   from as "--from TORQUE"
+  as_table as "--table"
   loop_at as "--loop"
   anchor_up as "--anchor-up CM"
   anchor_ahead as "--anchor-ahead CM"
@@ -77,7 +80,11 @@ fn run(options: Options) {
 
   sections = [
     report.heading(setup, request, planned),
-    report.rung_table(setup.stock, planned.rungs),
+    if options.as_table {
+      report.rung_table(setup.stock, planned.rungs)
+    } else {
+      drawing.draw(setup, planned.rungs)
+    },
     report.summary(planned.rungs, request.step),
   ]
   io.with_stdout(add => add(sections.join("\n"))) catch e {

@@ -15,6 +15,15 @@ fn refused(exit_code: u8, message: Str) -> CommandResult {
   CommandResult { exit_code, stderr: "hold-ladder: {message}\n" }
 }
 
+const front_lever_drawing: Str = embed "../test/front_lever.txt"
+
+test "the drawing shows each pose, its band and the gaps" with scenarios {
+  with_tool(() => {
+    expect run_command("me.json --bands crew.json --step 35 --angle-step 180 --max-bands 1")
+      == CommandResult { stdout: front_lever_drawing }
+  })
+}
+
 test "a table lists each rung, and marks the gaps" with scenarios {
   expected = """
     Front lever for 70.0 kg, in steps of up to 40.0 N·m
@@ -29,7 +38,8 @@ test "a table lists each rung, and marks the gaps" with scenarios {
 
     """
   with_tool(() => {
-    expect run_command("me.json --step 40 --angle-step 90") == CommandResult { stdout: expected }
+    expect run_command("me.json --table --step 40 --angle-step 90")
+      == CommandResult { stdout: expected }
   })
 }
 
@@ -43,7 +53,7 @@ test "the heading says how to rig the bands, and why a ladder starts where it do
       ("--from 5", "No pose is as easy as 5.0 N·m, so the ladder starts at the easiest."),
       ("--from 0 --max-bands 4", "  2×yellow + 1×red + 1×purple\n"),
     ] {
-      expect run_command("me.json --bands crew.json {options}").stdout.contains(line)
+      expect run_command("me.json --bands crew.json --table {options}").stdout.contains(line)
     }
   })
 }
