@@ -1,5 +1,6 @@
 // These tests run the real main on a simulated machine.
 import server/scenarios { CommandResult, run_command, write_file }
+import ./model { Case }
 import ./samples
 
 fn with_tool(scene: fn()) {
@@ -79,5 +80,18 @@ test "a mistake in a file or an option exits with 2" with scenarios {
       == refused(2, `debt.json: "bands[0].owned": must be at least 0, and not too large`)
     expect run_command("me.json --step 0") == refused(2, "--step: must be above 0 (see --help)")
     expect run_command("me.json --angle-step 0").exit_code == 2
+  })
+}
+
+test "every printed rung keeps the rules, by a separate model" (sample: Case) with scenarios {
+  with_tool(() => {
+    write_file("me.json", sample.member_json())
+    write_file("crew.json", sample.bands_json())
+    outcome = run_command("me.json --bands crew.json --table {sample.options()}")
+    if sample.has_goal() is some(has_goal) {
+      expect outcome.exit_code == (if has_goal { 0 } else { 1 })
+    }
+
+    if outcome.exit_code != 1 { sample.check_table(outcome.stdout) }
   })
 }

@@ -51,3 +51,21 @@ test "hips that can't bend make a ladder of bands alone" {
   expect make(setup, usual).rungs.size == 1
   expect make(setup, Request { ..usual, start: 0 }).rungs.size > 5
 }
+
+test "no shape with any bands would narrow a gap" {
+  setup = samples.setup(each(Hold.all))
+  rungs = make(setup, Request { ..usual, step: 3, bands_at_once: 4, start: 0 }).rungs
+  expect rungs.any(rung => rung.is_gap)
+  for hip in [130, 120, 105, 90, 75, 60, 45, 30, 15, 0] {
+    for choice in 0..12 {
+      counts: List<Size> = [choice % 3, choice / 3 % 2, choice / 6]
+      stance = Stance { shape: Shape { hip, knee: hip }, counts }
+      effort = (poses.solve(setup, stance) catch _ { continue }).effort()
+      expect effort >= rungs[0].pose.effort()
+      for i in 1..rungs.size {
+        expect not (rungs[i].is_gap
+          and rungs[i - 1].pose.effort() < effort < rungs[i].pose.effort())
+      }
+    }
+  }
+}
