@@ -14,7 +14,11 @@ pub data Request {
 pub data Plan {
   rungs: List<Rung>,
   tuck_refusal: Refusal?,  // why the tightest tuck can't be held without a band
+  misfits: List<Misfit>,
 }
+
+// A band that makes no pose by itself, with the reason that it doesn't in the goal's shape.
+pub data Misfit { name: Text, refusal: Refusal }
 
 pub data NoGoal { refusal: Refusal }
 
@@ -37,7 +41,8 @@ pub fn make(setup: Setup, request: Request) -> Plan {
   first = ranked.find_last_where(pose => pose.effort() <= start) else 0  // or else the easiest
   Plan {
     rungs: ladder.climb(ranked[first..], request.step),
-    tuck_refusal: refusal_of(setup, shapes[0]),
+    tuck_refusal: refusal_of(setup, Stance { shape: shapes[0], counts: setup.stock.none_used() }),
+    misfits: misfits(setup, shapes),
   }
 }
 
@@ -64,11 +69,28 @@ fn tightest_unassisted(setup: Setup, shapes: [Shape]) -> Pose? {
   none
 }
 
-fn refusal_of(setup: Setup, shape: Shape) -> Refusal? {
-  proved require legs_fit(setup.body.ranges, shape)
+fn refusal_of(setup: Setup, stance: Stance) -> Refusal? {
+  proved require legs_fit(setup.body.ranges, stance.shape), setup.stock.covers(stance.counts)
 
-  _ = unassisted(setup, shape) catch refusal { return refusal }
+  _ = poses.solve(setup, stance) catch refusal { return refusal }
   none
+}
+
+fn misfits(setup: Setup, shapes: [Shape]) -> List<Misfit> {
+  proved require every shape in shapes { legs_fit(setup.body.ranges, shape) }
+
+  var found = List<Misfit>()
+  for i, band in setup.stock.bands {
+    if band.owned == 0 { continue }
+    var counts = setup.stock.none_used()
+    counts[i] = 1
+    refusals = shapes.filter_map(shape => refusal_of(setup, Stance { shape, counts: copy counts }))
+    if refusals.size == shapes.size and refusals.last() is some(refusal) {
+      found.push(Misfit { name: band.name, refusal })
+    }
+  }
+
+  found
 }
 
 // Returns a pose for each torque that can be had below the goal's, and then the goal.

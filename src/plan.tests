@@ -69,3 +69,10 @@ test "no shape with any bands would narrow a gap" {
     }
   }
 }
+
+test "a band that suits no shape is named" {
+  var setup = samples.setup(:front_lever)
+  expect make(setup, usual).misfits.is_empty()
+  setup.rig.anchor.y = 0.65  // 114 to 129 cm from the hips
+  expect make(setup, usual).misfits == [Misfit { name: "purple", refusal: :overstretched }]
+}

@@ -19,6 +19,10 @@ pub fn heading(setup: Setup, request: Request, plan: Plan) -> Text {
     text += "The tightest tuck is left out: {refusal.reason}.\n"
   }
 
+  for misfit in plan.misfits {
+    text += "The band \"{misfit.name}\" suits no shape: {misfit.refusal.reason}.\n"
+  }
+
   if request.start is some(start) and plan.rungs[0].pose.effort() > start {
     text += "No pose is as easy as {start} N·m, so the ladder starts at the easiest.\n"
   }
