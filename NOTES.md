@@ -17,3 +17,24 @@
 4. Every jump above my step is marked as a gap, and no other jump is.
 5. No pose needs more of a band than the crew owns.
 6. No band is stretched further than we measured it.
+
+## Other rules
+- The tuck is the hips' greatest flexion, and the goal has them as near to straight as they go. The
+  shapes between have hip angles that are multiples of the angle step.
+- The knees bend as much as the hips, so that the shins stay level, as far as their range allows.
+- Leans and torques are rounded to a tenth before any rule is applied to them.
+- A pose is left out if the shoulders are behind the bar, if the torso or a leg comes within 5 cm of
+  the bar, if its bands don't ease the shoulders, or if they lift the whole body or leave the
+  shoulders nothing to hold. The ground and the bar's posts are ignored.
+- If several leans give a pose, the one furthest forward is used.
+- If the tuck can't be held without a band, the ladder starts at the tightest shape that can, and
+  says why. If no pose is as easy as `--from`, it starts at the easiest, and says so.
+- A gap is only left where no pose lies between its two rungs. Among such ladders, the one with the
+  fewest rungs and bands in total wins. A tie goes to the least swinging of the hips from rung to
+  rung, and then to the most even jumps. So a rung with a band may be more open than the next.
+- Of two poses with the same shoulder torque, only the one with fewer bands is considered.
+- Bands in one pose share an anchor and a loop, and their pulls add up. Between two readings, the
+  pull follows a straight line.
+- A band that makes no pose by itself is named above the ladder, with the reason.
+- A file is refused if it has an unknown field, two bands whose names differ only in case or
+  spacing, or a curve whose pull falls. A reading is 1 to 1000 cm and 0 to 1000 kg.
