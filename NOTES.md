@@ -9,11 +9,14 @@
   for a planche from 120 cm above the bar. Options move both ends.
 - **Where does the ladder start?** At the tuck with no band, unless the member asks for another
   torque.
+- **Should the goal's knees be straight when the hips can't be?** The spec says "fully stretched".
+  Today the shins stay level in the goal too, so hips that stop at 20° give knees at 20°.
 
 ## Rules that must always hold
 1. Every pose that I'm shown balances, at the lean that's printed.
 2. No pose takes my shoulder, hip or knee outside the range that I entered.
 3. Each rung is harder on my shoulders than the one before, and the last is my goal, with no band.
+   If I can straighten both my hips and my knees, the goal has both straight.
 4. Every jump above my step is marked as a gap, and no other jump is.
 5. No pose needs more of a band than the crew owns.
 6. No band is stretched further than we measured it.

@@ -1,4 +1,5 @@
 // Tries every shape with every choice of bands, and makes a ladder of the poses that hold.
+import ./body { Ranges }
 import ./figure { Shape }
 import ./ladder { Rung, Step, is_ranked, rises_and_marks_gaps }
 import ./poses { AngleStep, Pose, Refusal, Torque, is_sound, legs_fit }
@@ -32,6 +33,11 @@ pub fn make(setup: Setup, request: Request) -> Plan {
     is_goal(setup, result.rungs[result.rungs.size - 1].pose.stance)
   }
 
+  // Nobody who can straighten their legs is given a goal with bent hips or knees.
+  claim if succeeds and can_straighten(setup.body.ranges) {
+    result.rungs[result.rungs.size - 1].pose.stance.shape == Shape { hip: 0, knee: 0 }
+  }
+
   goal_shape = poses.goal_shape(setup.body.ranges)
   goal = unassisted(setup, goal_shape) catch refusal { fail NoGoal { refusal } }
   shapes = poses.shapes(setup.body.ranges, request.angle_step)
@@ -46,11 +52,19 @@ pub fn make(setup: Setup, request: Request) -> Plan {
   }
 }
 
-// It uses no band, and the hips are as straight as their range allows.
+// It uses no band, the hips are as straight as their range allows, and the shins are as level as
+// the knees' range allows.
 spec fn is_goal(setup: Setup, stance: Stance) -> Bool {
-  hips = setup.body.ranges.hip
+  (hips, knees, shape) = (setup.body.ranges.hip, setup.body.ranges.knee, stance.shape)
   stance.counts.all(count => count == 0)
-    and every hip in hips.min_deg..=hips.max_deg { stance.shape.hip.abs() <= hip.abs() }
+    and every hip in hips.min_deg..=hips.max_deg { shape.hip.abs() <= hip.abs() }
+    and every knee in knees.min_deg..=knees.max_deg {
+      (shape.hip - shape.knee).abs() <= (shape.hip - knee).abs()
+    }
+}
+
+spec fn can_straighten(ranges: Ranges) -> Bool {
+  ranges.hip.min_deg <= 0 <= ranges.hip.max_deg and ranges.knee.min_deg <= 0 <= ranges.knee.max_deg
 }
 
 fn unassisted(setup: Setup, shape: Shape) -> Pose {

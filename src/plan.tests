@@ -1,3 +1,4 @@
+import ./body { JointRange }
 import ./figure { Hold }
 import ./samples
 
@@ -15,6 +16,18 @@ test "a ladder runs from the tuck to the full hold, both without a band" {
   expect stances.first() == Stance { shape: Shape { hip: 130, knee: 130 }, counts: [0, 0, 0] }
   expect stances.last() == Stance { shape: Shape { hip: 0, knee: 0 }, counts: [0, 0, 0] }
   expect plan.tuck_refusal is none
+}
+
+test "the goal's knees only bend if they can't straighten, or to level the shins" {
+  (hip_min, knee_min, goal) = each(
+    (-10, -5, Shape { hip: 0, knee: 0 }),
+    (0, 15, Shape { hip: 0, knee: 15 }),
+    (20, 0, Shape { hip: 20, knee: 20 }),
+  )
+  var setup = samples.setup(:front_lever)
+  setup.body.ranges.hip = JointRange { min_deg: hip_min, max_deg: 130 }
+  setup.body.ranges.knee = JointRange { min_deg: knee_min, max_deg: 140 }
+  expect make(setup, usual).rungs.last()?.pose.stance.shape == goal
 }
 
 // The torque is a constant plus 61.4 N·m × cos(hip), so each 15° from 120° to 45° adds over 10.
