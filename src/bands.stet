@@ -66,7 +66,7 @@ pub spec fn Stock.covers(self, counts: [Size]) -> Bool {
 }
 
 pub fn Stock.none_used(self) -> Counts {
-  claim @covers(result) and every count in result { count == 0 }
+  claim @covers(result) and result.sum() == 0 and every count in result { count == 0 }
 
   List.filled(@bands.size, 0)
 }
@@ -76,6 +76,7 @@ pub fn Stock.none_used(self) -> Counts {
 pub fn Stock.next_choice(self, edit counts: Counts, at_once: Size) -> Bool {
   proved require @covers(counts)
   claim @covers(counts)
+  claim if (old counts).sum() <= at_once { counts.sum() <= at_once }
 
   var in_use = counts.sum()
   for i, band in @bands {

@@ -28,6 +28,10 @@ pub fn make(setup: Setup, request: Request) -> Plan {
     every rung in result.rungs { is_sound(setup, rung.pose) }
   }
 
+  claim if succeeds {
+    every rung in result.rungs { rung.pose.stance.counts.sum() <= request.bands_at_once }
+  }
+
   claim if succeeds { rises_and_marks_gaps(result.rungs, request.step) }
   claim if succeeds {
     is_goal(setup, result.rungs[result.rungs.size - 1].pose.stance)
@@ -110,8 +114,10 @@ fn misfits(setup: Setup, shapes: [Shape]) -> List<Misfit> {
 // Returns a pose for each torque that can be had below the goal's, and then the goal.
 fn ranked_up_to(goal: Pose, setup: Setup, shapes: [Shape], bands_at_once: Size) -> List<Pose> {
   proved require is_sound(setup, goal), every shape in shapes { legs_fit(setup.body.ranges, shape) }
+  proved require goal.stance.counts.sum() <= bands_at_once
   claim is_ranked(result) and result.size > 0 and result[result.size - 1] == goal
   claim every pose in result { is_sound(setup, pose) }
+  claim every pose in result { pose.stance.counts.sum() <= bands_at_once }
 
   var ranked = List<Pose>(), counts = setup.stock.none_used()
   loop {

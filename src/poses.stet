@@ -57,6 +57,8 @@ pub spec fn is_sound(setup: Setup, pose: Pose) -> Bool {
   is_within(setup.body.ranges.shoulder, shoulder_flexion)
     and legs_fit(setup.body.ranges, pose.stance.shape)
     and setup.stock.covers(pose.stance.counts)
+    and pose.lean.units >= 0
+    and pose.torques.shoulder.units > 0
     and imbalance_mm(setup, pose.stance, pose.lean) <= tolerance_mm
     and not is_overstretched(setup, pose.stance, pose.lean)
 }
