@@ -4,6 +4,7 @@
 // arms are straight and the torso is level, so a shape and a lean fix the whole figure.
 import vectors { Vec2, vec2 }
 import ./body { Degrees, Segments }
+import ./rules
 
 pub type Point = Vec2<F64>
 
@@ -75,6 +76,8 @@ pub fn Figure.at(self, place: Loop) -> Point {
 }
 
 pub fn Figure.clears_bar(self) -> Bool {
+  claim result == rules.is_clear_of_bar(self)
+
   [(@shoulder, @hip), (@hip, @knee), (@knee, @ankle)].all(
     ((from, to)) => distance_to_bar(from, to) >= bar_clearance
   )

@@ -1,6 +1,8 @@
 // Turns a stance into a pose that the member can be shown, or says why there is none.
+import ./bands { Counts, Stock }
 import ./body { Degrees, JointRange, Ranges }
 import ./figure { Angle, Lean, Shape }
+import ./rules
 import ./statics { Setup, Stance, gravity }
 
 // In newton-meters. Torques are compared as they're printed, to one decimal place.
@@ -35,10 +37,12 @@ pub fn imbalance_mm(setup: Setup, stance: Stance, lean: Lean) -> F64 {
   1000.0 * moment.abs() / (setup.body.segments.total_kg() * gravity)
 }
 
-fn is_overstretched(setup: Setup, stance: Stance, lean: Lean) -> Bool {
-  length_cm = statics.assist(setup, stance.counts, setup.figure(stance.shape, F64(lean))).length_cm
-  any i in 0..stance.counts.size {
-    stance.counts[i] > 0 and length_cm > setup.stock.bands[i].longest_cm()
+fn is_overstretched(stock: Stock, counts: Counts, length_cm: F64) -> Bool {
+  proved require stock.covers(counts)
+  claim result or rules.is_within_readings(stock, counts, length_cm)
+
+  any i in 0..counts.size {
+    counts[i] > 0 and not (length_cm <= stock.bands[i].longest_cm())
   }
 }
 
@@ -54,13 +58,19 @@ pub spec fn legs_fit(ranges: Ranges, shape: Shape) -> Bool {
 pub spec fn is_sound(setup: Setup, pose: Pose) -> Bool {
   arm_to_torso = 900 - pose.lean.units
   shoulder_flexion = if setup.hold == :back_lever { -arm_to_torso } else { arm_to_torso }
+  joints = rules.joints(setup, pose.stance.shape, F64(pose.lean))
   is_within(setup.body.ranges.shoulder, shoulder_flexion)
     and legs_fit(setup.body.ranges, pose.stance.shape)
     and setup.stock.covers(pose.stance.counts)
     and pose.lean.units >= 0
     and pose.torques.shoulder.units > 0
     and imbalance_mm(setup, pose.stance, pose.lean) <= tolerance_mm
-    and not is_overstretched(setup, pose.stance, pose.lean)
+    and rules.is_clear_of_bar(joints)
+    and rules.is_within_readings(
+      setup.stock,
+      pose.stance.counts,
+      rules.band_length_cm(setup, joints),
+    )
 }
 
 // The shins stay level as far as the knees allow, which is easy to check without a protractor.
@@ -102,16 +112,18 @@ pub fn solve(setup: Setup, stance: Stance) -> Pose {
 
 // Judges the lean after it's been rounded, since that's the one that the member will try.
 fn refusal(setup: Setup, stance: Stance, lean: Lean) -> Refusal? {
+  proved require setup.stock.covers(stance.counts)
+
   if not (imbalance_mm(setup, stance, lean) <= tolerance_mm) { return :unbalanced }
   if lean < 0 { return :leans_back }
   range = setup.body.ranges.shoulder
   flexion = setup.hold.shoulder_angle(lean)
   if not (Angle(range.min_deg) <= flexion <= Angle(range.max_deg)) { return :shoulder_range }
-  if is_overstretched(setup, stance, lean) { return :overstretched }
 
   drawn = setup.figure(stance.shape, F64(lean))
-  if not drawn.clears_bar() { return :hits_bar }
   assist = statics.assist(setup, stance.counts, drawn)
+  if is_overstretched(setup.stock, stance.counts, assist.length_cm) { return :overstretched }
+  if not drawn.clears_bar() { return :hits_bar }
   if stance.counts.any(count => count > 0) and assist.relief <= 0.0 { return :no_help }
   is_lifted_off = assist.force.y >= setup.body.segments.total_kg() * gravity
   if is_lifted_off or torques(setup, stance, lean).shoulder <= 0 { return :no_effort }

@@ -6,6 +6,7 @@ import vectors { vec2 }
 import ./bands { Counts, Stock }
 import ./body { Body, Segment }
 import ./figure { Figure, Hold, Lean, Loop, Point, Shape, bar }
+import ./rules
 
 pub const gravity = 9.80665
 
@@ -42,10 +43,14 @@ fn weight(segment: Segment, center: Point) -> Load {
 }
 
 pub fn Setup.figure(self, shape: Shape, lean_degrees: F64) -> Figure {
+  claim identical(result, rules.joints(self, shape, lean_degrees))
+
   Figure(@body.segments, @hold, shape, lean_degrees)
 }
 
 pub fn assist(setup: Setup, counts: Counts, figure: Figure) -> Assist {
+  claim identical(result.length_cm, rules.band_length_cm(setup, figure))
+
   looped = figure.at(setup.rig.loop_at)
   span = setup.rig.anchor - looped
   length_cm = span.length() * 100.0
