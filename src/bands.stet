@@ -1,6 +1,7 @@
 // The crew's elastic bands, and the ways to choose some of them.
 import json { Json }
 import unicode
+import ./rules
 
 pub type StretchCm = F64 where 1.0 <= it <= 1000.0, "must be 1 to 1000"
 pub type PullKg = F64 where 0.0 <= it <= 1000.0, "must be 0 to 1000"
@@ -43,6 +44,8 @@ pub fn Band.longest_cm(self) -> F64 { @curve[@curve.size - 1].length_cm }
 // Joins the readings with straight lines. Past the last one the pull stays level, which only serves
 // to keep the search for a lean continuous, since a pose that stretches a band so far is refused.
 pub fn Band.pull_kg(self, length_cm: F64) -> F64 {
+  claim identical(result, rules.curve_kg(@curve, length_cm))
+
   after = @curve.partition_point(reading => reading.length_cm < length_cm)
   if after == 0 { return 0.0 }
   low = @curve[after - 1]
@@ -53,8 +56,12 @@ pub fn Band.pull_kg(self, length_cm: F64) -> F64 {
 
 // Bands that are used together hang side by side, so their pulls add up.
 pub fn Stock.pull_kg(self, counts: Counts, length_cm: F64) -> F64 {
+  claim identical(result, rules.pull_kg(self, counts, counts.size, length_cm))
+
   var total = 0.0
   for i, count in counts {
+    invariant identical(total, rules.pull_kg(self, counts, i, length_cm))
+
     if count > 0 { total += F64(count) * @bands[i].pull_kg(length_cm) }
   }
 

@@ -29,10 +29,10 @@ pub table Refusal | reason: Str {
   no_effort       | "the shoulders would have nothing to hold"
 }
 
-pub const tolerance_mm = 2.0
+const tolerance_mm = 2.0
 
 // How far the body's weight would have to move, to cancel the moment that's left about the bar.
-pub fn imbalance_mm(setup: Setup, stance: Stance, lean: Lean) -> F64 {
+fn imbalance_mm(setup: Setup, stance: Stance, lean: Lean) -> F64 {
   moment = statics.moments(setup, stance, F64(lean)).bar
   1000.0 * moment.abs() / (setup.body.segments.total_kg() * gravity)
 }
@@ -64,7 +64,7 @@ pub spec fn is_sound(setup: Setup, pose: Pose) -> Bool {
     and setup.stock.covers(pose.stance.counts)
     and pose.lean.units >= 0
     and pose.torques.shoulder.units > 0
-    and imbalance_mm(setup, pose.stance, pose.lean) <= tolerance_mm
+    and rules.is_balanced(setup, pose.stance.counts, joints)
     and rules.is_clear_of_bar(joints)
     and rules.is_within_readings(
       setup.stock,

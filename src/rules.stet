@@ -4,7 +4,7 @@
 // a rule and its check. Floats round at each step, so sums go in the same order as the solver's.
 // Whether the formulas are good physics is tested by model.tests, which uses other ones.
 import vectors { vec2 }
-import ./bands { Stock }
+import ./bands { Reading, Stock }
 import ./body { Segment }
 import ./figure { Figure, Point, Shape }
 import ./statics { Setup, Stance }
@@ -63,4 +63,58 @@ pub spec fn is_within_readings(stock: Stock, counts: [Size], length_cm: F64) -> 
   counts.size == stock.bands.size and every i, band in stock.bands {
     counts[i] == 0 or any reading in band.curve { length_cm <= reading.length_cm }
   }
+}
+
+// A slack band pulls nothing, and between two readings the pull follows a straight line.
+pub spec fn curve_kg(curve: [Reading], length_cm: F64) -> F64 {
+  opaque
+  passed = curve.find_where(reading => not (reading.length_cm < length_cm)) else curve.size
+  if passed == 0 { return 0.0 }
+  if passed == curve.size { return curve[passed - 1].pull_kg }
+  (shorter, longer) = (curve[passed - 1], curve[passed])
+  share = (length_cm - shorter.length_cm) / (longer.length_cm - shorter.length_cm)
+  shorter.pull_kg + share * (longer.pull_kg - shorter.pull_kg)
+}
+
+// What the bands in use pull together, of the first few kinds in the stock.
+pub spec fn pull_kg(stock: Stock, counts: [Size], kinds: Int, length_cm: F64) -> F64 {
+  if kinds <= 0 { return 0.0 }
+  others = pull_kg(stock, counts, kinds - 1, length_cm)
+  count = counts.get(kinds - 1) else return others
+  band = stock.bands.get(kinds - 1) else return others
+  if count == 0 { others } else { others + F64(count) * curve_kg(band.curve, length_cm) }
+}
+
+const newtons_per_kg = 9.80665
+
+// In newtons, from the loop toward the anchor.
+pub spec fn band_force(setup: Setup, counts: [Size], body: Figure) -> Point {
+  opaque
+  kg = pull_kg(setup.stock, counts, counts.size, band_length_cm(setup, body))
+  (setup.rig.anchor - looped_joint(setup, body)).normalize_or_zero() * (kg * newtons_per_kg)
+}
+
+spec fn weight_moment(segment: Segment, center: Point) -> F64 {
+  center.cross(vec2(0.0, -segment.mass_kg * newtons_per_kg))
+}
+
+pub spec fn moment_about_bar(setup: Setup, counts: [Size], body: Figure) -> F64 {
+  opaque
+  parts = setup.body.segments
+  weight_moment(parts.shin, body.knee.mix(body.ankle, 0.606)) * 2.0
+    + weight_moment(parts.thigh, body.hip.mix(body.knee, 0.433)) * 2.0
+    + weight_moment(parts.torso, body.shoulder.mix(body.hip, 0.5))
+    + weight_moment(parts.head, body.shoulder.mix(body.crown, 0.6))
+    + looped_joint(setup, body).cross(band_force(setup, counts, body))
+    + weight_moment(parts.upper_arm, body.shoulder.mix(body.elbow, 0.436)) * 2.0
+    + weight_moment(parts.forearm, body.elbow.mix(origin, 0.53)) * 2.0
+}
+
+// Moving the body's weight 2 mm would cancel the moment that's left about the bar.
+pub spec fn is_balanced(setup: Setup, counts: [Size], body: Figure) -> Bool {
+  parts = setup.body.segments
+  limbs_kg =
+    parts.upper_arm.mass_kg + parts.forearm.mass_kg + parts.thigh.mass_kg + parts.shin.mass_kg
+  newtons = (parts.head.mass_kg + parts.torso.mass_kg + 2.0 * limbs_kg) * newtons_per_kg
+  1000.0 * moment_about_bar(setup, counts, body).abs() / newtons <= 2.0
 }

@@ -50,6 +50,7 @@ pub fn Setup.figure(self, shape: Shape, lean_degrees: F64) -> Figure {
 
 pub fn assist(setup: Setup, counts: Counts, figure: Figure) -> Assist {
   claim identical(result.length_cm, rules.band_length_cm(setup, figure))
+  claim identical(result.force, rules.band_force(setup, counts, figure))
 
   looped = figure.at(setup.rig.loop_at)
   span = setup.rig.anchor - looped
@@ -60,6 +61,9 @@ pub fn assist(setup: Setup, counts: Counts, figure: Figure) -> Assist {
 }
 
 pub fn moments(setup: Setup, stance: Stance, lean_degrees: F64) -> Moments {
+  spec joints = rules.joints(setup, stance.shape, lean_degrees)
+  claim identical(result.bar, rules.moment_about_bar(setup, stance.counts, joints))
+
   segments = setup.body.segments
   figure = setup.figure(stance.shape, lean_degrees)
   band = Load.at(figure.at(setup.rig.loop_at), assist(setup, stance.counts, figure).force)
