@@ -1,4 +1,6 @@
 // The crew's elastic bands, and the ways to choose some of them.
+part proofs/bands
+
 import json { Json }
 import unicode
 import ./rules
@@ -78,17 +80,64 @@ pub fn Stock.none_used(self) -> Counts {
   List.filled(@bands.size, 0)
 }
 
+pub spec fn Stock.allows(self, counts: [Size], at_once: Int) -> Bool {
+  @covers(counts) and counts.sum() <= at_once
+}
+
+// The order of an odometer, whose first wheel turns fastest.
+pub spec fn comes_before(early: [Size], late: [Size]) -> Bool {
+  early.size == late.size and any i in 0..early.size { is_ahead_at(early, late, i) }
+}
+
+spec fn is_ahead_at(early: [Size], late: [Size], wheel: Int) -> Bool {
+  0 <= wheel < early.size
+    and early.size == late.size
+    and early[wheel] < late[wheel]
+    and every i in wheel + 1..early.size { early[i] == late[i] }
+}
+
 // Moves on to the next choice of at most `at_once` bands, as an odometer does. Starting from
 // `none_used`, it visits each choice once, and then returns false.
 pub fn Stock.next_choice(self, edit counts: Counts, at_once: Size) -> Bool {
   proved require @covers(counts)
   claim @covers(counts)
   claim if (old counts).sum() <= at_once { counts.sum() <= at_once }
+  claim every other: Counts {
+    if @allows(other, at_once) and comes_before(old counts, other) {
+      result and (counts == other or comes_before(counts, other))
+    }
+  }
 
+  spec before = counts
   var in_use = counts.sum()
   for i, band in @bands {
+    invariant counts.size == before.size
+    invariant every j in 0..i { counts[j] == 0 }
+    invariant every j in i..counts.size { counts[j] == before[j] }
+    invariant in_use == counts.sum()
+    invariant in_use == before[i..].sum()
+    invariant every other: Counts {
+      every wheel in 0..i {
+        not (@allows(other, at_once) and is_ahead_at(before, other, wheel))
+      }
+    }
+
+    prove every other: Counts {
+      if is_ahead_at(before, other, i) { in_use < other.sum() }
+    } by {
+      ahead_uses_more(before, other, i)
+    }
+
     if counts[i] < band.owned and in_use < at_once {
       counts[i] += 1
+      prove every other: Counts {
+        every wheel in i..counts.size {
+          if is_ahead_at(before, other, wheel) { counts == other or comes_before(counts, other) }
+        }
+      } by {
+        turn_skips_nothing(before, counts, i, other, wheel)
+      }
+
       return true
     }
 

@@ -1,4 +1,5 @@
 // Tries every shape with every choice of bands, and makes a ladder of the poses that hold.
+import ./bands { Counts, comes_before }
 import ./body { Ranges }
 import ./figure { Shape }
 import ./ladder { Rung, Step, is_ranked, rises_and_marks_gaps }
@@ -42,6 +43,15 @@ pub fn make(setup: Setup, request: Request) -> Plan {
     result.rungs[result.rungs.size - 1].pose.stance.shape == Shape { hip: 0, knee: 0 }
   }
 
+  // Nobody is left with a gap that some shape and choice of bands would have narrowed.
+  claim if succeeds {
+    every stance: Stance {
+      if is_allowed(setup, request, stance) and poses.solve(setup, stance) returns pose {
+        not narrows_a_gap(pose.effort(), result.rungs)
+      }
+    }
+  }
+
   goal_shape = poses.goal_shape(setup.body.ranges)
   goal = unassisted(setup, goal_shape) catch refusal { fail NoGoal { refusal } }
   shapes = poses.shapes(setup.body.ranges, request.angle_step)
@@ -69,6 +79,17 @@ spec fn is_goal(setup: Setup, stance: Stance) -> Bool {
 
 spec fn can_straighten(ranges: Ranges) -> Bool {
   ranges.hip.min_deg <= 0 <= ranges.hip.max_deg and ranges.knee.min_deg <= 0 <= ranges.knee.max_deg
+}
+
+spec fn is_allowed(setup: Setup, request: Request, stance: Stance) -> Bool {
+  poses.is_offered(setup.body.ranges, request.angle_step, stance.shape)
+    and setup.stock.allows(stance.counts, request.bands_at_once)
+}
+
+spec fn narrows_a_gap(effort: Torque, rungs: [Rung]) -> Bool {
+  any i in 1..rungs.size {
+    rungs[i].is_gap and rungs[i - 1].pose.effort() < effort < rungs[i].pose.effort()
+  }
 }
 
 fn unassisted(setup: Setup, shape: Shape) -> Pose {
@@ -118,10 +139,32 @@ fn ranked_up_to(goal: Pose, setup: Setup, shapes: [Shape], bands_at_once: Size) 
   claim is_ranked(result) and result.size > 0 and result[result.size - 1] == goal
   claim every pose in result { is_sound(setup, pose) }
   claim every pose in result { pose.stance.counts.sum() <= bands_at_once }
+  claim every stance: Stance {
+    not is_left_out(stance, result, goal, setup, shapes, bands_at_once)
+  }
 
   var ranked = List<Pose>(), counts = setup.stock.none_used()
+  prove every other: Counts {
+    if setup.stock.covers(other) { counts == other or comes_before(counts, other) }
+  } by {
+    bands.fewer_comes_first(counts, other)
+  }
+
   loop {
-    for shape in shapes {
+    invariant every stance: Stance {
+      if is_left_out(stance, ranked, goal, setup, shapes, bands_at_once) {
+        counts == stance.counts or comes_before(counts, stance.counts)
+      }
+    }
+
+    for at, shape in shapes {
+      invariant every stance: Stance {
+        if is_left_out(stance, ranked, goal, setup, shapes, bands_at_once) {
+          (counts == stance.counts and shapes[at..].has(stance.shape))
+            or comes_before(counts, stance.counts)
+        }
+      }
+
       // Many stances can't be held, and they just aren't on offer.
       pose = poses.solve(setup, Stance { shape, counts: copy counts }) catch _ { continue }
       if pose.effort() < goal.effort() { offer(edit ranked, pose) }
@@ -134,11 +177,36 @@ fn ranked_up_to(goal: Pose, setup: Setup, shapes: [Shape], bands_at_once: Size) 
   ranked
 }
 
+// The stance makes a pose that's easier than the goal, and no ranked pose has its torque.
+spec fn is_left_out(
+  stance: Stance,
+  ranked: [Pose],
+  goal: Pose,
+  setup: Setup,
+  shapes: [Shape],
+  bands_at_once: Size,
+) -> Bool {
+  shapes.has(stance.shape)
+    and legs_fit(setup.body.ranges, stance.shape)
+    and setup.stock.allows(stance.counts, bands_at_once)
+    and poses.solve(setup, stance) returns pose
+    and pose.effort() < goal.effort()
+    and not has_effort(ranked, pose.effort())
+}
+
+spec fn has_effort(ranked: [Pose], effort: Torque) -> Bool {
+  any pose in ranked { pose.effort() == effort }
+}
+
 // Of two poses with the same torque, this keeps the one with fewer bands, or else the earlier.
 fn offer(edit ranked: List<Pose>, take pose: Pose) {
   proved require is_ranked(ranked)
   claim is_ranked(ranked)
   claim every kept in ranked { kept == old pose or (old ranked).has(kept) }
+  claim has_effort(ranked, (old pose).effort())
+  claim every effort: Torque {
+    if has_effort(old ranked, effort) { has_effort(ranked, effort) }
+  }
 
   at = ranked.partition_point(other => other.effort() < pose.effort())
   if at == ranked.size or ranked[at].effort() > pose.effort() {

@@ -82,14 +82,27 @@ pub fn goal_shape(ranges: Ranges) -> Shape {
   shape_at(ranges, ranges.hip.nearest(0))
 }
 
+// The tuck, the goal, or a round hip angle between them, with the shins as level as they go.
+pub spec fn is_offered(ranges: Ranges, step: AngleStep, shape: Shape) -> Bool {
+  hip = shape.hip
+  legs_fit(ranges, shape)
+    and (hip == ranges.hip.max_deg or (hip >= 0 and (hip == ranges.hip.min_deg or hip % step == 0)))
+    and shape.knee == max(ranges.knee.min_deg, min(hip, ranges.knee.max_deg))
+}
+
 // Returns the shapes from the tightest tuck to the goal. Those between have round hip angles.
 pub fn shapes(ranges: Ranges, step: AngleStep) -> List<Shape> {
   claim every shape in result { legs_fit(ranges, shape) }
+  claim every shape: Shape { result.has(shape) == is_offered(ranges, step, shape) }
 
   tuck = ranges.hip.max_deg
   goal = goal_shape(ranges).hip
   var found = List<Shape>()
-  for hip in reverse goal..=tuck {
+  for hip in reverse goal..tuck + 1 {
+    invariant every shape: Shape {
+      found.has(shape) == (shape.hip >= hip and is_offered(ranges, step, shape))
+    }
+
     if hip == tuck or hip == goal or hip % step == 0 { found.push(shape_at(ranges, hip)) }
   }
 
