@@ -30,7 +30,7 @@ pub fn make(setup: Setup, request: Request) -> Plan {
   }
 
   claim if succeeds {
-    every rung in result.rungs { rung.pose.stance.counts.sum() <= request.bands_at_once }
+    every rung in result.rungs { is_allowed(setup, request, rung.pose.stance) }
   }
 
   claim if succeeds { rises_and_marks_gaps(result.rungs, request.step) }
@@ -52,7 +52,34 @@ pub fn make(setup: Setup, request: Request) -> Plan {
     }
   }
 
+  // The ladder starts as near to the requested torque as it can, and above it only if it has to.
+  claim if succeeds and request.start is some(wanted) {
+    (bottom, top) = (result.rungs[0].pose, result.rungs[result.rungs.size - 1].pose)
+    every stance: Stance {
+      if is_allowed(setup, request, stance) and poses.solve(setup, stance) returns pose {
+        not (bottom.effort() < pose.effort() <= min(wanted, top.effort()))
+          and (bottom.effort() <= wanted or bottom.effort() <= pose.effort())
+      }
+    }
+  }
+
+  // Nobody whose goal can be held is refused a ladder.
+  claim every stance: Stance {
+    if is_allowed(setup, request, stance)
+        and is_goal(setup, stance)
+        and poses.solve(setup, stance) returns _ {
+      succeeds
+    }
+  }
+
   goal_shape = poses.goal_shape(setup.body.ranges)
+  prove every stance: Stance {
+    if is_allowed(setup, request, stance) and is_goal(setup, stance) {
+      stance.shape.hip.abs() <= goal_shape.hip.abs()
+        and identical(stance, Stance { shape: goal_shape, counts: setup.stock.none_used() })
+    }
+  }
+
   goal = unassisted(setup, goal_shape) catch refusal { fail NoGoal { refusal } }
   shapes = poses.shapes(setup.body.ranges, request.angle_step)
   ranked = ranked_up_to(goal, setup, shapes, request.bands_at_once)
@@ -135,10 +162,13 @@ fn misfits(setup: Setup, shapes: [Shape]) -> List<Misfit> {
 // Returns a pose for each torque that can be had below the goal's, and then the goal.
 fn ranked_up_to(goal: Pose, setup: Setup, shapes: [Shape], bands_at_once: Size) -> List<Pose> {
   proved require is_sound(setup, goal), every shape in shapes { legs_fit(setup.body.ranges, shape) }
-  proved require goal.stance.counts.sum() <= bands_at_once
+  proved require shapes.has(goal.stance.shape), goal.stance.counts.sum() <= bands_at_once
   claim is_ranked(result) and result.size > 0 and result[result.size - 1] == goal
   claim every pose in result { is_sound(setup, pose) }
-  claim every pose in result { pose.stance.counts.sum() <= bands_at_once }
+  claim every pose in result {
+    shapes.has(pose.stance.shape) and pose.stance.counts.sum() <= bands_at_once
+  }
+
   claim every stance: Stance {
     not is_left_out(stance, result, goal, setup, shapes, bands_at_once)
   }
