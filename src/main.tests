@@ -1,6 +1,7 @@
 // These tests run the real main on a simulated machine.
 import server/scenarios { CommandResult, run_command, write_file }
 import ./model { Case }
+import ./printed
 import ./samples
 
 fn with_tool(scene: fn()) {
@@ -93,6 +94,6 @@ test "every printed rung keeps the rules, by a separate model" (sample: Case) wi
       expect outcome.exit_code == (if has_goal { 0 } else { 1 })
     }
 
-    if outcome.exit_code != 1 { sample.check_table(outcome.stdout) }
+    if outcome.exit_code != 1 { sample.check_rungs(printed.table_rungs(outcome.stdout)) }
   })
 }

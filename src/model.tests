@@ -1,14 +1,29 @@
-// Checks a printed table against the spec's rules, with a second account of the physics that shares
-// no code with the program's. It uses virtual work: the torque at a joint is the energy that's
-// released, per radian, when everything beyond that joint turns a little.
+// Checks a printed ladder against the spec's rules, with a second account of the physics that
+// shares no code with the program's. It uses virtual work: the torque at a joint is the energy
+// that's released, per radian, when everything beyond that joint turns a little.
+import vectors { Vec2, vec2 }
+import ./printed { Rung }
 
 type Cm = Int where 30 <= it <= 50
 type Kg = Int where 1 <= it <= 9
 type Owned = Int where 0 <= it <= 2
 type Offset = Int where -50 <= it <= 130
 type Bend = Int where 60 <= it <= 150
-type Stiffness = Int where 0 <= it <= 30
+type KneeBend = Int where 30 <= it <= 150
+type LeastBend = Int where -20 <= it <= 30
+type Stiffness = Int where -30 <= it <= 30
 type StepSize = Int where 1 <= it <= 30
+type Start = Int where 0 <= it <= 300
+type AngleStep = Int where 1 <= it <= 180
+type MaxBands = Int where 0 <= it <= 4
+type ExtraCm = Int where 1 <= it <= 200
+type ExtraKg = Int where 0 <= it <= 20
+
+// Each reading after the first, by how much it adds to the one before.
+type Gains = List<(ExtraCm, ExtraKg)> where 1 <= it.size <= 4
+data Band { owned: Owned, taut_cm: Cm, gains: Gains }
+
+const band_names: List<Text> = ["blue", "green"]
 
 table Hold    | option: Str   | arm_side: F64 | chest_side: F64 {
   front_lever | "front-lever" | -1.0          | 1.0
@@ -27,16 +42,22 @@ table Loop | link: Int {
 pub type Case {
   cm: [Cm; 5],
   kg: [Kg; 5],
+  head_cm: Cm,
+  head_kg: Kg,
+  hip_min: LeastBend,
   hip_max: Bend,
-  knee_max: Bend,
-  leg_min: Stiffness,
+  knee_min: LeastBend,
+  knee_max: KneeBend,
   shoulder_stiffness: Stiffness,
-  owned: [Owned; 2],
+  bands: [Band; 2],
   hold: Hold,
   loop_at: Loop,
   anchor_up: Offset,
   anchor_ahead: Offset,
   step: StepSize,
+  from: Start?,
+  angle_step: AngleStep,
+  max_bands: MaxBands,
 }
 
 fn Case.segment(self, link: Int) -> Text {
@@ -47,122 +68,206 @@ pub fn Case.member_json(self) -> Text {
   """
     \{"segments": \{
       "forearm": {@segment(0)}, "upper_arm": {@segment(1)}, "torso": {@segment(2)},
-      "thigh": {@segment(3)}, "shin": {@segment(4)}, "head": \{"length_cm": 30, "mass_kg": 5}
+      "thigh": {@segment(3)}, "shin": {@segment(4)},
+      "head": \{"length_cm": {@head_cm}, "mass_kg": {@head_kg}}
     }, "ranges": \{
       "shoulder": \{"min_deg": {@shoulder_stiffness - 90}, "max_deg": {90 - @shoulder_stiffness}},
-      "hip": \{"min_deg": {@leg_min}, "max_deg": {@hip_max}},
-      "knee": \{"min_deg": {@leg_min / 2}, "max_deg": {@knee_max}}
+      "hip": \{"min_deg": {@hip_min}, "max_deg": {@hip_max}},
+      "knee": \{"min_deg": {@knee_min}, "max_deg": {@knee_max}}
     }}
     """
 }
 
-// Both go taut at 30 cm. Then "light" gains 0.05 kg a centimeter, and "heavy" gains 0.2.
+fn Band.json(self, name: Str) -> Text {
+  var cm: Int = @taut_cm, kg = 0
+  var curve = "\{\"length_cm\": {cm}, \"pull_kg\": 0}"
+  for (extra_cm, extra_kg) in @gains {
+    cm += extra_cm
+    kg += extra_kg
+    curve += ", \{\"length_cm\": {cm}, \"pull_kg\": {kg}}"
+  }
+
+  "\{\"name\": \"{name}\", \"owned\": {@owned}, \"curve\": [{curve}]}"
+}
+
 pub fn Case.bands_json(self) -> Text {
-  taut = `{"length_cm": 30, "pull_kg": 0}`
-  """
-    \{"bands": [
-      \{"name": "light", "owned": {@owned[0]}, "curve": [{taut}, \{"length_cm": 230, "pull_kg": 10}]},
-      \{"name": "heavy", "owned": {@owned[1]}, "curve": [{taut}, \{"length_cm": 110, "pull_kg": 16}]}
-    ]}
-    """
+  "\{\"bands\": [{@bands[0].json(band_names[0])}, {@bands[1].json(band_names[1])}]}"
 }
 
 pub fn Case.options(self) -> Text {
-  "--hold {@hold.option} --loop {@loop_at.name} --step {@step} --from 0 --max-bands 3 "
-    + "--anchor-up {@anchor_up} --anchor-ahead {@anchor_ahead} --angle-step 30"
+  start = if @from is some(torque) { "--from {torque}" } else { "" }
+  "--hold {@hold.option} --loop {@loop_at.name} --step {@step} --max-bands {@max_bands} "
+    + "--anchor-up {@anchor_up} --anchor-ahead {@anchor_ahead} --angle-step {@angle_step} {start}"
 }
 
-data Row { hip: F64, knee: F64, lean: F64, light: Int, heavy: Int }
+data Pose { hip: Int, knee: Int, lean: F64, used: [Int; 2] }
 
-// Returns the energy in joules and the band's length in centimeters, after the links from `first`
-// on have turned counterclockwise.
-fn Case.energy(self, row: Row, first: Int, turn: F64) -> (F64, F64) {
-  arm = @hold.arm_side * (90.0 - row.lean)
-  thigh = 180.0 - @hold.chest_side * row.hip
-  headings = [arm, arm, 180.0, thigh, thigh + @hold.chest_side * row.knee]
-  centers = [0.47, 0.564, 0.5, 0.433, 0.606]
-  var x = 0.0, y = 0.0, kg_meters = 0.0, band = 0.0
+// In centimeters from the bar, toward the head and upward.
+type Place = Vec2<F64>
+
+// The far end of each link, after those from `first` on have turned counterclockwise.
+fn Case.link_ends(self, pose: Pose, first: Int = 0, turn: F64 = 0.0) -> [Place; 5] {
+  arm = @hold.arm_side * (90.0 - pose.lean)
+  thigh = 180.0 - @hold.chest_side * F64(pose.hip)
+  headings = [arm, arm, 180.0, thigh, thigh + @hold.chest_side * F64(pose.knee)]
+  var ends = [vec2(0.0, 0.0); 5], end = vec2(0.0, 0.0)
   for link in 0..5 {
     heading = headings[link].to_radians() + (if link >= first { turn } else { 0.0 })
-    rise = F64(@cm[link]) / 100.0 * heading.sin()
-    kg_meters += F64(@kg[link] * (if link == 2 { 6 } else { 2 })) * (y + centers[link] * rise)
-    if link == 2 { kg_meters += 5.0 * (y - 0.18 * heading.sin()) }  // the head
-    x += F64(@cm[link]) / 100.0 * heading.cos()
-    y += rise
-    if link == @loop_at.link {
-      band = (100.0 * x - F64(@anchor_ahead)).hypot(100.0 * y - F64(@anchor_up))
+    end += vec2(heading.cos(), heading.sin()) * F64(@cm[link])
+    ends[link] = end
+  }
+
+  ends
+}
+
+fn Case.anchor(self) -> Place { vec2(F64(@anchor_ahead), F64(@anchor_up)) }
+
+fn Case.band_cm(self, ends: [Place; 5]) -> F64 { (@anchor() - ends[@loop_at.link]).length() }
+
+fn Case.pull_kg(self, pose: Pose) -> F64 {
+  length = @band_cm(@link_ends(pose))
+  var kg = 0.0
+  for kind, band in @bands {
+    var stretch = length - F64(band.taut_cm)
+    for (extra_cm, extra_kg) in band.gains {
+      kg += F64(pose.used[kind] * extra_kg) * (stretch / F64(extra_cm)).clamp(0.0, 1.0)
+      stretch -= F64(extra_cm)
     }
   }
 
-  kg_per_cm = 0.05 * F64(row.light) + 0.2 * F64(row.heavy)
-  kg_meters += 0.5 * kg_per_cm * max(band - 30.0, 0.0).powi(2) / 100.0
-  (9.80665 * kg_meters, band)
+  kg
 }
 
-fn Case.torque(self, row: Row, link: Int) -> F64 {
-  (@energy(row, link, -1e-6).0 - @energy(row, link, 1e-6).0) / 2e-6
-}
+fn Case.body_kg(self) -> F64 { F64(@head_kg + 2 * @kg.sum() + 4 * @kg[2]) }
 
-fn number(word: Str) -> F64 { word.to_float() else panic("the cell holds a number") }
-
-fn used(words: [Str], name: Str) -> Int {
-  words.sum(word => if word.strip_suffix("×{name}") is some(count) {
-    tenths(count) / 10
-  } else {
-    0
-  })
-}
-
-fn tenths(word: Str) -> Int {
-  (number(word) * 10.0).round().to_int() else panic("it's finite")
-}
-
-pub fn Case.check_table(self, printed: Str) {
-  lines = printed.lines()
-    .filter(line => line.words().first()?.to_int() is not none and not line.contains("rung"))
-  expect lines.size > 0
-  weight = 9.80665 * F64(5 + 2 * @kg.sum() + 4 * @kg[2])
-  var previous: Int? = none
-  for at, line in lines {
-    words = line.words().filter(word => word != "GAP")
-    row = Row {
-      hip: number(words[1]),
-      knee: number(words[2]),
-      lean: number(words[3]),
-      light: used(words, "light"),
-      heavy: used(words, "heavy"),
-    }
-
-    expect @torque(row, 0).abs() / weight <= 0.002
-    for (link, column) in [(1, 6), (2, 4), (3, 7), (4, 8)] {
-      expect @torque(row, link).is_near(number(words[column]), 0.0501)
-    }
-
-    expect F64(@leg_min) <= row.hip <= F64(@hip_max)
-    expect F64(@leg_min / 2) <= row.knee <= F64(@knee_max)
-    expect row.lean >= F64(@shoulder_stiffness)
-    expect row.light <= @owned[0] and row.heavy <= @owned[1] and row.light + row.heavy <= 3
-    if row.heavy > 0 { expect @energy(row, 0, 0.0).1 <= 110.000001 }
-    if row.light > 0 { expect @energy(row, 0, 0.0).1 <= 230.000001 }
-
-    shoulder = tenths(words[4])
-    if previous is some(before) {
-      expect shoulder > before and tenths(words[5]) == shoulder - before
-    }
-
-    expect line.contains("GAP") == (shoulder - (previous else shoulder) > 10 * @step)
-    if at == lines.size - 1 { expect row.hip == F64(@leg_min) and words[9] == "none" }
-    previous = shoulder
+// The body's potential energy, in kilogram-centimeters.
+fn Case.energy(self, ends: [Place; 5]) -> F64 {
+  centers = [0.47, 0.564, 0.5, 0.433, 0.606]
+  head_rise = 0.6 * F64(@head_cm) * (ends[1].y - ends[2].y) / F64(@cm[2])
+  var total = F64(@head_kg) * (ends[1].y + head_rise), y = 0.0
+  for link, end in ends {
+    total += F64(@kg[link] * (if link == 2 { 6 } else { 2 })) * (y + centers[link] * (end.y - y))
+    y = end.y
   }
+
+  total
+}
+
+// In newton-meters, at the near end of the link.
+fn Case.torque(self, pose: Pose, link: Int) -> F64 {
+  (before, after) = (@link_ends(pose, link, -1e-6), @link_ends(pose, link, 1e-6))
+  band_work = @pull_kg(pose) * (@band_cm(before) - @band_cm(after))
+  0.0980665 * (@energy(before) - @energy(after) + band_work) / 2e-6
+}
+
+// The distance to an end of the line, or else the height of the triangle that the three make.
+fn distance_to_line(place: Place, from: Place, to: Place) -> F64 {
+  if (place - from).dot(to - from) <= 0.0 { return (place - from).length() }
+  if (place - to).dot(from - to) <= 0.0 { return (place - to).length() }
+  (from - place).cross(to - place).abs() / (to - from).length()
+}
+
+// The model and the program round differently, by less than this in any unit that's used here.
+const rounding = 1e-6
+
+// Names a rule that the pose breaks, after each limit has been eased by `slack`.
+fn Case.broken_rule(self, pose: Pose, slack: F64) -> Text? {
+  ends = @link_ends(pose)
+  if 1000.0 * @torque(pose, 0).abs() / (9.80665 * @body_kg()) > 2.0 + slack { return "balance" }
+  if pose.lean < F64(max(@shoulder_stiffness, 0)) { return "least lean" }
+  for link in 2..5 {
+    if distance_to_line(vec2(0.0, 0.0), ends[link - 1], ends[link]) < 5.0 - slack {
+      return "clearance"
+    }
+  }
+
+  for kind, band in @bands {
+    longest = F64(band.taut_cm + band.gains.sum(gain => gain.0))
+    if pose.used[kind] > 0 and @band_cm(ends) > longest + slack { return "stretch" }
+  }
+
+  if @torque(pose, 2) < 0.05 - slack { return "some effort" }
+  if pose.used.sum() == 0 { return none }
+  relief = @torque(Pose { ..pose, used: [0, 0] }, 2) - @torque(pose, 2)
+  if @pull_kg(pose) == 0.0 or relief <= -slack { return "bands help" }
+  lift_kg = @pull_kg(pose) * (@anchor() - ends[@loop_at.link]).y / @band_cm(ends)
+  if lift_kg >= @body_kg() + slack { return "not lifted off" }
+  none
+}
+
+// The hip and knee angles on offer, from the tuck to the goal.
+fn Case.shapes(self) -> List<(Int, Int)> {
+  var hips: List<Int> = [max(@hip_min, 0)]
+  for hip in 0..@hip_max by @angle_step {
+    if hip > hips[0] { hips.push(hip) }
+  }
+
+  hips.push(@hip_max)
+  hips.reversed().map(hip => (hip, min(max(hip, @knee_min), @knee_max)))
+}
+
+fn Case.band_choices(self) -> List<[Int; 2]> {
+  var choices = List<[Int; 2]>()
+  for blue in 0..=@bands[0].owned {
+    for green in 0..=@bands[1].owned {
+      if blue + green <= @max_bands { choices.push([blue, green]) }
+    }
+  }
+
+  choices
+}
+
+fn pose_on(rung: Rung) -> Pose {
+  var used = [0, 0]
+  if rung.bands != "none" {
+    for entry in rung.bands.split_text(" + ") {
+      (count, name) = entry.cut_text("×")
+      kind = band_names.find_where(known => name == known) else panic("the crew has this band")
+      used[kind] += count.to_int() else panic("a band has a count")
+    }
+  }
+
+  Pose { hip: rung.hip, knee: rung.knee, lean: rung.lean, used }
+}
+
+fn Case.check_rung(self, rung: Rung) {
+  pose = pose_on(rung)
+  expect @hip_min <= pose.hip <= @hip_max and @knee_min <= pose.knee <= @knee_max
+  expect @shapes().has((pose.hip, pose.knee))
+  expect @band_choices().has(pose.used)
+  expect @broken_rule(pose, rounding) == none
+
+  shown = rung.torques
+  for at, tenths in [shown.elbow, shown.shoulder, shown.hip, shown.knee] {
+    expect @torque(pose, at + 1).is_near(F64(tenths) / 10.0, 0.0501)
+  }
+}
+
+pub fn Case.check_rungs(self, rungs: [Rung]) {
+  for at, rung in rungs {
+    expect rung.number == at + 1
+    @check_rung(rung)
+  }
+
+  expect rungs[0].jump is none and not rungs[0].is_gap
+  for at in 1..rungs.size {
+    jump = rungs[at].torques.shoulder - rungs[at - 1].torques.shoulder
+    expect jump > 0 and rungs[at].jump == jump
+    expect rungs[at].is_gap == (jump > 10 * @step)
+  }
+
+  top = rungs[rungs.size - 1]
+  expect @shapes().last() == (top.hip, top.knee) and top.bands == "none"
 }
 
 // Looks for a lean at which the goal balances, within the shoulder's range. It's none if that's so
 // near the edge of the range that rounding decides.
 pub fn Case.has_goal(self) -> Bool? {
-  goal = Row { hip: F64(@leg_min), knee: F64(@leg_min), lean: 90.0, light: 0, heavy: 0 }
+  (hip, knee) = try @shapes().last()
+  goal = Pose { hip, knee, lean: 90.0, used: [0, 0] }
   if @torque(goal, 0) > 0.0 { return false }
-  edge = F64(@shoulder_stiffness)
-  if @torque(Row { ..goal, lean: edge + 0.06 }, 0) > 0.0 { return true }
-  if @torque(Row { ..goal, lean: edge - 0.06 }, 0) < 0.0 { return false }
+  edge = F64(max(@shoulder_stiffness, 0))
+  if @torque(Pose { ..goal, lean: edge + 0.06 }, 0) > 0.0 { return true }
+  if @torque(Pose { ..goal, lean: edge - 0.06 }, 0) < 0.0 { return false }
   none
 }
