@@ -29,7 +29,8 @@
 - A pose is left out if the shoulders are behind the bar, if the torso or a leg comes within 5 cm of
   the bar, if its bands don't ease the shoulders, or if they lift the whole body or leave the
   shoulders nothing to hold. The ground and the bar's posts are ignored.
-- If several leans give a pose, the one furthest forward is used.
+- The only leans that are tried are the tenths of a degree nearest to an exact balance. If several
+  give a pose, the one furthest forward is used.
 - If the tuck can't be held without a band, the ladder starts at the tightest shape that can, and
   says why. If no pose is as easy as `--from`, it starts at the easiest, and says so.
 - A gap is only left where no pose lies between its two rungs. Among such ladders, the one with the

@@ -70,6 +70,26 @@ pub fn Stock.pull_kg(self, counts: Counts, length_cm: F64) -> F64 {
   total
 }
 
+fn Band.steepest_kg_per_cm(self) -> F64 {
+  var steepest = 0.0
+  for i in 1..@curve.size {
+    (low, high) = (@curve[i - 1], @curve[i])
+    steepest = max(steepest, (high.pull_kg - low.pull_kg) / (high.length_cm - low.length_cm))
+  }
+
+  steepest
+}
+
+// Together, these bands never gain more than this for a centimeter of stretch.
+pub fn Stock.steepest_kg_per_cm(self, counts: Counts) -> F64 {
+  var total = 0.0
+  for i, count in counts {
+    if count > 0 { total += F64(count) * @bands[i].steepest_kg_per_cm() }
+  }
+
+  total
+}
+
 pub spec fn Stock.covers(self, counts: [Size]) -> Bool {
   counts.size == @bands.size and every i in 0..counts.size { counts[i] <= @bands[i].owned }
 }

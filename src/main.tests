@@ -1,6 +1,6 @@
 // These tests run the real main on a simulated machine.
 import server/scenarios { CommandResult, run_command, write_file }
-import ./model { Case }
+import ./model { Case, TooClose }
 import ./printed
 import ./samples
 
@@ -85,15 +85,42 @@ test "a mistake in a file or an option exits with 2" with scenarios {
   })
 }
 
+fn run_case(sample: Case, flags: Str = "") -> CommandResult {
+  write_file("me.json", sample.member_json())
+  write_file("crew.json", sample.bands_json())
+  run_command("me.json --bands crew.json {sample.options()} {flags}")
+}
+
 test "every printed rung keeps the rules, by a separate model" (sample: Case) with scenarios {
   with_tool(() => {
-    write_file("me.json", sample.member_json())
-    write_file("crew.json", sample.bands_json())
-    outcome = run_command("me.json --bands crew.json --table {sample.options()}")
-    if sample.has_goal() is some(has_goal) {
-      expect outcome.exit_code == (if has_goal { 0 } else { 1 })
-    }
-
+    outcome = run_case(sample, "--table")
     if outcome.exit_code != 1 { sample.check_rungs(printed.table_rungs(outcome.stdout)) }
+    has_goal = sample.has_goal() catch TooClose(_) { return }
+    expect outcome.exit_code == (if has_goal { 0 } else { 1 })
+  })
+}
+
+test "the model finds no pose that was wrongly left out" (sample: Case) with scenarios {
+  with_tool(() => {
+    outcome = run_case(sample, "--table")
+    if outcome.exit_code == 1 { return }
+    sample.check_nothing_left_out(printed.table_rungs(outcome.stdout)) catch TooClose(_) {}
+  })
+}
+
+test "the model agrees with a ladder of bands for each hold and loop" with scenarios {
+  sample = Case.typical(each(model.Hold.all), each(model.Loop.all))
+  with_tool(() => {
+    rungs = printed.table_rungs(run_case(sample, "--table").stdout)
+    expect rungs.any(rung => rung.bands != "none") and rungs.any(rung => rung.is_gap)
+    sample.check_rungs(rungs)
+    sample.check_nothing_left_out(rungs)
+  })
+}
+
+test "a stiff band's poses aren't left out" with scenarios {
+  sample = Case.with_stiff_band()
+  with_tool(() => {
+    sample.check_nothing_left_out(printed.table_rungs(run_case(sample, "--table").stdout))
   })
 }

@@ -25,17 +25,17 @@ data Band { owned: Owned, taut_cm: Cm, gains: Gains }
 
 const band_names: List<Text> = ["blue", "green"]
 
-table Hold    | option: Str   | arm_side: F64 | chest_side: F64 {
-  front_lever | "front-lever" | -1.0          | 1.0
-  back_lever  | "back-lever"  | -1.0          | -1.0
-  planche     | "planche"     | 1.0           | -1.0
+pub table Hold | option: Str   | arm_side: F64 | chest_side: F64 {
+  front_lever  | "front-lever" | -1.0          | 1.0
+  back_lever   | "back-lever"  | -1.0          | -1.0
+  planche      | "planche"     | 1.0           | -1.0
 }
 
 // `link` is the one whose far end the band holds.
-table Loop | link: Int {
-  hips     | 2
-  knees    | 3
-  ankles   | 4
+pub table Loop | link: Int {
+  hips         | 2
+  knees        | 3
+  ankles       | 4
 }
 
 // The links run from the bar: forearm, upper arm, torso, thigh and shin.
@@ -58,6 +58,61 @@ pub type Case {
   from: Start?,
   angle_step: AngleStep,
   max_bands: MaxBands,
+}
+
+// A member of usual build, with bands that help in every hold, wherever they're looped.
+pub fn Case.typical(hold: Hold, loop_at: Loop) -> Case {
+  Case {
+    cm: [33, 31, 50, 44, 41],
+    kg: [1, 2, 6, 7, 4],
+    head_cm: 30,
+    head_kg: 5,
+    hip_min: -10,
+    hip_max: 130,
+    knee_min: 0,
+    knee_max: 100,
+    shoulder_stiffness: 10,
+    bands: [
+      Band { owned: 2, taut_cm: 35, gains: [(15, 1), (40, 2), (120, 2)] },
+      Band { owned: 1, taut_cm: 40, gains: [(20, 5), (30, 0), (40, 6), (50, 3)] },
+    ],
+    hold,
+    loop_at,
+    anchor_up: if hold == :planche { 130 } else { 20 },
+    anchor_ahead: -40,
+    step: 8,
+    from: 0,
+    angle_step: 40,
+    max_bands: 2,
+  }
+}
+
+// The green band balances some shapes at two leans that are under a degree apart. A search by whole
+// degrees missed both, and said that the band suited no shape.
+pub fn Case.with_stiff_band() -> Case {
+  Case {
+    cm: [35, 35, 36, 46, 30],
+    kg: [1, 1, 2, 2, 1],
+    head_cm: 30,
+    head_kg: 5,
+    hip_min: 0,
+    hip_max: 63,
+    knee_min: 0,
+    knee_max: 30,
+    shoulder_stiffness: 0,
+    bands: [
+      Band { owned: 0, taut_cm: 30, gains: [(1, 0)] },
+      Band { owned: 1, taut_cm: 32, gains: [(2, 20)] },
+    ],
+    hold: :planche,
+    loop_at: :knees,
+    anchor_up: 0,
+    anchor_ahead: -48,
+    step: 1,
+    from: 0,
+    angle_step: 1,
+    max_bands: 1,
+  }
 }
 
 fn Case.segment(self, link: Int) -> Text {
@@ -260,14 +315,72 @@ pub fn Case.check_rungs(self, rungs: [Rung]) {
   expect @shapes().last() == (top.hip, top.knee) and top.bands == "none"
 }
 
-// Looks for a lean at which the goal balances, within the shoulder's range. It's none if that's so
-// near the edge of the range that rounding decides.
-pub fn Case.has_goal(self) -> Bool? {
-  (hip, knee) = try @shapes().last()
-  goal = Pose { hip, knee, lean: 90.0, used: [0, 0] }
-  if @torque(goal, 0) > 0.0 { return false }
-  edge = F64(max(@shoulder_stiffness, 0))
-  if @torque(Pose { ..goal, lean: edge + 0.06 }, 0) > 0.0 { return true }
-  if @torque(Pose { ..goal, lean: edge - 0.06 }, 0) < 0.0 { return false }
+// Some pose is so near a limit that rounding decides, so there's more than one right answer.
+pub data TooClose {}
+
+fn Case.drops_feet(self, pose: Pose, lean: F64) -> Bool {
+  moment = @torque(Pose { ..pose, lean }, 0)
+  if moment.abs() < rounding { fail TooClose {} }
+  moment > 0.0
+}
+
+// A pose that can be held, with its shoulder torque in tenths.
+data Held { pose: Pose, effort: Int }
+
+// Tries every tenth of a degree, from the furthest forward.
+fn Case.solve(self, shape: (Int, Int), used: [Int; 2]) -> Held? {
+  var pose = Pose { hip: shape.0, knee: shape.1, lean: 90.0, used }
+  var drops_ahead = @drops_feet(pose, 90.0)
+  for tenths in reverse 0..=900 {
+    pose.lean = F64(tenths) / 10.0
+    if @drops_feet(pose, pose.lean - 0.05) == drops_ahead { continue }
+    drops_ahead = not drops_ahead
+    if @broken_rule(pose, rounding) is not none { continue }
+
+    torque = @torque(pose, 2)
+    effort = (10.0 * torque).round()
+    if @broken_rule(pose, -rounding) is not none
+        or not torque.is_near(effort / 10.0, 0.05 - rounding) {
+      fail TooClose {}
+    }
+
+    return Held { pose, effort: effort.to_int() else panic("it's finite") }
+  }
+
   none
+}
+
+pub fn Case.has_goal(self) -> Bool {
+  @shapes().last() is some(shape) and @solve(shape, [0, 0]) is not none
+}
+
+// From the tuck to the goal.
+fn Case.all_held(self) -> List<Held> {
+  @shapes().flat_map(shape => @band_choices().filter_map(used => @solve(shape, used)))
+}
+
+// Finds every pose that can be held, and expects that none of them would make a better ladder.
+pub fn Case.check_nothing_left_out(self, rungs: [Rung]) {
+  held = @all_held()
+  for rung in rungs {
+    pose = pose_on(rung)
+    rivals = held.filter(other => other.effort == rung.torques.shoulder).map(other => other.pose)
+    expect rivals.has(pose)
+    expect rivals.all(rival => rival.used.sum() >= pose.used.sum())
+  }
+
+  top = rungs[rungs.size - 1].torques.shoulder
+  efforts = held.map(other => other.effort).filter(effort => effort <= top).sorted()
+  tuck = held.first_where(other => other.pose.used == [0, 0]) else panic("the goal has no band")
+  wanted = if @from is some(torque) { 10 * torque } else { tuck.effort }
+  bottom = efforts.filter(effort => effort <= wanted).max() else efforts[0]
+  expect rungs[0].torques.shoulder == bottom
+  expect @gaps(rungs.map(rung => rung.torques.shoulder))
+    == @gaps(efforts.filter(effort => effort >= bottom))
+}
+
+fn Case.gaps(self, efforts: [Int]) -> List<(Int, Int)> {
+  List
+    .filled_by(efforts.size - 1, at => (efforts[at], efforts[at + 1]))
+    .filter(((low, high)) => high - low > 10 * @step)
 }

@@ -98,29 +98,30 @@ pub fn moments(setup: Setup, stance: Stance, lean_degrees: F64) -> Moments {
 // Returns each lean at which the moment about the bar changes sign, in rising order, to the nearest
 // tenth of a degree.
 pub fn balancing_leans(setup: Setup, stance: Stance) -> List<Lean> {
-  var leans = List<Lean>(), did_drop = drops_feet(setup, stance, -90.0)
-  for degrees in -90..90 {
-    does_drop = drops_feet(setup, stance, F64(degrees + 1))
-    if does_drop != did_drop { leans.push(crossing_after(setup, stance, degrees, did_drop)) }
-    did_drop = does_drop
+  greatest_change = greatest_change_per_tenth(setup, stance.counts)
+  var leans = List<Lean>(), tenths = -900, moment = moment_before(setup, stance, -900)
+  while tenths <= 900 {
+    // A stiff band can change the sign twice within a degree, so this only skips the leans in
+    // which the moment can't reach zero.
+    tenths += (moment.abs() / greatest_change).floor().to_int_clamped(1, 901 - tenths)
+    next = moment_before(setup, stance, tenths)
+    if (next > 0.0) != (moment > 0.0) { leans.push(Lean.units(tenths - 1)) }
+    moment = next
   }
 
   leans
 }
 
-fn drops_feet(setup: Setup, stance: Stance, lean_degrees: F64) -> Bool {
-  moments(setup, stance, lean_degrees).bar > 0.0
+// The moment about the bar at the least lean that rounds to this many tenths of a degree.
+fn moment_before(setup: Setup, stance: Stance, tenths: Int) -> F64 {
+  moments(setup, stance, ((F64(tenths) - 0.5) / 10.0).clamp(-90.0, 90.0)).bar
 }
 
-// Finds the tenth that's nearest to a crossing in the degree after `degrees`, by trying the points
-// halfway between tenths.
-fn crossing_after(setup: Setup, stance: Stance, degrees: Int, did_drop: Bool) -> Lean {
-  require -90 <= degrees < 90
-
-  for tenths in degrees * 10..degrees * 10 + 10 {
-    halfway = (F64(tenths) + 0.5) / 10.0
-    if drops_feet(setup, stance, halfway) != did_drop { return Lean.units(tenths) }
-  }
-
-  Lean(degrees + 1)
+// A limit on how much a tenth of a degree can change the moment about the bar. No part of the body
+// moves further than the shoulders do, and a band's force acts through its anchor.
+fn greatest_change_per_tenth(setup: Setup, counts: Counts) -> F64 {
+  segments = setup.body.segments
+  travel = (segments.forearm.meters() + segments.upper_arm.meters()) * 0.1.to_radians()
+  band_kg = 100.0 * setup.stock.steepest_kg_per_cm(counts) * setup.rig.anchor.length()
+  (segments.total_kg() + band_kg) * gravity * travel
 }

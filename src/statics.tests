@@ -1,4 +1,5 @@
-import ./body { Degrees }
+import ./bands { Band, Reading }
+import ./body { Degrees, Segments }
 import ./samples
 
 const straight = Stance { shape: Shape { hip: 0, knee: 0 }, counts: [0, 0, 0] }
@@ -84,4 +85,76 @@ test "a band from overhead lets a planche lean less" {
   expect lean < 40
   expect moments(setup, banded, F64(lean) - 0.05).bar > 0.0
   expect moments(setup, banded, F64(lean) + 0.05).bar < 0.0
+}
+
+// The band goes taut at 32 cm, and pulls 20 kg at 34. The model in model.tests found this case.
+fn stiff_planche() -> Setup {
+  var member = samples.member()
+  member.segments = Segments {
+    head: Segment { length_cm: 30.0, mass_kg: 5.0 },
+    torso: Segment { length_cm: 36.0, mass_kg: 12.0 },
+    upper_arm: Segment { length_cm: 35.0, mass_kg: 1.0 },
+    forearm: Segment { length_cm: 35.0, mass_kg: 1.0 },
+    thigh: Segment { length_cm: 46.0, mass_kg: 2.0 },
+    shin: Segment { length_cm: 30.0, mass_kg: 1.0 },
+  }
+
+  curve: List<Reading> = [
+    Reading { length_cm: 32.0, pull_kg: 0.0 },
+    Reading { length_cm: 34.0, pull_kg: 20.0 },
+  ]
+  Setup {
+    body: member,
+    hold: :planche,
+    stock: Stock { bands: [Band { name: "stiff", owned: 1, curve }] },
+    rig: Rig { anchor: vec2(-0.48, 0.0), loop_at: :knees },
+  }
+}
+
+// Tries both sides of every tenth of a degree.
+fn leans_by_full_scan(setup: Setup, stance: Stance) -> List<Lean> {
+  drops = List.filled_by(1802, at => {
+    moments(setup, stance, ((F64(at) - 900.5) / 10.0).clamp(-90.0, 90.0)).bar > 0.0
+  })
+
+  var leans = List<Lean>()
+  for at in 0..=1800 {
+    if drops[at] != drops[at + 1] { leans.push(Lean.units(at - 900)) }
+  }
+
+  leans
+}
+
+test "two leans that are under a degree apart are both found" {
+  stance = Stance { shape: Shape { hip: 63, knee: 30 }, counts: [1] }
+  expect balancing_leans(stiff_planche(), stance) == [14.9, 32.5, 32.9]
+}
+
+test "skipping leans misses none, wherever a stiff band is tied" {
+  var setup = Setup { ..stiff_planche(), hold: each(Hold.all) }
+  setup.rig.loop_at = each(Loop.all)
+  for ahead in -100..=100 by 20 {
+    for up in -100..=100 by 20 {
+      setup.rig.anchor = vec2(F64(ahead), F64(up)) / 100.0
+      stance = Stance { shape: Shape { hip: 63, knee: 30 }, counts: [1] }
+      expect balancing_leans(setup, stance) == leans_by_full_scan(setup, stance)
+    }
+  }
+}
+
+type OffsetCm = Int where -200 <= it <= 200
+type Few = Int where 0 <= it <= 5
+
+test "skipping leans misses none, for any body" (
+  member: Body,
+  hold: Hold,
+  shape: Shape,
+  loop_at: Loop,
+  anchor_cm: [OffsetCm; 2],
+  counts: [Few; 3],
+) {
+  rig = Rig { anchor: vec2(F64(anchor_cm[0]), F64(anchor_cm[1])) / 100.0, loop_at }
+  setup = Setup { ..samples.setup(hold), body: member, rig }
+  stance = Stance { shape, counts: [counts[0], counts[1], counts[2]] }
+  expect balancing_leans(setup, stance) == leans_by_full_scan(setup, stance)
 }
