@@ -124,3 +124,24 @@ test "a stiff band's poses aren't left out" with scenarios {
     sample.check_nothing_left_out(printed.table_rungs(run_case(sample, "--table").stdout))
   })
 }
+
+fn check_drawing(sample: Case) {
+  (drawn, tabled) = (run_case(sample), run_case(sample, "--table"))
+  expect drawn.exit_code == tabled.exit_code
+  if drawn.exit_code == 1 { return }
+
+  panels = printed.panels(drawn.stdout)
+  rungs = panels.map(panel => panel.rung)
+  expect rungs == printed.table_rungs(tabled.stdout)
+  sample.check_rungs(rungs)
+  sample.check_captions(panels)
+}
+
+test "the model agrees with any drawing" (sample: Case) with scenarios {
+  with_tool(() => check_drawing(sample))
+}
+
+test "the model agrees with the drawing for each hold and loop" with scenarios {
+  sample = Case.typical(each(model.Hold.all), each(model.Loop.all))
+  with_tool(() => check_drawing(sample))
+}

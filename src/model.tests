@@ -2,7 +2,7 @@
 // shares no code with the program's. It uses virtual work: the torque at a joint is the energy
 // that's released, per radian, when everything beyond that joint turns a little.
 import vectors { Vec2, vec2 }
-import ./printed { Rung }
+import ./printed { Panel, Rung }
 
 type Cm = Int where 30 <= it <= 50
 type Kg = Int where 1 <= it <= 9
@@ -313,6 +313,25 @@ pub fn Case.check_rungs(self, rungs: [Rung]) {
 
   top = rungs[rungs.size - 1]
   expect @shapes().last() == (top.hip, top.knee) and top.bands == "none"
+}
+
+// Checks the numbers that only the drawing has.
+pub fn Case.check_captions(self, panels: [Panel]) {
+  for at, panel in panels {
+    expect panel.is_goal == (at == panels.size - 1)
+
+    pose = pose_on(panel.rung)
+    ends = @link_ends(pose)
+    shoulder = ends[1]
+    flexion = (-@hold.chest_side * shoulder.y).atan2(shoulder.x).to_degrees()
+    expect panel.shoulder_angle.is_near(flexion, rounding)
+
+    expect (panel.pull is none) == (pose.used == [0, 0])
+    if panel.pull is some(pull) {
+      expect pull.kg.is_near(@pull_kg(pose), 0.05 + rounding)
+      expect pull.cm.is_near(@band_cm(ends), 0.5 + rounding)
+    }
+  }
 }
 
 // Some pose is so near a limit that rounding decides, so there's more than one right answer.

@@ -44,3 +44,77 @@ pub fn table_rungs(output: Str) -> List<Rung> {
     }
   })
 }
+
+// A rung of the drawing, with what the table leaves out.
+pub data Panel { rung: Rung, shoulder_angle: F64, pull: Pull?, is_goal: Bool }
+
+pub data Pull { kg: F64, cm: F64 }
+
+// Returns what the line has in place of each "_" in the pattern. The rest has to match.
+fn blanks(line: Str, pattern: Str) -> List<Text> {
+  fixed = pattern.split('_').list()
+  expect line.starts_with(fixed[0])
+  var rest = line.trim_prefix(fixed[0]), found = List<Text>()
+  for ending in fixed[1..] {
+    expect rest.contains(ending)
+    size = if ending.is_empty() { rest.size } else { rest.cut_text(ending).0.size }
+    found.push(rest[..size])
+    rest = rest[size + ending.size..]
+  }
+
+  expect rest == ""
+  found
+}
+
+// `rows` are the lines between the rails, and `label` is on the rung below them.
+fn read_panel(rows: [Str], label: Str) -> Panel {
+  caption = rows.map(row => blanks(row, "║_║_")[1]).filter(words => not words.is_empty())
+  expect caption.size is 5 | 6
+  effort = blanks(caption[0], " Shoulder _ N·m_")
+  others = blanks(caption[1], " Elbow _, hip _, knee _").map(word => tenths(word))
+  arms = blanks(caption[2], " Lean _°, shoulder at _°").map(word => F64(tenths(word)) / 10.0)
+  legs = blanks(caption[3], " Hips at _°, knees at _°").map(word => whole(word))
+  Panel {
+    rung: Rung {
+      number: whole(blanks(label.trim_suffix(", the goal"), "Rung _")[0]),
+      hip: legs[0],
+      knee: legs[1],
+      lean: arms[0],
+      bands: blanks(caption[4], " Bands: _")[0],
+      torques: Torques {
+        shoulder: tenths(effort[0]),
+        elbow: others[0],
+        hip: others[1],
+        knee: others[2],
+      },
+      jump: if effort[1] == "" { none } else { tenths(blanks(effort[1], " (+_)")[0]) },
+      is_gap: false,
+    },
+    shoulder_angle: arms[1],
+    pull: caption.get(5).map(line => {
+      numbers = blanks(line, " Pull _ kg at _ cm")
+      Pull { kg: F64(tenths(numbers[0])) / 10.0, cm: F64(whole(numbers[1])) }
+    }),
+    is_goal: label.ends_with(", the goal"),
+  }
+}
+
+// From the bottom of the drawing to the top.
+pub fn panels(output: Str) -> List<Panel> {
+  var found = List<Panel>(), rows = List<Str>()
+  for line in ladder_lines(output) {
+    if line.starts_with("║") {
+      rows.push(line)
+    } else if line.starts_with("╠") {
+      found.push(read_panel(rows, blanks(line, "╠_═ _ ═_╣")[1]))
+      rows.clear()
+    } else {
+      edit above = found[found.size - 1].rung
+      expect above.jump == tenths(blanks(line, "╎_GAP of _ N·m_╎")[1]) and not above.is_gap
+      above.is_gap = true
+    }
+  }
+
+  expect rows.is_empty()
+  found.reversed()
+}
