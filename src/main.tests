@@ -3,6 +3,7 @@ import server/scenarios { CommandResult, run_command, write_file }
 import ./model { Case, TooClose }
 import ./printed
 import ./samples
+import ./sketch
 
 fn with_tool(scene: fn()) {
   scenarios.run(
@@ -18,11 +19,27 @@ fn refused(exit_code: u8, message: Str) -> CommandResult {
 }
 
 const front_lever_drawing: Str = embed "../test/front_lever.txt"
+const back_lever_drawing: Str = embed "../test/back_lever.txt"
+const planche_drawing: Str = embed "../test/planche.txt"
 
 test "the drawing shows each pose, its band and the gaps" with scenarios {
   with_tool(() => {
     expect run_command("me.json --bands crew.json --step 35 --angle-step 180 --max-bands 1")
       == CommandResult { stdout: front_lever_drawing }
+  })
+}
+
+test "a back lever and a planche are drawn with bands at the knees and ankles" with scenarios {
+  (options, drawn) = each(
+    ("--hold back-lever --loop knees --from 130 --angle-step 90", back_lever_drawing),
+    (
+      "--hold planche --loop ankles --anchor-ahead -60 --anchor-up 100 --from 150 --angle-step 180",
+      planche_drawing,
+    ),
+  )
+  with_tool(() => {
+    expect run_command("me.json --bands crew.json --step 70 --max-bands 1 {options}")
+      == CommandResult { stdout: drawn }
   })
 }
 
@@ -135,6 +152,7 @@ fn check_drawing(sample: Case) {
   expect rungs == printed.table_rungs(tabled.stdout)
   sample.check_rungs(rungs)
   sample.check_captions(panels)
+  sketch.check_pictures(panels.map(panel => panel.picture), rungs.map(rung => sample.outline(rung)))
 }
 
 test "the model agrees with any drawing" (sample: Case) with scenarios {

@@ -158,7 +158,7 @@ pub fn Case.options(self) -> Text {
 data Pose { hip: Int, knee: Int, lean: F64, used: [Int; 2] }
 
 // In centimeters from the bar, toward the head and upward.
-type Place = Vec2<F64>
+pub type Place = Vec2<F64>
 
 // The far end of each link, after those from `first` on have turned counterclockwise.
 fn Case.link_ends(self, pose: Pose, first: Int = 0, turn: F64 = 0.0) -> [Place; 5] {
@@ -216,7 +216,7 @@ fn Case.torque(self, pose: Pose, link: Int) -> F64 {
 }
 
 // The distance to an end of the line, or else the height of the triangle that the three make.
-fn distance_to_line(place: Place, from: Place, to: Place) -> F64 {
+pub fn distance_to_line(place: Place, from: Place, to: Place) -> F64 {
   if (place - from).dot(to - from) <= 0.0 { return (place - from).length() }
   if (place - to).dot(from - to) <= 0.0 { return (place - to).length() }
   (from - place).cross(to - place).abs() / (to - from).length()
@@ -331,6 +331,26 @@ pub fn Case.check_captions(self, panels: [Panel]) {
       expect pull.kg.is_near(@pull_kg(pose), 0.05 + rounding)
       expect pull.cm.is_near(@band_cm(ends), 0.5 + rounding)
     }
+  }
+}
+
+// What a rung's figure should show, in centimeters.
+pub data Outline {
+  link_ends: [Place; 5],
+  head: Place,
+  head_radius: F64,
+  faces_up: Bool,
+  band: (Place, Place)?,  // its ends, on the body and at the anchor
+}
+
+pub fn Case.outline(self, rung: Rung) -> Outline {
+  ends = @link_ends(pose_on(rung))
+  Outline {
+    link_ends: ends,
+    head: ends[1] + vec2(0.65 * F64(@head_cm), 0.0),
+    head_radius: 0.35 * F64(@head_cm),
+    faces_up: @hold == :front_lever,
+    band: if rung.bands == "none" { none } else { (ends[@loop_at.link], @anchor()) },
   }
 }
 

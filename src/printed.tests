@@ -1,4 +1,5 @@
 // Reads the rungs back out of what the command printed.
+import vectors { Vec2, vec2 }
 
 // As the member reads it. Angles are in degrees, and torques are in tenths of a newton-meter.
 pub data Rung {
@@ -46,9 +47,31 @@ pub fn table_rungs(output: Str) -> List<Rung> {
 }
 
 // A rung of the drawing, with what the table leaves out.
-pub data Panel { rung: Rung, shoulder_angle: F64, pull: Pull?, is_goal: Bool }
+pub data Panel { rung: Rung, shoulder_angle: F64, pull: Pull?, is_goal: Bool, picture: Picture }
 
 pub data Pull { kg: F64, cm: F64 }
+
+// In dots from the top left corner. Each dot is given by its middle.
+pub data Picture { size: Vec2<F64>, dots: List<Vec2<F64>> }
+
+// The column and row of Braille's dots 1 to 8.
+const braille_dots = [(0, 0), (0, 1), (0, 2), (1, 0), (1, 1), (1, 2), (0, 3), (1, 3)]
+
+fn read_picture(rows: [Text]) -> Picture {
+  var dots = List<Vec2<F64>>()
+  for row, text in rows {
+    expect text.char_count() == rows[0].char_count()
+    for column, character in text.char_list() {
+      bits = if character == ' ' { 0 } else { Int(character) - 0x2800 }
+      expect 0 <= bits < 256
+      for bit, (x, y) in braille_dots {
+        if ((bits >> bit) & 1) == 1 { dots.push(vec2(F64(2 * column + x), F64(4 * row + y)) + 0.5) }
+      }
+    }
+  }
+
+  Picture { size: vec2(F64(2 * rows[0].char_count()), F64(4 * rows.size)), dots }
+}
 
 // Returns what the line has in place of each "_" in the pattern. The rest has to match.
 fn blanks(line: Str, pattern: Str) -> List<Text> {
@@ -96,6 +119,7 @@ fn read_panel(rows: [Str], label: Str) -> Panel {
       Pull { kg: F64(tenths(numbers[0])) / 10.0, cm: F64(whole(numbers[1])) }
     }),
     is_goal: label.ends_with(", the goal"),
+    picture: read_picture(rows.map(row => blanks(row, "║_║_")[0])),
   }
 }
 
