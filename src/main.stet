@@ -7,7 +7,7 @@ import ./bands { Stock }
 import ./body
 import ./drawing
 import ./figure { Hold, Loop }
-import ./ladder { Step }
+import ./ladder { Rung, Step }
 import ./plan { Request }
 import ./poses { AngleStep, Torque }
 import ./report
@@ -65,7 +65,27 @@ fn read_setup(options: Options) -> Setup {
   Setup { body: member, hold: options.hold, stock, rig: Rig { anchor, loop_at: options.loop_at } }
 }
 
+spec fn keeps_rules(options: Options, setup: Setup, rungs: [Rung]) -> Bool {
+  ladder.rises_and_marks_gaps(rungs, options.step)
+    and plan.is_goal(setup, rungs[rungs.size - 1].pose.stance)
+    and every rung in rungs {
+      poses.is_sound(setup, rung.pose) and rung.pose.stance.counts.sum() <= options.max_bands
+    }
+}
+
 fn run(options: Options) {
+  claim before drawing.draw(shown, rungs) {
+    last read_setup returned given
+      and identical(shown, given)
+      and keeps_rules(options, given, rungs)
+  }
+
+  claim before report.rung_table(stock, rungs) {
+    last read_setup returned given
+      and identical(stock, given.stock)
+      and keeps_rules(options, given, rungs)
+  }
+
   setup = read_setup(options)
   request = Request {
     step: options.step,

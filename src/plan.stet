@@ -95,7 +95,7 @@ pub fn make(setup: Setup, request: Request) -> Plan {
 
 // It uses no band, the hips are as straight as their range allows, and the shins are as level as
 // the knees' range allows.
-spec fn is_goal(setup: Setup, stance: Stance) -> Bool {
+pub spec fn is_goal(setup: Setup, stance: Stance) -> Bool {
   (hips, knees, shape) = (setup.body.ranges.hip, setup.body.ranges.knee, stance.shape)
   stance.counts.all(count => count == 0)
     and every hip in hips.min_deg..=hips.max_deg { shape.hip.abs() <= hip.abs() }
