@@ -39,7 +39,7 @@ fn imbalance_mm(setup: Setup, stance: Stance, lean: Lean) -> F64 {
 
 fn is_overstretched(stock: Stock, counts: Counts, length_cm: F64) -> Bool {
   proved require stock.covers(counts)
-  claim result or rules.is_within_readings(stock, counts, length_cm)
+  claim result != rules.is_within_readings(stock, counts, length_cm)
 
   any i in 0..counts.size {
     counts[i] > 0 and not (length_cm <= stock.bands[i].longest_cm())
@@ -65,6 +65,7 @@ pub spec fn is_sound(setup: Setup, pose: Pose) -> Bool {
     and pose.lean.units >= 0
     and pose.torques.shoulder.units > 0
     and rules.is_balanced(setup, pose.stance.counts, joints)
+    and rules.bands_only_assist(setup, pose.stance.counts, joints)
     and rules.is_clear_of_bar(joints)
     and rules.is_within_readings(
       setup.stock,
@@ -114,10 +115,16 @@ pub fn solve(setup: Setup, stance: Stance) -> Pose {
   proved require legs_fit(setup.body.ranges, stance.shape), setup.stock.covers(stance.counts)
   claim if succeeds { result.stance == stance and is_sound(setup, result) }
 
+  // A lean that keeps the rules is only passed over for one that's further forward.
+  claim every lean in statics.balancing_leans(setup, stance) {
+    if pose_at(setup, stance, lean) returns pose and is_sound(setup, pose) {
+      succeeds and result.lean >= lean
+    }
+  }
+
   var last_refusal = Refusal.unbalanced
   for lean in reverse statics.balancing_leans(setup, stance) {
-    last_refusal = refusal(setup, stance, lean)
-      else return Pose { stance, lean, torques: torques(setup, stance, lean) }
+    last_refusal = refusal(setup, stance, lean) else return pose_at(setup, stance, lean)
   }
 
   fail last_refusal
@@ -125,7 +132,8 @@ pub fn solve(setup: Setup, stance: Stance) -> Pose {
 
 // Judges the lean after it's been rounded, since that's the one that the member will try.
 fn refusal(setup: Setup, stance: Stance, lean: Lean) -> Refusal? {
-  proved require setup.stock.covers(stance.counts)
+  proved require legs_fit(setup.body.ranges, stance.shape), setup.stock.covers(stance.counts)
+  claim if pose_at(setup, stance, lean) returns pose { (result is none) == is_sound(setup, pose) }
 
   if not (imbalance_mm(setup, stance, lean) <= tolerance_mm) { return :unbalanced }
   if lean < 0 { return :leans_back }
@@ -141,6 +149,10 @@ fn refusal(setup: Setup, stance: Stance, lean: Lean) -> Refusal? {
   is_lifted_off = assist.force.y >= setup.body.segments.total_kg() * gravity
   if is_lifted_off or torques(setup, stance, lean).shoulder <= 0 { return :no_effort }
   none
+}
+
+fn pose_at(setup: Setup, stance: Stance, lean: Lean) -> Pose {
+  Pose { stance, lean, torques: torques(setup, stance, lean) }
 }
 
 fn torques(setup: Setup, stance: Stance, lean: Lean) -> Torques {

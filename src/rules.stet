@@ -5,7 +5,7 @@
 // Whether the formulas are good physics is tested by model.tests, which uses other ones.
 import vectors { vec2 }
 import ./bands { Reading, Stock }
-import ./body { Segment }
+import ./body { Segment, Segments }
 import ./figure { Figure, Point, Shape }
 import ./statics { Setup, Stance }
 
@@ -110,11 +110,25 @@ pub spec fn moment_about_bar(setup: Setup, counts: [Size], body: Figure) -> F64 
     + weight_moment(parts.forearm, body.elbow.mix(origin, 0.53)) * 2.0
 }
 
+spec fn weight_newtons(parts: Segments) -> F64 {
+  arm_kg = parts.upper_arm.mass_kg + parts.forearm.mass_kg
+  side_kg = arm_kg + parts.thigh.mass_kg + parts.shin.mass_kg
+  (parts.head.mass_kg + parts.torso.mass_kg + 2.0 * side_kg) * newtons_per_kg
+}
+
 // Moving the body's weight 2 mm would cancel the moment that's left about the bar.
 pub spec fn is_balanced(setup: Setup, counts: [Size], body: Figure) -> Bool {
-  parts = setup.body.segments
-  limbs_kg =
-    parts.upper_arm.mass_kg + parts.forearm.mass_kg + parts.thigh.mass_kg + parts.shin.mass_kg
-  newtons = (parts.head.mass_kg + parts.torso.mass_kg + 2.0 * limbs_kg) * newtons_per_kg
-  1000.0 * moment_about_bar(setup, counts, body).abs() / newtons <= 2.0
+  1000.0 * moment_about_bar(setup, counts, body).abs() / weight_newtons(setup.body.segments) <= 2.0
+}
+
+// How much less the moment about the shoulder is for the bands.
+pub spec fn relief(setup: Setup, counts: [Size], body: Figure) -> F64 {
+  opaque
+  band_force(setup, counts, body).cross(looped_joint(setup, body) - body.shoulder)
+}
+
+// Any bands ease the shoulders, and don't lift the whole body.
+pub spec fn bands_only_assist(setup: Setup, counts: [Size], body: Figure) -> Bool {
+  (counts.all(count => count == 0) or not (relief(setup, counts, body) <= 0.0))
+    and not (band_force(setup, counts, body).y >= weight_newtons(setup.body.segments))
 }

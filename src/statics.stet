@@ -51,6 +51,7 @@ pub fn Setup.figure(self, shape: Shape, lean_degrees: F64) -> Figure {
 pub fn assist(setup: Setup, counts: Counts, figure: Figure) -> Assist {
   claim identical(result.length_cm, rules.band_length_cm(setup, figure))
   claim identical(result.force, rules.band_force(setup, counts, figure))
+  claim identical(result.relief, rules.relief(setup, counts, figure))
 
   looped = figure.at(setup.rig.loop_at)
   span = setup.rig.anchor - looped
@@ -98,6 +99,8 @@ pub fn moments(setup: Setup, stance: Stance, lean_degrees: F64) -> Moments {
 // Returns each lean at which the moment about the bar changes sign, in rising order, to the nearest
 // tenth of a degree.
 pub fn balancing_leans(setup: Setup, stance: Stance) -> List<Lean> {
+  claim every i in 0..result.size, j in i + 1..result.size { result[i] < result[j] }
+
   greatest_change = greatest_change_per_tenth(setup, stance.counts)
   var leans = List<Lean>(), tenths = -900, moment = moment_before(setup, stance, -900)
   while tenths <= 900 {
