@@ -52,7 +52,7 @@ your own numbers.
 | `--table` | | Print a table in place of the drawing. |
 
 It exits with 1 if the goal can't be held, 2 for a mistake in a file or an option, and 3 if the
-output couldn't be written.
+output couldn't be written. A reader that stops early, as `head` does, ends it quietly with 141.
 
 **The member's file** has lengths (5 to 100 cm) and masses (0.1 to 200 kg, for one arm or one leg).
 Measure the head from the shoulder joint to the crown, the torso from there to the hip joint, the

@@ -1,5 +1,5 @@
 // These tests run the real main on a simulated machine.
-import server/scenarios { CommandResult, run_command, write_file }
+import server/scenarios { CommandResult, run_command, start_command, write_file }
 import ./model { Case, TooClose }
 import ./printed
 import ./samples
@@ -75,6 +75,33 @@ test "the heading says how to rig the bands, and why a ladder starts where it do
     ] {
       expect run_command("me.json --bands crew.json --table {options}").stdout.contains(line)
     }
+  })
+}
+
+test "the heading only says that a start is too easy if it is" with scenarios {
+  with_tool(() => {
+    expect run_command("me.json --from 171.3").stdout.contains("No pose is as easy")
+    expect not run_command("me.json --from 171.4").stdout.contains("No pose is as easy")
+  })
+}
+
+test "the summary counts the rungs and the gaps" with scenarios {
+  with_tool(() => {
+    for (options, summary) in [
+      ("--from 999", "\n1 rung, no gaps.\n"),
+      ("--angle-step 90", "\n3 rungs, 2 gaps above 10.0 N·m."),
+    ] {
+      expect run_command("me.json {options}").stdout.contains(summary)
+    }
+  })
+}
+
+test "a reader that stops early, as head does, ends the command quietly" with scenarios {
+  with_tool(() => {
+    process = start_command("me.json")
+    process.close_output()
+    expect process.wait_for_exit(5s) == 141
+    expect process.stderr() == ""
   })
 }
 

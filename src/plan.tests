@@ -89,3 +89,9 @@ test "a band that suits no shape is named" {
   setup.rig.anchor.y = 0.65  // 114 to 129 cm from the hips
   expect make(setup, usual).misfits == [Misfit { name: "purple", refusal: :overstretched }]
 }
+
+test "a misfit's reason is the one for the goal's shape" {
+  var setup = samples.setup(:back_lever)  // Its tuck is outside the shoulder's range.
+  setup.rig.anchor.y = 0.65
+  expect make(setup, usual).misfits == [Misfit { name: "purple", refusal: :overstretched }]
+}

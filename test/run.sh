@@ -52,3 +52,11 @@ code=0
 "$PROGRAM" missing.json 2> error.txt || code=$?
 [ "$code" = 2 ]
 grep -q 'no such file' error.txt
+
+# Every write to /dev/full fails, on the systems that have it.
+if [ -c /dev/full ]; then
+  code=0
+  "$PROGRAM" member.json > /dev/full 2> error.txt || code=$?
+  [ "$code" = 3 ]
+  grep -q 'the output is incomplete' error.txt
+fi
