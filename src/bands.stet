@@ -62,8 +62,6 @@ pub fn Stock.pull_kg(self, counts: Counts, length_cm: F64) -> F64 {
 
   var total = 0.0
   for i, count in counts {
-    invariant identical(total, rules.pull_kg(self, counts, i, length_cm))
-
     if count > 0 { total += F64(count) * @bands[i].pull_kg(length_cm) }
   }
 

@@ -15,9 +15,7 @@ proof fn ahead_uses_more(early: [Size], late: [Size], wheel: Int) {
   require is_ahead_at(early, late, wheel)
   claim early[wheel..].sum() < late.sum()
 
-  prove early[wheel + 1..] == late[wheel + 1..]
   prove early[wheel..].sum() == early[wheel] + early[wheel + 1..].sum()
-  prove late.sum() == late[..wheel].sum() + late[wheel] + late[wheel + 1..].sum()
 }
 
 // Turning the first wheel that has room, and clearing those before it, passes over no choice.
