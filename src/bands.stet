@@ -120,6 +120,7 @@ pub fn Stock.next_choice(self, edit counts: Counts, at_once: Size) -> Bool {
   proved require @covers(counts)
   claim @covers(counts)
   claim if (old counts).sum() <= at_once { counts.sum() <= at_once }
+  claim if result { comes_before(old counts, counts) }
   claim every other: Counts {
     if @allows(other, at_once) and comes_before(old counts, other) {
       result and (counts == other or comes_before(counts, other))

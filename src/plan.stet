@@ -165,10 +165,8 @@ fn ranked_up_to(goal: Pose, setup: Setup, shapes: [Shape], bands_at_once: Size) 
   proved require shapes.has(goal.stance.shape), goal.stance.counts.sum() <= bands_at_once
   claim is_ranked(result) and result.size > 0 and result[result.size - 1] == goal
   claim every pose in result { is_sound(setup, pose) }
-  claim every pose in result {
-    shapes.has(pose.stance.shape) and pose.stance.counts.sum() <= bands_at_once
-  }
-
+  claim every pose in result { pose.stance.counts.sum() <= bands_at_once }
+  claim every pose in result { shapes.has(pose.stance.shape) }
   claim every stance: Stance {
     not is_left_out(stance, result, goal, setup, shapes, bands_at_once)
   }
@@ -181,6 +179,8 @@ fn ranked_up_to(goal: Pose, setup: Setup, shapes: [Shape], bands_at_once: Size) 
   }
 
   loop {
+    // The prover can find this, but only by a long search.
+    invariant every kept in ranked { shapes.has(kept.stance.shape) }
     invariant every stance: Stance {
       if is_left_out(stance, ranked, goal, setup, shapes, bands_at_once) {
         counts == stance.counts or comes_before(counts, stance.counts)
@@ -188,6 +188,8 @@ fn ranked_up_to(goal: Pose, setup: Setup, shapes: [Shape], bands_at_once: Size) 
     }
 
     for at, shape in shapes {
+      // This one also spares it a long search.
+      invariant every kept in ranked { shapes.has(kept.stance.shape) }
       invariant every stance: Stance {
         if is_left_out(stance, ranked, goal, setup, shapes, bands_at_once) {
           (counts == stance.counts and shapes[at..].has(stance.shape))
@@ -216,6 +218,7 @@ spec fn is_left_out(
   shapes: [Shape],
   bands_at_once: Size,
 ) -> Bool {
+  opaque
   shapes.has(stance.shape)
     and legs_fit(setup.body.ranges, stance.shape)
     and setup.stock.allows(stance.counts, bands_at_once)
