@@ -18,8 +18,9 @@
 3. Each rung is harder on my shoulders than the one before, and the last is my goal, with no band.
    If I can straighten both my hips and my knees, the goal has both straight.
 4. Every jump above my step is marked as a gap, and no other jump is.
-5. No pose needs more of a band than the crew owns.
+5. No pose needs more of a band than the crew owns, or more bands at once than I allowed.
 6. No band is stretched further than we measured it.
+7. The drawing and the table show the same ladder, and each figure is the pose in its caption.
 
 ## Other rules
 - The tuck is the hips' greatest flexion, and the goal has them as near to straight as they go. The

@@ -70,18 +70,41 @@ figure with straight arms and a level torso, whose hands turn freely on the bar.
 ## How sure it is
 
 **Proved,** of every ladder that the planner returns:
-- Each pose keeps the shoulder, hip and knee within their ranges.
-- No pose uses more of a band than the crew owns.
+- Each pose keeps the shoulder, hip and knee within their ranges. Its hips are at the tuck, the goal
+  or a multiple of the angle step between them, and its shins are as level as the knees allow.
+- No pose uses more of a band than the crew owns, or more bands than `--max-bands`.
 - The computed shoulder torque rises with each rung, and a rung is marked as a gap exactly when its
   jump is above the step.
-- The last rung has no band, and its hips are as straight as their range allows.
+- The last rung has no band, and its hips are as straight as their range allows. If both the hips
+  and the knees can straighten, both are straight.
+- No shape on offer, with any allowed bands, solves to a pose that would narrow a gap. With `--from`,
+  the ladder starts at the hardest such pose that's no harder than that or the goal, or else at the
+  easiest. There's a ladder whenever the solver finds a pose for the goal.
 
-**Checked on every run,** with a proof that no rung skips the check: each pose balances within 2 mm
-at its printed lean, and stretches no band past its last reading.
+**Checked on every run.** At its printed lean, each pose:
+- balances within 2 mm, with the shoulders not behind the bar and a shoulder torque above 0
+- keeps the torso and legs 5 cm from the bar
+- stretches no band past its last reading
+- has its shoulders eased by any bands, which don't lift the whole body.
 
-**Only tested:**
-- The physics behind those checks and the torques, against sums worked by hand and a separate model
-  that uses virtual work, on generated bodies and rigs.
-- That a ladder is found when the goal can be held, that it starts at the right pose, and that no
-  shape on offer, with any allowed bands, would narrow a gap.
-- Reading the files, and that the table and the drawing show what was planned.
+It's proved that no rung skips these checks, and that the solver takes the furthest forward of the
+leans that it finds which passes them and suits the shoulder's range.
+
+**Where the proofs stop:**
+- The checks are proved against src/rules.stet, which has its own limits, geometry and band curves,
+  so a slip in the solver can't change both. But it uses the same formulas, in floating point, and
+  doesn't show that they're good physics. The joint torques are the solver's own.
+- They don't say that the search finds every lean that balances, or that a run never panics.
+- They begin once the files are read, and end where the rungs are handed to the table or the drawing.
+
+**Only tested.** A separate model, which uses virtual work, reads what the command prints for
+generated bodies, band curves, rigs and options, and for each hold with each place for the loop. Its
+bodies have segments of 30 to 50 cm, and its crews have two kinds of band. It checks:
+- The physics behind the checks and the torques.
+- That no pose was left out which would change the start, narrow a gap or give a rung's torque with
+  fewer bands. It tries every tenth of a degree itself, and skips a case if a pose is so near a
+  limit that rounding decides.
+- Every number in the table and beside the figures, and each figure to within about two dots.
+
+Other tests cover reading the files, the choice among ladders with the same gaps, the heading, the
+summary and the exit codes. Nothing has been compared with a real athlete.
