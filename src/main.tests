@@ -85,6 +85,25 @@ test "the heading only says that a start is too easy if it is" with scenarios {
   })
 }
 
+// With this anchor, the bands pull the tuck forward into the shoulder's range.
+test "the heading doesn't rule out a tuck that the ladder has with bands" with scenarios {
+  with_tool(() => {
+    options = "--hold back-lever --anchor-ahead 30 --from 0"
+    output = run_command("me.json --bands crew.json --table {options}").stdout
+    expect printed.table_rungs(output)[0].hip == 130
+    expect not output.contains("The tightest tuck is left out:")
+  })
+}
+
+test "the heading doesn't rule out a band that the ladder uses with another" with scenarios {
+  with_tool(() => {
+    options = "--hold planche --anchor-up 80 --from 0"
+    output = run_command("me.json --bands crew.json --table {options}").stdout
+    expect printed.table_rungs(output)[0].bands == "1×red + 1×purple"
+    expect not output.contains(`The band "red" suits no shape:`)
+  })
+}
+
 test "the summary counts the rungs and the gaps" with scenarios {
   with_tool(() => {
     for (options, summary) in [
