@@ -171,6 +171,22 @@ test "the model finds no pose that was wrongly left out" (sample: Case) with sce
   })
 }
 
+fn check_notices(sample: Case) {
+  outcome = run_case(sample, "--table")
+  if outcome.exit_code == 1 { return }
+  sample.check_notices(printed.notices(outcome.stdout)) catch TooClose(_) {}
+}
+
+test "the model agrees with any notices" (sample: Case) with scenarios {
+  with_tool(() => check_notices(sample))
+}
+
+test "the model agrees with the notices, wherever strong bands are tied" with scenarios {
+  (hold, loop_at) = (each(model.Hold.all), each(model.Loop.all))
+  sample = Case.with_strong_bands(hold, loop_at, each(-50, 0, 50), each(0, 40, 80, 120))
+  with_tool(() => check_notices(sample))
+}
+
 test "the model agrees with a ladder of bands for each hold and loop" with scenarios {
   sample = Case.typical(each(model.Hold.all), each(model.Loop.all))
   with_tool(() => {

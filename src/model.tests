@@ -2,7 +2,7 @@
 // shares no code with the program's. It uses virtual work: the torque at a joint is the energy
 // that's released, per radian, when everything beyond that joint turns a little.
 import vectors { Vec2, vec2 }
-import ./printed { Panel, Rung }
+import ./printed { Notice, Panel, Rung }
 
 type Cm = Int where 30 <= it <= 50
 type Kg = Int where 1 <= it <= 9
@@ -84,6 +84,26 @@ pub fn Case.typical(hold: Hold, loop_at: Loop) -> Case {
     from: 0,
     angle_step: 40,
     max_bands: 2,
+  }
+}
+
+// These shoulders are too stiff for a plain tuck, and the bands are strong enough to move the lean
+// a long way. So bands often make a pose together that they don't make singly.
+pub fn Case.with_strong_bands(
+  hold: Hold,
+  loop_at: Loop,
+  anchor_ahead: Int,
+  anchor_up: Int,
+) -> Case {
+  Case {
+    ..Case.typical(hold, loop_at),
+    shoulder_stiffness: 30,
+    bands: [
+      Band { owned: 2, taut_cm: 35, gains: [(15, 14), (30, 13)] },
+      Band { owned: 1, taut_cm: 50, gains: [(30, 12), (50, 7)] },
+    ],
+    anchor_ahead,
+    anchor_up,
   }
 }
 
@@ -272,13 +292,16 @@ fn Case.band_choices(self) -> List<[Int; 2]> {
   choices
 }
 
+fn band_kind(name: Str) -> Int {
+  band_names.find_where(known => name == known) else panic("the crew has this band")
+}
+
 fn pose_on(rung: Rung) -> Pose {
   var used = [0, 0]
   if rung.bands != "none" {
     for entry in rung.bands.split_text(" + ") {
-      (count, name) = entry.cut_text("×")
-      kind = band_names.find_where(known => name == known) else panic("the crew has this band")
-      used[kind] += count.to_int() else panic("a band has a count")
+      (count, some(name)) = entry.cut_text("×") else panic("a band has a name")
+      used[band_kind(name)] += count.to_int() else panic("a band has a count")
     }
   }
 
@@ -422,4 +445,27 @@ fn Case.gaps(self, efforts: [Int]) -> List<(Int, Int)> {
   List
     .filled_by(efforts.size - 1, at => (efforts[at], efforts[at + 1]))
     .filter(((low, high)) => high - low > 10 * @step)
+}
+
+fn Case.rules_out(self, notice: Notice, pose: Pose) -> Bool {
+  match notice {
+    :tuck => pose.hip == @hip_max
+    :tuck_with_no_band => pose.hip == @hip_max and pose.used.sum() == 0
+    :band(name) => pose.used[band_kind(name)] > 0
+    :single_band(name) => pose.used[band_kind(name)] > 0 and pose.used.sum() == 1
+  }
+}
+
+// Expects each notice to be true, and one for a tuck or a band that makes no pose by itself.
+pub fn Case.check_notices(self, notices: [Notice]) {
+  // A band is tried by itself even if the member allows none.
+  held = Case { ..self, max_bands: max(@max_bands, 1) }.all_held()
+  var due: List<Notice> = [:tuck_with_no_band]
+  for kind, band in @bands {
+    if band.owned > 0 { due.push(:single_band(band_names[kind])) }
+  }
+
+  for notice in notices { expect not held.any(other => @rules_out(notice, other.pose)) }
+  due.retain(notice => not held.any(other => @rules_out(notice, other.pose)))
+  expect notices.size == due.size
 }
