@@ -40,6 +40,7 @@
 - Of two poses with the same shoulder torque, only the one with fewer bands is considered.
 - Bands in one pose share an anchor and a loop, and their pulls add up. Between two readings, the
   pull follows a straight line.
-- A band that makes no pose by itself is named above the ladder, with the reason.
+- If one of a band makes no pose by itself, it's named above the ladder, with the reason for the
+  goal's shape. A rung may still use it together with others.
 - A file is refused if it has an unknown field, two bands whose names differ only in case or
   spacing, or a curve whose pull falls. A reading is 1 to 1000 cm and 0 to 1000 kg.

@@ -68,8 +68,14 @@ test "the heading says how to rig the bands, and why a ladder starts where it do
       ("", "Bands run to the hips from the bar."),
       ("--hold planche", "Bands run to the hips from 120 cm above the bar."),
       ("--loop knees --anchor-up 20 --anchor-ahead -30", "knees from 20 cm above and 30 cm behind"),
-      ("--hold back-lever", "The tightest tuck is left out: the lean that balances it is outside"),
-      ("--hold planche --anchor-up 0", `The band "red" suits no shape: the bands wouldn't ease`),
+      (
+        "--hold back-lever",
+        "With no band, the tightest tuck is left out: the lean that balances it is outside",
+      ),
+      (
+        "--hold planche --anchor-up 0",
+        `The band "red" suits no shape when one is used alone: the bands wouldn't ease`,
+      ),
       ("--from 5", "No pose is as easy as 5.0 N·m, so the ladder starts at the easiest."),
       ("--from 0 --max-bands 4", "  2×yellow + 1×red + 1×purple\n"),
     ] {

@@ -16,11 +16,12 @@ pub fn heading(setup: Setup, request: Request, plan: Plan) -> Text {
   }
 
   if plan.tuck_refusal is some(refusal) {
-    text += "The tightest tuck is left out: {refusal.reason}.\n"
+    text += "With no band, the tightest tuck is left out: {refusal.reason}.\n"
   }
 
   for misfit in plan.misfits {
-    text += "The band \"{misfit.name}\" suits no shape: {misfit.refusal.reason}.\n"
+    text += "The band \"{misfit.name}\" suits no shape when one is used alone: "
+      + "{misfit.refusal.reason}.\n"
   }
 
   if request.start is some(start) and plan.rungs[0].pose.effort() > start {
