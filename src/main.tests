@@ -110,6 +110,15 @@ test "the heading doesn't rule out a band that the ladder uses with another" wit
   })
 }
 
+// With the knees stuck at 90°, bending the hips lifts the shins out, and so lengthens the lever.
+test "the heading says why a tuck that's no easier than the goal is left out" with scenarios {
+  with_tool(() => {
+    stiff = samples.member_json.replace("130", "30").replace(`"min_deg": 0`, `"min_deg": 90`)
+    write_file("stiff.json", stiff)
+    expect run_command("stiff.json").stdout.contains("left out: it's no easier than the goal.")
+  })
+}
+
 test "the summary counts the rungs and the gaps" with scenarios {
   with_tool(() => {
     for (options, summary) in [
