@@ -63,6 +63,12 @@ pub fn make(setup: Setup, request: Request) -> Plan {
     }
   }
 
+  // Nobody is started anywhere but at the tuck with no band, unless they ask or are told why.
+  claim if succeeds and request.start is none and result.tuck_refusal is none {
+    bottom = result.rungs[0].pose.stance
+    bottom.shape.hip == setup.body.ranges.hip.max_deg and bottom.counts.sum() == 0
+  }
+
   // Nobody whose goal can be held is refused a ladder.
   claim every stance: Stance {
     if is_allowed(setup, request, stance)
