@@ -34,6 +34,8 @@
   give a pose, the one furthest forward is used.
 - If the tuck can't be held without a band, the ladder starts at the tightest shape that can, and
   says why. If no pose is as easy as `--from`, it starts at the easiest, and says so.
+- A pose that's no easier than the goal is left out, which can happen if the knees can't straighten.
+  If that's the tuck, the heading says so.
 - A gap is only left where no pose lies between its two rungs. Among such ladders, the one with the
   fewest rungs and bands in total wins. A tie goes to the least swinging of the hips from rung to
   rung, and then to the most even jumps. So a rung with a band may be more open than the next.

@@ -15,7 +15,7 @@ pub data Request {
 
 pub data Plan {
   rungs: List<Rung>,
-  tuck_refusal: Refusal?,  // why the tightest tuck can't be held without a band
+  tuck_refusal: Refusal?,  // why the tightest tuck can't be a rung without a band
   misfits: List<Misfit>,
 }
 
@@ -88,13 +88,14 @@ pub fn make(setup: Setup, request: Request) -> Plan {
 
   goal = unassisted(setup, goal_shape) catch refusal { fail NoGoal { refusal } }
   shapes = poses.shapes(setup.body.ranges, request.angle_step)
-  ranked = ranked_up_to(goal, setup, shapes, request.bands_at_once)
+  tuck = tightest_unassisted(setup, shapes) else panic("the goal is among the shapes")
+  ranked = ranked_up_to(goal, tuck, setup, shapes, request.bands_at_once)
 
-  start = request.start else (tightest_unassisted(setup, shapes) else goal).effort()
+  start = request.start else tuck.effort()
   first = ranked.find_last_where(pose => pose.effort() <= start) else 0  // or else the easiest
   Plan {
     rungs: ladder.climb(ranked[first..], request.step),
-    tuck_refusal: refusal_of(setup, Stance { shape: shapes[0], counts: setup.stock.none_used() }),
+    tuck_refusal: tuck_refusal(setup, shapes[0], goal),
     misfits: misfits(setup, shapes),
   }
 }
@@ -133,12 +134,20 @@ fn unassisted(setup: Setup, shape: Shape) -> Pose {
 
 fn tightest_unassisted(setup: Setup, shapes: [Shape]) -> Pose? {
   proved require every shape in shapes { legs_fit(setup.body.ranges, shape) }
+  claim if shapes.size > 0 and unassisted(setup, shapes[0]) returns pose { result == pose }
 
   for shape in shapes {
     return unassisted(setup, shape) catch _ { continue }
   }
 
   none
+}
+
+fn tuck_refusal(setup: Setup, tuck: Shape, goal: Pose) -> Refusal? {
+  proved require legs_fit(setup.body.ranges, tuck)
+
+  pose = unassisted(setup, tuck) catch refusal { return refusal }
+  if pose == goal or pose.effort() < goal.effort() { none } else { :too_hard }
 }
 
 fn refusal_of(setup: Setup, stance: Stance) -> Refusal? {
@@ -165,11 +174,21 @@ fn misfits(setup: Setup, shapes: [Shape]) -> List<Misfit> {
   found
 }
 
-// Returns a pose for each torque that can be had below the goal's, and then the goal.
-fn ranked_up_to(goal: Pose, setup: Setup, shapes: [Shape], bands_at_once: Size) -> List<Pose> {
+// Returns a pose for each torque that can be had below the goal's, and then the goal. The tuck
+// is kept over any other pose with its torque.
+fn ranked_up_to(
+  goal: Pose,
+  tuck: Pose,
+  setup: Setup,
+  shapes: [Shape],
+  bands_at_once: Size,
+) -> List<Pose> {
   proved require is_sound(setup, goal), every shape in shapes { legs_fit(setup.body.ranges, shape) }
   proved require shapes.has(goal.stance.shape), goal.stance.counts.sum() <= bands_at_once
+  proved require is_sound(setup, tuck), shapes.has(tuck.stance.shape)
+  proved require tuck.stance.counts.sum() == 0
   claim is_ranked(result) and result.size > 0 and result[result.size - 1] == goal
+  claim if tuck.effort() < goal.effort() { result.has(tuck) }
   claim every pose in result { is_sound(setup, pose) }
   claim every pose in result { pose.stance.counts.sum() <= bands_at_once }
   claim every pose in result { shapes.has(pose.stance.shape) }
@@ -178,6 +197,7 @@ fn ranked_up_to(goal: Pose, setup: Setup, shapes: [Shape], bands_at_once: Size) 
   }
 
   var ranked = List<Pose>(), counts = setup.stock.none_used()
+  if tuck.effort() < goal.effort() { ranked.push(tuck) }
   prove every other: Counts {
     if setup.stock.covers(other) { counts == other or comes_before(counts, other) }
   } by {
@@ -185,6 +205,8 @@ fn ranked_up_to(goal: Pose, setup: Setup, shapes: [Shape], bands_at_once: Size) 
   }
 
   loop {
+    invariant if tuck.effort() < goal.effort() { ranked.has(tuck) }
+
     // The prover can find this, but only by a long search.
     invariant every kept in ranked { shapes.has(kept.stance.shape) }
     invariant every stance: Stance {
@@ -194,6 +216,8 @@ fn ranked_up_to(goal: Pose, setup: Setup, shapes: [Shape], bands_at_once: Size) 
     }
 
     for at, shape in shapes {
+      invariant if tuck.effort() < goal.effort() { ranked.has(tuck) }
+
       // This one also spares it a long search.
       invariant every kept in ranked { shapes.has(kept.stance.shape) }
       invariant every stance: Stance {
@@ -242,6 +266,10 @@ fn offer(edit ranked: List<Pose>, take pose: Pose) {
   proved require is_ranked(ranked)
   claim is_ranked(ranked)
   claim every kept in ranked { kept == old pose or (old ranked).has(kept) }
+  claim every kept in old ranked {
+    if kept.stance.counts.sum() == 0 { ranked.has(kept) }
+  }
+
   claim has_effort(ranked, (old pose).effort())
   claim every effort: Torque {
     if has_effort(old ranked, effort) { has_effort(ranked, effort) }

@@ -27,6 +27,7 @@ pub table Refusal | reason: Str {
   overstretched   | "a band would stretch past its last reading"
   no_help         | "the bands wouldn't ease the shoulders"
   no_effort       | "the shoulders would have nothing to hold"
+  too_hard        | "it's no easier than the goal"
 }
 
 const tolerance_mm = 2.0
@@ -94,6 +95,7 @@ pub spec fn is_offered(ranges: Ranges, step: AngleStep, shape: Shape) -> Bool {
 // Returns the shapes from the tightest tuck to the goal. Those between have round hip angles.
 pub fn shapes(ranges: Ranges, step: AngleStep) -> List<Shape> {
   claim every shape in result { legs_fit(ranges, shape) }
+  claim result.size > 0 and result[0].hip == ranges.hip.max_deg
   claim every shape: Shape { result.has(shape) == is_offered(ranges, step, shape) }
 
   tuck = ranges.hip.max_deg
