@@ -63,6 +63,29 @@ test "a band that pulls the hips down, or hangs slack, is no help" {
   expect solve(setup, stance_of(0, [0, 1, 0])) fails :no_help
 }
 
+fn band_of(name: Str, readings: [(F64, F64)]) -> Band {
+  Band {
+    name,
+    owned: 1,
+    curve: readings.map(((length_cm, pull_kg)) => Reading { length_cm, pull_kg }),
+  }
+}
+
+// The first band balances the body at 93 cm and at 118 cm, where the second is overstretched.
+test "a slack band isn't listed beside one that does the work" {
+  var setup = samples.setup(:planche)
+  setup.rig.anchor = vec2(-0.9, 0.9)
+  setup.stock = Stock {
+    bands: [
+      band_of("strong", [(92.0, 0.0), (108.0, 47.0), (300.0, 47.0)]),
+      band_of("long", [(116.0, 0.0), (117.0, 1.0)]),
+    ],
+  }
+
+  expect solve(setup, stance_of(0, [1, 0])).lean == 67.4
+  expect solve(setup, stance_of(0, [1, 1])) fails :no_help
+}
+
 test "bands that do all the work make no pose" {
   var setup = samples.setup(:front_lever)
   setup.stock.bands[2].owned = 5
