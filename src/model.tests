@@ -259,12 +259,16 @@ fn Case.broken_rule(self, pose: Pose, slack: F64) -> Text? {
   for kind, band in @bands {
     longest = F64(band.taut_cm + band.gains.sum(gain => gain.0))
     if pose.used[kind] > 0 and @band_cm(ends) > longest + slack { return "stretch" }
+
+    var alone = [0, 0]
+    alone[kind] = 1
+    if pose.used[kind] > 0 and @pull_kg(Pose { ..pose, used: alone }) == 0.0 { return "taut" }
   }
 
   if @torque(pose, 2) < 0.05 - slack { return "some effort" }
   if pose.used.sum() == 0 { return none }
   relief = @torque(Pose { ..pose, used: [0, 0] }, 2) - @torque(pose, 2)
-  if @pull_kg(pose) == 0.0 or relief <= -slack { return "bands help" }
+  if relief <= -slack { return "bands help" }
   lift_kg = @pull_kg(pose) * (@anchor() - ends[@loop_at.link]).y / @band_cm(ends)
   if lift_kg >= @body_kg() + slack { return "not lifted off" }
   none

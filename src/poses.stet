@@ -60,6 +60,7 @@ pub spec fn is_sound(setup: Setup, pose: Pose) -> Bool {
   arm_to_torso = 900 - pose.lean.units
   shoulder_flexion = if setup.hold == :back_lever { -arm_to_torso } else { arm_to_torso }
   joints = rules.joints(setup, pose.stance.shape, F64(pose.lean))
+  band_cm = rules.band_length_cm(setup, joints)
   is_within(setup.body.ranges.shoulder, shoulder_flexion)
     and legs_fit(setup.body.ranges, pose.stance.shape)
     and setup.stock.covers(pose.stance.counts)
@@ -68,11 +69,8 @@ pub spec fn is_sound(setup: Setup, pose: Pose) -> Bool {
     and rules.is_balanced(setup, pose.stance.counts, joints)
     and rules.bands_only_assist(setup, pose.stance.counts, joints)
     and rules.is_clear_of_bar(joints)
-    and rules.is_within_readings(
-      setup.stock,
-      pose.stance.counts,
-      rules.band_length_cm(setup, joints),
-    )
+    and rules.is_within_readings(setup.stock, pose.stance.counts, band_cm)
+    and rules.is_every_band_pulling(setup.stock, pose.stance.counts, band_cm)
 }
 
 // The shins stay level as far as the knees allow, which is easy to check without a protractor.

@@ -65,6 +65,13 @@ pub spec fn is_within_readings(stock: Stock, counts: [Size], length_cm: F64) -> 
   }
 }
 
+// Nobody is asked to rig a band that would hang loose.
+pub spec fn is_every_band_pulling(stock: Stock, counts: [Size], length_cm: F64) -> Bool {
+  opaque
+  counts.size == stock.bands.size
+    and every i, band in stock.bands { counts[i] == 0 or curve_kg(band.curve, length_cm) > 0.0 }
+}
+
 // A slack band pulls nothing, and between two readings the pull follows a straight line.
 pub spec fn curve_kg(curve: [Reading], length_cm: F64) -> F64 {
   opaque
