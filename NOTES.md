@@ -28,8 +28,8 @@
 - The knees bend as much as the hips, so that the shins stay level, as far as their range allows.
 - Leans and torques are rounded to a tenth before any rule is applied to them.
 - A pose is left out if the shoulders are behind the bar, if the torso or a leg comes within 5 cm of
-  the bar, if its bands don't ease the shoulders, or if they lift the whole body or leave the
-  shoulders nothing to hold. The ground and the bar's posts are ignored.
+  the bar, if any of its bands is slack, if they don't ease the shoulders, or if they lift the whole
+  body or leave the shoulders nothing to hold. The ground and the bar's posts are ignored.
 - The only leans that are tried are the tenths of a degree nearest to an exact balance. If several
   give a pose, the one furthest forward is used.
 - If the tuck can't be held without a band, the ladder starts at the tightest shape that can, and

@@ -84,7 +84,7 @@ figure with straight arms and a level torso, whose hands turn freely on the bar.
 **Checked on every run.** At its printed lean, each pose:
 - balances within 2 mm, with the shoulders not behind the bar and a shoulder torque above 0
 - keeps the torso and legs 5 cm from the bar
-- stretches no band past its last reading
+- has no band that is slack, or stretched past its last reading
 - has its shoulders eased by any bands, which don't lift the whole body.
 
 It's proved that no rung skips these checks, and that the solver takes the furthest forward of the

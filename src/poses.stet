@@ -47,6 +47,15 @@ fn is_overstretched(stock: Stock, counts: Counts, length_cm: F64) -> Bool {
   }
 }
 
+fn has_slack_band(stock: Stock, counts: Counts, length_cm: F64) -> Bool {
+  proved require stock.covers(counts)
+  claim result != rules.is_every_band_pulling(stock, counts, length_cm)
+
+  any i in 0..counts.size {
+    counts[i] > 0 and not (stock.bands[i].pull_kg(length_cm) > 0.0)
+  }
+}
+
 spec fn is_within(range: JointRange, tenths: Int) -> Bool {
   10 * range.min_deg <= tenths <= 10 * range.max_deg
 }
@@ -145,6 +154,7 @@ fn refusal(setup: Setup, stance: Stance, lean: Lean) -> Refusal? {
   assist = statics.assist(setup, stance.counts, drawn)
   if is_overstretched(setup.stock, stance.counts, assist.length_cm) { return :overstretched }
   if not drawn.clears_bar() { return :hits_bar }
+  if has_slack_band(setup.stock, stance.counts, assist.length_cm) { return :no_help }
   if stance.counts.any(count => count > 0) and assist.relief <= 0.0 { return :no_help }
   is_lifted_off = assist.force.y >= setup.body.segments.total_kg() * gravity
   if is_lifted_off or torques(setup, stance, lean).shoulder <= 0 { return :no_effort }
