@@ -30,6 +30,19 @@ test "a mistake in the file is named" {
   expect complaint(`{"bands":[]}`) == "accepted"
 }
 
+fn complaint_about_names(first: Str, second: Str) -> Text {
+  complaint(samples.bands_json.replace("red", first).replace("purple", second))
+}
+
+test "a band can't be listed twice by a space or an invisible character in its name" {
+  twin = each("light  red", "light\u{a0}red", "light red\u{200b}")
+  expect complaint_about_names("light red", twin) == "two bands have the same name"
+}
+
+test "a name can't be invisible" {
+  expect complaint_after("red", "\u{200b}") == "needs a name that can be printed"
+}
+
 test "every choice of bands is visited once" (owned: [Few; 3], at_once: Few) {
   stock = Stock {
     bands: List.filled_by(3, i => Band { ..samples.stock().bands[i], owned: owned[i] }),
