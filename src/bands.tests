@@ -43,6 +43,41 @@ test "a name can't be invisible" {
   expect complaint_after("red", "\u{200b}") == "needs a name that can be printed"
 }
 
+// Two ways to type each letter. The second й is a capital И and a breve.
+table Letter | plain: Str | other: Str {
+  latin      | "a"        | "A"
+  i          | "и"        | "И"
+  short_i    | "й"        | "И\u{306}"
+}
+
+table Filler       | typed: Str {
+  nothing          | ""
+  space            | " "
+  no_break_space   | "\u{a0}"
+  thin_space       | "\u{2009}"
+  zero_width_space | "\u{200b}"
+  soft_hyphen      | "\u{ad}"
+  byte_order_mark  | "\u{feff}"
+}
+
+fn typed_name(letters: [Letter; 2], styles: [(Filler, Bool, Filler); 2]) -> Text {
+  var name = ""
+  for at, (before, is_plain, after) in styles {
+    name += "{before.typed}{if is_plain { letters[at].plain } else { letters[at].other }}{after.typed}"
+  }
+
+  name
+}
+
+test "two names clash exactly if they have the same letters" (
+  letters: [Letter; 2],
+  styles: [[(Filler, Bool, Filler); 2]; 2],
+) {
+  others = [letters[0], each(Letter.all)]
+  expect complaint_about_names(typed_name(letters, styles[0]), typed_name(others, styles[1]))
+    == (if letters == others { "two bands have the same name" } else { "accepted" })
+}
+
 test "every choice of bands is visited once" (owned: [Few; 3], at_once: Few) {
   stock = Stock {
     bands: List.filled_by(3, i => Band { ..samples.stock().bands[i], owned: owned[i] }),
