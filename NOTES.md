@@ -44,5 +44,5 @@
   pull follows a straight line.
 - If one of a band makes no pose by itself, it's named above the ladder, with the reason for the
   goal's shape. A rung may still use it together with others.
-- A file is refused if it has an unknown field, two bands whose names differ only in case or
-  spacing, or a curve whose pull falls. A reading is 1 to 1000 cm and 0 to 1000 kg.
+- A file is refused if it has an unknown field, two bands whose names differ only in case, spacing
+  or invisible characters, or a curve whose pull falls. A reading is 1 to 1000 cm and 0 to 1000 kg.

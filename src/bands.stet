@@ -27,8 +27,13 @@ pub type Counts = List<Size>
 
 pub fn read(source: [u8]) -> Stock { json.decode_strict<Stock>(source) }
 
+// The name without its spaces and invisible characters.
+fn visible_part(name: Str) -> Text {
+  unicode.split_where(name, c => c.is_space() or unicode.is_default_ignorable(c)).join("")
+}
+
 fn is_readable(name: Str) -> Bool {
-  not unicode.trim(name).is_empty() and not name.chars.any(c => c.is_unsafe_to_print())
+  not visible_part(name).is_empty() and not name.chars.any(c => c.is_unsafe_to_print())
 }
 
 fn is_rising(curve: [Reading]) -> Bool {
@@ -38,7 +43,7 @@ fn is_rising(curve: [Reading]) -> Bool {
 }
 
 fn has_distinct_names(bands: [Band]) -> Bool {
-  Set.of(bands.map(band => unicode.name_key(band.name))).size == bands.size
+  Set.of(bands.map(band => unicode.name_key(visible_part(band.name)))).size == bands.size
 }
 
 pub fn Band.longest_cm(self) -> F64 { @curve[@curve.size - 1].length_cm }
