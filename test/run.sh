@@ -55,8 +55,10 @@ grep -q 'no such file' error.txt
 
 # Every write to /dev/full fails, on the systems that have it.
 if [ -c /dev/full ]; then
-  code=0
-  "$PROGRAM" member.json > /dev/full 2> error.txt || code=$?
-  [ "$code" = 3 ]
-  grep -q 'the output is incomplete' error.txt
+  for flag in '' --table --help; do
+    code=0
+    "$PROGRAM" member.json $flag > /dev/full 2> error.txt || code=$?
+    [ "$code" = 3 ]
+    grep -q 'the output is incomplete' error.txt
+  done
 fi
