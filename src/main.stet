@@ -107,22 +107,33 @@ fn run(options: Options) {
     },
     report.summary(planned.rungs, request.step),
   ]
-  io.with_stdout(add => add(sections.join("\n"))) catch e {
+  print(sections.join("\n"))
+}
+
+fn print(text: Str) {
+  io.with_stdout(add => add(text)) catch e {
     fail Failure.output_lost("the output is incomplete: {e}")
   }
 }
 
-fn main() -> u8 {
-  options = cli.read<Options>("hold-ladder") catch e { return cli.report(e) }
-  run(options) catch failure {
-    (exit_code, message) = match failure {
-      :no_ladder(text) => (u8(1), text)
-      :bad_input(text) => (u8(2), text)
-      :output_lost(text) => (u8(3), text)
-    }
-
-    return io.report(exit_code, "hold-ladder: {system.unquoted_line(message)}")
+fn Failure.report(self) -> u8 {
+  (exit_code, message) = match self {
+    :no_ladder(text) => (u8(1), text[..])
+    :bad_input(text) => (u8(2), text[..])
+    :output_lost(text) => (u8(3), text[..])
   }
 
+  io.report(exit_code, "hold-ladder: {system.unquoted_line(message)}")
+}
+
+fn main() -> u8 {
+  // If cli printed the help and couldn't write it, the exit code would be 101.
+  options = cli.read<Options>("hold-ladder", prints_help: false) catch e {
+    if e.reason != :help { return cli.report(e) }
+    print(e.help.map(line => "{line}\n").join("")) catch failure { return failure.report() }
+    return 0
+  }
+
+  run(options) catch failure { return failure.report() }
   0
 }

@@ -139,6 +139,15 @@ test "a reader that stops early, as head does, ends the command quietly" with sc
   })
 }
 
+test "the help goes to standard output" with scenarios {
+  with_tool(() => {
+    outcome = run_command("--help")
+    expect outcome.exit_code == 0 and outcome.stderr == ""
+    expect outcome.stdout.starts_with("usage: hold-ladder [options] MEMBER\n")
+    expect outcome.stdout.ends_with("\n  -h, --help\n")
+  })
+}
+
 test "a goal that can't be held exits with 1" with scenarios {
   with_tool(() => {
     write_file("stiff.json", samples.member_json.replace("-60", "-40"))
