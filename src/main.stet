@@ -52,6 +52,10 @@ fn read_file<T: Owned, E: Shown>(path: Path, parse: fn([u8]) -> T fails E) -> T 
 }
 
 fn read_setup(options: Options) -> Setup {
+  claim if succeeds {
+    result.hold == options.hold and result.rig.loop_at == options.loop_at
+  }
+
   member = read_file(options.member.path(), body.read)
   stock = if options.bands is some(file) {
     read_file(file.path(), bands.read)
@@ -74,6 +78,16 @@ spec fn keeps_rules(options: Options, setup: Setup, rungs: [Rung]) -> Bool {
 }
 
 fn run(options: Options) {
+  // The planner's claims are about its arguments, so those have to be what the member asked for.
+  claim before plan.make(planned_for, asked) {
+    planned_for.hold == options.hold
+      and planned_for.rig.loop_at == options.loop_at
+      and asked.step == options.step
+      and asked.angle_step == options.angle_step
+      and asked.bands_at_once == options.max_bands
+      and asked.start == options.from
+  }
+
   claim before drawing.draw(shown, rungs) {
     last read_setup returned given
       and identical(shown, given)

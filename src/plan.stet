@@ -47,18 +47,19 @@ pub fn make(setup: Setup, request: Request) -> Plan {
   claim if succeeds {
     every stance: Stance {
       if is_allowed(setup, request, stance) and poses.solve(setup, stance) returns pose {
-        not narrows_a_gap(pose.effort(), result.rungs)
+        not narrows_a_gap(pose.torques.shoulder, result.rungs)
       }
     }
   }
 
   // The ladder starts as near to the requested torque as it can, and above it only if it has to.
   claim if succeeds and request.start is some(wanted) {
-    (bottom, top) = (result.rungs[0].pose, result.rungs[result.rungs.size - 1].pose)
+    bottom = result.rungs[0].pose.torques.shoulder
+    top = result.rungs[result.rungs.size - 1].pose.torques.shoulder
     every stance: Stance {
       if is_allowed(setup, request, stance) and poses.solve(setup, stance) returns pose {
-        not (bottom.effort() < pose.effort() <= min(wanted, top.effort()))
-          and (bottom.effort() <= wanted or bottom.effort() <= pose.effort())
+        not (bottom < pose.torques.shoulder <= min(wanted, top))
+          and (bottom <= wanted or bottom <= pose.torques.shoulder)
       }
     }
   }
@@ -122,7 +123,7 @@ spec fn is_allowed(setup: Setup, request: Request, stance: Stance) -> Bool {
 
 spec fn narrows_a_gap(effort: Torque, rungs: [Rung]) -> Bool {
   any i in 1..rungs.size {
-    rungs[i].is_gap and rungs[i - 1].pose.effort() < effort < rungs[i].pose.effort()
+    rungs[i].is_gap and rungs[i - 1].pose.torques.shoulder < effort < rungs[i].pose.torques.shoulder
   }
 }
 
