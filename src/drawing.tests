@@ -1,9 +1,23 @@
-import ./body { Body, JointRange, Segment }
-import ./figure { Hold }
+import ./bands { Band, Reading, Stock }
+import ./body { Body, JointRange, Ranges, Segment, Segments }
+import ./figure { Hold, Loop }
 import ./plan { Request }
 import ./samples
+import ./statics { Rig }
 
 type Length = Int where 5 <= it <= 100
+
+fn check_rails(setup: Setup) {
+  request = Request { step: 50, angle_step: 90, bands_at_once: 1, start: 0 }
+  planned = plan.make(setup, request) catch _ { return }
+
+  drawn = draw(setup, planned.rungs)
+  expect drawn.count("Rung ") == planned.rungs.size
+  expect drawn.count("GAP") == planned.rungs.count(rung => rung.is_gap)
+  for line in drawn.lines() {
+    expect line.char_list()[picture_columns + 1] is '║' | '╣' | '╎'
+  }
+}
 
 test "any body that has a ladder is drawn between straight rails" (
   lengths: [Length; 6],
@@ -17,13 +31,42 @@ test "any body that has a ladder is drawn between straight rails" (
   setup.body.segments.forearm.length_cm = F64(lengths[3])
   setup.body.segments.thigh.length_cm = F64(lengths[4])
   setup.body.segments.shin.length_cm = F64(lengths[5])
-  request = Request { step: 50, angle_step: 90, bands_at_once: 1, start: 0 }
-  planned = plan.make(setup, request) catch _ { return }
+  check_rails(setup)
+}
 
-  drawn = draw(setup, planned.rungs)
-  expect drawn.count("Rung ") == planned.rungs.size
-  expect drawn.count("GAP") == planned.rungs.count(rung => rung.is_gap)
-  for line in drawn.lines() {
-    expect line.char_list()[picture_columns + 1] is '║' | '╣' | '╎'
+test "measurements at their limits are planned and drawn without a panic" (
+  sizes: [(Bool, Bool); 6],
+  is_far: Bool,
+  is_strong: Bool,
+  hold: Hold,
+  loop_at: Loop,
+) {
+  parts = sizes.map(((is_long, is_heavy)) => Segment {
+    length_cm: if is_long { 100.0 } else { 5.0 },
+    mass_kg: if is_heavy { 200.0 } else { 0.1 },
+  })
+
+  pull_kg = if is_strong { 1000.0 } else { 1e-300 }
+  curve: List<Reading> = [
+    Reading { length_cm: 1.0, pull_kg: 0.0 },
+    Reading { length_cm: 1.0 + F64.epsilon(), pull_kg },
+    Reading { length_cm: 1000.0, pull_kg },
+  ]
+
+  free = JointRange { min_deg: -180, max_deg: 180 }
+  segments = Segments {
+    head: parts[0],
+    torso: parts[1],
+    upper_arm: parts[2],
+    forearm: parts[3],
+    thigh: parts[4],
+    shin: parts[5],
   }
+
+  check_rails(Setup {
+    body: Body { segments, ranges: Ranges { shoulder: free, hip: free, knee: free } },
+    hold,
+    stock: Stock { bands: [Band { name: "rope", owned: 1, curve }] },
+    rig: Rig { anchor: if is_far { vec2(-10.0, 10.0) } else { bar }, loop_at },
+  })
 }
