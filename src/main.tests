@@ -198,7 +198,8 @@ test "the model finds no pose that was wrongly left out" (sample: Case) with sce
 fn check_notices(sample: Case) {
   outcome = run_case(sample, "--table")
   if outcome.exit_code == 1 { return }
-  sample.check_notices(printed.notices(outcome.stdout)) catch TooClose(_) {}
+  due = sample.notices() catch TooClose(_) { return }
+  expect printed.notices(outcome.stdout) == due
 }
 
 test "the model agrees with any notices" (sample: Case) with scenarios {

@@ -451,25 +451,19 @@ fn Case.gaps(self, efforts: [Int]) -> List<(Int, Int)> {
     .filter(((low, high)) => high - low > 10 * @step)
 }
 
-fn Case.rules_out(self, notice: Notice, pose: Pose) -> Bool {
-  match notice {
-    :tuck => pose.hip == @hip_max
-    :tuck_with_no_band => pose.hip == @hip_max and pose.used.sum() == 0
-    :band(name) => pose.used[band_kind(name)] > 0
-    :single_band(name) => pose.used[band_kind(name)] > 0 and pose.used.sum() == 1
-  }
-}
-
-// Expects each notice to be true, and one for a tuck or a band that makes no pose by itself.
-pub fn Case.check_notices(self, notices: [Notice]) {
+pub fn Case.notices(self) -> List<Notice> {
   // A band is tried by itself even if the member allows none.
-  held = Case { ..self, max_bands: max(@max_bands, 1) }.all_held()
-  var due: List<Notice> = [:tuck_with_no_band]
-  for kind, band in @bands {
-    if band.owned > 0 { due.push(:single_band(band_names[kind])) }
+  held = Case { ..self, max_bands: 1 }.all_held().map(other => other.pose)
+  var due = List<Notice>()
+  if not held.any(pose => pose.hip == @hip_max and pose.used == [0, 0]) {
+    due.push(:tuck_with_no_band)
   }
 
-  for notice in notices { expect not held.any(other => @rules_out(notice, other.pose)) }
-  due.retain(notice => not held.any(other => @rules_out(notice, other.pose)))
-  expect notices.size == due.size
+  for kind, band in @bands {
+    if band.owned > 0 and not held.any(pose => pose.used[kind] > 0) {
+      due.push(:single_band(band_names[kind]))
+    }
+  }
+
+  due
 }

@@ -89,16 +89,13 @@ fn blanks(line: Str, pattern: Str) -> List<Text> {
   found
 }
 
-// What the heading says that there's no pose for. It speaks of every choice of bands, unless its
-// words narrow that.
-pub type Notice = tuck | tuck_with_no_band | band(Text) | single_band(Text)
+// What the heading says that there's no pose for.
+pub type Notice = tuck_with_no_band | single_band(Text)
 
 fn read_notice(line: Str) -> Notice {
   statement = line.cut(':').0
-  if statement == "The tightest tuck is left out" { return :tuck }
   if statement == "With no band, the tightest tuck is left out" { return :tuck_with_no_band }
-  words = blanks(statement, `The band "_" suits no shape_`)
-  if words[1] == " when one is used alone" { :single_band(words[0]) } else { :band(words[0]) }
+  :single_band(blanks(statement, `The band "_" suits no shape when one is used alone`)[0])
 }
 
 // A notice has its reason after a colon.
