@@ -135,6 +135,7 @@ pub fn Stock.next_choice(self, edit counts: Counts, at_once: Size) -> Bool {
   spec before = counts
   var in_use = counts.sum()
   for i, band in @bands {
+    // These say why it works: the wheels before this one are cleared, and none of them had room.
     invariant counts.size == before.size
     invariant every j in 0..i { counts[j] == 0 }
     invariant every j in i..counts.size { counts[j] == before[j] }

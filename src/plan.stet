@@ -210,15 +210,8 @@ fn ranked_up_to(
 
     // The prover can find this, but only by a long search.
     invariant every kept in ranked { shapes.has(kept.stance.shape) }
-    invariant every stance: Stance {
-      if is_left_out(stance, ranked, goal, setup, shapes, bands_at_once) {
-        counts == stance.counts or comes_before(counts, stance.counts)
-      }
-    }
 
     for at, shape in shapes {
-      invariant if tuck.effort() < goal.effort() { ranked.has(tuck) }
-
       // This one also spares it a long search.
       invariant every kept in ranked { shapes.has(kept.stance.shape) }
       invariant every stance: Stance {
