@@ -11,6 +11,14 @@
   torque.
 - **Should the goal's knees be straight when the hips can't be?** The spec says "fully stretched".
   Today the shins stay level in the goal too, so hips that stop at 20° give knees at 20°.
+  For the example member that's 268.6 N·m, and straight knees would be 267.3.
+- **May a band touch the bar?** Today only the body has to clear it. A band that's tied 20 cm above
+  the bar and looped at tucked knees runs through it. Such poses could be left out, or bent around it.
+- **May the tolerance be spent to stay within the shoulder's range?** Today a pose that balances best
+  at 50.1° is refused to a shoulder that stops at 50°, though 50° is within the 2 mm. If that's the
+  goal, there's no ladder.
+- **Should a shape that balances at two leans with the same bands give two rungs?** Today it gives
+  only the one that's further forward. The other could narrow a gap, but is easy to mistake for it.
 
 ## Rules that must always hold
 1. Every pose that I'm shown balances, at the lean that's printed.

@@ -46,7 +46,7 @@ your own numbers.
 | `--from` | the tuck | Start at the hardest pose that needs no more than this torque. |
 | `--angle-step` | 15 | The degrees between one hip angle and the next. |
 | `--bands` | none | The crew's bands. |
-| `--max-bands` | 2 | The most bands in one pose. Every combination is tried, so a high number with many kinds of band is slow. |
+| `--max-bands` | 2 | The most bands in one pose. Every combination is tried, so a high number with many kinds of band is slow: all 24 bands of 12 kinds take about half a minute. |
 | `--loop` | `hips` | Where bands hold the body, or `knees` or `ankles`. |
 | `--anchor-up`, `--anchor-ahead` | on the bar, or 120 up for a planche | Where bands are tied, in cm above the bar and toward the head. |
 | `--table` | | Print a table in place of the drawing. |
@@ -77,6 +77,8 @@ figure with straight arms and a level torso, whose hands turn freely on the bar.
   jump is above the step.
 - The last rung has no band, and its hips are as straight as their range allows. If both the hips
   and the knees can straighten, both are straight.
+- Without `--from`, the first rung is the tuck with no band, unless the planner gives a reason to
+  leave that out. That the reason is true, and is printed, is only tested.
 - No shape on offer, with any allowed bands, solves to a pose that would narrow a gap. With `--from`,
   the ladder starts at the hardest such pose that's no harder than that or the goal, or else at the
   easiest. There's a ladder whenever the solver finds a pose for the goal.
@@ -85,7 +87,7 @@ figure with straight arms and a level torso, whose hands turn freely on the bar.
 - balances within 2 mm, with the shoulders not behind the bar and a shoulder torque above 0
 - keeps the torso and legs 5 cm from the bar
 - has no band that is slack, or stretched past its last reading
-- has its shoulders eased by any bands, which don't lift the whole body.
+- has its shoulders eased by its bands together, if it has any, and they don't lift the whole body.
 
 It's proved that no rung skips these checks, and that the solver takes the furthest forward of the
 leans that it finds which passes them and suits the shoulder's range.
@@ -96,6 +98,7 @@ leans that it finds which passes them and suits the shoulder's range.
   doesn't show that they're good physics. The joint torques are the solver's own.
 - They don't say that the search finds every lean that balances, or that a run never panics.
 - They begin once the files are read, and end where the rungs are handed to the table or the drawing.
+  They cover passing the options to the planner, except for the anchor's place.
 
 **Only tested.** A separate model, which uses virtual work, reads what the command prints for
 generated bodies, band curves, rigs and options, and for each hold with each place for the loop. Its
@@ -104,6 +107,7 @@ bodies have segments of 30 to 50 cm, and its crews have two kinds of band. It ch
 - That no pose was left out which would change the start, narrow a gap or give a rung's torque with
   fewer bands. It tries every tenth of a degree itself, and skips a case if a pose is so near a
   limit that rounding decides.
+- Which notices the heading has about the tuck and the bands.
 - Every number in the table and beside the figures, and each figure to within about two dots.
 
 Other tests cover reading the files, the choice among ladders with the same gaps, the heading, the
