@@ -259,6 +259,18 @@ test "the model agrees with a ladder of bands for each hold and loop" with scena
   })
 }
 
+test "the model agrees with a ladder whose bands line up with the bar" with scenarios {
+  (hold, loop_at) = (each(model.Hold.all), each(model.Loop.all))
+  sample = Case.tied_beyond_bar(hold, loop_at, each(-10.0, 4.0, 6.0, 30.0))
+  with_tool(() => {
+    output = run_case(sample, "--table").stdout
+    rungs = printed.table_rungs(output)
+    sample.check_rungs(rungs)
+    sample.check_nothing_left_out(rungs)
+    expect printed.notices(output) == sample.notices()
+  })
+}
+
 test "a stiff band's poses aren't left out" with scenarios {
   sample = Case.with_stiff_band()
   with_tool(() => {

@@ -107,6 +107,19 @@ pub fn Case.with_strong_bands(
   }
 }
 
+// The bands are tied about this far beyond the bar, in line with the loop of a half-open body. So
+// as the body opens, they sweep across the bar. If it's negative, they stop short of the bar.
+pub fn Case.tied_beyond_bar(hold: Hold, loop_at: Loop, beyond_cm: F64) -> Case {
+  usual = Case.typical(hold, loop_at)
+  looped = usual.link_ends(Pose { hip: 80, knee: 80, lean: 32.0, used: [0, 0] })[loop_at.link]
+  anchor = looped * (-beyond_cm / looped.length())
+  Case {
+    ..usual,
+    anchor_ahead: anchor.x.round().to_int() else panic("it's finite"),
+    anchor_up: anchor.y.round().to_int() else panic("it's finite"),
+  }
+}
+
 // The green band balances some shapes at two leans that are under a degree apart. A search by whole
 // degrees missed both, and said that the band suited no shape.
 pub fn Case.with_stiff_band() -> Case {
@@ -271,6 +284,10 @@ fn Case.broken_rule(self, pose: Pose, slack: F64) -> Text? {
   if relief <= -slack { return "bands help" }
   lift_kg = @pull_kg(pose) * (@anchor() - ends[@loop_at.link]).y / @band_cm(ends)
   if lift_kg >= @body_kg() + slack { return "not lifted off" }
+
+  is_tied_at_bar = @anchor_ahead * @anchor_ahead + @anchor_up * @anchor_up <= 5 * 5
+  band_to_bar = distance_to_line(vec2(0.0, 0.0), @anchor(), ends[@loop_at.link])
+  if not is_tied_at_bar and band_to_bar < 2.0 - slack { return "bands off the bar" }
   none
 }
 
