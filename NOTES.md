@@ -12,8 +12,6 @@
 - **Should the goal's knees be straight when the hips can't be?** The spec says "fully stretched".
   Today the shins stay level in the goal too, so hips that stop at 20° give knees at 20°.
   For the example member that's 268.6 N·m, and straight knees would be 267.3.
-- **May a band touch the bar?** Today only the body has to clear it. A band that's tied 20 cm above
-  the bar and looped at tucked knees runs through it. Such poses could be left out, or bent around it.
 - **May the tolerance be spent to stay within the shoulder's range?** Today a pose that balances best
   at 50.1° is refused to a shoulder that stops at 50°, though 50° is within the 2 mm. If that's the
   goal, there's no ladder.
@@ -29,6 +27,7 @@
 5. No pose needs more of a band than the crew owns, or more bands at once than I allowed.
 6. No band is stretched further than we measured it.
 7. The drawing and the table show the same ladder, and each figure is the pose in its caption.
+8. No pose that I'm shown has a band within 2 cm of the bar's center, unless it's tied at the bar.
 
 ## Other rules
 - The tuck is the hips' greatest flexion, and the goal has them as near to straight as they go. The
@@ -38,6 +37,9 @@
 - A pose is left out if the shoulders are behind the bar, if the torso or a leg comes within 5 cm of
   the bar, if any of its bands is slack, if they don't ease the shoulders, or if they lift the whole
   body or leave the shoulders nothing to hold. The ground and the bar's posts are ignored.
+- A pose with bands is left out if any part of the straight line from the anchor to the loop is less
+  than 2 cm from the bar's center. An anchor that's 5 cm or less from there is tied at the bar, and
+  this doesn't apply to it.
 - The only leans that are tried are the tenths of a degree nearest to an exact balance. If several
   give a pose, the one furthest forward is used.
 - If the tuck can't be held without a band, the ladder starts at the tightest shape that can, and
@@ -52,5 +54,7 @@
   pull follows a straight line.
 - If one of a band makes no pose by itself, it's named above the ladder, with the reason for the
   goal's shape. A rung may still use it together with others.
+- That reason is "a band would touch the bar" if nothing else rules out one of the leans that balance
+  it. Otherwise it's the reason for the lean that's furthest back.
 - A file is refused if it has an unknown field, two bands whose names differ only in case, spacing
   or invisible characters, or a curve whose pull falls. A reading is 1 to 1000 cm and 0 to 1000 kg.

@@ -86,6 +86,7 @@ figure with straight arms and a level torso, whose hands turn freely on the bar.
 **Checked on every run.** At its printed lean, each pose:
 - balances within 2 mm, with the shoulders not behind the bar and a shoulder torque above 0
 - keeps the torso and legs 5 cm from the bar
+- keeps any bands 2 cm from the bar's center, unless they're tied within 5 cm of it
 - has no band that is slack, or stretched past its last reading
 - has its shoulders eased by its bands together, if it has any, and they don't lift the whole body.
 

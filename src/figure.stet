@@ -37,8 +37,12 @@ pub type Loop = hips | knees | ankles
 
 pub const bar: Point = vec2(0.0, 0.0)
 
-// A limb's center line has to pass at least this far from the bar's, in meters.
-const bar_clearance = 0.05
+// The center line of a limb or a band has to pass at least this far from the bar's, in meters.
+const limb_clearance = 0.05
+const band_clearance = 0.02
+
+// An anchor that's within this of the bar's center is a knot or a clip on the bar itself.
+const knot_reach = 0.05
 
 pub fn Figure.new(segments: Segments, hold: Hold, shape: Shape, lean_degrees: F64) -> Figure {
   lean = lean_degrees.to_radians()
@@ -79,8 +83,14 @@ pub fn Figure.clears_bar(self) -> Bool {
   claim result == rules.is_clear_of_bar(self)
 
   [(@shoulder, @hip), (@hip, @knee), (@knee, @ankle)].all(
-    ((from, to)) => distance_to_bar(from, to) >= bar_clearance
+    ((from, to)) => distance_to_bar(from, to) >= limb_clearance
   )
+}
+
+pub fn band_clears_bar(anchor: Point, looped: Point) -> Bool {
+  claim result == rules.is_band_off_bar(anchor, looped)
+
+  anchor.length() <= knot_reach or distance_to_bar(anchor, looped) >= band_clearance
 }
 
 fn distance_to_bar(from: Point, to: Point) -> F64 {

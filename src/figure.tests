@@ -30,3 +30,17 @@ test "straight legs can't fold through the bar, but tucked ones pass below it" {
   expect not posed(:front_lever, 120, 0, 14.0).clears_bar()
   expect posed(:front_lever, 120, 120, 14.0).clears_bar()
 }
+
+test "a band has to stay 2 cm from the bar, but only between its ends" {
+  expect band_clears_bar(vec2(0.02, 0.5), vec2(0.02, -0.5))
+  expect not band_clears_bar(vec2(0.0199, 0.5), vec2(0.0199, -0.5))
+  expect band_clears_bar(vec2(0.0, 1.2), vec2(0.0, 0.5))
+  expect band_clears_bar(vec2(0.0, -0.06), vec2(0.0, -0.5))
+}
+
+// In meters, 3 cm and 4 cm aren't exact, so rounding could put that anchor just past 5 cm.
+test "a band may cross the bar exactly if it's tied within 5 cm of it" {
+  (ahead, up) = (each(-6..=6), each(-6..=6))
+  anchor = vec2(F64(ahead), F64(up)) / 100.0
+  expect band_clears_bar(anchor, anchor * -10.0) == (ahead * ahead + up * up <= 25)
+}

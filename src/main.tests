@@ -156,6 +156,122 @@ test "a rung's band doesn't run through the bar" with scenarios {
   })
 }
 
+test "a band that passes clear of the bar is used" with scenarios {
+  expected = """
+    Front lever for 70.0 kg, in steps of up to 10.0 N·m
+    Torques are for both sides together. Lean is the arms' angle from the vertical.
+    Bands run to the hips from 20 cm above the bar.
+
+    Rung  Hip°  Knee°  Lean°  Shoulder   Jump       Elbow    Hip  Knee  Bands
+       1   130    130   24.1     171.4      -        90.4  -17.7  21.7  none
+       2   120    120   25.4     180.2   +8.8        95.1   -9.0  21.7  none
+       3    60     60   34.4     188.4   +8.2       100.0   52.4  21.7  1×red
+       4   105    105   27.7     195.0   +6.6       102.8    5.8  21.7  none
+       5    45     45   36.7     202.7   +7.7       107.4   65.1  21.7  1×red
+       6    90     90   30.2     210.9   +8.2       111.1   21.7  21.7  none
+       7    15     15   39.6     220.7   +9.8       116.8   81.0  21.7  1×red
+       8    45     45   37.0     228.6   +7.9       120.8   65.1  21.7  2×yellow
+       9    30     30   38.7     239.0  +10.4  GAP  126.3   74.9  21.7  2×yellow
+      10    15     15   39.8     245.5   +6.5       129.8   81.0  21.7  2×yellow
+      11    45     45   37.3     254.3   +8.8       134.1   65.1  21.7  none
+      12    30     30   39.0     264.1   +9.8       139.2   74.9  21.7  none
+      13     0      0   40.4     272.3   +8.2       143.7   83.1  21.7  none
+
+    13 rungs, 1 gap above 10.0 N·m. A smaller --angle-step or more bands may help.
+
+    """
+  with_tool(() => {
+    expect run_command("me.json --bands crew.json --anchor-up 20 --table")
+      == CommandResult { stdout: expected }
+  })
+}
+
+test "a band from overhead that ends above the bar is used" with scenarios {
+  expected = """
+    Planche for 70.0 kg, in steps of up to 20.0 N·m
+    Torques are for both sides together. Lean is the arms' angle from the vertical.
+    Bands run to the hips from 120 cm above the bar.
+
+    Rung  Hip°  Knee°  Lean°  Shoulder   Jump    Elbow    Hip  Knee  Bands
+       1   130    130   24.1     171.4      -     90.4  -17.7  21.7  none
+       2   120    120   25.4     180.2   +8.8     95.1   -9.0  21.7  none
+       3    90     90   28.9     199.7  +19.5    105.2   21.7  21.7  1×yellow
+       4    90     90   30.2     210.9  +11.2    111.1   21.7  21.7  none
+       5    60     60   34.1     229.7  +18.8    121.2   52.4  21.7  1×yellow
+       6    60     60   35.1     241.6  +11.9    127.5   52.4  21.7  none
+       7     0      0   39.7     259.5  +17.9    136.9   83.1  21.7  1×yellow
+       8     0      0   40.4     272.3  +12.8    143.7   83.1  21.7  none
+
+    8 rungs, no gaps.
+
+    """
+  with_tool(() => {
+    expect run_command("me.json --bands crew.json --hold planche --step 20 --angle-step 30 --table")
+      == CommandResult { stdout: expected }
+  })
+}
+
+const only_yellow = samples.bands_json.replace(`"owned": 1`, `"owned": 0`)
+
+test "a band that's tied 5 cm from the bar is tied at it" with scenarios {
+  expected = """
+    Front lever for 70.0 kg, in steps of up to 10.0 N·m
+    Torques are for both sides together. Lean is the arms' angle from the vertical.
+    Bands run to the hips from 5 cm above the bar.
+
+    Rung  Hip°  Knee°  Lean°  Shoulder   Jump    Elbow    Hip  Knee  Bands
+       1   130    130   24.1     171.4      -     90.4  -17.7  21.7  none
+       2   120    120   25.4     180.2   +8.8     95.1   -9.0  21.7  none
+       3    90     90   30.1     190.2  +10.0    100.4   21.7  21.7  2×yellow
+       4   105    105   27.7     195.0   +4.8    102.8    5.8  21.7  none
+       5    90     90   30.1     200.6   +5.6    105.9   21.7  21.7  1×yellow
+       6    75     75   32.6     206.9   +6.3    109.4   37.6  21.7  2×yellow
+       7    75     75   32.7     216.9  +10.0    114.4   37.6  21.7  1×yellow
+       8    75     75   32.7     226.8   +9.9    119.6   37.6  21.7  none
+       9    60     60   35.1     232.1   +5.3    122.5   52.4  21.7  1×yellow
+      10    60     60   35.1     241.6   +9.5    127.5   52.4  21.7  none
+      11    45     45   37.3     245.2   +3.6    129.3   65.1  21.7  1×yellow
+      12    45     45   37.3     254.3   +9.1    134.1   65.1  21.7  none
+      13    30     30   39.0     264.1   +9.8    139.2   74.9  21.7  none
+      14     0      0   40.4     272.3   +8.2    143.7   83.1  21.7  none
+
+    14 rungs, no gaps.
+
+    """
+  with_tool(() => {
+    write_file("crew.json", only_yellow)
+    expect run_command("me.json --bands crew.json --anchor-up 5 --table")
+      == CommandResult { stdout: expected }
+  })
+}
+
+test "the heading names a band that would touch the bar in every shape" with scenarios {
+  expected = """
+    Front lever for 70.0 kg, in steps of up to 10.0 N·m
+    Torques are for both sides together. Lean is the arms' angle from the vertical.
+    The band "yellow" suits no shape when one is used alone: a band would touch the bar.
+
+    Rung  Hip°  Knee°  Lean°  Shoulder   Jump       Elbow    Hip  Knee  Bands
+       1   130    130   24.1     171.4      -        90.4  -17.7  21.7  none
+       2   120    120   25.4     180.2   +8.8        95.1   -9.0  21.7  none
+       3   105    105   27.7     195.0  +14.8  GAP  102.8    5.8  21.7  none
+       4    90     90   30.2     210.9  +15.9  GAP  111.1   21.7  21.7  none
+       5    75     75   32.7     226.8  +15.9  GAP  119.6   37.6  21.7  none
+       6    60     60   35.1     241.6  +14.8  GAP  127.5   52.4  21.7  none
+       7    45     45   37.3     254.3  +12.7  GAP  134.1   65.1  21.7  none
+       8    30     30   39.0     264.1   +9.8       139.2   74.9  21.7  none
+       9     0      0   40.4     272.3   +8.2       143.7   83.1  21.7  none
+
+    9 rungs, 5 gaps above 10.0 N·m. A smaller --angle-step or more bands may help.
+
+    """
+  with_tool(() => {
+    write_file("crew.json", only_yellow)
+    expect run_command("me.json --bands crew.json --anchor-up 6 --anchor-ahead 1 --table")
+      == CommandResult { stdout: expected }
+  })
+}
+
 test "the summary counts the rungs and the gaps" with scenarios {
   with_tool(() => {
     for (options, summary) in [

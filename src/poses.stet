@@ -27,6 +27,7 @@ pub table Refusal | reason: Str {
   overstretched   | "a band would stretch past its last reading"
   no_help         | "the bands wouldn't ease the shoulders"
   no_effort       | "the shoulders would have nothing to hold"
+  band_hits_bar   | "a band would touch the bar"
   too_hard        | "it's no easier than the goal"
 }
 
@@ -132,12 +133,15 @@ pub fn solve(setup: Setup, stance: Stance) -> Pose {
     }
   }
 
-  var last_refusal = Refusal.unbalanced
+  var reported = Refusal.unbalanced
   for lean in reverse statics.balancing_leans(setup, stance) {
-    last_refusal = refusal(setup, stance, lean) else return pose_at(setup, stance, lean)
+    refused = refusal(setup, stance, lean) else return pose_at(setup, stance, lean)
+
+    // A lean that keeps every other rule says more than one that's further back.
+    if reported is not :band_hits_bar { reported = refused }
   }
 
-  fail last_refusal
+  fail reported
 }
 
 // Judges the lean after it's been rounded, since that's the one that the member will try.
@@ -156,9 +160,16 @@ fn refusal(setup: Setup, stance: Stance, lean: Lean) -> Refusal? {
   if is_overstretched(setup.stock, stance.counts, assist.length_cm) { return :overstretched }
   if not drawn.clears_bar() { return :hits_bar }
   if has_slack_band(setup.stock, stance.counts, assist.length_cm) { return :no_help }
-  if stance.counts.any(count => count > 0) and assist.relief <= 0.0 { return :no_help }
+  has_bands = stance.counts.any(count => count > 0)
+  if has_bands and assist.relief <= 0.0 { return :no_help }
   is_lifted_off = assist.force.y >= setup.body.segments.total_kg() * gravity
   if is_lifted_off or torques(setup, stance, lean).shoulder <= 0 { return :no_effort }
+
+  // This comes last, since it's only given as the reason where there's no other.
+  if has_bands and not figure.band_clears_bar(setup.rig.anchor, drawn.at(setup.rig.loop_at)) {
+    return :band_hits_bar
+  }
+
   none
 }
 

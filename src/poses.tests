@@ -86,6 +86,35 @@ test "a slack band isn't listed beside one that does the work" {
   expect solve(setup, stance_of(0, [1, 1])) fails :no_help
 }
 
+test "a band that touches the bar is refused for any other reason first" {
+  var setup = samples.setup(:front_lever)
+  setup.rig.anchor = vec2(0.01, 0.06)
+  expect solve(setup, stance_of(0, [0, 0, 1])) fails :band_hits_bar
+  setup.stock.bands[2].owned = 5
+  expect solve(setup, stance_of(0, [0, 0, 5])) fails :no_effort
+  setup.stock = Stock { bands: [band_of("short", [(10.0, 0.0), (20.0, 1.0)])] }
+  expect solve(setup, stance_of(0, [1])) fails :overstretched
+  setup.stock = Stock { bands: [band_of("long", [(200.0, 0.0), (300.0, 1.0)])] }
+  expect solve(setup, stance_of(0, [1])) fails :no_help
+}
+
+test "a lean whose band touches the bar gives way to one that's further back" {
+  var setup = samples.setup(:front_lever)
+  setup.rig.anchor = vec2(0.3, 1.8)
+  setup.stock = Stock { bands: [band_of("stiff", [(232.0, 0.0), (234.0, 60.0), (300.0, 60.0)])] }
+  expect statics.balancing_leans(setup, stance_of(0, [1])) == [37.8, 38.5, 40.3]
+  expect refusal(setup, stance_of(0, [1]), 40.3) == :band_hits_bar
+  expect solve(setup, stance_of(0, [1])).lean == 38.5
+}
+
+test "a pose that only the bar is in the way of isn't said to balance only behind it" {
+  var setup = samples.setup(:front_lever)
+  setup.rig.anchor = vec2(0.2, 1.1)
+  setup.stock = Stock { bands: [band_of("stiff", [(161.0, 0.0), (171.0, 100.0)])] }
+  expect statics.balancing_leans(setup, stance_of(0, [1])) == [-84.8, 40.4]
+  expect solve(setup, stance_of(0, [1])) fails :band_hits_bar
+}
+
 test "bands that do all the work make no pose" {
   var setup = samples.setup(:front_lever)
   setup.stock.bands[2].owned = 5

@@ -57,11 +57,14 @@ pub spec fn band_length_cm(setup: Setup, body: Figure) -> F64 {
   100.0 * (setup.rig.anchor - looped_joint(setup, body)).length()
 }
 
-// Any bands stay 2 cm from the bar's center, unless they're tied within 5 cm of it.
+// A band stays 2 cm from the bar's center, unless it's tied within 5 cm of it.
+pub spec fn is_band_off_bar(anchor: Point, looped: Point) -> Bool {
+  opaque
+  anchor.length() <= 0.05 or meters_from_bar(anchor, looped) >= 0.02
+}
+
 pub spec fn bands_stay_off_bar(setup: Setup, counts: [Size], body: Figure) -> Bool {
-  counts.all(count => count == 0)
-    or setup.rig.anchor.length() <= 0.05
-    or meters_from_bar(setup.rig.anchor, looped_joint(setup, body)) >= 0.02
+  counts.all(count => count == 0) or is_band_off_bar(setup.rig.anchor, looped_joint(setup, body))
 }
 
 // Each band that's in use was measured at this length or a greater one.
