@@ -1,22 +1,9 @@
 # Notes
 
 ## Open questions about the spec
-- **Which holds?** The spec names none. The program knows the straight-arm front lever, back lever
-  and planche, with both legs together. It has no straddle or one-leg shapes.
-- **What is the tolerance?** The spec gives none. A pose balances if moving the body's weight 2 mm
-  would cancel the moment that's left about the bar.
-- **Where is a band tied?** The spec doesn't say. By default it runs from the bar to the hips, or
-  for a planche from 120 cm above the bar. Options move both ends.
-- **Where does the ladder start?** At the tuck with no band, unless the member asks for another
-  torque.
-- **Should the goal's knees be straight when the hips can't be?** The spec says "fully stretched".
-  Today the shins stay level in the goal too, so hips that stop at 20° give knees at 20°.
-  For the example member that's 268.6 N·m, and straight knees would be 267.3.
-- **May the tolerance be spent to stay within the shoulder's range?** Today a pose that balances best
-  at 50.1° is refused to a shoulder that stops at 50°, though 50° is within the 2 mm. If that's the
-  goal, there's no ladder.
-- **Should a shape that balances at two leans with the same bands give two rungs?** Today it gives
-  only the one that's further forward. The other could narrow a gap, but is easy to mistake for it.
+- **Should a member be told when the shoulder isn't all that's in the way?** A tuck with straight
+  knees can be outside the shoulder's range and also touch the bar. Today only the shoulder is named,
+  with the angle at which the shape balances, so gaining that range brings up the second reason.
 
 ## Rules that must always hold
 1. Every pose that I'm shown balances, at the lean that's printed.
@@ -28,11 +15,20 @@
 6. No band is stretched further than we measured it.
 7. The drawing and the table show the same ladder, and each figure is the pose in its caption.
 8. No pose that I'm shown has a band within 2 cm of the bar's center, unless it's tied at the bar.
+9. When I'm told what my shoulder needs, that angle is outside my range, and it's the one that the
+   pose would have if my range allowed it.
 
 ## Other rules
+- The holds are the straight-arm front lever, back lever and planche, with both legs together.
+- A pose balances if moving the body's weight 2 mm would cancel the moment that's left about the bar.
+  That tolerance is never spent to stay within the shoulder's range: a pose that needs 50.1° is
+  refused to a shoulder that stops at 50°.
+- By default, bands run to the hips from the bar, or for a planche from 120 cm above it.
+- A ladder starts at the tuck with no band, unless the member asks for another torque.
 - The tuck is the hips' greatest flexion, and the goal has them as near to straight as they go. The
   shapes between have hip angles that are multiples of the angle step.
 - The knees bend as much as the hips, so that the shins stay level, as far as their range allows.
+  That goes for the goal too, since it reaches furthest: hips that stop at 20° give knees at 20°.
 - Leans and torques are rounded to a tenth before any rule is applied to them.
 - A pose is left out if the shoulders are behind the bar, if the torso or a leg comes within 5 cm of
   the bar, if any of its bands is slack, if they don't ease the shoulders, or if they lift the whole
@@ -41,7 +37,10 @@
   than 2 cm from the bar's center. An anchor that's 5 cm or less from there is tied at the bar, and
   this doesn't apply to it.
 - The only leans that are tried are the tenths of a degree nearest to an exact balance. If several
-  give a pose, the one furthest forward is used.
+  keep every rule, the one furthest forward is used. So a shape with the same bands gives one rung
+  at most.
+- Where the shoulder's range rules out the goal, or the tuck with no band, the message adds the range
+  and the angle that's needed, to one decimal and signed as in the captions. A band's notice doesn't.
 - If the tuck can't be held without a band, the ladder starts at the tightest shape that can, and
   says why. If no pose is as easy as `--from`, it starts at the easiest, and says so.
 - A pose that's no easier than the goal is left out, which can happen if the knees can't straighten.
