@@ -109,7 +109,7 @@ fn run(options: Options) {
   }
 
   planned = plan.make(setup, request) catch e {
-    fail Failure.no_ladder("the goal can't be held: {e.refusal.reason}")
+    fail Failure.no_ladder("the goal can't be held: {report.explain(setup, e.refusal)}")
   }
 
   sections = [

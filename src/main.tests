@@ -306,8 +306,76 @@ test "a goal that can't be held exits with 1" with scenarios {
     write_file("stiff.json", samples.member_json.replace("-60", "-40"))
     expect run_command("stiff.json --hold back-lever") == refused(
       1,
-      "the goal can't be held: the lean that balances it is outside the shoulder's range",
+      "the goal can't be held: the lean that balances it is outside the shoulder's range "
+        + "(it needs -49.6°, and the range is -40° to 180°)",
     )
+  })
+}
+
+test "a goal that's a tenth of a degree out of range is refused, with the numbers" with scenarios {
+  with_tool(() => {
+    write_file(
+      "me.json",
+      samples.member_json
+        .replace("-60", "-50")
+        .replace(`43, "mass_kg": 4.25`, `37, "mass_kg": 4.25`),
+    )
+    expect run_command("me.json --hold back-lever --table") == refused(
+      1,
+      "the goal can't be held: the lean that balances it is outside the shoulder's range "
+        + "(it needs -50.1°, and the range is -50° to 180°)",
+    )
+  })
+}
+
+test "the heading says how much extension the tuck needs" with scenarios {
+  expected = """
+    Back lever for 70.0 kg, in steps of up to 10.0 N·m
+    Torques are for both sides together. Lean is the arms' angle from the vertical.
+    With no band, the tightest tuck is left out: the lean that balances it is outside the shoulder's range (it needs -65.9°, and the range is -60° to 180°).
+
+    Rung  Hip°  Knee°  Lean°  Shoulder   Jump       Elbow   Hip  Knee  Bands
+       1    90     90   30.2     210.9      -       111.1  21.7  21.7  none
+       2    75     75   32.7     226.8  +15.9  GAP  119.6  37.6  21.7  none
+       3    60     60   35.1     241.6  +14.8  GAP  127.5  52.4  21.7  none
+       4    45     45   37.3     254.3  +12.7  GAP  134.1  65.1  21.7  none
+       5    30     30   39.0     264.1   +9.8       139.2  74.9  21.7  none
+       6     0      0   40.4     272.3   +8.2       143.7  83.1  21.7  none
+
+    6 rungs, 3 gaps above 10.0 N·m. A smaller --angle-step or more bands may help.
+
+    """
+  with_tool(() => {
+    expect run_command("me.json --hold back-lever --table") == CommandResult { stdout: expected }
+  })
+}
+
+test "the heading says how much flexion the tuck needs" with scenarios {
+  expected = """
+    Front lever for 70.0 kg, in steps of up to 10.0 N·m
+    Torques are for both sides together. Lean is the arms' angle from the vertical.
+    With no band, the tightest tuck is left out: the lean that balances it is outside the shoulder's range (it needs 65.9°, and the range is -60° to 60°).
+
+    Rung  Hip°  Knee°  Lean°  Shoulder   Jump       Elbow   Hip  Knee  Bands
+       1    90     90   30.2     210.9      -       111.1  21.7  21.7  none
+       2    60     60   35.1     241.6  +30.7  GAP  127.5  52.4  21.7  none
+       3    30     30   39.0     264.1  +22.5  GAP  139.2  74.9  21.7  none
+       4     0      0   40.4     272.3   +8.2       143.7  83.1  21.7  none
+
+    4 rungs, 2 gaps above 10.0 N·m. A smaller --angle-step or more bands may help.
+
+    """
+  with_tool(() => {
+    write_file("me.json", samples.member_json.replace("180", "60"))
+    expect run_command("me.json --angle-step 30 --table") == CommandResult { stdout: expected }
+  })
+}
+
+test "a band's notice doesn't say what the shoulder needs" with scenarios {
+  with_tool(() => {
+    write_file("me.json", samples.member_json.replace("180", "50"))
+    expect run_command("me.json --bands crew.json --hold planche").stdout
+      .contains("is used alone: the lean that balances it is outside the shoulder's range.\n")
   })
 }
 
@@ -363,6 +431,21 @@ test "the model agrees with the notices, wherever strong bands are tied" with sc
   (hold, loop_at) = (each(model.Hold.all), each(model.Loop.all))
   sample = Case.with_strong_bands(hold, loop_at, each(-50, 0, 50), each(0, 40, 80, 120))
   with_tool(() => check_notices(sample))
+}
+
+fn check_needs(sample: Case) {
+  outcome = run_case(sample, "--table")
+  sample.check_goal_need(printed.shoulder_need(outcome.stderr, "the goal can't be held"))
+  if outcome.exit_code == 1 { return }
+  sample.check_tuck_need(printed.shoulder_need(outcome.stdout, "the tightest tuck is left out"))
+}
+
+test "the model agrees with what a stiff shoulder is said to need" (drawn: Case) with scenarios {
+  with_tool(() => {
+    for sample in [drawn, drawn.with_stiffness(30)] {
+      check_needs(sample) catch TooClose(_) {}
+    }
+  })
 }
 
 test "the model agrees with a ladder of bands for each hold and loop" with scenarios {

@@ -2,7 +2,7 @@
 // shares no code with the program's. It uses virtual work: the torque at a joint is the energy
 // that's released, per radian, when everything beyond that joint turns a little.
 import vectors { Vec2, vec2 }
-import ./printed { Notice, Panel, Rung }
+import ./printed { Need, Notice, Panel, Rung }
 
 type Cm = Int where 30 <= it <= 50
 type Kg = Int where 1 <= it <= 9
@@ -11,7 +11,7 @@ type Offset = Int where -50 <= it <= 130
 type Bend = Int where 60 <= it <= 150
 type KneeBend = Int where 30 <= it <= 150
 type LeastBend = Int where -20 <= it <= 30
-type Stiffness = Int where -30 <= it <= 30
+pub type Stiffness = Int where -30 <= it <= 30
 type StepSize = Int where 1 <= it <= 30
 type Start = Int where 0 <= it <= 300
 type AngleStep = Int where 1 <= it <= 180
@@ -359,6 +359,11 @@ pub fn Case.check_rungs(self, rungs: [Rung]) {
   expect @shapes().last() == (top.hip, top.knee) and top.bands == "none"
 }
 
+fn Case.shoulder_flexion(self, pose: Pose) -> F64 {
+  shoulder = @link_ends(pose)[1]
+  (-@hold.chest_side * shoulder.y).atan2(shoulder.x).to_degrees()
+}
+
 // Checks the numbers that only the drawing has.
 pub fn Case.check_captions(self, panels: [Panel]) {
   for at, panel in panels {
@@ -366,9 +371,7 @@ pub fn Case.check_captions(self, panels: [Panel]) {
 
     pose = pose_on(panel.rung)
     ends = @link_ends(pose)
-    shoulder = ends[1]
-    flexion = (-@hold.chest_side * shoulder.y).atan2(shoulder.x).to_degrees()
-    expect panel.shoulder_angle.is_near(flexion, rounding)
+    expect panel.shoulder_angle.is_near(@shoulder_flexion(pose), rounding)
 
     expect (panel.pull is none) == (pose.used == [0, 0])
     if panel.pull is some(pull) {
@@ -484,3 +487,30 @@ pub fn Case.notices(self) -> List<Notice> {
 
   due
 }
+
+pub fn Case.with_stiffness(self, shoulder_stiffness: Stiffness) -> Case {
+  Case { ..self, shoulder_stiffness }
+}
+
+// A need is due exactly if the shape balances, with no band, where the shoulder can't go.
+fn Case.check_need(self, shape: (Int, Int), told: Need?) {
+  range = (@shoulder_stiffness - 90, 90 - @shoulder_stiffness)
+  for tenths in 0..10 * max(@shoulder_stiffness, 0) {
+    pose = Pose { hip: shape.0, knee: shape.1, lean: F64(tenths) / 10.0, used: [0, 0] }
+    if @drops_feet(pose, pose.lean - 0.05) == @drops_feet(pose, pose.lean + 0.05) { continue }
+    expect told is some(need)
+      and need.range == range
+      and not (F64(range.0) <= need.angle <= F64(range.1))
+      and need.angle.is_near(@shoulder_flexion(pose), rounding)
+
+    // With all the range that it needs, the shape isn't held at some other lean.
+    if @with_stiffness(0).solve(shape, [0, 0]) is some(held) { expect held.pose == pose }
+    return
+  }
+
+  expect told is none
+}
+
+pub fn Case.check_goal_need(self, told: Need?) { @check_need(@shapes().reversed()[0], told) }
+
+pub fn Case.check_tuck_need(self, told: Need?) { @check_need(@shapes()[0], told) }

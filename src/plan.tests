@@ -48,14 +48,14 @@ test "a ladder starts at the hardest pose that the member can already hold" {
 
 test "a back lever skips the tucks that stiff shoulders don't allow" {
   plan = make(samples.setup(:back_lever), usual)
-  expect plan.tuck_refusal == :shoulder_range
+  expect plan.tuck_refusal == :shoulder_range(-65.9)
   expect plan.rungs[0].pose.stance.shape.hip == 90  // It leans 30.2°, so it needs 59.8° of the 60°.
 }
 
 test "there's no ladder to a goal that can't be held" {
   var setup = samples.setup(:back_lever)
   setup.body.ranges.shoulder.min_deg = -40
-  expect make(setup, usual) fails NoGoal { refusal: :shoulder_range }
+  expect make(setup, usual) fails NoGoal { refusal: :shoulder_range(-49.6) }
 }
 
 test "hips that can't bend make a ladder of bands alone" {

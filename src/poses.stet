@@ -19,17 +19,16 @@ pub fn Pose.effort(self) -> Torque { @torques.shoulder }
 
 pub fn Pose.band_count(self) -> Int { @stance.counts.sum() }
 
-pub table Refusal | reason: Str {
-  unbalanced      | "no lean balances it"
-  leans_back      | "it only balances with the shoulders behind the bar"
-  shoulder_range  | "the lean that balances it is outside the shoulder's range"
-  hits_bar        | "the body would touch the bar"
-  overstretched   | "a band would stretch past its last reading"
-  no_help         | "the bands wouldn't ease the shoulders"
-  no_effort       | "the shoulders would have nothing to hold"
-  band_hits_bar   | "a band would touch the bar"
-  too_hard        | "it's no easier than the goal"
-}
+pub type Refusal =
+  | unbalanced
+  | leans_back
+  | shoulder_range(needed: Angle)
+  | hits_bar
+  | overstretched
+  | no_help
+  | no_effort
+  | band_hits_bar
+  | too_hard
 
 const tolerance_mm = 2.0
 
@@ -153,7 +152,9 @@ fn refusal(setup: Setup, stance: Stance, lean: Lean) -> Refusal? {
   if lean < 0 { return :leans_back }
   range = setup.body.ranges.shoulder
   flexion = setup.hold.shoulder_angle(lean)
-  if not (Angle(range.min_deg) <= flexion <= Angle(range.max_deg)) { return :shoulder_range }
+  if not (Angle(range.min_deg) <= flexion <= Angle(range.max_deg)) {
+    return :shoulder_range(flexion)
+  }
 
   drawn = setup.figure(stance.shape, F64(lean))
   assist = statics.assist(setup, stance.counts, drawn)

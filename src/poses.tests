@@ -1,5 +1,6 @@
 import vectors { vec2 }
 import ./bands { Band, Counts, Reading, Stock }
+import ./body { Body }
 import ./figure { Hold }
 import ./samples
 import ./statics { Rig }
@@ -36,7 +37,30 @@ test "a full back lever needs 49.6° of shoulder extension" {
   setup.body.ranges.shoulder.min_deg = -50
   expect solve(setup, stance_of(0, [0, 0, 0])).lean == 40.4
   setup.body.ranges.shoulder.min_deg = -49
-  expect solve(setup, stance_of(0, [0, 0, 0])) fails :shoulder_range
+  expect solve(setup, stance_of(0, [0, 0, 0])) fails :shoulder_range(-49.6)
+}
+
+test "the angle that a shoulder needs is the one that it would have if it were free" (
+  member: Body,
+  hold: Hold,
+  shape: Shape,
+) {
+  free = JointRange { min_deg: -180, max_deg: 180 }
+  stance = Stance { shape, counts: [0, 0, 0] }
+  var setup = samples.setup(hold)
+
+  // Many generated bodies balance in no shape, so the example's is tried too.
+  for segments in [member.segments, samples.member().segments] {
+    setup.body = Body { segments, ranges: Ranges { shoulder: free, hip: free, knee: free } }
+    pose = solve(setup, stance) catch _ { continue }
+    (angle, range) = (hold.shoulder_angle(pose.lean), member.ranges.shoulder)
+    setup.body.ranges.shoulder = range
+    if F64(range.min_deg) <= F64(angle) <= F64(range.max_deg) {
+      expect solve(setup, stance) == pose
+    } else {
+      expect solve(setup, stance) fails :shoulder_range(needed) and needed == angle
+    }
+  }
 }
 
 test "arms that are too short can't bring the weight under the bar" {
@@ -48,6 +72,14 @@ test "arms that are too short can't bring the weight under the bar" {
 test "legs that would pass through the bar are refused" {
   folded = Stance { shape: Shape { hip: 115, knee: 0 }, counts: [0, 0, 0] }
   expect solve(samples.setup(:front_lever), folded) fails :hits_bar
+}
+
+test "a shape that the shoulder and the bar both rule out is put down to the shoulder" {
+  var setup = samples.setup(:front_lever)
+  setup.body.ranges.shoulder.max_deg = 60
+  folded = Stance { shape: Shape { hip: 115, knee: 0 }, counts: [0, 0, 0] }
+  expect solve(setup, folded) fails :shoulder_range(needed)
+    and statics.balancing_leans(setup, folded) == [90 - needed]
 }
 
 test "a band isn't used past its last reading" {

@@ -103,6 +103,17 @@ pub fn notices(output: Str) -> List<Notice> {
   output.cut_text("\n\n").0.lines().filter(line => line.has(':')).map(line => read_notice(line))
 }
 
+// What the member is told of their shoulder, in degrees.
+pub data Need { angle: F64, range: (Int, Int) }
+
+// Reads the line that has this statement, if it blames the shoulder's range.
+pub fn shoulder_need(output: Str, statement: Str) -> Need? {
+  reason = "{statement}: the lean that balances it is outside the shoulder's range"
+  rest = try output.cut_text(reason).1
+  numbers = blanks(rest.lines()[0].trim_suffix("."), " (it needs _°, and the range is _° to _°)")
+  Need { angle: F64(tenths(numbers[0])) / 10.0, range: (whole(numbers[1]), whole(numbers[2])) }
+}
+
 // `rows` are the lines between the rails, and `label` is on the rung below them.
 fn read_panel(rows: [Str], label: Str) -> Panel {
   caption = rows.map(row => blanks(row, "║_║_")[1]).filter(words => not words.is_empty())

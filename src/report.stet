@@ -4,7 +4,7 @@ import ./bands { Stock }
 import ./figure
 import ./ladder { Rung, Step }
 import ./plan { Plan, Request }
-import ./poses
+import ./poses { Refusal }
 import ./statics { Setup }
 
 pub fn heading(setup: Setup, request: Request, plan: Plan) -> Text {
@@ -16,12 +16,12 @@ pub fn heading(setup: Setup, request: Request, plan: Plan) -> Text {
   }
 
   if plan.tuck_refusal is some(refusal) {
-    text += "With no band, the tightest tuck is left out: {refusal.reason}.\n"
+    text += "With no band, the tightest tuck is left out: {explain(setup, refusal)}.\n"
   }
 
   for misfit in plan.misfits {
     text += "The band \"{misfit.name}\" suits no shape when one is used alone: "
-      + "{misfit.refusal.reason}.\n"
+      + "{reason(misfit.refusal)}.\n"
   }
 
   if request.start is some(start) and plan.rungs[0].pose.effort() > start {
@@ -29,6 +29,25 @@ pub fn heading(setup: Setup, request: Request, plan: Plan) -> Text {
   }
 
   text
+}
+
+table reason(refusal: Refusal) -> Str {
+  :unbalanced        => "no lean balances it"
+  :leans_back        => "it only balances with the shoulders behind the bar"
+  :shoulder_range(_) => "the lean that balances it is outside the shoulder's range"
+  :hits_bar          => "the body would touch the bar"
+  :overstretched     => "a band would stretch past its last reading"
+  :no_help           => "the bands wouldn't ease the shoulders"
+  :no_effort         => "the shoulders would have nothing to hold"
+  :band_hits_bar     => "a band would touch the bar"
+  :too_hard          => "it's no easier than the goal"
+}
+
+// The reason, and what the shoulder needs if its range is at fault.
+pub fn explain(setup: Setup, refusal: Refusal) -> Text {
+  :shoulder_range(needed) = refusal else return reason(refusal)
+  range = setup.body.ranges.shoulder
+  "{reason(refusal)} (it needs {needed}°, and the range is {range.min_deg}° to {range.max_deg}°)"
 }
 
 fn anchor(point: figure.Point) -> Text {

@@ -1,7 +1,7 @@
 Back lever for 70.0 kg, in steps of up to 70.0 N·m
 Torques are for both sides together. Lean is the arms' angle from the vertical.
 Bands run to the knees from the bar.
-With no band, the tightest tuck is left out: the lean that balances it is outside the shoulder's range.
+With no band, the tightest tuck is left out: the lean that balances it is outside the shoulder's range (it needs -65.9°, and the range is -60° to 180°).
 
 ║                     ⢰⣶⡆                ║ Shoulder 272.3 N·m (+61.4)
 ║                       ⠑⢄               ║ Elbow 143.7, hip 83.1, knee 21.7
