@@ -79,6 +79,23 @@ pub fn make(setup: Setup, request: Request) -> Plan {
     }
   }
 
+  // Nobody is told that they need a shoulder angle that they have, or one for some other pose.
+  claim if fails NoGoal { refusal: :shoulder_range(angle) } {
+    every stance: Stance {
+      if is_allowed(setup, request, stance) and is_goal(setup, stance) {
+        poses.is_needed(setup, stance, angle)
+      }
+    }
+  }
+
+  claim if succeeds and result.tuck_refusal is some(:shoulder_range(angle)) {
+    every stance: Stance {
+      if is_allowed(setup, request, stance) and is_tuck(setup, stance) {
+        poses.is_needed(setup, stance, angle)
+      }
+    }
+  }
+
   goal_shape = poses.goal_shape(setup.body.ranges)
   prove every stance: Stance {
     if is_allowed(setup, request, stance) and is_goal(setup, stance) {
@@ -110,6 +127,10 @@ pub spec fn is_goal(setup: Setup, stance: Stance) -> Bool {
     and every knee in knees.min_deg..=knees.max_deg {
       (shape.hip - shape.knee).abs() <= (shape.hip - knee).abs()
     }
+}
+
+spec fn is_tuck(setup: Setup, stance: Stance) -> Bool {
+  stance.counts.all(count => count == 0) and stance.shape.hip == setup.body.ranges.hip.max_deg
 }
 
 spec fn can_straighten(ranges: Ranges) -> Bool {

@@ -64,13 +64,16 @@ pub spec fn legs_fit(ranges: Ranges, shape: Shape) -> Bool {
   is_within(ranges.hip, 10 * shape.hip) and is_within(ranges.knee, 10 * shape.knee)
 }
 
+spec fn shoulder_tenths(setup: Setup, lean: Lean) -> Int {
+  arm_to_torso = 900 - lean.units
+  if setup.hold == :back_lever { -arm_to_torso } else { arm_to_torso }
+}
+
 // What the member is promised of every pose that they're shown.
 pub spec fn is_sound(setup: Setup, pose: Pose) -> Bool {
-  arm_to_torso = 900 - pose.lean.units
-  shoulder_flexion = if setup.hold == :back_lever { -arm_to_torso } else { arm_to_torso }
   joints = rules.joints(setup, pose.stance.shape, F64(pose.lean))
   band_cm = rules.band_length_cm(setup, joints)
-  is_within(setup.body.ranges.shoulder, shoulder_flexion)
+  is_within(setup.body.ranges.shoulder, shoulder_tenths(setup, pose.lean))
     and legs_fit(setup.body.ranges, pose.stance.shape)
     and setup.stock.covers(pose.stance.counts)
     and pose.lean.units >= 0
@@ -81,6 +84,16 @@ pub spec fn is_sound(setup: Setup, pose: Pose) -> Bool {
     and rules.bands_stay_off_bar(setup, pose.stance.counts, joints)
     and rules.is_within_readings(setup.stock, pose.stance.counts, band_cm)
     and rules.is_every_band_pulling(setup.stock, pose.stance.counts, band_cm)
+}
+
+// The stance balances with the shoulder at this angle, and the member's doesn't go there.
+pub spec fn is_needed(setup: Setup, stance: Stance, angle: Angle) -> Bool {
+  not is_within(setup.body.ranges.shoulder, angle.units)
+    and any lean in statics.balancing_leans(setup, stance) {
+      angle.units == shoulder_tenths(setup, lean)
+        and lean.units >= 0
+        and rules.is_balanced(setup, stance.counts, rules.joints(setup, stance.shape, F64(lean)))
+    }
 }
 
 // The shins stay level as far as the knees allow, which is easy to check without a protractor.
@@ -124,6 +137,7 @@ pub fn shapes(ranges: Ranges, step: AngleStep) -> List<Shape> {
 pub fn solve(setup: Setup, stance: Stance) -> Pose {
   proved require legs_fit(setup.body.ranges, stance.shape), setup.stock.covers(stance.counts)
   claim if succeeds { result.stance == stance and is_sound(setup, result) }
+  claim if fails :shoulder_range(angle) { is_needed(setup, stance, angle) }
 
   // A lean that keeps the rules is only passed over for one that's further forward.
   claim every lean in statics.balancing_leans(setup, stance) {
