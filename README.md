@@ -54,6 +54,9 @@ your own numbers.
 It exits with 1 if the goal can't be held, 2 for a mistake in a file or an option, and 3 if the
 output couldn't be written. A reader that stops early, as `head` does, ends it quietly with 141.
 
+If your shoulder's range rules out the goal, or the tuck with no band, it says what angle you'd need.
+A pose whose band would touch the bar is left out, unless the band is tied at the bar.
+
 **The member's file** has lengths (5 to 100 cm) and masses (0.1 to 200 kg, for one arm or one leg).
 Measure the head from the shoulder joint to the crown, the torso from there to the hip joint, the
 forearm from the elbow to the middle of the grip, and the shin from the knee to the ankle. Count the
@@ -83,6 +86,9 @@ figure with straight arms and a level torso, whose hands turn freely on the bar.
   the ladder starts at the hardest such pose that's no harder than that or the goal, or else at the
   easiest. There's a ladder whenever the solver finds a pose for the goal.
 
+It's also proved that when the planner gives an angle that the shoulder needs, for the goal or the
+tuck, that angle is outside the member's range, and that shape balances there with no band.
+
 **Checked on every run.** At its printed lean, each pose:
 - balances within 2 mm, with the shoulders not behind the bar and a shoulder torque above 0
 - keeps the torso and legs 5 cm from the bar
@@ -109,7 +115,9 @@ bodies have segments of 30 to 50 cm, and its crews have two kinds of band. It ch
   fewer bands. It tries every tenth of a degree itself, and skips a case if a pose is so near a
   limit that rounding decides.
 - Which notices the heading has about the tuck and the bands.
+- That the shoulder's need is printed exactly when it's due, with the right numbers, and that a wider
+  range doesn't give the pose at some other angle.
 - Every number in the table and beside the figures, and each figure to within about two dots.
 
-Other tests cover reading the files, the choice among ladders with the same gaps, the heading, the
-summary and the exit codes. Nothing has been compared with a real athlete.
+Other tests cover reading the files, the choice among ladders with the same gaps, the heading and its
+reasons, the summary and the exit codes. Nothing has been compared with a real athlete.
