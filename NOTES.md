@@ -1,15 +1,16 @@
 # Notes
 
 ## Open questions about the spec
-- **Should a member be told when the shoulder isn't all that's in the way?** A tuck with straight
-  knees can be outside the shoulder's range and also touch the bar. Today only the shoulder is named,
-  with the angle at which the shape balances, so gaining that range brings up the second reason.
+- **Should a ladder start below the tuck, if a listed style is easier?** With hips that only bend 30°,
+  a half-lay or a straddle is easier than the tuck. The ladder still starts at the tuck, so those
+  poses only appear with `--from`.
 
 ## Rules that must always hold
-1. Every pose that I'm shown balances, at the lean that's printed.
-2. No pose takes my shoulder, hip or knee outside the range that I entered.
-3. Each rung is harder on my shoulders than the one before, and the last is my goal, with no band.
-   If I can straighten both my hips and my knees, the goal has both straight.
+1. Every pose that I'm shown balances, at the lean that's printed, in every style.
+2. No pose takes my shoulder, or either hip or knee, outside the range that I entered, or spreads my
+   legs further than I entered. Each leg stays clear of the bar.
+3. Each rung is harder on my shoulders than the one before, whatever their styles, and the last is my
+   goal, with no band. If I can straighten both my hips and my knees, the goal has both straight.
 4. Every jump above my step is marked as a gap, and no other jump is.
 5. No pose needs more of a band than the crew owns, or more bands at once than I allowed.
 6. No band is stretched further than we measured it.
@@ -17,9 +18,10 @@
 8. No pose that I'm shown has a band within 2 cm of the bar's center, unless it's tied at the bar.
 9. When I'm told what my shoulder needs, that angle is outside my range, and it's the one that the
    pose would have if my range allowed it.
+10. Apart from the tuck's and the goal's shapes, every rung has a style that I listed.
 
 ## Other rules
-- The holds are the straight-arm front lever, back lever and planche, with both legs together.
+- The holds are the straight-arm front lever, back lever and planche.
 - A pose balances if moving the body's weight 2 mm would cancel the moment that's left about the bar.
   That tolerance is never spent to stay within the shoulder's range: a pose that needs 50.1° is
   refused to a shoulder that stops at 50°.
@@ -29,6 +31,19 @@
   shapes between have hip angles that are multiples of the angle step.
 - The knees bend as much as the hips, so that the shins stay level, as far as their range allows.
   That goes for the goal too, since it reaches furthest: hips that stop at 20° give knees at 20°.
+- Those shapes are the style `together`, which is the only one without `--legs`. The tuck's and the
+  goal's shapes are always on offer, with or without bands, and count as `together`.
+- `one-leg` has one leg as in the goal, and the other as in any `together` shape but the goal.
+- `half-lay` has the hips as in the goal, and both knees bent more than there: at their greatest
+  flexion, or at a multiple of the angle step below it.
+- `straddle` is the goal's shape with each leg spread from the midline, by `max_spread_deg` or by a
+  positive multiple of the angle step below it. From the side, thighs and shins keep their
+  directions, and are shorter by the cosine of the spread. At 90° they're in line with the hips.
+- An unknown or empty style exits with 2, and so does `straddle` without `max_spread_deg`. The order
+  of the styles and any repeats make no difference.
+- Each leg has its own mass. Hip and knee torques add up both legs, as seen from the side.
+- A loop at the knees or ankles holds a one-leg pose by the leg that's as in the goal. It can't hold
+  spread legs, so a straddle only has bands with the loop at the hips.
 - Leans and torques are rounded to a tenth before any rule is applied to them.
 - A pose is left out if the shoulders are behind the bar, if the torso or a leg comes within 5 cm of
   the bar, if any of its bands is slack, if they don't ease the shoulders, or if they lift the whole
@@ -41,18 +56,29 @@
   at most.
 - Where the shoulder's range rules out the goal, or the tuck with no band, the message adds the range
   and the angle that's needed, to one decimal and signed as in the captions. A band's notice doesn't.
-- If the tuck can't be held without a band, the ladder starts at the tightest shape that can, and
-  says why. If no pose is as easy as `--from`, it starts at the easiest, and says so.
+  Only the shoulder is named, even if something else is also in the way.
+- If the tuck is left out, the heading says why. The ladder then starts at the easiest of each style's
+  most bent or spread shape that can be held with no band. If no pose is as easy as `--from`, it
+  starts at the easiest, and says so.
+- If several styles have a pose with the torque that's picked in one of those ways, or by `--from`, the
+  ladder starts with the one that gives the winning ladder, counting that pose's own bands. A ladder
+  that starts from the tuck always has the tuck itself.
 - A pose that's no easier than the goal is left out, which can happen if the knees can't straighten.
   If that's the tuck, the heading says so.
 - A gap is only left where no pose lies between its two rungs. Among such ladders, the one with the
-  fewest rungs and bands in total wins. A tie goes to the least swinging of the hips from rung to
-  rung, and then to the most even jumps. So a rung with a band may be more open than the next.
-- Of two poses with the same shoulder torque, only the one with fewer bands is considered.
+  fewest rungs, bands and changes of style in total wins. The move onto the last rung is never a
+  change of style, and nor is a change of spread.
+- A tie goes to the least swinging of both hips added together, and then to the most even jumps. So a
+  rung with a band may be more open than the next. A one-leg pose always bends the same leg, and
+  spreading the legs isn't swinging.
+- Of two poses with the same style and shoulder torque, only the one with fewer bands is considered.
+  Poses of different styles are all considered.
+- With `--legs`, even `--legs together`, the table and the captions name each rung's style, with a
+  straddle's spread. A one-leg pose's angles are the bent leg's, and its figure shows both legs.
 - Bands in one pose share an anchor and a loop, and their pulls add up. Between two readings, the
   pull follows a straight line.
-- If one of a band makes no pose by itself, it's named above the ladder, with the reason for the
-  goal's shape. A rung may still use it together with others.
+- If one of a band makes no pose by itself, in any shape on offer, it's named above the ladder, with
+  the reason for the goal's shape. A rung may still use it together with others.
 - That reason is "a band would touch the bar" if nothing else rules out one of the leans that balance
   it. Otherwise it's the reason for the lean that's furthest back.
 - A file is refused if it has an unknown field, two bands whose names differ only in case, spacing
