@@ -10,6 +10,7 @@
   "ranges": {
     "shoulder": { "min_deg": -60, "max_deg": 180 },
     "hip":      { "min_deg": -10, "max_deg": 130 },
-    "knee":     { "min_deg": 0, "max_deg": 140 }
+    "knee":     { "min_deg": 0, "max_deg": 140 },
+    "max_spread_deg": 50
   }
 }

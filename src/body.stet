@@ -6,6 +6,9 @@ pub type LengthCm = F64 where 5.0 <= it <= 100.0, "must be 5 to 100"
 pub type MassKg = F64 where 0.1 <= it <= 200.0, "must be 0.1 to 200"
 pub type Degrees = Int where -180 <= it <= 180
 
+// How far each leg is from the midline, sideways.
+pub type Spread = Int where 1 <= it <= 90, "must be 1 to 90"
+
 // For a limb, the mass is that of one side.
 pub data Segment { length_cm: LengthCm, mass_kg: MassKg }
 
@@ -22,7 +25,12 @@ pub data Segments {
 pub data JointRange { min_deg: Degrees, max_deg: Degrees }
   where min_deg <= max_deg, "min_deg is above max_deg"
 
-pub data Ranges { shoulder: JointRange, hip: JointRange, knee: JointRange }
+pub data Ranges {
+  shoulder: JointRange,
+  hip: JointRange,
+  knee: JointRange,
+  max_spread_deg: Spread? = none,
+}
 
 pub data Body { segments: Segments, ranges: Ranges }
 

@@ -8,6 +8,8 @@ import ./statics { Rig, Setup }
 pub const member_json: Str = embed "../examples/member.json"
 pub const bands_json: Str = embed "../examples/bands.json"
 
+pub const member_json_without_spread = member_json.replace(",\n    \"max_spread_deg\": 50", "")
+
 pub fn member() -> Body {
   body.read(member_json) catch _ { panic("the example is valid") }
 }
