@@ -15,14 +15,24 @@ pub table Hold | title: Str    | shoulder_side: F64 | chest_side: F64 {
   planche      | "Planche"     | 1.0                | -1.0
 }
 
-// How far the hips and knees are bent. Both legs do the same.
-pub data Shape { hip: Degrees, knee: Degrees }
+// How far one leg's hip and knee are bent.
+pub data Bend { hip: Degrees, knee: Degrees }
+
+pub type Legs = together | one_leg(other: Bend)
+
+// How far the hips and knees are bent. In a one-leg shape, these angles are the bent leg's.
+pub data Shape { hip: Degrees, knee: Degrees, legs: Legs = :together }
+
+pub fn Shape.other_leg(self) -> Bend {
+  if @legs is :one_leg(other) { other } else { Bend { hip: @hip, knee: @knee } }
+}
 
 pub type Angle = Decimal(1)  // in degrees
 
 // The arms' angle from the vertical. It's positive with the shoulders ahead of the bar.
 pub type Lean = Angle where -90 <= it <= 90
 
+// The other leg hides behind the first, except in a one-leg shape, where it's as in the goal.
 pub data Figure {
   elbow: Point,
   shoulder: Point,
@@ -30,6 +40,8 @@ pub data Figure {
   hip: Point,
   knee: Point,
   ankle: Point,
+  other_knee: Point,
+  other_ankle: Point,
 }
 
 // Where a band is looped around the body.
@@ -51,9 +63,26 @@ pub fn Figure.new(segments: Segments, hold: Hold, shape: Shape, lean_degrees: F6
   shoulder = elbow + along_arm * segments.upper_arm.meters()
   crown = shoulder + vec2(segments.head.meters(), 0.0)
   hip = shoulder - vec2(segments.torso.meters(), 0.0)
-  knee = hip + along_leg(hold, shape.hip) * segments.thigh.meters()
-  ankle = knee + along_leg(hold, shape.hip - shape.knee) * segments.shin.meters()
-  Figure { elbow, shoulder, crown, hip, knee, ankle }
+  (thigh, shin) = (segments.thigh.meters(), segments.shin.meters())
+  knee = hip + along_leg(hold, shape.hip) * thigh
+  ankle = knee + along_leg(hold, shape.hip - shape.knee) * shin
+  var figure = Figure {
+    elbow,
+    shoulder,
+    crown,
+    hip,
+    knee,
+    ankle,
+    other_knee: knee,
+    other_ankle: ankle,
+  }
+
+  if shape.legs is :one_leg(other) {
+    figure.other_knee = hip + along_leg(hold, other.hip) * thigh
+    figure.other_ankle = figure.other_knee + along_leg(hold, other.hip - other.knee) * shin
+  }
+
+  figure
 }
 
 // The direction of a part of the leg that's turned this far from the torso's line, toward the
@@ -71,20 +100,25 @@ pub fn Hold.shoulder_angle(self, lean: Lean) -> Angle {
   }
 }
 
+// A loop holds a one-leg pose by the leg that's as in the goal.
 pub fn Figure.at(self, place: Loop) -> Point {
   match place {
     :hips => @hip
-    :knees => @knee
-    :ankles => @ankle
+    :knees => @other_knee
+    :ankles => @other_ankle
   }
 }
 
 pub fn Figure.clears_bar(self) -> Bool {
   claim result == rules.is_clear_of_bar(self)
 
-  [(@shoulder, @hip), (@hip, @knee), (@knee, @ankle)].all(
-    ((from, to)) => distance_to_bar(from, to) >= limb_clearance
-  )
+  [
+    (@shoulder, @hip),
+    (@hip, @knee),
+    (@knee, @ankle),
+    (@hip, @other_knee),
+    (@other_knee, @other_ankle),
+  ].all(((from, to)) => distance_to_bar(from, to) >= limb_clearance)
 }
 
 pub fn band_clears_bar(anchor: Point, looped: Point) -> Bool {

@@ -18,6 +18,24 @@ test "a back lever and a planche have their knees down" {
   expect is_at(posed(:planche, 90, 90, 0.0).ankle, -0.94, 0.21)
 }
 
+fn one_legged(bent: Bend, other: Bend, lean: F64) -> Figure {
+  shape = Shape { hip: bent.hip, knee: bent.knee, legs: :one_leg(other) }
+  Figure(samples.member().segments, :front_lever, shape, lean)
+}
+
+test "a one-leg figure is looped by the leg that isn't bent" {
+  figure = one_legged(Bend { hip: 90, knee: 90 }, Bend { hip: 0, knee: 0 }, 0.0)
+  expect is_at(figure.knee, -0.51, -0.21) and is_at(figure.ankle, -0.94, -0.21)
+  expect is_at(figure.at(:knees), -0.94, -0.64) and is_at(figure.at(:ankles), -1.37, -0.64)
+}
+
+test "each leg has to clear the bar" {
+  (folded, straight) = (Bend { hip: 120, knee: 0 }, Bend { hip: 0, knee: 0 })
+  expect one_legged(Bend { hip: 120, knee: 120 }, straight, 14.0).clears_bar()
+  expect not one_legged(folded, straight, 14.0).clears_bar()
+  expect not one_legged(straight, folded, 14.0).clears_bar()
+}
+
 test "the shoulder's angle is the one between the drawn arm and torso" {
   hold = each(Hold.all)
   figure = posed(hold, 0, 0, 30.0)

@@ -60,8 +60,15 @@ spec fn is_within(range: JointRange, tenths: Int) -> Bool {
   10 * range.min_deg <= tenths <= 10 * range.max_deg
 }
 
+spec fn leg_fits(ranges: Ranges, hip: Int, knee: Int) -> Bool {
+  is_within(ranges.hip, 10 * hip) and is_within(ranges.knee, 10 * knee)
+}
+
 pub spec fn legs_fit(ranges: Ranges, shape: Shape) -> Bool {
-  is_within(ranges.hip, 10 * shape.hip) and is_within(ranges.knee, 10 * shape.knee)
+  leg_fits(ranges, shape.hip, shape.knee) and match shape.legs {
+    :together => true
+    :one_leg(other) => leg_fits(ranges, other.hip, other.knee)
+  }
 }
 
 spec fn shoulder_tenths(setup: Setup, lean: Lean) -> Int {
@@ -109,6 +116,7 @@ pub fn goal_shape(ranges: Ranges) -> Shape {
 pub spec fn is_offered(ranges: Ranges, step: AngleStep, shape: Shape) -> Bool {
   hip = shape.hip
   legs_fit(ranges, shape)
+    and shape.legs is :together
     and (hip == ranges.hip.max_deg or (hip >= 0 and (hip == ranges.hip.min_deg or hip % step == 0)))
     and shape.knee == max(ranges.knee.min_deg, min(hip, ranges.knee.max_deg))
 }

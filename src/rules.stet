@@ -17,26 +17,43 @@ pub spec fn joints(setup: Setup, shape: Shape, lean_degrees: F64) -> Figure {
   opaque
   parts = setup.body.segments
   lean = lean_degrees.to_radians()
-  (thigh, shin) = (F64(shape.hip).to_radians(), F64(shape.hip - shape.knee).to_radians())
   arms_up = if setup.hold == :planche { 1.0 } else { -1.0 }
-  chest_up = if setup.hold == :front_lever { 1.0 } else { -1.0 }
 
   along_arm = vec2(lean.sin(), arms_up * lean.cos())
   elbow = along_arm * meters(parts.forearm)
   shoulder = elbow + along_arm * meters(parts.upper_arm)
   crown = shoulder + vec2(meters(parts.head), 0.0)
   hip = shoulder - vec2(meters(parts.torso), 0.0)
-  knee = hip + vec2(-thigh.cos(), chest_up * thigh.sin()) * meters(parts.thigh)
-  ankle = knee + vec2(-shin.cos(), chest_up * shin.sin()) * meters(parts.shin)
-  Figure { elbow, shoulder, crown, hip, knee, ankle }
+  (knee, ankle) = knee_and_ankle(setup, hip, shape.hip, shape.knee)
+  (other_knee, other_ankle) = match shape.legs {
+    :one_leg(other) => knee_and_ankle(setup, hip, other.hip, other.knee)
+    else => (knee, ankle)
+  }
+
+  Figure { elbow, shoulder, crown, hip, knee, ankle, other_knee, other_ankle }
 }
 
-// The torso and the legs stay 5 cm from the bar.
+spec fn knee_and_ankle(
+  setup: Setup,
+  hip: Point,
+  hip_degrees: Int,
+  knee_degrees: Int,
+) -> (Point, Point) {
+  parts = setup.body.segments
+  (thigh, shin) = (F64(hip_degrees).to_radians(), F64(hip_degrees - knee_degrees).to_radians())
+  chest_up = if setup.hold == :front_lever { 1.0 } else { -1.0 }
+  knee = hip + vec2(-thigh.cos(), chest_up * thigh.sin()) * meters(parts.thigh)
+  (knee, knee + vec2(-shin.cos(), chest_up * shin.sin()) * meters(parts.shin))
+}
+
+// The torso and each leg stay 5 cm from the bar.
 pub spec fn is_clear_of_bar(body: Figure) -> Bool {
   opaque
   meters_from_bar(body.shoulder, body.hip) >= 0.05
     and meters_from_bar(body.hip, body.knee) >= 0.05
     and meters_from_bar(body.knee, body.ankle) >= 0.05
+    and meters_from_bar(body.hip, body.other_knee) >= 0.05
+    and meters_from_bar(body.other_knee, body.other_ankle) >= 0.05
 }
 
 spec fn meters_from_bar(from: Point, to: Point) -> F64 {
@@ -47,8 +64,8 @@ spec fn meters_from_bar(from: Point, to: Point) -> F64 {
 spec fn looped_joint(setup: Setup, body: Figure) -> Point {
   match setup.rig.loop_at {
     :hips => body.hip
-    :knees => body.knee
-    :ankles => body.ankle
+    :knees => body.other_knee
+    :ankles => body.other_ankle
   }
 }
 
@@ -118,8 +135,12 @@ spec fn weight_moment(segment: Segment, center: Point) -> F64 {
 pub spec fn moment_about_bar(setup: Setup, counts: [Size], body: Figure) -> F64 {
   opaque
   parts = setup.body.segments
-  weight_moment(parts.shin, body.knee.mix(body.ankle, 0.606)) * 2.0
-    + weight_moment(parts.thigh, body.hip.mix(body.knee, 0.433)) * 2.0
+  shins = weight_moment(parts.shin, body.knee.mix(body.ankle, 0.606))
+    + weight_moment(parts.shin, body.other_knee.mix(body.other_ankle, 0.606))
+  thighs = weight_moment(parts.thigh, body.hip.mix(body.knee, 0.433))
+    + weight_moment(parts.thigh, body.hip.mix(body.other_knee, 0.433))
+  shins
+    + thighs
     + weight_moment(parts.torso, body.shoulder.mix(body.hip, 0.5))
     + weight_moment(parts.head, body.shoulder.mix(body.crown, 0.6))
     + looped_joint(setup, body).cross(band_force(setup, counts, body))

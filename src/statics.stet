@@ -71,17 +71,20 @@ pub fn moments(setup: Setup, stance: Stance, lean_degrees: F64) -> Moments {
 
   // The fractions place each center of mass. Those of the limbs and the torso follow Winter's
   // "Biomechanics and Motor Control of Human Movement", and the head's and forearm's are estimates.
-  shins = weight(segments.shin, figure.knee.mix(figure.ankle, 0.606)) * 2.0
-  thighs = weight(segments.thigh, figure.hip.mix(figure.knee, 0.433)) * 2.0
+  shin = weight(segments.shin, figure.knee.mix(figure.ankle, 0.606))
+  other_shin = weight(segments.shin, figure.other_knee.mix(figure.other_ankle, 0.606))
+  shins = shin + other_shin
+  thighs = weight(segments.thigh, figure.hip.mix(figure.knee, 0.433))
+    + weight(segments.thigh, figure.hip.mix(figure.other_knee, 0.433))
   torso = weight(segments.torso, figure.shoulder.mix(figure.hip, 0.5))
   head = weight(segments.head, figure.shoulder.mix(figure.crown, 0.6))
   upper_arms = weight(segments.upper_arm, figure.shoulder.mix(figure.elbow, 0.436)) * 2.0
   forearms = weight(segments.forearm, figure.elbow.mix(bar, 0.53)) * 2.0
 
-  (past_knee, past_hip) = match setup.rig.loop_at {
-    :hips => (shins, shins + thighs)
-    :knees => (shins, shins + thighs + band)
-    :ankles => (shins + band, shins + thighs + band)
+  (past_other_knee, past_hip) = match setup.rig.loop_at {
+    :hips => (other_shin, shins + thighs)
+    :knees => (other_shin, shins + thighs + band)
+    :ankles => (other_shin + band, shins + thighs + band)
   }
 
   past_shoulder = shins + thighs + torso + head + band
@@ -92,7 +95,7 @@ pub fn moments(setup: Setup, stance: Stance, lean_degrees: F64) -> Moments {
     elbow: past_elbow.moment_about(figure.elbow),
     shoulder: past_shoulder.moment_about(figure.shoulder),
     hip: past_hip.moment_about(figure.hip),
-    knee: past_knee.moment_about(figure.knee),
+    knee: shin.moment_about(figure.knee) + past_other_knee.moment_about(figure.other_knee),
   }
 }
 

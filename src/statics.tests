@@ -1,5 +1,6 @@
 import ./bands { Band, Reading }
 import ./body { Degrees, Segments }
+import ./figure { Bend }
 import ./samples
 
 const straight = Stance { shape: Shape { hip: 0, knee: 0 }, counts: [0, 0, 0] }
@@ -76,6 +77,27 @@ test "a band from overhead, worked by hand" {
   expect (plain.shoulder - banded.shoulder).is_near(lift * behind_shoulder, 1e-6)
   expect (plain.hip - banded.hip).is_near(lift * (behind_shoulder - 0.51), 1e-6)
   expect (plain.knee - banded.knee).is_near(lift * max(behind_shoulder - 0.94, 0.0), 1e-6)
+}
+
+const one_leg = Shape { hip: 90, knee: 90, legs: :one_leg(Bend { hip: 0, knee: 0 }) }
+
+// The straight leg is as above. The bent one's thigh is upright, so only its shin has a lever.
+test "a one-leg body, worked by hand" {
+  found = moments(samples.setup(each(Hold.all)), Stance { ..straight, shape: one_leg }, 35.1)
+  expect found.hip.is_near((7.0 * 0.18619 + 4.25 * 0.69058 + 4.25 * 0.26058) * 9.80665, 1e-6)
+  expect found.knee.is_near(8.5 * 0.26058 * 9.80665, 1e-6)
+  expect found.shoulder.is_near((27.76539 - 7.0 * 0.18619 - 4.25 * 0.43) * 9.80665, 1e-6)
+}
+
+test "a band eases a one-leg body's joints as much as a straight one's" {
+  setup = Setup { ..samples.setup(:front_lever), rig: Rig { anchor: bar, loop_at: each(Loop.all) } }
+  eased = [straight.shape, one_leg].map(shape => {
+    plain = moments(setup, Stance { ..straight, shape }, 35.1)
+    banded = moments(setup, Stance { shape, counts: [1, 0, 0] }, 35.1)
+    [plain.shoulder - banded.shoulder, plain.hip - banded.hip, plain.knee - banded.knee]
+  })
+
+  for joint in 0..3 { expect eased[0][joint].is_near(eased[1][joint], 1e-6) }
 }
 
 test "a band from overhead lets a planche lean less" {
