@@ -3,7 +3,7 @@
 // Positions are in meters. The bar is at the origin, x points toward the head and y points up. The
 // arms are straight and the torso is level, so a shape and a lean fix the whole figure.
 import vectors { Vec2, vec2 }
-import ./body { Degrees, Segments }
+import ./body { Degrees, Segments, Spread }
 import ./rules
 
 pub type Point = Vec2<F64>
@@ -18,7 +18,7 @@ pub table Hold | title: Str    | shoulder_side: F64 | chest_side: F64 {
 // How far one leg's hip and knee are bent.
 pub data Bend { hip: Degrees, knee: Degrees }
 
-pub type Legs = together | one_leg(other: Bend)
+pub type Legs = together | one_leg(other: Bend) | straddle(Spread)
 
 // How far the hips and knees are bent. In a one-leg shape, these angles are the bent leg's.
 pub data Shape { hip: Degrees, knee: Degrees, legs: Legs = :together }
@@ -63,7 +63,10 @@ pub fn Figure.new(segments: Segments, hold: Hold, shape: Shape, lean_degrees: F6
   shoulder = elbow + along_arm * segments.upper_arm.meters()
   crown = shoulder + vec2(segments.head.meters(), 0.0)
   hip = shoulder - vec2(segments.torso.meters(), 0.0)
-  (thigh, shin) = (segments.thigh.meters(), segments.shin.meters())
+
+  // Spread legs keep their directions, and look shorter from the side.
+  seen = if shape.legs is :straddle(spread) { F64(spread).to_radians().cos() } else { 1.0 }
+  (thigh, shin) = (segments.thigh.meters() * seen, segments.shin.meters() * seen)
   knee = hip + along_leg(hold, shape.hip) * thigh
   ankle = knee + along_leg(hold, shape.hip - shape.knee) * shin
   var figure = Figure {
@@ -129,6 +132,7 @@ pub fn band_clears_bar(anchor: Point, looped: Point) -> Bool {
 
 fn distance_to_bar(from: Point, to: Point) -> F64 {
   span = to - from
+  if span.length_squared() == 0.0 { return (from - bar).length() }  // a leg that's spread by 90°
   closest = ((bar - from).dot(span) / span.length_squared()).clamp(0.0, 1.0)
   (from.mix(to, closest) - bar).length()
 }

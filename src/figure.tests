@@ -36,6 +36,22 @@ test "each leg has to clear the bar" {
   expect not one_legged(straight, folded, 14.0).clears_bar()
 }
 
+fn straddled(spread: Spread, lean: F64) -> Figure {
+  shape = Shape { hip: 90, knee: 90, legs: :straddle(spread) }
+  Figure(samples.member().segments, :front_lever, shape, lean)
+}
+
+test "legs that are spread by 60° keep their directions, at half their length" {
+  figure = straddled(60, 0.0)
+  expect is_at(figure.knee, -0.51, -0.425) and is_at(figure.ankle, -0.725, -0.425)
+  expect figure.other_knee == figure.knee and figure.other_ankle == figure.ankle
+}
+
+test "legs that are spread by 90° are as clear of the bar as the hips" {
+  expect is_at(straddled(90, 0.0).ankle, -0.51, -0.64)
+  expect straddled(90, 20.0).clears_bar()
+}
+
 test "the shoulder's angle is the one between the drawn arm and torso" {
   hold = each(Hold.all)
   figure = posed(hold, 0, 0, 30.0)

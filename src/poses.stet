@@ -20,6 +20,7 @@ pub fn Pose.effort(self) -> Torque { @torques.shoulder }
 pub fn Pose.band_count(self) -> Int { @stance.counts.sum() }
 
 pub type Refusal =
+  | cant_be_looped
   | unbalanced
   | leans_back
   | shoulder_range(needed: Angle)
@@ -68,6 +69,7 @@ pub spec fn legs_fit(ranges: Ranges, shape: Shape) -> Bool {
   leg_fits(ranges, shape.hip, shape.knee) and match shape.legs {
     :together => true
     :one_leg(other) => leg_fits(ranges, other.hip, other.knee)
+    :straddle(spread) => ranges.max_spread_deg is some(most) and spread <= most
   }
 }
 
@@ -83,6 +85,7 @@ pub spec fn is_sound(setup: Setup, pose: Pose) -> Bool {
   is_within(setup.body.ranges.shoulder, shoulder_tenths(setup, pose.lean))
     and legs_fit(setup.body.ranges, pose.stance.shape)
     and setup.stock.covers(pose.stance.counts)
+    and rules.can_be_looped(setup, pose.stance)
     and pose.lean.units >= 0
     and pose.torques.shoulder.units > 0
     and rules.is_balanced(setup, pose.stance.counts, joints)
@@ -170,6 +173,11 @@ fn refusal(setup: Setup, stance: Stance, lean: Lean) -> Refusal? {
   proved require legs_fit(setup.body.ranges, stance.shape), setup.stock.covers(stance.counts)
   claim if pose_at(setup, stance, lean) returns pose { (result is none) == is_sound(setup, pose) }
 
+  has_bands = stance.counts.any(count => count > 0)
+  if has_bands and setup.rig.loop_at != :hips and stance.shape.legs is :straddle(_) {
+    return :cant_be_looped
+  }
+
   if not (imbalance_mm(setup, stance, lean) <= tolerance_mm) { return :unbalanced }
   if lean < 0 { return :leans_back }
   range = setup.body.ranges.shoulder
@@ -183,7 +191,6 @@ fn refusal(setup: Setup, stance: Stance, lean: Lean) -> Refusal? {
   if is_overstretched(setup.stock, stance.counts, assist.length_cm) { return :overstretched }
   if not drawn.clears_bar() { return :hits_bar }
   if has_slack_band(setup.stock, stance.counts, assist.length_cm) { return :no_help }
-  has_bands = stance.counts.any(count => count > 0)
   if has_bands and assist.relief <= 0.0 { return :no_help }
   is_lifted_off = assist.force.y >= setup.body.segments.total_kg() * gravity
   if is_lifted_off or torques(setup, stance, lean).shoulder <= 0 { return :no_effort }

@@ -1,7 +1,7 @@
 import vectors { vec2 }
 import ./bands { Band, Counts, Reading, Stock }
-import ./body { Body }
-import ./figure { Hold }
+import ./body { Body, Spread }
+import ./figure { Hold, Loop }
 import ./samples
 import ./statics { Rig }
 
@@ -32,6 +32,26 @@ test "a full front lever has the torques that were worked by hand" {
   expect pose.torques == Torques { shoulder: 272.3, elbow: 143.7, hip: 83.1, knee: 21.7 }
 }
 
+// Spreading the legs by 60° halves the levers that they have about the hips and the knees.
+test "a straddle has the torques that were worked by hand" {
+  (spread, shoulder, hip, knee): (Spread, Torque, Torque, Torque) =
+    each((60, 230.7, 41.6, 10.9), (90, 189.2, 0.0, 0.0))
+  var setup = samples.setup(:front_lever)
+  setup.body.ranges.max_spread_deg = 90
+  shape = Shape { hip: 0, knee: 0, legs: :straddle(spread) }
+  found = solve(setup, Stance { shape, counts: [0, 0, 0] }).torques
+  expect (found.shoulder, found.hip, found.knee) == (shoulder, hip, knee)
+}
+
+test "a straddle only has bands with the loop at the hips" {
+  var setup = samples.setup(:front_lever)
+  shape = Shape { hip: 0, knee: 0, legs: :straddle(45) }
+  expect solve(setup, Stance { shape, counts: [1, 0, 0] }).effort() < 247.9
+  setup.rig.loop_at = each(Loop.knees, Loop.ankles)
+  expect solve(setup, Stance { shape, counts: [0, 0, 0] }).effort() == 247.9
+  expect solve(setup, Stance { shape, counts: [1, 0, 0] }) fails :cant_be_looped
+}
+
 test "a full back lever needs 49.6° of shoulder extension" {
   var setup = samples.setup(:back_lever)
   setup.body.ranges.shoulder.min_deg = -50
@@ -51,7 +71,8 @@ test "the angle that a shoulder needs is the one that it would have if it were f
 
   // Many generated bodies balance in no shape, so the example's is tried too.
   for segments in [member.segments, samples.member().segments] {
-    setup.body = Body { segments, ranges: Ranges { shoulder: free, hip: free, knee: free } }
+    ranges = Ranges { shoulder: free, hip: free, knee: free, max_spread_deg: 90 }
+    setup.body = Body { segments, ranges }
     pose = solve(setup, stance) catch _ { continue }
     (angle, range) = (hold.shoulder_angle(pose.lean), member.ranges.shoulder)
     setup.body.ranges.shoulder = range

@@ -32,6 +32,7 @@ pub fn heading(setup: Setup, request: Request, plan: Plan) -> Text {
 }
 
 table reason(refusal: Refusal) -> Str {
+  :cant_be_looped    => "a loop can't hold spread legs"
   :unbalanced        => "no lean balances it"
   :leans_back        => "it only balances with the shoulders behind the bar"
   :shoulder_range(_) => "the lean that balances it is outside the shoulder's range"

@@ -24,9 +24,10 @@ pub spec fn joints(setup: Setup, shape: Shape, lean_degrees: F64) -> Figure {
   shoulder = elbow + along_arm * meters(parts.upper_arm)
   crown = shoulder + vec2(meters(parts.head), 0.0)
   hip = shoulder - vec2(meters(parts.torso), 0.0)
-  (knee, ankle) = knee_and_ankle(setup, hip, shape.hip, shape.knee)
+  seen = if shape.legs is :straddle(spread) { F64(spread).to_radians().cos() } else { 1.0 }
+  (knee, ankle) = knee_and_ankle(setup, hip, shape.hip, shape.knee, seen)
   (other_knee, other_ankle) = match shape.legs {
-    :one_leg(other) => knee_and_ankle(setup, hip, other.hip, other.knee)
+    :one_leg(other) => knee_and_ankle(setup, hip, other.hip, other.knee, seen)
     else => (knee, ankle)
   }
 
@@ -38,12 +39,13 @@ spec fn knee_and_ankle(
   hip: Point,
   hip_degrees: Int,
   knee_degrees: Int,
+  seen: F64,  // the share of the leg's length that shows from the side
 ) -> (Point, Point) {
   parts = setup.body.segments
   (thigh, shin) = (F64(hip_degrees).to_radians(), F64(hip_degrees - knee_degrees).to_radians())
   chest_up = if setup.hold == :front_lever { 1.0 } else { -1.0 }
-  knee = hip + vec2(-thigh.cos(), chest_up * thigh.sin()) * meters(parts.thigh)
-  (knee, knee + vec2(-shin.cos(), chest_up * shin.sin()) * meters(parts.shin))
+  knee = hip + vec2(-thigh.cos(), chest_up * thigh.sin()) * (meters(parts.thigh) * seen)
+  (knee, knee + vec2(-shin.cos(), chest_up * shin.sin()) * (meters(parts.shin) * seen))
 }
 
 // The torso and each leg stay 5 cm from the bar.
@@ -57,6 +59,7 @@ pub spec fn is_clear_of_bar(body: Figure) -> Bool {
 }
 
 spec fn meters_from_bar(from: Point, to: Point) -> F64 {
+  if (to - from).length_squared() == 0.0 { return (from - origin).length() }
   share = (origin - from).dot(to - from) / (to - from).length_squared()
   (from.mix(to, share.clamp(0.0, 1.0)) - origin).length()
 }
@@ -82,6 +85,13 @@ pub spec fn is_band_off_bar(anchor: Point, looped: Point) -> Bool {
 
 pub spec fn bands_stay_off_bar(setup: Setup, counts: [Size], body: Figure) -> Bool {
   counts.all(count => count == 0) or is_band_off_bar(setup.rig.anchor, looped_joint(setup, body))
+}
+
+// A loop at the knees or ankles can't hold spread legs.
+pub spec fn can_be_looped(setup: Setup, stance: Stance) -> Bool {
+  stance.counts.all(count => count == 0)
+    or setup.rig.loop_at == :hips
+    or stance.shape.legs is not :straddle(_)
 }
 
 // Each band that's in use was measured at this length or a greater one.
