@@ -18,10 +18,27 @@ pub table Hold | title: Str    | shoulder_side: F64 | chest_side: F64 {
 // How far one leg's hip and knee are bent.
 pub data Bend { hip: Degrees, knee: Degrees }
 
-pub type Legs = together | one_leg(other: Bend) | straddle(Spread)
+pub table Style | title: Str {
+  together      | "together"
+  one_leg       | "one-leg"
+  half_lay      | "half-lay"
+  straddle      | "straddle"
+}
+
+// A style, with what it adds to a shape's two angles.
+pub type Legs = together | one_leg(other: Bend) | half_lay | straddle(Spread)
 
 // How far the hips and knees are bent. In a one-leg shape, these angles are the bent leg's.
 pub data Shape { hip: Degrees, knee: Degrees, legs: Legs = :together }
+
+pub fn Shape.style(self) -> Style {
+  match @legs {
+    :together => :together
+    :one_leg(_) => :one_leg
+    :half_lay => :half_lay
+    :straddle(_) => :straddle
+  }
+}
 
 pub fn Shape.other_leg(self) -> Bend {
   if @legs is :one_leg(other) { other } else { Bend { hip: @hip, knee: @knee } }

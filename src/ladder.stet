@@ -5,9 +5,15 @@ pub type Step = Torque where it > 0, "must be above 0"
 
 pub data Rung { pose: Pose, is_gap: Bool }
 
-// Poses with different shoulder torques, from the easiest to the hardest.
+// From the easiest to the hardest. Poses of different styles may have the same torque.
 pub spec fn is_ranked(poses: [Pose]) -> Bool {
-  every i in 0..poses.size, j in i + 1..poses.size { poses[i].effort() < poses[j].effort() }
+  every i in 0..poses.size, j in i + 1..poses.size { poses[i].effort() <= poses[j].effort() }
+}
+
+// The last pose is harder than all the others.
+pub spec fn has_top(poses: [Pose]) -> Bool {
+  poses.size > 0
+    and every i in 0..poses.size - 1 { poses[i].effort() < poses[poses.size - 1].effort() }
 }
 
 pub spec fn rises_and_marks_gaps(rungs: [Rung], step: Step) -> Bool {
@@ -17,11 +23,12 @@ pub spec fn rises_and_marks_gaps(rungs: [Rung], step: Step) -> Bool {
   }
 }
 
-// Returns a ladder from the first pose to the last.
+// Returns a ladder from one of the easiest poses to the last.
 pub fn climb(ranked: [Pose], step: Step) -> List<Rung> {
-  proved require ranked.size > 0, is_ranked(ranked)
+  proved require is_ranked(ranked), has_top(ranked)
   claim rises_and_marks_gaps(result, step)
-  claim result[0].pose == ranked[0] and result[result.size - 1].pose == ranked[ranked.size - 1]
+  claim result[0].pose.effort() == ranked[0].effort()
+  claim result[result.size - 1].pose == ranked[ranked.size - 1]
   claim every rung in result { ranked.has(rung.pose) }
 
   // Nobody is left with a gap that one of the poses would have narrowed.
@@ -29,8 +36,8 @@ pub fn climb(ranked: [Pose], step: Step) -> List<Rung> {
     not (result[i].is_gap and result[i - 1].pose.effort() < pose.effort() < result[i].pose.effort())
   }
 
-  next = best_moves(ranked, step)
-  var rungs: List<Rung> = [Rung { pose: ranked[0], is_gap: false }], at = 0
+  (first, next) = best_moves(ranked, step)
+  var rungs: List<Rung> = [Rung { pose: ranked[first], is_gap: false }], at = first
   while at < ranked.size - 1 {
     to = next[at]
     rungs.push(Rung { pose: ranked[to], is_gap: ranked[to].effort() - ranked[at].effort() > step })
@@ -40,43 +47,61 @@ pub fn climb(ranked: [Pose], step: Step) -> List<Rung> {
   rungs
 }
 
-// What a ladder costs, where less is better. A rung is one unit of bother and so is each band to
-// rig for it. A tie goes to the ladder whose hips swing back and forth the least, and then to the
-// least sum of squared jumps, which is the most even spacing.
+// What a ladder costs, where less is better. A rung is one unit of bother, and so is each band to
+// rig for it and each change of style. A tie goes to the ladder whose hips swing back and forth the
+// least, and then to the least sum of squared jumps, which is the most even spacing.
 data Cost { bother: Int, hip_travel: Int, unevenness: Int }
 Cost is Ordered
 
-fn Cost.with_move(self, from: Pose, to: Pose) -> Cost {
+// The cost of a ladder that starts at `to`, once `from` is put below it.
+fn Cost.with_move(self, from: Pose, to: Pose, is_last_move: Bool) -> Cost {
   jump = (to.effort() - from.effort()).units
+  changes_style = not is_last_move and from.style() != to.style()
+  (before, after) = (from.stance.shape, to.stance.shape)
+  swing = (after.hip - before.hip).abs() + (after.other_leg().hip - before.other_leg().hip).abs()
   Cost {
-    bother: @bother + 1 + to.band_count(),
-    hip_travel: @hip_travel + (to.stance.shape.hip - from.stance.shape.hip).abs(),
+    bother: @bother + 1 + from.band_count() + (if changes_style { 1 } else { 0 }),
+    hip_travel: @hip_travel + swing,
     unevenness: @unevenness + jump * jump,
   }
 }
 
-// For each pose but the last, returns where the cheapest ladder from there goes next. A move either
-// stays within the step or goes to the very next pose.
-fn best_moves(ranked: [Pose], step: Step) -> List<Int> {
-  proved require ranked.size > 0
-  claim result.size == ranked.size - 1
-  claim every at, to in result {
-    at < to < ranked.size and (to == at + 1 or ranked[to].effort() - ranked[at].effort() <= step)
-  }
+// Returns where the cheapest ladder starts, and for each pose but the last, where the cheapest
+// ladder from there goes next. A move either stays within the step or goes to the very next torque.
+fn best_moves(ranked: [Pose], step: Step) -> (Int, List<Int>) {
+  proved require is_ranked(ranked), has_top(ranked)
+  claim 0 <= result.0 < ranked.size and ranked[result.0].effort() == ranked[0].effort()
+  claim result.1.size == ranked.size - 1
+  claim every at, to in result.1 { is_move(ranked, step, at, to) }
 
-  var next = List.filled_by(ranked.size - 1, at => at + 1)
+  top = ranked.size - 1
+  var next = List.filled(top, top)
   var costs = List.filled(ranked.size, Cost { bother: 0, hip_travel: 0, unevenness: 0 })
-  for at in reverse 0..next.size {
-    costs[at] = costs[at + 1].with_move(ranked[at], ranked[at + 1])
-    for to in at + 2..ranked.size {
-      if ranked[to].effort() - ranked[at].effort() > step { break }
-      cost = costs[to].with_move(ranked[at], ranked[to])
-      if cost < costs[at] {
+  for at in reverse 0..top {
+    from = ranked[at]
+    harder = first_harder(ranked, from.effort())
+    reach = max(step, ranked[harder].effort() - from.effort())
+    for to in harder..ranked.size {
+      if ranked[to].effort() - from.effort() > reach { break }
+      cost = costs[to].with_move(from, ranked[to], is_last_move: to == top)
+      if to == harder or cost < costs[at] {
         costs[at] = cost
         next[at] = to
       }
     }
   }
 
-  next
+  starts = costs[..first_harder(ranked, ranked[0].effort())]
+  (starts.find_min_by(cost => cost) else panic("the first pose is among the easiest"), next)
+}
+
+spec fn is_move(ranked: [Pose], step: Step, at: Int, to: Int) -> Bool {
+  0 <= at < to < ranked.size
+    and ranked[at].effort() < ranked[to].effort()
+    and (ranked[to].effort().units - ranked[at].effort().units <= step.units
+      or not any pose in ranked { ranked[at].effort() < pose.effort() < ranked[to].effort() })
+}
+
+fn first_harder(ranked: [Pose], effort: Torque) -> Int {
+  ranked.partition_point(pose => pose.effort() <= effort)
 }

@@ -1,7 +1,7 @@
 // Turns a stance into a pose that the member can be shown, or says why there is none.
 import ./bands { Counts, Stock }
 import ./body { Degrees, JointRange, Ranges }
-import ./figure { Angle, Lean, Shape }
+import ./figure { Angle, Lean, Shape, Style }
 import ./rules
 import ./statics { Setup, Stance, gravity }
 
@@ -16,6 +16,8 @@ pub data Pose { stance: Stance, lean: Lean, torques: Torques }
 
 // Poses are ranked by this.
 pub fn Pose.effort(self) -> Torque { @torques.shoulder }
+
+pub fn Pose.style(self) -> Style { @stance.shape.style() }
 
 pub fn Pose.band_count(self) -> Int { @stance.counts.sum() }
 
@@ -67,7 +69,7 @@ spec fn leg_fits(ranges: Ranges, hip: Int, knee: Int) -> Bool {
 
 pub spec fn legs_fit(ranges: Ranges, shape: Shape) -> Bool {
   leg_fits(ranges, shape.hip, shape.knee) and match shape.legs {
-    :together => true
+    :together | :half_lay => true
     :one_leg(other) => leg_fits(ranges, other.hip, other.knee)
     :straddle(spread) => ranges.max_spread_deg is some(most) and spread <= most
   }
