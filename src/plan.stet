@@ -1,8 +1,8 @@
 // Tries every shape with every choice of bands, and makes a ladder of the poses that hold.
 import ./bands { Counts, comes_before }
 import ./body { Ranges }
-import ./figure { Shape }
-import ./ladder { Rung, Step, is_ranked, rises_and_marks_gaps }
+import ./figure { Shape, Style }
+import ./ladder { Rung, Step, has_top, is_ranked, rises_and_marks_gaps }
 import ./poses { AngleStep, Pose, Refusal, Torque, is_sound, legs_fit }
 import ./statics { Setup, Stance }
 
@@ -11,6 +11,7 @@ pub data Request {
   angle_step: AngleStep,
   bands_at_once: Size,
   start: Torque?,  // none starts from the tuck
+  styles: List<Style> = [:together],
 }
 
 pub data Plan {
@@ -31,6 +32,14 @@ pub fn make(setup: Setup, request: Request) -> Plan {
 
   claim if succeeds {
     every rung in result.rungs { is_allowed(setup, request, rung.pose.stance) }
+  }
+
+  // Nobody is given a style that they didn't list, except in the tuck's and the goal's shapes.
+  claim if succeeds {
+    every rung in result.rungs {
+      request.styles.has(rung.pose.style())
+        or poses.is_tuck_or_goal(setup.body.ranges, rung.pose.stance.shape)
+    }
   }
 
   claim if succeeds { rises_and_marks_gaps(result.rungs, request.step) }
@@ -67,7 +76,9 @@ pub fn make(setup: Setup, request: Request) -> Plan {
   // Nobody is started anywhere but at the tuck with no band, unless they ask or are told why.
   claim if succeeds and request.start is none and result.tuck_refusal is none {
     bottom = result.rungs[0].pose.stance
-    bottom.shape.hip == setup.body.ranges.hip.max_deg and bottom.counts.sum() == 0
+    bottom.shape.legs is :together
+      and bottom.shape.hip == setup.body.ranges.hip.max_deg
+      and bottom.counts.sum() == 0
   }
 
   // Nobody whose goal can be held is refused a ladder.
@@ -105,24 +116,33 @@ pub fn make(setup: Setup, request: Request) -> Plan {
   }
 
   goal = unassisted(setup, goal_shape) catch refusal { fail NoGoal { refusal } }
-  shapes = poses.shapes(setup.body.ranges, request.angle_step)
-  tuck = tightest_unassisted(setup, shapes) else panic("the goal is among the shapes")
-  ranked = ranked_up_to(goal, tuck, setup, shapes, request.bands_at_once)
+  shapes = poses.shapes(setup.body.ranges, request.angle_step, request.styles)
+  tuck = tightest_unassisted(setup, shapes, :together) else panic("the goal is among the shapes")
+  var ranked = ranked_up_to(goal, tuck, setup, shapes, request.bands_at_once)
 
-  start = request.start else tuck.effort()
-  first = ranked.find_last_where(pose => pose.effort() <= start) else 0  // or else the easiest
+  left_out = tuck_refusal(setup, shapes[0], goal)
+  if request.start is none and left_out is none {
+    ranked.retain(pose => pose == tuck or pose.effort() > tuck.effort())
+  } else {
+    start = request.start else easiest_tightest(setup, shapes)
+    first = ranked.find_last_where(pose => pose.effort() <= start) else 0  // or else the easiest
+    bottom = ranked[first].effort()
+    ranked.retain(pose => pose.effort() >= bottom)
+  }
+
   Plan {
-    rungs: ladder.climb(ranked[first..], request.step),
-    tuck_refusal: tuck_refusal(setup, shapes[0], goal),
-    misfits: misfits(setup, shapes),
+    rungs: ladder.climb(ranked, request.step),
+    tuck_refusal: left_out,
+    misfits: misfits(setup, shapes, goal_shape),
   }
 }
 
-// It uses no band, the hips are as straight as their range allows, and the shins are as level as
-// the knees' range allows.
+// It uses no band, the legs are together, the hips are as straight as their range allows, and the
+// shins are as level as the knees' range allows.
 pub spec fn is_goal(setup: Setup, stance: Stance) -> Bool {
   (hips, knees, shape) = (setup.body.ranges.hip, setup.body.ranges.knee, stance.shape)
   stance.counts.all(count => count == 0)
+    and shape.legs is :together
     and every hip in hips.min_deg..=hips.max_deg { shape.hip.abs() <= hip.abs() }
     and every knee in knees.min_deg..=knees.max_deg {
       (shape.hip - shape.knee).abs() <= (shape.hip - knee).abs()
@@ -130,7 +150,9 @@ pub spec fn is_goal(setup: Setup, stance: Stance) -> Bool {
 }
 
 spec fn is_tuck(setup: Setup, stance: Stance) -> Bool {
-  stance.counts.all(count => count == 0) and stance.shape.hip == setup.body.ranges.hip.max_deg
+  stance.counts.all(count => count == 0)
+    and stance.shape.legs is :together
+    and stance.shape.hip == setup.body.ranges.hip.max_deg
 }
 
 spec fn can_straighten(ranges: Ranges) -> Bool {
@@ -138,7 +160,7 @@ spec fn can_straighten(ranges: Ranges) -> Bool {
 }
 
 spec fn is_allowed(setup: Setup, request: Request, stance: Stance) -> Bool {
-  poses.is_offered(setup.body.ranges, request.angle_step, stance.shape)
+  poses.is_offered(setup.body.ranges, request.angle_step, request.styles, stance.shape)
     and setup.stock.allows(stance.counts, request.bands_at_once)
 }
 
@@ -154,15 +176,29 @@ fn unassisted(setup: Setup, shape: Shape) -> Pose {
   poses.solve(setup, Stance { shape, counts: setup.stock.none_used() })
 }
 
-fn tightest_unassisted(setup: Setup, shapes: [Shape]) -> Pose? {
+// The style's most bent or spread shape that can be held with no band.
+fn tightest_unassisted(setup: Setup, shapes: [Shape], style: Style) -> Pose? {
   proved require every shape in shapes { legs_fit(setup.body.ranges, shape) }
-  claim if shapes.size > 0 and unassisted(setup, shapes[0]) returns pose { result == pose }
+  claim if shapes.size > 0
+      and shapes[0].style() == style
+      and unassisted(setup, shapes[0]) returns pose {
+    result == pose
+  }
 
   for shape in shapes {
+    if shape.style() != style { continue }
     return unassisted(setup, shape) catch _ { continue }
   }
 
   none
+}
+
+// The torque to start at, if the tuck is left out.
+fn easiest_tightest(setup: Setup, shapes: [Shape]) -> Torque {
+  proved require every shape in shapes { legs_fit(setup.body.ranges, shape) }
+
+  efforts = Style.all.filter_map(style => tightest_unassisted(setup, shapes, style)?.effort())
+  efforts.min() else panic("the goal is among the shapes")
 }
 
 fn tuck_refusal(setup: Setup, tuck: Shape, goal: Pose) -> Refusal? {
@@ -179,7 +215,8 @@ fn refusal_of(setup: Setup, stance: Stance) -> Refusal? {
   none
 }
 
-fn misfits(setup: Setup, shapes: [Shape]) -> List<Misfit> {
+fn misfits(setup: Setup, shapes: [Shape], goal: Shape) -> List<Misfit> {
+  proved require legs_fit(setup.body.ranges, goal)
   proved require every shape in shapes { legs_fit(setup.body.ranges, shape) }
 
   var found = List<Misfit>()
@@ -187,8 +224,8 @@ fn misfits(setup: Setup, shapes: [Shape]) -> List<Misfit> {
     if band.owned == 0 { continue }
     var counts = setup.stock.none_used()
     counts[i] = 1
-    refusals = shapes.filter_map(shape => refusal_of(setup, Stance { shape, counts: copy counts }))
-    if refusals.size == shapes.size and refusals.last() is some(refusal) {
+    refusal = refusal_of(setup, Stance { shape: goal, counts: copy counts }) else continue
+    if shapes.all(shape => refusal_of(setup, Stance { shape, counts: copy counts }) is not none) {
       found.push(Misfit { name: band.name, refusal })
     }
   }
@@ -196,8 +233,8 @@ fn misfits(setup: Setup, shapes: [Shape]) -> List<Misfit> {
   found
 }
 
-// Returns a pose for each torque that can be had below the goal's, and then the goal. The tuck
-// is kept over any other pose with its torque.
+// Returns a pose for each style and torque that can be had below the goal's, and then the goal. The
+// tuck is kept over any other pose with its style and torque.
 fn ranked_up_to(
   goal: Pose,
   tuck: Pose,
@@ -209,7 +246,7 @@ fn ranked_up_to(
   proved require shapes.has(goal.stance.shape), goal.stance.counts.sum() <= bands_at_once
   proved require is_sound(setup, tuck), shapes.has(tuck.stance.shape)
   proved require tuck.stance.counts.sum() == 0
-  claim is_ranked(result) and result.size > 0 and result[result.size - 1] == goal
+  claim is_ranked(result) and has_top(result) and result[result.size - 1] == goal
   claim if tuck.effort() < goal.effort() { result.has(tuck) }
   claim every pose in result { is_sound(setup, pose) }
   claim every pose in result { pose.stance.counts.sum() <= bands_at_once }
@@ -254,7 +291,7 @@ fn ranked_up_to(
   ranked
 }
 
-// The stance makes a pose that's easier than the goal, and no ranked pose has its torque.
+// The stance makes a pose that's easier than the goal, and no ranked pose has its style and torque.
 spec fn is_left_out(
   stance: Stance,
   ranked: [Pose],
@@ -269,14 +306,15 @@ spec fn is_left_out(
     and setup.stock.allows(stance.counts, bands_at_once)
     and poses.solve(setup, stance) returns pose
     and pose.effort() < goal.effort()
-    and not has_effort(ranked, pose.effort())
+    and not has_effort(ranked, pose.style(), pose.effort())
 }
 
-spec fn has_effort(ranked: [Pose], effort: Torque) -> Bool {
-  any pose in ranked { pose.effort() == effort }
+spec fn has_effort(ranked: [Pose], style: Style, effort: Torque) -> Bool {
+  any pose in ranked { pose.style() == style and pose.effort() == effort }
 }
 
-// Of two poses with the same torque, this keeps the one with fewer bands, or else the earlier.
+// Of two poses with the same style and torque, this keeps the one with fewer bands, or else the
+// earlier.
 fn offer(edit ranked: List<Pose>, take pose: Pose) {
   proved require is_ranked(ranked)
   claim is_ranked(ranked)
@@ -285,15 +323,19 @@ fn offer(edit ranked: List<Pose>, take pose: Pose) {
     if kept.stance.counts.sum() == 0 { ranked.has(kept) }
   }
 
-  claim has_effort(ranked, (old pose).effort())
-  claim every effort: Torque {
-    if has_effort(old ranked, effort) { has_effort(ranked, effort) }
+  claim has_effort(ranked, (old pose).style(), (old pose).effort())
+  claim every style: Style, effort: Torque {
+    if has_effort(old ranked, style, effort) { has_effort(ranked, style, effort) }
   }
 
-  at = ranked.partition_point(other => other.effort() < pose.effort())
-  if at == ranked.size or ranked[at].effort() > pose.effort() {
+  at = ranked.partition_point(other => is_ranked_below(other, pose))
+  if at == ranked.size or is_ranked_below(pose, ranked[at]) {
     ranked.insert(at, pose)
   } else if pose.band_count() < ranked[at].band_count() {
     ranked[at] = pose
   }
+}
+
+fn is_ranked_below(pose: Pose, other: Pose) -> Bool {
+  (pose.effort(), Int(pose.style())) < (other.effort(), Int(other.style()))
 }

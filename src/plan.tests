@@ -95,3 +95,55 @@ test "a misfit's reason is the one for the goal's shape" {
   setup.rig.anchor.y = 0.65
   expect make(setup, usual).misfits == [Misfit { name: "purple", refusal: :overstretched }]
 }
+
+test "if the tuck is left out, the ladder starts at the easiest of each style's tightest shape" {
+  setup = samples.setup(:back_lever)
+  expect first_pose(setup, Request { ..usual, styles: Style.all }).effort() == 210.9
+  expect first_pose(setup, Request { ..usual, styles: [:straddle, :one_leg] }).effort() == 221.8
+  expect first_pose(setup, Request { ..usual, styles: [:straddle, :half_lay] }).effort() == 233.9
+  expect first_pose(setup, Request { ..usual, styles: [:straddle] }).effort() == 242.6
+}
+
+test "a tuck that's no easier than the goal gives way to another style" {
+  var setup = samples.setup(:front_lever)
+  setup.body.ranges.hip.max_deg = 30
+  setup.body.ranges.knee.min_deg = 90
+  expect make(setup, usual).rungs.size == 1
+
+  plan = make(setup, Request { ..usual, styles: [:half_lay] })
+  expect plan.tuck_refusal == :too_hard
+  expect plan.rungs[0].pose.stance.shape == Shape { hip: 0, knee: 140, legs: :half_lay }
+}
+
+// Both legs at 60° have the torque of one leg at 90°.
+test "a torque that styles share starts the ladder in the style that goes on best" {
+  setup = samples.setup(:front_lever)
+  both = Request { ..usual, bands_at_once: 0, start: 241.6, styles: [:together, :one_leg] }
+  expect first_pose(setup, both).style() == :one_leg
+  expect first_pose(setup, Request { ..both, styles: [:together] }).effort() == 241.6
+}
+
+// Straight legs have the same torque whether they're raised by 60° or spread by as much.
+test "a ladder from the tuck has the tuck itself, though another style shares its torque" {
+  var setup = samples.setup(:front_lever)
+  setup.body.ranges.hip.max_deg = 60
+  setup.body.ranges.knee.max_deg = 0
+  setup.body.ranges.max_spread_deg = 60
+  request = Request { ..usual, bands_at_once: 0, styles: [:straddle] }
+  tuck = first_pose(setup, request)
+  expect tuck.stance.shape == Shape { hip: 60, knee: 0 }
+
+  chosen = first_pose(setup, Request { ..request, start: tuck.effort() })
+  expect chosen.effort() == tuck.effort() and chosen.style() == :straddle
+}
+
+test "a band isn't named if it suits a shape of any listed style" {
+  var setup = samples.setup(:front_lever)
+  setup.rig.loop_at = :ankles
+  setup.body.ranges.hip.max_deg = 0
+  setup.stock.bands[2].curve[3].length_cm = 90.0  // The ankles are 107 cm from the bar.
+  misfit = Misfit { name: "purple", refusal: :overstretched }
+  expect make(setup, usual).misfits == [misfit]
+  expect make(setup, Request { ..usual, styles: [:straddle] }).misfits == [misfit]
+  expect make(setup, Request { ..usual, styles: [:half_lay] }).misfits.is_empty()
+}

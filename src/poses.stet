@@ -117,30 +117,84 @@ pub fn goal_shape(ranges: Ranges) -> Shape {
   shape_at(ranges, ranges.hip.nearest(0))
 }
 
-// The tuck, the goal, or a round hip angle between them, with the shins as level as they go.
-pub spec fn is_offered(ranges: Ranges, step: AngleStep, shape: Shape) -> Bool {
-  hip = shape.hip
-  legs_fit(ranges, shape)
-    and shape.legs is :together
-    and (hip == ranges.hip.max_deg or (hip >= 0 and (hip == ranges.hip.min_deg or hip % step == 0)))
-    and shape.knee == max(ranges.knee.min_deg, min(hip, ranges.knee.max_deg))
+// The greatest angle, or a multiple of the step below it, and in either case above the goal's.
+spec fn is_stop(angle: Int, goal: Int, greatest: Int, step: AngleStep) -> Bool {
+  goal < angle <= greatest and (angle == greatest or angle % step == 0)
 }
 
-// Returns the shapes from the tightest tuck to the goal. Those between have round hip angles.
-pub fn shapes(ranges: Ranges, step: AngleStep) -> List<Shape> {
+spec fn level_knee(ranges: Ranges, hip: Int) -> Int {
+  max(ranges.knee.min_deg, min(hip, ranges.knee.max_deg))
+}
+
+spec fn goal_hip(ranges: Ranges) -> Int { max(ranges.hip.min_deg, min(0, ranges.hip.max_deg)) }
+
+spec fn is_bent_as_goal(ranges: Ranges, hip: Int, knee: Int) -> Bool {
+  hip == goal_hip(ranges) and knee == level_knee(ranges, hip)
+}
+
+pub spec fn is_tuck_or_goal(ranges: Ranges, shape: Shape) -> Bool {
+  shape.legs is :together
+    and (shape.hip == ranges.hip.max_deg or shape.hip == goal_hip(ranges))
+    and shape.knee == level_knee(ranges, shape.hip)
+}
+
+// It's one of its own style's shapes, other than the goal.
+spec fn is_on_the_way(ranges: Ranges, step: AngleStep, shape: Shape) -> Bool {
+  (hip, knee) = (shape.hip, shape.knee)
+  is_bent =
+    is_stop(hip, goal_hip(ranges), ranges.hip.max_deg, step) and knee == level_knee(ranges, hip)
+  match shape.legs {
+    :together => is_bent
+    :one_leg(other) => is_bent and is_bent_as_goal(ranges, other.hip, other.knee)
+    :half_lay =>
+      hip == goal_hip(ranges) and is_stop(knee, level_knee(ranges, hip), ranges.knee.max_deg, step)
+    :straddle(spread) => is_bent_as_goal(ranges, hip, knee)
+      and ranges.max_spread_deg is some(most)
+      and is_stop(spread, 0, most, step)
+  }
+}
+
+pub spec fn is_offered(ranges: Ranges, step: AngleStep, styles: [Style], shape: Shape) -> Bool {
+  legs_fit(ranges, shape)
+    and (is_tuck_or_goal(ranges, shape)
+      or (styles.has(shape.style()) and is_on_the_way(ranges, step, shape)))
+}
+
+// From the greatest angle down toward the goal's, by round angles.
+fn stops(goal: Degrees, greatest: Degrees, step: AngleStep) -> List<Degrees> {
+  claim every angle: Degrees { result.has(angle) == is_stop(angle, goal, greatest, step) }
+  claim if goal < greatest { result.size > 0 and result[0] == greatest }
+
+  var found = List<Degrees>()
+  for angle in reverse goal + 1..greatest + 1 {
+    if angle == greatest or angle % step == 0 { found.push(angle) }
+  }
+
+  found
+}
+
+// The tightest tuck comes first, and each style's shapes start from its most bent or spread.
+pub fn shapes(ranges: Ranges, step: AngleStep, styles: [Style]) -> List<Shape> {
   claim every shape in result { legs_fit(ranges, shape) }
-  claim result.size > 0 and result[0].hip == ranges.hip.max_deg
-  claim every shape: Shape { result.has(shape) == is_offered(ranges, step, shape) }
+  claim result.size > 0 and result[0].hip == ranges.hip.max_deg and result[0].legs is :together
+  claim every shape: Shape { result.has(shape) == is_offered(ranges, step, styles, shape) }
 
-  tuck = ranges.hip.max_deg
-  goal = goal_shape(ranges).hip
-  var found = List<Shape>()
-  for hip in reverse goal..tuck + 1 {
-    invariant every shape: Shape {
-      found.has(shape) == (shape.hip >= hip and is_offered(ranges, step, shape))
-    }
+  goal = goal_shape(ranges)
+  bent = stops(goal.hip, ranges.hip.max_deg, step).map(hip => shape_at(ranges, hip))
+  var found = copy bent
+  if not styles.has(:together) { found.truncate(1) }  // The tuck is always on offer.
+  found.push(goal)
+  if styles.has(:one_leg) {
+    found += bent.map(shape => Shape { ..shape, legs: :one_leg(goal.other_leg()) })
+  }
 
-    if hip == tuck or hip == goal or hip % step == 0 { found.push(shape_at(ranges, hip)) }
+  if styles.has(:half_lay) {
+    found += stops(goal.knee, ranges.knee.max_deg, step)
+      .map(knee => Shape { ..goal, knee, legs: :half_lay })
+  }
+
+  if styles.has(:straddle) and ranges.max_spread_deg is some(most) {
+    found += stops(0, most, step).map(spread => Shape { ..goal, legs: :straddle(spread) })
   }
 
   found
