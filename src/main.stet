@@ -6,7 +6,7 @@ import vectors { vec2 }
 import ./bands { Stock }
 import ./body
 import ./drawing
-import ./figure { Hold, Loop }
+import ./figure { Hold, Loop, Style }
 import ./ladder { Rung, Step }
 import ./plan { Request }
 import ./poses { AngleStep, Torque }
@@ -16,14 +16,37 @@ import ./statics { Rig, Setup }
 type OffsetCm = Int where -1000 <= it <= 1000
 type Start = Torque where it >= 0, "can't be negative"
 
+// A comma-separated list, such as "one-leg,straddle".
+data Styles { listed: List<Style> }
+
+Styles is Shown {
+  fn text(self) -> Text { @listed.map(style => style.title).join(",") }
+}
+
+Styles is FromText {
+  misfit = "must be a comma-separated list of together, one-leg, half-lay or straddle"
+
+  fn read(text: Str) -> Styles? {
+    var listed = List<Style>()
+    for title in text.split(',') {
+      listed.push(try Style.all.first_where(style => style.title == title))
+    }
+
+    Styles { listed }
+  }
+}
+
 // Plans balanced poses that rise gradually from a tucked bar hold to a straight one.
 data Options {
-  member: cli.File,  // a JSON file of lengths, masses and joint ranges
-  bands: cli.File?,  // a JSON file of the crew's bands
+  member: cli.File,           // a JSON file of lengths, masses and joint ranges
+  bands: cli.File?,           // a JSON file of the crew's bands
   hold: Hold = :front_lever,  // the hold to work toward
+  // any of together (the default), one-leg, half-lay and straddle, with commas between
+  legs: Styles?,
   step: Step = 10,  // the largest jump in shoulder torque that isn't a gap, in N·m
-  from: Start?,  // start at this shoulder torque or just below it, and not at the tuck
-  angle_step: AngleStep = 15,  // the degrees between one hip angle and the next
+  from: Start?,     // start at this shoulder torque or just below it, and not at the tuck
+  // the degrees between one hip angle, knee angle or spread and the next
+  angle_step: AngleStep = 15,
   max_bands: Size = 2,  // the most bands to use at once
   loop_at: Loop = :hips,  // where bands go around the body
   anchor_up: OffsetCm?,  // how far above the bar bands are tied (default 0, or 120 for a planche)
@@ -35,12 +58,17 @@ Options is cli.Cli {
   member as "MEMBER"
   bands as "--bands FILE"
   hold as "--hold"
+  legs as "--legs STYLES"
   step as "--step TORQUE"
   from as "--from TORQUE"
   as_table as "--table"
   loop_at as "--loop"
   anchor_up as "--anchor-up CM"
   anchor_ahead as "--anchor-ahead CM"
+}
+
+fn Options.styles(self) -> List<Style> {
+  if @legs is some(legs) { legs.listed } else { [:together] }
 }
 
 // Each holds the message for the user.
@@ -57,6 +85,12 @@ fn read_setup(options: Options) -> Setup {
   }
 
   member = read_file(options.member.path(), body.read)
+  if options.styles().has(:straddle) and member.ranges.max_spread_deg is none {
+    fail Failure.bad_input(
+      "{options.member.path()}: \"ranges.max_spread_deg\": is needed for a straddle"
+    )
+  }
+
   stock = if options.bands is some(file) {
     read_file(file.path(), bands.read)
   } else {
@@ -73,7 +107,10 @@ spec fn keeps_rules(options: Options, setup: Setup, rungs: [Rung]) -> Bool {
   ladder.rises_and_marks_gaps(rungs, options.step)
     and plan.is_goal(setup, rungs[rungs.size - 1].pose.stance)
     and every rung in rungs {
-      poses.is_sound(setup, rung.pose) and rung.pose.stance.counts.sum() <= options.max_bands
+      poses.is_sound(setup, rung.pose)
+        and rung.pose.stance.counts.sum() <= options.max_bands
+        and (options.styles().has(rung.pose.style())
+          or poses.is_tuck_or_goal(setup.body.ranges, rung.pose.stance.shape))
     }
 }
 
@@ -86,6 +123,7 @@ fn run(options: Options) {
       and asked.angle_step == options.angle_step
       and asked.bands_at_once == options.max_bands
       and asked.start == options.from
+      and asked.styles == (options.legs?.listed else [:together])
   }
 
   claim before drawing.draw(shown, rungs) {
@@ -94,7 +132,7 @@ fn run(options: Options) {
       and keeps_rules(options, given, rungs)
   }
 
-  claim before report.rung_table(stock, rungs) {
+  claim before report.rung_table(stock, rungs, _) {
     last read_setup returned given
       and identical(stock, given.stock)
       and keeps_rules(options, given, rungs)
@@ -106,6 +144,7 @@ fn run(options: Options) {
     angle_step: options.angle_step,
     bands_at_once: options.max_bands,
     start: options.from,
+    styles: options.styles(),
   }
 
   planned = plan.make(setup, request) catch e {
@@ -115,7 +154,7 @@ fn run(options: Options) {
   sections = [
     report.heading(setup, request, planned),
     if options.as_table {
-      report.rung_table(setup.stock, planned.rungs)
+      report.rung_table(setup.stock, planned.rungs, names_legs: options.legs is not none)
     } else {
       drawing.draw(setup, planned.rungs)
     },

@@ -272,6 +272,233 @@ test "the heading names a band that would touch the bar in every shape" with sce
   })
 }
 
+test "a start that two styles share is the one that needs no change of style" with scenarios {
+  expected = """
+    Front lever for 70.0 kg, in steps of up to 10.0 N·m
+    Torques are for both sides together. Lean is the arms' angle from the vertical.
+
+    Rung      Legs  Hip°  Knee°  Lean°  Shoulder  Jump    Elbow   Hip  Knee  Bands
+       1   one-leg    90     90   35.1     241.6     -    127.5  52.4  21.7  none
+       2   one-leg    75     75   36.5     249.5  +7.9    131.5  60.4  21.7  none
+       3   one-leg    60     60   37.7     256.9  +7.4    135.6  67.8  21.7  none
+       4   one-leg    45     45   38.8     263.3  +6.4    139.0  74.1  21.7  none
+       5  together     0      0   40.4     272.3  +9.0    143.7  83.1  21.7  none
+
+    5 rungs, no gaps.
+
+    """
+  with_tool(() => {
+    write_file("me.json", samples.member_json_without_spread)
+    expect run_command("me.json --legs together,one-leg --from 242 --table")
+      == CommandResult { stdout: expected }
+  })
+}
+
+test "a ladder mixes every style with bands, and changes style seldom" with scenarios {
+  expected = """
+    Planche for 70.0 kg, in steps of up to 10.0 N·m
+    Torques are for both sides together. Lean is the arms' angle from the vertical.
+    Bands run to the hips from 120 cm above the bar.
+
+    Rung      Legs  Hip°  Knee°  Lean°  Shoulder   Jump    Elbow    Hip   Knee  Bands
+       1  together   130    130   24.1     171.4      -     90.4  -17.7   21.7  none
+       2  together   120    120   25.4     180.2   +8.8     95.1   -9.0   21.7  none
+       3  half-lay     0    140   28.5     189.2   +9.0     99.8   44.8  -16.6  1×red
+       4  half-lay     0    105   30.8     199.2  +10.0    105.1   55.8   -5.6  1×red
+       5  half-lay     0     75   33.2     209.2  +10.0    110.5   67.0    5.6  1×red
+       6  half-lay     0     45   35.3     217.7   +8.5    115.1   76.8   15.4  1×red
+       7   one-leg   120    120   32.6     226.2   +8.5    119.3   37.1   21.7  none
+       8   one-leg   105    105   33.8     233.6   +7.4    123.3   44.5   21.7  none
+       9   one-leg    90     90   35.1     241.6   +8.0    127.5   52.4   21.7  none
+      10   one-leg    75     75   36.5     249.5   +7.9    131.5   60.4   21.7  none
+      11   one-leg    60     60   37.7     256.9   +7.4    135.6   67.8   21.7  none
+      12   one-leg    45     45   38.8     263.3   +6.4    139.0   74.1   21.7  none
+      13  together     0      0   40.4     272.3   +9.0    143.7   83.1   21.7  none
+
+    13 rungs, no gaps.
+
+    """
+  with_tool(() => {
+    options = "--legs together,one-leg,half-lay,straddle --hold planche --table"
+    expect run_command("me.json --bands crew.json {options}") == CommandResult { stdout: expected }
+  })
+}
+
+test "without the tuck, a ladder starts at the easiest style's tightest shape" with scenarios {
+  expected = """
+    Back lever for 70.0 kg, in steps of up to 10.0 N·m
+    Torques are for both sides together. Lean is the arms' angle from the vertical.
+    With no band, the tightest tuck is left out: the lean that balances it is outside the shoulder's range (it needs -65.9°, and the range is -60° to 180°).
+
+    Rung      Legs  Hip°  Knee°  Lean°  Shoulder  Jump    Elbow   Hip  Knee  Bands
+       1   one-leg   130    130   31.9     221.8     -    117.0  32.7  21.7  none
+       2   one-leg   120    120   32.6     226.2  +4.4    119.3  37.1  21.7  none
+       3   one-leg   105    105   33.8     233.6  +7.4    123.3  44.5  21.7  none
+       4   one-leg    90     90   35.1     241.6  +8.0    127.5  52.4  21.7  none
+       5   one-leg    75     75   36.5     249.5  +7.9    131.5  60.4  21.7  none
+       6   one-leg    60     60   37.7     256.9  +7.4    135.6  67.8  21.7  none
+       7   one-leg    45     45   38.8     263.3  +6.4    139.0  74.1  21.7  none
+       8  together     0      0   40.4     272.3  +9.0    143.7  83.1  21.7  none
+
+    8 rungs, no gaps.
+
+    """
+  with_tool(() => {
+    write_file("me.json", samples.member_json_without_spread)
+    expect run_command("me.json --legs half-lay,one-leg --hold back-lever --table")
+      == CommandResult { stdout: expected }
+  })
+}
+
+test "a loop at the ankles holds a one-leg pose by its straight leg" with scenarios {
+  expected = """
+    Front lever for 70.0 kg, in steps of up to 10.0 N·m
+    Torques are for both sides together. Lean is the arms' angle from the vertical.
+    Bands run to the ankles from the bar.
+
+    Rung      Legs  Hip°  Knee°  Lean°  Shoulder  Jump    Elbow    Hip  Knee  Bands
+       1  together   130    130   24.1     171.4     -     90.4  -17.7  21.7  none
+       2   one-leg   105    105   33.8     179.0  +7.6     95.1   10.2   4.6  2×yellow
+       3   one-leg    90     90   35.1     187.8  +8.8     99.8   18.7   4.8  2×yellow
+       4   one-leg    75     75   36.5     196.7  +8.9    104.3   27.2   5.1  2×yellow
+       5   one-leg   105    105   33.8     206.3  +9.6    109.2   27.3  13.1  1×yellow
+       6   one-leg    90     90   35.1     214.7  +8.4    113.6   35.5  13.3  1×yellow
+       7   one-leg   130    130   31.9     221.8  +7.1    117.0   32.7  21.7  none
+       8   one-leg   120    120   32.6     226.2  +4.4    119.3   37.1  21.7  none
+       9   one-leg   105    105   33.8     233.6  +7.4    123.3   44.5  21.7  none
+      10   one-leg    90     90   35.1     241.6  +8.0    127.5   52.4  21.7  none
+      11   one-leg    75     75   36.5     249.5  +7.9    131.5   60.4  21.7  none
+      12   one-leg    60     60   37.7     256.9  +7.4    135.6   67.8  21.7  none
+      13   one-leg    45     45   38.8     263.3  +6.4    139.0   74.1  21.7  none
+      14  together     0      0   40.4     272.3  +9.0    143.7   83.1  21.7  none
+
+    14 rungs, no gaps.
+
+    """
+  with_tool(() => {
+    write_file("me.json", samples.member_json_without_spread)
+    expect run_command("me.json --bands crew.json --legs one-leg --loop ankles --table")
+      == CommandResult { stdout: expected }
+  })
+}
+
+test "a loop at the ankles holds the goal's shape, but no straddle" with scenarios {
+  expected = """
+    Front lever for 70.0 kg, in steps of up to 10.0 N·m
+    Torques are for both sides together. Lean is the arms' angle from the vertical.
+    Bands run to the ankles from the bar.
+
+    Rung          Legs  Hip°  Knee°  Lean°  Shoulder   Jump       Elbow   Hip  Knee  Bands
+       1      together     0      0   40.4     175.7      -        93.9  22.5  -8.6  1×red
+       2      together     0      0   40.4     222.3  +46.6  GAP  118.0  51.8   6.0  2×yellow
+       3  straddle 50°     0      0   35.3     242.6  +20.3  GAP  128.0  53.4  14.0  none
+       4  straddle 45°     0      0   36.2     247.9   +5.3       130.8  58.8  15.4  none
+       5  straddle 30°     0      0   38.5     261.1  +13.2  GAP  137.7  72.0  18.8  none
+       6  straddle 15°     0      0   39.9     269.5   +8.4       142.2  80.3  21.0  none
+       7      together     0      0   40.4     272.3   +2.8       143.7  83.1  21.7  none
+
+    7 rungs, 3 gaps above 10.0 N·m. A smaller --angle-step or more bands may help.
+
+    """
+  with_tool(() => {
+    options = "--legs straddle --loop ankles --from 220 --table"
+    expect run_command("me.json --bands crew.json {options}") == CommandResult { stdout: expected }
+  })
+}
+
+test "a half-lay and a straddle keep the bend of a stiff member's goal" with scenarios {
+  expected = """
+    Front lever for 70.0 kg, in steps of up to 5.0 N·m
+    Torques are for both sides together. Lean is the arms' angle from the vertical.
+
+    Rung          Legs  Hip°  Knee°  Lean°  Shoulder   Jump       Elbow    Hip  Knee  Bands
+       1      together   130    100   23.7     168.5      -        88.8  -20.7  18.8  none
+       2  straddle 40°    20     20   36.6     250.0  +81.5  GAP  131.7   60.8  16.6  none
+       3      half-lay    20    100   36.7     250.6   +0.6       132.1   61.5   3.8  none
+       4      half-lay    20     80   37.9     257.7   +7.1  GAP  135.9   68.6  10.9  none
+       5      half-lay    20     60   38.9     263.5   +5.8  GAP  138.9   74.3  16.6  none
+       6      half-lay    20     40   39.5     267.3   +3.8       141.1   78.1  20.4  none
+       7      together    20     20   39.8     268.6   +1.3       141.6   79.4  21.7  none
+
+    7 rungs, 3 gaps above 5.0 N·m. A smaller --angle-step or more bands may help.
+
+    """
+  with_tool(() => {
+    stiff = samples.member_json
+      .replace(`"min_deg": -10`, `"min_deg": 20`)
+      .replace(`"min_deg": 0, "max_deg": 140`, `"min_deg": 5, "max_deg": 100`)
+      .replace(`"max_spread_deg": 50`, `"max_spread_deg": 40`)
+    write_file("me.json", stiff)
+    expect run_command("me.json --legs straddle,half-lay --step 5 --angle-step 20 --table")
+      == CommandResult { stdout: expected }
+  })
+}
+
+test "a one-leg pose is left out if its bent leg would touch the bar" with scenarios {
+  expected = """
+    Front lever for 70.0 kg, in steps of up to 10.0 N·m
+    Torques are for both sides together. Lean is the arms' angle from the vertical.
+
+    Rung      Legs  Hip°  Knee°  Lean°  Shoulder   Jump       Elbow    Hip  Knee  Bands
+       1  together   130    130   27.4     165.9      -        86.4  -23.3  21.7  none
+       2   one-leg   130    130   38.3     223.4  +57.5  GAP  116.3   34.2  21.7  none
+       3   one-leg    90     90   43.0     245.9  +22.5  GAP  128.0   56.7  21.7  none
+       4   one-leg    75     75   45.0     254.9   +9.0       132.7   65.8  21.7  none
+       5   one-leg    60     60   46.9     263.4   +8.5       137.2   74.2  21.7  none
+       6   one-leg    45     45   48.6     270.6   +7.2       141.0   81.4  21.7  none
+       7   one-leg    30     30   50.0     276.2   +5.6       143.8   87.0  21.7  none
+       8  together     0      0   51.1     280.9   +4.7       146.4   91.7  21.7  none
+
+    8 rungs, 2 gaps above 10.0 N·m. A smaller --angle-step or more bands may help.
+
+    """
+  with_tool(() => {
+    long_thighs = samples.member_json_without_spread
+      .replace(`31, "mass_kg": 2.0`, `27, "mass_kg": 2.0`)
+      .replace(`33, "mass_kg": 1.5`, `28, "mass_kg": 1.5`)
+      .replace(`43, "mass_kg": 7.0`, `49, "mass_kg": 7.0`)
+    write_file("me.json", long_thighs)
+    expect run_command("me.json --legs one-leg --table") == CommandResult { stdout: expected }
+  })
+}
+
+test "a straddle needs the member's greatest spread" with scenarios {
+  with_tool(() => {
+    write_file("me.json", samples.member_json_without_spread)
+    expect run_command("me.json --legs together,straddle --table")
+      == refused(2, `me.json: "ranges.max_spread_deg": is needed for a straddle`)
+  })
+}
+
+test "an unknown or empty style exits with 2" with scenarios {
+  with_tool(() => {
+    for styles in ["", ",", "one-leg,", ",one-leg", "together,,straddle", "one_leg", "Straddle"] {
+      expect run_command("me.json --legs={styles}") == refused(
+        2,
+        "--legs must be a comma-separated list of together, one-leg, half-lay or straddle (see --help)",
+      )
+    }
+  })
+}
+
+test "the order of the styles and any repeats make no difference" with scenarios {
+  with_tool(() => {
+    options = "me.json --bands crew.json --from 0 --step 3 --table"
+    outcome = run_command("{options} --legs together,one-leg,half-lay,straddle")
+    expect outcome.exit_code == 0
+    expect run_command("{options} --legs straddle,half-lay,straddle,one-leg,together") == outcome
+  })
+}
+
+test "listing only together adds a column to the same ladder" with scenarios {
+  with_tool(() => {
+    named = run_command("me.json --bands crew.json --table --legs together").stdout
+    expect named.contains("Rung      Legs  Hip°")
+    expect named.replace("      Legs", "").replace("  together", "")
+      == run_command("me.json --bands crew.json --table").stdout
+  })
+}
+
 test "the summary counts the rungs and the gaps" with scenarios {
   with_tool(() => {
     for (options, summary) in [

@@ -71,7 +71,7 @@ pub fn summary(rungs: [Rung], step: Step) -> Text {
     + "A smaller --angle-step or more bands may help.\n"
 }
 
-pub fn rung_table(stock: Stock, rungs: [Rung]) -> Text {
+pub fn rung_table(stock: Stock, rungs: [Rung], names_legs: Bool) -> Text {
   var rows: List<List<Text>> = [
     ["Rung", "Hip°", "Knee°", "Lean°", "Shoulder", "Jump", "", "Elbow", "Hip", "Knee", "Bands"],
   ]
@@ -92,7 +92,17 @@ pub fn rung_table(stock: Stock, rungs: [Rung]) -> Text {
     ])
   }
 
-  unicode.format_table(rows, List.filled(10, unicode.Align.right))
+  if names_legs {
+    rows[0].insert(1, "Legs")
+    for at, rung in rungs { rows[at + 1].insert(1, legs(rung.pose.stance.shape)) }
+  }
+
+  unicode.format_table(rows, List.filled(rows[0].size - 1, unicode.Align.right))
+}
+
+pub fn legs(shape: figure.Shape) -> Text {
+  title = shape.style().title
+  if shape.legs is :straddle(spread) { "{title} {spread}°" } else { title }
 }
 
 pub fn jump_to(rungs: [Rung], at: Int) -> poses.Torque {
