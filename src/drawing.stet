@@ -42,7 +42,15 @@ fn figure_of(setup: Setup, pose: Pose) -> Figure { setup.figure(pose.stance.shap
 
 fn extremes(figure: Figure) -> List<Point> {
   head = vec2(0.0, head_radius(figure))
-  [figure.crown + head, figure.crown - head, figure.hip, figure.knee, figure.ankle]
+  [
+    figure.crown + head,
+    figure.crown - head,
+    figure.hip,
+    figure.knee,
+    figure.ankle,
+    figure.other_knee,
+    figure.other_ankle,
+  ]
 }
 
 fn picture(setup: Setup, pose: Pose, view: View) -> List<Text> {
@@ -55,6 +63,8 @@ fn picture(setup: Setup, pose: Pose, view: View) -> List<Text> {
     (neck, figure.hip),
     (figure.hip, figure.knee),
     (figure.knee, figure.ankle),
+    (figure.hip, figure.other_knee),
+    (figure.other_knee, figure.other_ankle),
   ] {
     canvas.line(view.spot(from), view.spot(to))
   }
@@ -71,16 +81,25 @@ fn picture(setup: Setup, pose: Pose, view: View) -> List<Text> {
   canvas.lines()
 }
 
-fn caption(setup: Setup, rungs: [Rung], at: Int) -> List<Text> {
+fn caption(setup: Setup, rungs: [Rung], at: Int, names_legs: Bool) -> List<Text> {
   pose = rungs[at].pose
+  shape = pose.stance.shape
   jump = if at == 0 { "" } else { " (+{report.jump_to(rungs, at)})" }
   var lines: List<Text> = [
     "Shoulder {pose.torques.shoulder} N·m{jump}",
     "Elbow {pose.torques.elbow}, hip {pose.torques.hip}, knee {pose.torques.knee}",
     "Lean {pose.lean}°, shoulder at {setup.hold.shoulder_angle(pose.lean)}°",
-    "Hips at {pose.stance.shape.hip}°, knees at {pose.stance.shape.knee}°",
-    "Bands: {report.band_list(setup.stock, pose.stance.counts)}",
   ]
+  if names_legs { lines.push("Legs: {report.legs(shape)}") }
+  lines.push(
+    if shape.legs is :one_leg(_) {
+      "Bent hip at {shape.hip}°, knee at {shape.knee}°"
+    } else {
+      "Hips at {shape.hip}°, knees at {shape.knee}°"
+    }
+  )
+
+  lines.push("Bands: {report.band_list(setup.stock, pose.stance.counts)}")
   if pose.band_count() > 0 {
     assist = statics.assist(setup, pose.stance.counts, figure_of(setup, pose))
     lines.push("Pull {assist.pull_kg.to_fixed(1)} kg at {assist.length_cm.to_fixed(0)} cm")
@@ -95,8 +114,8 @@ fn across(label: Str, fill: Str) -> Text {
   "{fill.repeat(room / 2)} {label} {fill.repeat(room - room / 2)}"
 }
 
-pub fn draw(setup: Setup, rungs: [Rung]) -> Text {
-  captions = List.filled_by(rungs.size, at => caption(setup, rungs, at))
+pub fn draw(setup: Setup, rungs: [Rung], names_legs: Bool) -> Text {
+  captions = List.filled_by(rungs.size, at => caption(setup, rungs, at, names_legs))
   view = View.around(
     rungs.flat_map(rung => extremes(figure_of(setup, rung.pose))),
     min_rows: captions.map(lines => lines.size).max() else panic("a ladder has a rung"),

@@ -1,6 +1,6 @@
 import ./bands { Band, Reading, Stock }
 import ./body { Body, JointRange, Ranges, Segment, Segments }
-import ./figure { Hold, Loop }
+import ./figure { Hold, Loop, Style }
 import ./plan { Request }
 import ./samples
 import ./statics { Rig }
@@ -8,10 +8,16 @@ import ./statics { Rig }
 type Length = Int where 5 <= it <= 100
 
 fn check_rails(setup: Setup) {
-  request = Request { step: 50, angle_step: 90, bands_at_once: 1, start: 0 }
+  check_rails_for(setup, none)
+  for style in Style.all { check_rails_for(setup, style) }
+}
+
+fn check_rails_for(setup: Setup, style: Style?) {
+  styles: List<Style> = [style else :together]
+  request = Request { step: 50, angle_step: 90, bands_at_once: 1, start: 0, styles }
   planned = plan.make(setup, request) catch _ { return }
 
-  drawn = draw(setup, planned.rungs)
+  drawn = draw(setup, planned.rungs, names_legs: style is not none)
   expect drawn.count("Rung ") == planned.rungs.size
   expect drawn.count("GAP") == planned.rungs.count(rung => rung.is_gap)
   for line in drawn.lines() {
@@ -64,7 +70,10 @@ test "measurements at their limits are planned and drawn without a panic" (
   }
 
   check_rails(Setup {
-    body: Body { segments, ranges: Ranges { shoulder: free, hip: free, knee: free } },
+    body: Body {
+      segments,
+      ranges: Ranges { shoulder: free, hip: free, knee: free, max_spread_deg: 90 },
+    },
     hold,
     stock: Stock { bands: [Band { name: "rope", owned: 1, curve }] },
     rig: Rig { anchor: if is_far { vec2(-10.0, 10.0) } else { bar }, loop_at },

@@ -126,7 +126,7 @@ fn run(options: Options) {
       and asked.styles == (options.legs?.listed else [:together])
   }
 
-  claim before drawing.draw(shown, rungs) {
+  claim before drawing.draw(shown, rungs, _) {
     last read_setup returned given
       and identical(shown, given)
       and keeps_rules(options, given, rungs)
@@ -151,12 +151,13 @@ fn run(options: Options) {
     fail Failure.no_ladder("the goal can't be held: {report.explain(setup, e.refusal)}")
   }
 
+  names_legs = options.legs is not none
   sections = [
     report.heading(setup, request, planned),
     if options.as_table {
-      report.rung_table(setup.stock, planned.rungs, names_legs: options.legs is not none)
+      report.rung_table(setup.stock, planned.rungs, names_legs)
     } else {
-      drawing.draw(setup, planned.rungs)
+      drawing.draw(setup, planned.rungs, names_legs)
     },
     report.summary(planned.rungs, request.step),
   ]

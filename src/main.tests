@@ -21,6 +21,7 @@ fn refused(exit_code: u8, message: Str) -> CommandResult {
 const front_lever_drawing: Str = embed "../test/front_lever.txt"
 const back_lever_drawing: Str = embed "../test/back_lever.txt"
 const planche_drawing: Str = embed "../test/planche.txt"
+const styles_drawing: Str = embed "../test/styles.txt"
 
 test "the drawing shows each pose, its band and the gaps" with scenarios {
   with_tool(() => {
@@ -40,6 +41,14 @@ test "a back lever and a planche are drawn with bands at the knees and ankles" w
   with_tool(() => {
     expect run_command("me.json --bands crew.json --step 70 --max-bands 1 {options}")
       == CommandResult { stdout: drawn }
+  })
+}
+
+test "each style is drawn, and named in its caption" with scenarios {
+  with_tool(() => {
+    expect run_command(
+      "me.json --legs one-leg,half-lay,straddle --from 222 --step 8 --angle-step 90"
+    ) == CommandResult { stdout: styles_drawing }
   })
 }
 
