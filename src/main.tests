@@ -706,6 +706,30 @@ test "the model agrees with a ladder whose bands line up with the bar" with scen
   })
 }
 
+test "the model agrees with a ladder in each style, for each hold and loop" with scenarios {
+  style = each(model.Style.one_leg, model.Style.half_lay, model.Style.straddle)
+  sample = Case.typical(each(model.Hold.all), each(model.Loop.all)).with_legs([style])
+  with_tool(() => {
+    output = run_case(sample, "--table").stdout
+    rungs = printed.table_rungs(output)
+    expect rungs.any(rung => rung.legs is some(legs) and legs.starts_with(style.option))
+    sample.check_nothing_left_out(rungs)
+    expect printed.notices(output) == sample.notices()
+    check_drawing(sample)
+  })
+}
+
+test "the model agrees with any ladder that has every style on offer" (drawn: Case) with scenarios {
+  sample = drawn.with_legs(copy model.Style.all[..])
+  with_tool(() => {
+    outcome = run_case(sample, "--table")
+    if outcome.exit_code == 1 { return }
+    rungs = printed.table_rungs(outcome.stdout)
+    sample.check_rungs(rungs)
+    sample.check_nothing_left_out(rungs) catch TooClose(_) {}
+  })
+}
+
 test "a stiff band's poses aren't left out" with scenarios {
   sample = Case.with_stiff_band()
   with_tool(() => {

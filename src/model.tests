@@ -16,6 +16,7 @@ type StepSize = Int where 1 <= it <= 30
 type Start = Int where 0 <= it <= 300
 type AngleStep = Int where 1 <= it <= 180
 type MaxBands = Int where 0 <= it <= 4
+pub type Spread = Int where 1 <= it <= 90
 type ExtraCm = Int where 1 <= it <= 200
 type ExtraKg = Int where 0 <= it <= 20
 
@@ -38,6 +39,15 @@ pub table Loop | link: Int {
   ankles       | 4
 }
 
+pub table Style | option: Str {
+  together      | "together"
+  one_leg       | "one-leg"
+  half_lay      | "half-lay"
+  straddle      | "straddle"
+}
+
+pub type Styles = List<Style> where 1 <= it.size <= 5
+
 // The links run from the bar: forearm, upper arm, torso, thigh and shin.
 pub type Case {
   cm: [Cm; 5],
@@ -48,6 +58,7 @@ pub type Case {
   hip_max: Bend,
   knee_min: LeastBend,
   knee_max: KneeBend,
+  max_spread: Spread,
   shoulder_stiffness: Stiffness,
   bands: [Band; 2],
   hold: Hold,
@@ -58,6 +69,7 @@ pub type Case {
   from: Start?,
   angle_step: AngleStep,
   max_bands: MaxBands,
+  legs: Styles?,
 }
 
 // A member of usual build, with bands that help in every hold, wherever they're looped.
@@ -71,6 +83,7 @@ pub fn Case.typical(hold: Hold, loop_at: Loop) -> Case {
     hip_max: 130,
     knee_min: 0,
     knee_max: 100,
+    max_spread: 90,
     shoulder_stiffness: 10,
     bands: [
       Band { owned: 2, taut_cm: 35, gains: [(15, 1), (40, 2), (120, 2)] },
@@ -84,8 +97,11 @@ pub fn Case.typical(hold: Hold, loop_at: Loop) -> Case {
     from: 0,
     angle_step: 40,
     max_bands: 2,
+    legs: none,
   }
 }
+
+pub fn Case.with_legs(self, legs: Styles?) -> Case { Case { ..self, legs } }
 
 // These shoulders are too stiff for a plain tuck, and the bands are strong enough to move the lean
 // a long way. So bands often make a pose together that they don't make singly.
@@ -111,7 +127,8 @@ pub fn Case.with_strong_bands(
 // as the body opens, they sweep across the bar. If it's negative, they stop short of the bar.
 pub fn Case.tied_beyond_bar(hold: Hold, loop_at: Loop, beyond_cm: F64) -> Case {
   usual = Case.typical(hold, loop_at)
-  looped = usual.link_ends(Pose { hip: 80, knee: 80, lean: 32.0, used: [0, 0] })[loop_at.link]
+  half_open = Pose { shape: Shape { hip: 80, knee: 80 }, lean: 32.0, used: [0, 0] }
+  looped = usual.link_ends(half_open)[loop_at.link]
   anchor = looped * (-beyond_cm / looped.length())
   Case {
     ..usual,
@@ -132,6 +149,7 @@ pub fn Case.with_stiff_band() -> Case {
     hip_max: 63,
     knee_min: 0,
     knee_max: 30,
+    max_spread: 90,
     shoulder_stiffness: 0,
     bands: [
       Band { owned: 0, taut_cm: 30, gains: [(1, 0)] },
@@ -145,6 +163,7 @@ pub fn Case.with_stiff_band() -> Case {
     from: 0,
     angle_step: 1,
     max_bands: 1,
+    legs: none,
   }
 }
 
@@ -161,7 +180,8 @@ pub fn Case.member_json(self) -> Text {
     }, "ranges": \{
       "shoulder": \{"min_deg": {@shoulder_stiffness - 90}, "max_deg": {90 - @shoulder_stiffness}},
       "hip": \{"min_deg": {@hip_min}, "max_deg": {@hip_max}},
-      "knee": \{"min_deg": {@knee_min}, "max_deg": {@knee_max}}
+      "knee": \{"min_deg": {@knee_min}, "max_deg": {@knee_max}},
+      "max_spread_deg": {@max_spread}
     }}
     """
 }
@@ -184,11 +204,26 @@ pub fn Case.bands_json(self) -> Text {
 
 pub fn Case.options(self) -> Text {
   start = if @from is some(torque) { "--from {torque}" } else { "" }
+  legs = if @legs is some(styles) {
+    "--legs {styles.map(style => style.option).join(",")}"
+  } else {
+    ""
+  }
+
   "--hold {@hold.option} --loop {@loop_at.name} --step {@step} --max-bands {@max_bands} "
-    + "--anchor-up {@anchor_up} --anchor-ahead {@anchor_ahead} --angle-step {@angle_step} {start}"
+    + "--anchor-up {@anchor_up} --anchor-ahead {@anchor_ahead} --angle-step {@angle_step} {start} "
+    + legs
 }
 
-data Pose { hip: Int, knee: Int, lean: F64, used: [Int; 2] }
+// For one leg, the angles are the bent leg's.
+data Shape { hip: Int, knee: Int, style: Style = :together, spread: Int = 0 }
+
+data Pose { shape: Shape, lean: F64, used: [Int; 2] }
+
+// The pose whose legs both do what this one's other leg does. That's the leg that a loop holds.
+fn Case.other_side(self, pose: Pose) -> Pose {
+  if pose.shape.style == :one_leg { Pose { ..pose, shape: @goal() } } else { pose }
+}
 
 // In centimeters from the bar, toward the head and upward.
 pub type Place = Vec2<F64>
@@ -196,12 +231,13 @@ pub type Place = Vec2<F64>
 // The far end of each link, after those from `first` on have turned counterclockwise.
 fn Case.link_ends(self, pose: Pose, first: Int = 0, turn: F64 = 0.0) -> [Place; 5] {
   arm = @hold.arm_side * (90.0 - pose.lean)
-  thigh = 180.0 - @hold.chest_side * F64(pose.hip)
-  headings = [arm, arm, 180.0, thigh, thigh + @hold.chest_side * F64(pose.knee)]
+  thigh = 180.0 - @hold.chest_side * F64(pose.shape.hip)
+  headings = [arm, arm, 180.0, thigh, thigh + @hold.chest_side * F64(pose.shape.knee)]
   var ends = [vec2(0.0, 0.0); 5], end = vec2(0.0, 0.0)
   for link in 0..5 {
     heading = headings[link].to_radians() + (if link >= first { turn } else { 0.0 })
-    end += vec2(heading.cos(), heading.sin()) * F64(@cm[link])
+    cm = F64(@cm[link]) * (if link >= 3 { F64(pose.shape.spread).to_radians().cos() } else { 1.0 })
+    end += vec2(heading.cos(), heading.sin()) * cm
     ends[link] = end
   }
 
@@ -213,7 +249,7 @@ fn Case.anchor(self) -> Place { vec2(F64(@anchor_ahead), F64(@anchor_up)) }
 fn Case.band_cm(self, ends: [Place; 5]) -> F64 { (@anchor() - ends[@loop_at.link]).length() }
 
 fn Case.pull_kg(self, pose: Pose) -> F64 {
-  length = @band_cm(@link_ends(pose))
+  length = @band_cm(@link_ends(@other_side(pose)))
   var kg = 0.0
   for kind, band in @bands {
     var stretch = length - F64(band.taut_cm)
@@ -241,11 +277,18 @@ fn Case.energy(self, ends: [Place; 5]) -> F64 {
   total
 }
 
-// In newton-meters, at the near end of the link.
+// In newton-meters, at the near end of the link. Each side of the body has half of the energy.
 fn Case.torque(self, pose: Pose, link: Int) -> F64 {
-  (before, after) = (@link_ends(pose, link, -1e-6), @link_ends(pose, link, 1e-6))
+  other = @other_side(pose)
+  (before, after) = (@link_ends(other, link, -1e-6), @link_ends(other, link, 1e-6))
+  var released = @energy(before) - @energy(after)
+  if other != pose {
+    bent = @energy(@link_ends(pose, link, -1e-6)) - @energy(@link_ends(pose, link, 1e-6))
+    released = (released + bent) / 2.0
+  }
+
   band_work = @pull_kg(pose) * (@band_cm(before) - @band_cm(after))
-  0.0980665 * (@energy(before) - @energy(after) + band_work) / 2e-6
+  0.0980665 * (released + band_work) / 2e-6
 }
 
 // The distance to an end of the line, or else the height of the triangle that the three make.
@@ -260,12 +303,14 @@ const rounding = 1e-6
 
 // Names a rule that the pose breaks, after each limit has been eased by `slack`.
 fn Case.broken_rule(self, pose: Pose, slack: F64) -> Text? {
-  ends = @link_ends(pose)
+  ends = @link_ends(@other_side(pose))
   if 1000.0 * @torque(pose, 0).abs() / (9.80665 * @body_kg()) > 2.0 + slack { return "balance" }
   if pose.lean < F64(max(@shoulder_stiffness, 0)) { return "least lean" }
-  for link in 2..5 {
-    if distance_to_line(vec2(0.0, 0.0), ends[link - 1], ends[link]) < 5.0 - slack {
-      return "clearance"
+  for side in [ends, @link_ends(pose)] {
+    for link in 2..5 {
+      if distance_to_line(vec2(0.0, 0.0), side[link - 1], side[link]) < 5.0 - slack {
+        return "clearance"
+      }
     }
   }
 
@@ -280,6 +325,7 @@ fn Case.broken_rule(self, pose: Pose, slack: F64) -> Text? {
 
   if @torque(pose, 2) < 0.05 - slack { return "some effort" }
   if pose.used.sum() == 0 { return none }
+  if pose.shape.spread > 0 and @loop_at != :hips { return "a loop can hold it" }
   relief = @torque(Pose { ..pose, used: [0, 0] }, 2) - @torque(pose, 2)
   if relief <= -slack { return "bands help" }
   lift_kg = @pull_kg(pose) * (@anchor() - ends[@loop_at.link]).y / @band_cm(ends)
@@ -291,16 +337,38 @@ fn Case.broken_rule(self, pose: Pose, slack: F64) -> Text? {
   none
 }
 
-// The hip and knee angles on offer, from the tuck to the goal.
-fn Case.shapes(self) -> List<(Int, Int)> {
-  var hips: List<Int> = [max(@hip_min, 0)]
-  for hip in 0..@hip_max by @angle_step {
-    if hip > hips[0] { hips.push(hip) }
+fn Case.level(self, hip: Int) -> Shape { Shape { hip, knee: min(max(hip, @knee_min), @knee_max) } }
+
+fn Case.tuck(self) -> Shape { @level(@hip_max) }
+
+fn Case.goal(self) -> Shape { @level(max(@hip_min, 0)) }
+
+// The greatest angle and each multiple of the step below it, as long as they're above the least.
+fn Case.angles(self, least: Int, greatest: Int) -> List<Int> {
+  var angles = List<Int>()
+  for angle in 0..greatest by @angle_step { angles.push(angle) }
+  angles.push(greatest)
+  angles.reversed().filter(angle => angle > least)
+}
+
+// The style's shapes on offer, from the most bent or spread.
+fn Case.shapes_of(self, style: Style) -> List<Shape> {
+  goal = @goal()
+  is_listed = if @legs is some(listed) { listed.has(style) } else { style == :together }
+  if not is_listed {
+    return if style == :together { [@tuck(), goal] } else { [] }
   }
 
-  hips.push(@hip_max)
-  hips.reversed().map(hip => (hip, min(max(hip, @knee_min), @knee_max)))
+  bent = @angles(goal.hip, @hip_max).map(hip => Shape { ..@level(hip), style })
+  match style {
+    :together => bent + [goal]
+    :one_leg => bent
+    :half_lay => @angles(goal.knee, @knee_max).map(knee => Shape { ..goal, style, knee })
+    :straddle => @angles(0, @max_spread).map(spread => Shape { ..goal, style, spread })
+  }
 }
+
+fn Case.shapes(self) -> List<Shape> { Style.all.flat_map(style => @shapes_of(style)) }
 
 fn Case.band_choices(self) -> List<[Int; 2]> {
   var choices = List<[Int; 2]>()
@@ -326,13 +394,24 @@ fn pose_on(rung: Rung) -> Pose {
     }
   }
 
-  Pose { hip: rung.hip, knee: rung.knee, lean: rung.lean, used }
+  var shape = Shape { hip: rung.hip, knee: rung.knee }
+  if rung.legs is some(legs) {
+    (name, spread) = legs.cut(' ')
+    shape.style = Style.all.first_where(style => style.option == name) else panic("it's a style")
+    if spread is some(degrees) {
+      shape.spread = degrees.strip_suffix("°")?.to_int() else panic("a spread is in degrees")
+    }
+  }
+
+  Pose { shape, lean: rung.lean, used }
 }
 
 fn Case.check_rung(self, rung: Rung) {
   pose = pose_on(rung)
-  expect @hip_min <= pose.hip <= @hip_max and @knee_min <= pose.knee <= @knee_max
-  expect @shapes().has((pose.hip, pose.knee))
+  expect @hip_min <= rung.hip <= @hip_max and @knee_min <= rung.knee <= @knee_max
+  expect pose.shape.spread <= @max_spread
+  expect (rung.legs is none) == (@legs is none)
+  expect @shapes().has(pose.shape)
   expect @band_choices().has(pose.used)
   expect @broken_rule(pose, rounding) == none
 
@@ -356,7 +435,7 @@ pub fn Case.check_rungs(self, rungs: [Rung]) {
   }
 
   top = rungs[rungs.size - 1]
-  expect @shapes().last() == (top.hip, top.knee) and top.bands == "none"
+  expect pose_on(top).shape == @goal() and top.bands == "none"
 }
 
 fn Case.shoulder_flexion(self, pose: Pose) -> F64 {
@@ -370,7 +449,7 @@ pub fn Case.check_captions(self, panels: [Panel]) {
     expect panel.is_goal == (at == panels.size - 1)
 
     pose = pose_on(panel.rung)
-    ends = @link_ends(pose)
+    ends = @link_ends(@other_side(pose))
     expect panel.shoulder_angle.is_near(@shoulder_flexion(pose), rounding)
 
     expect (panel.pull is none) == (pose.used == [0, 0])
@@ -384,6 +463,7 @@ pub fn Case.check_captions(self, panels: [Panel]) {
 // What a rung's figure should show, in centimeters.
 pub data Outline {
   link_ends: [Place; 5],
+  other_ends: [Place; 5],
   head: Place,
   head_radius: F64,
   faces_up: Bool,
@@ -392,12 +472,14 @@ pub data Outline {
 
 pub fn Case.outline(self, rung: Rung) -> Outline {
   ends = @link_ends(pose_on(rung))
+  other_ends = @link_ends(@other_side(pose_on(rung)))
   Outline {
     link_ends: ends,
+    other_ends,
     head: ends[1] + vec2(0.65 * F64(@head_cm), 0.0),
     head_radius: 0.35 * F64(@head_cm),
     faces_up: @hold == :front_lever,
-    band: if rung.bands == "none" { none } else { (ends[@loop_at.link], @anchor()) },
+    band: if rung.bands == "none" { none } else { (other_ends[@loop_at.link], @anchor()) },
   }
 }
 
@@ -414,8 +496,8 @@ fn Case.drops_feet(self, pose: Pose, lean: F64) -> Bool {
 data Held { pose: Pose, effort: Int }
 
 // Tries every tenth of a degree, from the furthest forward.
-fn Case.solve(self, shape: (Int, Int), used: [Int; 2]) -> Held? {
-  var pose = Pose { hip: shape.0, knee: shape.1, lean: 90.0, used }
+fn Case.solve(self, shape: Shape, used: [Int; 2]) -> Held? {
+  var pose = Pose { shape, lean: 90.0, used }
   var drops_ahead = @drops_feet(pose, 90.0)
   for tenths in reverse 0..=900 {
     pose.lean = F64(tenths) / 10.0
@@ -436,11 +518,9 @@ fn Case.solve(self, shape: (Int, Int), used: [Int; 2]) -> Held? {
   none
 }
 
-pub fn Case.has_goal(self) -> Bool {
-  @shapes().last() is some(shape) and @solve(shape, [0, 0]) is not none
-}
+pub fn Case.has_goal(self) -> Bool { @solve(@goal(), [0, 0]) is not none }
 
-// From the tuck to the goal.
+// In the order of the shapes.
 fn Case.all_held(self) -> List<Held> {
   @shapes().flat_map(shape => @band_choices().filter_map(used => @solve(shape, used)))
 }
@@ -452,17 +532,77 @@ pub fn Case.check_nothing_left_out(self, rungs: [Rung]) {
     pose = pose_on(rung)
     rivals = held.filter(other => other.effort == rung.torques.shoulder).map(other => other.pose)
     expect rivals.has(pose)
-    expect rivals.all(rival => rival.used.sum() >= pose.used.sum())
+    expect rivals.all(
+      rival => rival.shape.style != pose.shape.style or rival.used.sum() >= pose.used.sum()
+    )
   }
 
   top = rungs[rungs.size - 1].torques.shoulder
   efforts = held.map(other => other.effort).filter(effort => effort <= top).sorted()
-  tuck = held.first_where(other => other.pose.used == [0, 0]) else panic("the goal has no band")
-  wanted = if @from is some(torque) { 10 * torque } else { tuck.effort }
+  tightest = Style.all.filter_map(
+    style => held.first_where(
+      other => other.pose.used == [0, 0] and other.pose.shape.style == style
+    )
+  )
+  starts_at_tuck = @from is none and tightest[0].pose.shape == @tuck() and tightest[0].effort < top
+  wanted = if @from is some(torque) {
+    10 * torque
+  } else if starts_at_tuck {
+    tightest[0].effort
+  } else {
+    tightest.map(other => other.effort).min() else panic("the goal has no band")
+  }
+
   bottom = efforts.filter(effort => effort <= wanted).max() else efforts[0]
   expect rungs[0].torques.shoulder == bottom
   expect @gaps(rungs.map(rung => rung.torques.shoulder))
     == @gaps(efforts.filter(effort => effort >= bottom))
+
+  if starts_at_tuck { expect pose_on(rungs[0]) == tightest[0].pose }
+  if bottom == top { return }
+
+  usable = held.filter(
+    other => bottom <= other.effort < top
+      and not (starts_at_tuck and other.effort == bottom and other != tightest[0])
+  )
+  expect bother(rungs.map(rung => pose_on(rung)))
+    == @least_bother(usable.sorted_by(other => other.effort), top)
+}
+
+// The rungs, bands and changes of style in total.
+fn bother(poses: [Pose]) -> Int {
+  var total = poses.sum(pose => 1 + pose.used.sum())
+  for at in 1..poses.size - 1 {
+    if poses[at].shape.style != poses[at - 1].shape.style { total += 1 }
+  }
+
+  total
+}
+
+// Of any ladder from one of the easiest poses to the goal. It works upward, unlike the program.
+fn Case.least_bother(self, rising: [Held], top: Int) -> Int {
+  var to_reach = List<Int>(), to_finish = List<Int>()
+  for at, held in rising {
+    var ways = List<Int>()
+    if held.effort == rising[0].effort { ways.push(0) }
+    just_below = rising[..at].last_where(lower => lower.effort < held.effort)?.effort
+    for from, lower in rising[..at] {
+      if 0 < held.effort - lower.effort <= 10 * @step or lower.effort == just_below {
+        ways.push(
+          to_reach[from] + (if lower.pose.shape.style == held.pose.shape.style { 0 } else { 1 })
+        )
+      }
+    }
+
+    to_reach.push(
+      (ways.min() else panic("a pose is easiest, or has one below")) + 1 + held.pose.used.sum()
+    )
+    if top - held.effort <= 10 * @step or held.effort == rising[rising.size - 1].effort {
+      to_finish.push(to_reach[at] + 1)
+    }
+  }
+
+  to_finish.min() else panic("the hardest pose leads to the goal")
 }
 
 fn Case.gaps(self, efforts: [Int]) -> List<(Int, Int)> {
@@ -475,7 +615,7 @@ pub fn Case.notices(self) -> List<Notice> {
   // A band is tried by itself even if the member allows none.
   held = Case { ..self, max_bands: 1 }.all_held().map(other => other.pose)
   var due = List<Notice>()
-  if not held.any(pose => pose.hip == @hip_max and pose.used == [0, 0]) {
+  if not held.any(pose => pose.shape == @tuck() and pose.used == [0, 0]) {
     due.push(:tuck_with_no_band)
   }
 
@@ -493,10 +633,10 @@ pub fn Case.with_stiffness(self, shoulder_stiffness: Stiffness) -> Case {
 }
 
 // A need is due exactly if the shape balances, with no band, where the shoulder can't go.
-fn Case.check_need(self, shape: (Int, Int), told: Need?) {
+fn Case.check_need(self, shape: Shape, told: Need?) {
   range = (@shoulder_stiffness - 90, 90 - @shoulder_stiffness)
   for tenths in 0..10 * max(@shoulder_stiffness, 0) {
-    pose = Pose { hip: shape.0, knee: shape.1, lean: F64(tenths) / 10.0, used: [0, 0] }
+    pose = Pose { shape, lean: F64(tenths) / 10.0, used: [0, 0] }
     if @drops_feet(pose, pose.lean - 0.05) == @drops_feet(pose, pose.lean + 0.05) { continue }
     expect told is some(need)
       and need.range == range
@@ -511,6 +651,6 @@ fn Case.check_need(self, shape: (Int, Int), told: Need?) {
   expect told is none
 }
 
-pub fn Case.check_goal_need(self, told: Need?) { @check_need(@shapes().reversed()[0], told) }
+pub fn Case.check_goal_need(self, told: Need?) { @check_need(@goal(), told) }
 
-pub fn Case.check_tuck_need(self, told: Need?) { @check_need(@shapes()[0], told) }
+pub fn Case.check_tuck_need(self, told: Need?) { @check_need(@tuck(), told) }

@@ -4,6 +4,7 @@ import vectors { Vec2, vec2 }
 // As the member reads it. Angles are in degrees, and torques are in tenths of a newton-meter.
 pub data Rung {
   number: Int,
+  legs: Text?,  // none if the style isn't printed
   hip: Int,
   knee: Int,
   lean: F64,
@@ -26,10 +27,17 @@ fn tenths(word: Str) -> Int {
 fn ladder_lines(output: Str) -> List<Str> { output.split_text("\n\n").list()[1].lines() }
 
 pub fn table_rungs(output: Str) -> List<Rung> {
-  ladder_lines(output)[1..].map(line => {
-    words = line.words().filter(word => word != "GAP")
+  lines = ladder_lines(output)
+  lines[1..].map(line => {
+    var words = line.words().filter(word => word != "GAP"), legs: Text? = none
+    if lines[0].words().get(1) == "Legs" {
+      style = words.remove(1)
+      legs = if style == "straddle" { "{style} {words.remove(1)}" } else { "{style}" }
+    }
+
     Rung {
       number: whole(words[0]),
+      legs,
       hip: whole(words[1]),
       knee: whole(words[2]),
       lean: F64(tenths(words[3])) / 10.0,
@@ -116,15 +124,28 @@ pub fn shoulder_need(output: Str, statement: Str) -> Need? {
 
 // `rows` are the lines between the rails, and `label` is on the rung below them.
 fn read_panel(rows: [Str], label: Str) -> Panel {
-  caption = rows.map(row => blanks(row, "║_║_")[1]).filter(words => not words.is_empty())
+  var caption = rows.map(row => blanks(row, "║_║_")[1]).filter(words => not words.is_empty())
+  style: Text? = if caption[3].starts_with(" Legs: ") {
+    blanks(caption.remove(3), " Legs: _")[0]
+  } else {
+    none
+  }
+
   expect caption.size is 5 | 6
   effort = blanks(caption[0], " Shoulder _ N·m_")
   others = blanks(caption[1], " Elbow _, hip _, knee _").map(word => tenths(word))
   arms = blanks(caption[2], " Lean _°, shoulder at _°").map(word => F64(tenths(word)) / 10.0)
-  legs = blanks(caption[3], " Hips at _°, knees at _°").map(word => whole(word))
+  wording = if style == "one-leg" {
+    " Bent hip at _°, knee at _°"
+  } else {
+    " Hips at _°, knees at _°"
+  }
+
+  legs = blanks(caption[3], wording).map(word => whole(word))
   Panel {
     rung: Rung {
       number: whole(blanks(label.trim_suffix(", the goal"), "Rung _")[0]),
+      legs: style,
       hip: legs[0],
       knee: legs[1],
       lean: arms[0],

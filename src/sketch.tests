@@ -17,7 +17,9 @@ fn Frame.around(outlines: [Outline], size: Place) -> Frame {
   var low = vec2(0.0, 0.0), high = vec2(0.0, 0.0)
   for outline in outlines {
     to_corner = vec2(outline.head_radius, outline.head_radius)
-    for place in outline.link_ends[..] + [outline.head - to_corner, outline.head + to_corner] {
+    for place in outline.link_ends[..]
+        + outline.other_ends
+        + [outline.head - to_corner, outline.head + to_corner] {
       low = low.min(place)
       high = high.max(place)
     }
@@ -51,6 +53,13 @@ fn Frame.strokes(self, outline: Outline) -> List<Stroke> {
   var strokes = List<Stroke>()
   for link, end in joints {
     strokes.push(Stroke { from: joints.get(link - 1) else bar, to: end })
+  }
+
+  for link in 3..5 {
+    strokes.push(Stroke {
+      from: @spot(outline.other_ends[link - 1]),
+      to: @spot(outline.other_ends[link]),
+    })
   }
 
   strokes.push(Stroke { from: joints[1] + chest, to: joints[2] + chest })
