@@ -9,7 +9,8 @@ cat > member.json <<'END'
   "thigh": {"length_cm": 43, "mass_kg": 7}, "shin": {"length_cm": 43, "mass_kg": 4.25}
 }, "ranges": {
   "shoulder": {"min_deg": -60, "max_deg": 180},
-  "hip": {"min_deg": 0, "max_deg": 130}, "knee": {"min_deg": 0, "max_deg": 140}
+  "hip": {"min_deg": 0, "max_deg": 130}, "knee": {"min_deg": 0, "max_deg": 140},
+  "max_spread_deg": 90
 }}
 END
 
@@ -28,22 +29,33 @@ END
   --table > table.txt
 
 # The rungs rise by the jumps that are printed, gaps are marked, and no band is used three times.
-awk '
-  $1 ~ /^[0-9]+$/ && $2 ~ /^[0-9]+$/ {
-    torque = int($5 * 10 + 0.5)
-    if (rungs++ > 0) {
-      jump = torque - previous
-      if (jump < 1 || jump != int($6 * 10 + 0.5) || (jump > 1) != ($7 == "GAP")) bad = $0
+check_table() {
+  awk '
+    $1 ~ /^[0-9]+$/ && $2 ~ /^[0-9]+$/ {
+      torque = int($5 * 10 + 0.5)
+      if (rungs++ > 0) {
+        jump = torque - previous
+        if (jump < 1 || jump != int($6 * 10 + 0.5) || (jump > 1) != ($7 == "GAP")) bad = $0
+      }
+      if ($0 ~ /3×/) bad = $0
+      previous = torque
     }
-    if ($0 ~ /3×/) bad = $0
-    previous = torque
-  }
-  END {
-    if (bad == "" && rungs > 2000 && previous == 2723) exit 0
-    print rungs " rungs, ending at " previous / 10 ": " bad
-    exit 1
-  }
-' table.txt
+    END {
+      if (bad == "" && rungs > 2000 && previous == 2723) exit 0
+      print rungs " rungs, ending at " previous / 10 ": " bad
+      exit 1
+    }
+  ' "$1"
+}
+
+check_table table.txt
+
+# The same in every style, once the column that names them is taken out.
+"$PROGRAM" member.json --bands bands.json --max-bands 2 --angle-step 1 --step 0.1 --from 0 \
+  --legs together,one-leg,half-lay,straddle --table > styles.txt
+for style in together one-leg half-lay straddle; do grep -q " $style " styles.txt; done
+sed -E 's/together|one-leg|half-lay|straddle [0-9]+°//' styles.txt > unnamed.txt
+check_table unnamed.txt
 
 "$PROGRAM" member.json --bands bands.json --hold planche > drawing.txt
 grep -q 'the goal' drawing.txt
