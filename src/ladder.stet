@@ -78,10 +78,15 @@ fn best_moves(ranked: [Pose], step: Step) -> (Int, List<Int>) {
   var next = List.filled(top, top)
   var costs = List.filled(ranked.size, Cost { bother: 0, hip_travel: 0, unevenness: 0 })
   for at in reverse 0..top {
+    invariant every done in at..top { is_move(ranked, step, done, next[done]) }
+
     from = ranked[at]
     harder = first_harder(ranked, from.effort())
     reach = max(step, ranked[harder].effort() - from.effort())
     for to in harder..ranked.size {
+      invariant every done in at + 1..top { is_move(ranked, step, done, next[done]) }
+      invariant to == harder or is_move(ranked, step, at, next[at])
+
       if ranked[to].effort() - from.effort() > reach { break }
       cost = costs[to].with_move(from, ranked[to], is_last_move: to == top)
       if to == harder or cost < costs[at] {
@@ -103,5 +108,9 @@ spec fn is_move(ranked: [Pose], step: Step, at: Int, to: Int) -> Bool {
 }
 
 fn first_harder(ranked: [Pose], effort: Torque) -> Int {
+  proved require is_ranked(ranked)
+  claim 0 <= result <= ranked.size
+  claim every at, pose in ranked { (at >= result) == (pose.effort() > effort) }
+
   ranked.partition_point(pose => pose.effort() <= effort)
 }
