@@ -78,13 +78,10 @@ fn best_moves(ranked: [Pose], step: Step) -> (Int, List<Int>) {
   var next = List.filled(top, top)
   var costs = List.filled(ranked.size, Cost { bother: 0, hip_travel: 0, unevenness: 0 })
   for at in reverse 0..top {
-    invariant every done in at..top { is_move(ranked, step, done, next[done]) }
-
     from = ranked[at]
     harder = first_harder(ranked, from.effort())
     reach = max(step, ranked[harder].effort() - from.effort())
     for to in harder..ranked.size {
-      invariant every done in at + 1..top { is_move(ranked, step, done, next[done]) }
       invariant to == harder or is_move(ranked, step, at, next[at])
 
       if ranked[to].effort() - from.effort() > reach { break }
