@@ -73,7 +73,12 @@ const band_clearance = 0.02
 // An anchor that's within this of the bar's center is a knot or a clip on the bar itself.
 const knot_reach = 0.05
 
-pub fn Figure.new(segments: Segments, hold: Hold, shape: Shape, lean_degrees: F64) -> Figure {
+pub inline fn Figure.new(
+  segments: Segments,
+  hold: Hold,
+  shape: Shape,
+  lean_degrees: F64,
+) -> Figure {
   lean = lean_degrees.to_radians()
   along_arm = vec2(lean.sin(), hold.shoulder_side * lean.cos())
   elbow = along_arm * segments.forearm.meters()
@@ -107,7 +112,7 @@ pub fn Figure.new(segments: Segments, hold: Hold, shape: Shape, lean_degrees: F6
 
 // The direction of a part of the leg that's turned this far from the torso's line, toward the
 // chest.
-fn along_leg(hold: Hold, degrees: Int) -> Point {
+inline fn along_leg(hold: Hold, degrees: Int) -> Point {
   angle = F64(degrees).to_radians()
   vec2(-angle.cos(), hold.chest_side * angle.sin())
 }

@@ -42,13 +42,13 @@ fn weight(segment: Segment, center: Point) -> Load {
   Load.at(center, vec2(0.0, -segment.mass_kg * gravity))
 }
 
-pub fn Setup.figure(self, shape: Shape, lean_degrees: F64) -> Figure {
+pub inline fn Setup.figure(self, shape: Shape, lean_degrees: F64) -> Figure {
   claim identical(result, rules.joints(self, shape, lean_degrees))
 
   Figure(@body.segments, @hold, shape, lean_degrees)
 }
 
-pub fn assist(setup: Setup, counts: Counts, figure: Figure) -> Assist {
+pub inline fn assist(setup: Setup, counts: Counts, figure: Figure) -> Assist {
   claim identical(result.length_cm, rules.band_length_cm(setup, figure))
   claim identical(result.force, rules.band_force(setup, counts, figure))
   claim identical(result.relief, rules.relief(setup, counts, figure))
@@ -61,7 +61,8 @@ pub fn assist(setup: Setup, counts: Counts, figure: Figure) -> Assist {
   Assist { length_cm, pull_kg, force, relief: force.cross(looped - figure.shoulder) }
 }
 
-pub fn moments(setup: Setup, stance: Stance, lean_degrees: F64) -> Moments {
+// The search for a lean only reads `bar`. Inlining this and what it calls spares it the other four.
+pub inline fn moments(setup: Setup, stance: Stance, lean_degrees: F64) -> Moments {
   spec joints = rules.joints(setup, stance.shape, lean_degrees)
   claim identical(result.bar, rules.moment_about_bar(setup, stance.counts, joints))
 
