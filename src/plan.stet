@@ -123,11 +123,13 @@ pub fn make(setup: Setup, request: Request) -> Plan {
   left_out = tuck_refusal(setup, shapes[0], goal)
   if request.start is none and left_out is none {
     ranked.retain(pose => pose == tuck or pose.effort() > tuck.effort())
+    prove is_ranked(ranked)
   } else {
     start = request.start else easiest_tightest(setup, shapes)
     first = ranked.find_last_where(pose => pose.effort() <= start) else 0  // or else the easiest
     bottom = ranked[first].effort()
     ranked.retain(pose => pose.effort() >= bottom)
+    prove is_ranked(ranked)
   }
 
   Plan {
