@@ -38,18 +38,27 @@ your own numbers.
     tmp/main examples/member.json --bands examples/bands.json
     tmp/main examples/member.json --bands examples/bands.json --hold planche --from 150 --table
     tmp/main examples/member.json --hold back-lever --step 5 --angle-step 4
+    tmp/main examples/member.json --legs together,one-leg,half-lay,straddle
 
 | Option | Default | Meaning |
 |-|-|-|
 | `--hold` | `front-lever` | or `back-lever` or `planche` |
+| `--legs` | `together` | The styles to use, with commas between. Each rung then names its style. |
 | `--step` | 10 | A larger jump in shoulder torque, in N·m, is marked as a gap. |
 | `--from` | the tuck | Start at the hardest pose that needs no more than this torque. |
-| `--angle-step` | 15 | The degrees between one hip angle and the next. |
+| `--angle-step` | 15 | The degrees between one hip angle, half-lay's knee angle or spread and the next. |
 | `--bands` | none | The crew's bands. |
-| `--max-bands` | 2 | The most bands in one pose. Every combination is tried, so a high number with many kinds of band is slow: all 24 bands of 12 kinds take about half a minute. |
+| `--max-bands` | 2 | The most bands in one pose. Every combination is tried, so a high number with many kinds of band is slow: all 24 bands of 12 kinds take about half a minute, and a minute with every style. |
 | `--loop` | `hips` | Where bands hold the body, or `knees` or `ankles`. |
 | `--anchor-up`, `--anchor-ahead` | on the bar, or 120 up for a planche | Where bands are tied, in cm above the bar and toward the head. |
 | `--table` | | Print a table in place of the drawing. |
+
+| Style | The legs |
+|-|-|
+| `together` | Both open from the tuck to the goal. Those two shapes are on offer whatever you list. |
+| `one-leg` | One is as in the goal, and the other opens from the tuck. The angles shown are the bent leg's, and a loop at the knees or ankles holds the other. |
+| `half-lay` | The hips are as in the goal, and both knees are bent further. |
+| `straddle` | They're as in the goal, but spread sideways. This needs `max_spread_deg` in your file, and only takes bands with the loop at the hips. |
 
 It exits with 1 if the goal can't be held, 2 for a mistake in a file or an option, and 3 if the
 output couldn't be written. A reader that stops early, as `head` does, ends it quietly with 141.
@@ -61,37 +70,43 @@ A pose whose band would touch the bar is left out, unless the band is tied at th
 Measure the head from the shoulder joint to the crown, the torso from there to the hip joint, the
 forearm from the elbow to the middle of the grip, and the shin from the knee to the ankle. Count the
 hand's mass with the forearm's, and the foot's with the shin's. Joint ranges are in whole degrees.
-Each is 0 when you stand with your arms down, and an arm behind the back is negative.
+Each is 0 when you stand with your arms down, and an arm behind the back is negative. For a straddle,
+add `max_spread_deg` to the ranges: how far each leg goes sideways from the midline, from 1 to 90.
 
 **The bands' file** has each band's name, how many the crew owns, and its curve. Fold or loop a band
 as you'll use it, pull it with a luggage scale, and note the distance between its ends and the
 reading. The first reading is where it goes taut, with a pull of 0.
 
-Torques are for both sides together. A positive one holds the feet up. They're estimates for a rigid
-figure with straight arms and a level torso, whose hands turn freely on the bar.
+Torques are for both sides together, as seen from the side. A positive one holds the feet up. They're
+estimates for a rigid figure with straight arms and a level torso, whose hands turn freely on the
+bar. They leave out the sideways effort of holding a straddle.
 
 ## How sure it is
 
 **Proved,** of every ladder that the planner returns:
-- Each pose keeps the shoulder, hip and knee within their ranges. Its hips are at the tuck, the goal
-  or a multiple of the angle step between them, and its shins are as level as the knees allow.
+- Each pose keeps the shoulder, both hips, both knees and any spread within their ranges.
+- Apart from the tuck's and the goal's shapes, every rung has a style that was listed, and is one of
+  that style's shapes: at the greatest flexion or spread, or at a multiple of the angle step between
+  that and the goal. Except in a half-lay, its shins are as level as the knees allow.
 - No pose uses more of a band than the crew owns, or more bands than `--max-bands`.
-- The computed shoulder torque rises with each rung, and a rung is marked as a gap exactly when its
-  jump is above the step.
-- The last rung has no band, and its hips are as straight as their range allows. If both the hips
-  and the knees can straighten, both are straight.
+- The computed shoulder torque rises with each rung, whatever their styles, and a rung is marked as
+  a gap exactly when its jump is above the step.
+- The last rung has no band, its legs are together, and its hips are as straight as their range
+  allows. If both the hips and the knees can straighten, both are straight.
 - Without `--from`, the first rung is the tuck with no band, unless the planner gives a reason to
-  leave that out. That the reason is true, and is printed, is only tested.
+  leave that out. That the reason is true and is printed, and where the ladder then starts, are only
+  tested.
 - No shape on offer, with any allowed bands, solves to a pose that would narrow a gap. With `--from`,
-  the ladder starts at the hardest such pose that's no harder than that or the goal, or else at the
-  easiest. There's a ladder whenever the solver finds a pose for the goal.
+  the ladder starts at the torque of the hardest such pose that's no harder than that or the goal, or
+  else of the easiest. There's a ladder whenever the solver finds a pose for the goal.
 
 It's also proved that when the planner gives an angle that the shoulder needs, for the goal or the
 tuck, that angle is outside the member's range, and that shape balances there with no band.
 
 **Checked on every run.** At its printed lean, each pose:
 - balances within 2 mm, with the shoulders not behind the bar and a shoulder torque above 0
-- keeps the torso and legs 5 cm from the bar
+- keeps the torso and each leg 5 cm from the bar
+- has no band around spread knees or ankles
 - keeps any bands 2 cm from the bar's center, unless they're tied within 5 cm of it
 - has no band that is slack, or stretched past its last reading
 - has its shoulders eased by its bands together, if it has any, and they don't lift the whole body.
@@ -104,20 +119,22 @@ leans that it finds which passes them and suits the shoulder's range.
   so a slip in the solver can't change both. But it uses the same formulas, in floating point, and
   doesn't show that they're good physics. The joint torques are the solver's own.
 - They don't say that the search finds every lean that balances, or that a run never panics.
-- They begin once the files are read, and end where the rungs are handed to the table or the drawing.
-  They cover passing the options to the planner, except for the anchor's place.
+- They begin once the files and the list of styles are read, and end where the rungs are handed to
+  the table or the drawing. They cover passing the options to the planner, except for the anchor's
+  place.
 
 **Only tested.** A separate model, which uses virtual work, reads what the command prints for
-generated bodies, band curves, rigs and options, and for each hold with each place for the loop. Its
-bodies have segments of 30 to 50 cm, and its crews have two kinds of band. It checks:
+generated bodies, band curves, rigs and options, and for each style and hold with each place for the
+loop. Its bodies have segments of 30 to 50 cm, and its crews have two kinds of band. It checks:
 - The physics behind the checks and the torques.
-- That no pose was left out which would change the start, narrow a gap or give a rung's torque with
-  fewer bands. It tries every tenth of a degree itself, and skips a case if a pose is so near a
-  limit that rounding decides.
+- That no pose was left out which would change the start, narrow a gap or give a rung's style and
+  torque with fewer bands, and that no ladder has fewer rungs, bands and changes of style in total.
+  It tries every tenth of a degree itself, and skips a case if a pose is so near a limit that
+  rounding decides.
 - Which notices the heading has about the tuck and the bands.
 - That the shoulder's need is printed exactly when it's due, with the right numbers, and that a wider
   range doesn't give the pose at some other angle.
 - Every number in the table and beside the figures, and each figure to within about two dots.
 
-Other tests cover reading the files, the choice among ladders with the same gaps, the heading and its
+Other tests cover reading the files and the styles, the ties between ladders, the heading and its
 reasons, the summary and the exit codes. Nothing has been compared with a real athlete.
