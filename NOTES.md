@@ -1,9 +1,8 @@
 # Notes
 
 ## Open questions about the spec
-- **Should a ladder start below the tuck, if a listed style is easier?** With hips that only bend 30°,
-  a half-lay or a straddle is easier than the tuck. The ladder still starts at the tuck, so those
-  poses only appear with `--from`.
+- **Should `--from-pose` take a style that `--legs` doesn't list?** It's refused, because of rule 10.
+  So starting from a straddle also puts straddles on offer for the rungs above.
 
 ## Rules that must always hold
 1. Every pose that I'm shown balances, at the lean that's printed, in every style.
@@ -19,6 +18,7 @@
 9. When I'm told what my shoulder needs, that angle is outside my range, and it's the one that the
    pose would have if my range allowed it.
 10. Apart from the tuck's and the goal's shapes, every rung has a style that I listed.
+11. Any ladder that I get with `--from-pose` starts with exactly the pose that I named, with no band.
 
 ## Other rules
 - The holds are the straight-arm front lever, back lever and planche.
@@ -26,7 +26,18 @@
   That tolerance is never spent to stay within the shoulder's range: a pose that needs 50.1° is
   refused to a shoulder that stops at 50°.
 - By default, bands run to the hips from the bar, or for a planche from 120 cm above it.
-- A ladder starts at the tuck with no band, unless the member asks for another torque.
+- A ladder starts at the tuck with no band, unless the member asks for another torque or names a pose.
+  That holds even if a listed style is easier than the tuck, since `--from` reaches those poses.
+- `--from-pose STYLE:ANGLE` names a shape by both hips' angle for `together`, the bent leg's hip for
+  `one-leg`, both knees for `half-lay` or the spread for `straddle`. The angle is 1 to 180, in digits,
+  and needn't be a multiple of the angle step. The rest is as in that style's other shapes.
+- The named pose is rung 1, even if another has its torque, and the move from it counts like any
+  other. Its shape isn't added to those on offer, for the rungs above or for a band's notice.
+- A named pose exits with 2 if its style isn't listed (unless it's the tuck or the goal), if it's
+  outside a range, if it's a half-lay whose knees bend no more than the goal's, if it can't be held
+  with no band, or if it's no easier than the goal. Naming the goal itself gives a ladder of one rung.
+- A value of `--from-pose` in any other form exits with 2, and so does giving `--from` too. After
+  those and the files, a goal that can't be held exits with 1, whatever pose is named.
 - The tuck is the hips' greatest flexion, and the goal has them as near to straight as they go. The
   shapes between have hip angles that are multiples of the angle step.
 - The knees bend as much as the hips, so that the shins stay level, as far as their range allows.
@@ -54,12 +65,12 @@
 - The only leans that are tried are the tenths of a degree nearest to an exact balance. If several
   keep every rule, the one furthest forward is used. So a shape with the same bands gives one rung
   at most.
-- Where the shoulder's range rules out the goal, or the tuck with no band, the message adds the range
-  and the angle that's needed, to one decimal and signed as in the captions. A band's notice doesn't.
-  Only the shoulder is named, even if something else is also in the way.
-- If the tuck is left out, the heading says why. The ladder then starts at the easiest of each style's
-  most bent or spread shape that can be held with no band. If no pose is as easy as `--from`, it
-  starts at the easiest, and says so.
+- Where the shoulder's range rules out the goal, the named pose or the tuck with no band, the message
+  adds the range and the angle that's needed, to one decimal and signed as in the captions. A band's
+  notice doesn't. Only the shoulder is named, even if something else is also in the way.
+- If the tuck is left out, the heading says why, wherever the ladder starts. By default it then starts
+  at the easiest of each style's most bent or spread shape that can be held with no band. If no pose
+  is as easy as `--from`, it starts at the easiest, and says so.
 - If several styles have a pose with the torque that's picked in one of those ways, or by `--from`, the
   ladder starts with the one that gives the winning ladder, counting that pose's own bands. A ladder
   that starts from the tuck always has the tuck itself.
