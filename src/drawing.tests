@@ -14,7 +14,7 @@ fn check_rails(setup: Setup) {
 
 fn check_rails_for(setup: Setup, style: Style?) {
   styles: List<Style> = [style else :together]
-  request = Request { step: 50, angle_step: 90, bands_at_once: 1, start: 0, styles }
+  request = Request { step: 50, angle_step: 90, bands_at_once: 1, start: :torque(0), styles }
   planned = plan.make(setup, request) catch _ { return }
 
   drawn = draw(setup, planned.rungs, names_legs: style is not none)

@@ -8,13 +8,13 @@ import ./body
 import ./drawing
 import ./figure { Hold, Loop, Style }
 import ./ladder { Rung, Step }
-import ./plan { Request }
+import ./plan { Request, Start }
 import ./poses { AngleStep, Torque }
 import ./report
 import ./statics { Rig, Setup }
 
 type OffsetCm = Int where -1000 <= it <= 1000
-type Start = Torque where it >= 0, "can't be negative"
+type StartTorque = Torque where it >= 0, "can't be negative"
 
 // A comma-separated list, such as "one-leg,straddle".
 data Styles { listed: List<Style> }
@@ -43,8 +43,8 @@ data Options {
   hold: Hold = :front_lever,  // the hold to work toward
   // any of together (the default), one-leg, half-lay and straddle, with commas between
   legs: Styles?,
-  step: Step = 10,  // the largest jump in shoulder torque that isn't a gap, in N·m
-  from: Start?,     // start at this shoulder torque or just below it, and not at the tuck
+  step: Step = 10,     // the largest jump in shoulder torque that isn't a gap, in N·m
+  from: StartTorque?,  // start at this shoulder torque or just below it, and not at the tuck
   // the degrees between one hip angle, knee angle or spread and the next
   angle_step: AngleStep = 15,
   max_bands: Size = 2,  // the most bands to use at once
@@ -69,6 +69,10 @@ Options is cli.Cli {
 
 fn Options.styles(self) -> List<Style> {
   if @legs is some(legs) { legs.listed } else { [:together] }
+}
+
+fn Options.start(self) -> Start {
+  if @from is some(torque) { :torque(torque) } else { :tuck }
 }
 
 // Each holds the message for the user.
@@ -122,7 +126,11 @@ fn run(options: Options) {
       and asked.step == options.step
       and asked.angle_step == options.angle_step
       and asked.bands_at_once == options.max_bands
-      and asked.start == options.from
+      and (if options.from is some(torque) {
+        asked.start == :torque(torque)
+      } else {
+        asked.start is :tuck
+      })
       and asked.styles == (options.legs?.listed else [:together])
   }
 
@@ -143,7 +151,7 @@ fn run(options: Options) {
     step: options.step,
     angle_step: options.angle_step,
     bands_at_once: options.max_bands,
-    start: options.from,
+    start: options.start(),
     styles: options.styles(),
   }
 

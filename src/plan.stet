@@ -6,11 +6,14 @@ import ./ladder { Rung, Step, has_top, is_ranked, rises_and_marks_gaps }
 import ./poses { AngleStep, Pose, Refusal, Torque, is_sound, legs_fit }
 import ./statics { Setup, Stance }
 
+// Where the ladder begins.
+pub type Start = tuck | torque(Torque)
+
 pub data Request {
   step: Step,
   angle_step: AngleStep,
   bands_at_once: Size,
-  start: Torque?,  // none starts from the tuck
+  start: Start,
   styles: List<Style> = [:together],
 }
 
@@ -62,7 +65,7 @@ pub fn make(setup: Setup, request: Request) -> Plan {
   }
 
   // The ladder starts as near to the requested torque as it can, and above it only if it has to.
-  claim if succeeds and request.start is some(wanted) {
+  claim if succeeds and request.start is :torque(wanted) {
     bottom = result.rungs[0].pose.torques.shoulder
     top = result.rungs[result.rungs.size - 1].pose.torques.shoulder
     every stance: Stance {
@@ -74,7 +77,7 @@ pub fn make(setup: Setup, request: Request) -> Plan {
   }
 
   // Nobody is started anywhere but at the tuck with no band, unless they ask or are told why.
-  claim if succeeds and request.start is none and result.tuck_refusal is none {
+  claim if succeeds and request.start is :tuck and result.tuck_refusal is none {
     bottom = result.rungs[0].pose.stance
     bottom.shape.legs is :together
       and bottom.shape.hip == setup.body.ranges.hip.max_deg
@@ -121,11 +124,11 @@ pub fn make(setup: Setup, request: Request) -> Plan {
   var ranked = ranked_up_to(goal, tuck, setup, shapes, request.bands_at_once)
 
   left_out = tuck_refusal(setup, shapes[0], goal)
-  if request.start is none and left_out is none {
+  if request.start is :tuck and left_out is none {
     ranked.retain(pose => pose == tuck or pose.effort() > tuck.effort())
     prove is_ranked(ranked)
   } else {
-    start = request.start else easiest_tightest(setup, shapes)
+    start = if request.start is :torque(wanted) { wanted } else { easiest_tightest(setup, shapes) }
     first = ranked.find_last_where(pose => pose.effort() <= start) else 0  // or else the easiest
     bottom = ranked[first].effort()
     ranked.retain(pose => pose.effort() >= bottom)

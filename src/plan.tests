@@ -2,7 +2,7 @@ import ./body { JointRange }
 import ./figure { Hold }
 import ./samples
 
-const usual = Request { step: 10, angle_step: 15, bands_at_once: 2, start: none }
+const usual = Request { step: 10, angle_step: 15, bands_at_once: 2, start: :tuck }
 
 fn first_pose(setup: Setup, request: Request) -> Pose { make(setup, request).rungs[0].pose }
 
@@ -40,10 +40,15 @@ test "bands or finer angles close the gaps" {
 
 test "a ladder starts at the hardest pose that the member can already hold" {
   setup = samples.setup(:front_lever)
-  expect 115 < first_pose(setup, Request { ..usual, start: 120 }).effort() <= 120
-  expect first_pose(setup, Request { ..usual, start: 120 }).band_count() > 0
-  expect first_pose(setup, Request { ..usual, start: 0, bands_at_once: 0 }).stance.shape.hip == 130
-  expect make(setup, Request { ..usual, start: 999 }).rungs.size == 1
+  expect 115 < first_pose(setup, Request { ..usual, start: :torque(120) }).effort() <= 120
+  expect first_pose(setup, Request { ..usual, start: :torque(120) }).band_count() > 0
+  expect first_pose(setup, Request {
+    ..usual,
+    start: :torque(0),
+    bands_at_once: 0,
+  }).stance.shape.hip == 130
+
+  expect make(setup, Request { ..usual, start: :torque(999) }).rungs.size == 1
 }
 
 test "a back lever skips the tucks that stiff shoulders don't allow" {
@@ -62,12 +67,12 @@ test "hips that can't bend make a ladder of bands alone" {
   var setup = samples.setup(:front_lever)
   setup.body.ranges.hip.max_deg = 0
   expect make(setup, usual).rungs.size == 1
-  expect make(setup, Request { ..usual, start: 0 }).rungs.size > 5
+  expect make(setup, Request { ..usual, start: :torque(0) }).rungs.size > 5
 }
 
 test "no shape with any bands would narrow a gap" {
   setup = samples.setup(each(Hold.all))
-  rungs = make(setup, Request { ..usual, step: 3, bands_at_once: 4, start: 0 }).rungs
+  rungs = make(setup, Request { ..usual, step: 3, bands_at_once: 4, start: :torque(0) }).rungs
   expect rungs.any(rung => rung.is_gap)
   for hip in [130, 120, 105, 90, 75, 60, 45, 30, 15, 0] {
     for choice in 0..12 {
@@ -118,7 +123,7 @@ test "a tuck that's no easier than the goal gives way to another style" {
 // Both legs at 60° have the torque of one leg at 90°.
 test "a torque that styles share starts the ladder in the style that goes on best" {
   setup = samples.setup(:front_lever)
-  both = Request { ..usual, bands_at_once: 0, start: 241.6, styles: [:together, :one_leg] }
+  both = Request { ..usual, bands_at_once: 0, start: :torque(241.6), styles: [:together, :one_leg] }
   expect first_pose(setup, both).style() == :one_leg
   expect first_pose(setup, Request { ..both, styles: [:together] }).effort() == 241.6
 }
@@ -133,7 +138,7 @@ test "a ladder from the tuck has the tuck itself, though another style shares it
   tuck = first_pose(setup, request)
   expect tuck.stance.shape == Shape { hip: 60, knee: 0 }
 
-  chosen = first_pose(setup, Request { ..request, start: tuck.effort() })
+  chosen = first_pose(setup, Request { ..request, start: :torque(tuck.effort()) })
   expect chosen.effort() == tuck.effort() and chosen.style() == :straddle
 }
 

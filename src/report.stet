@@ -24,7 +24,7 @@ pub fn heading(setup: Setup, request: Request, plan: Plan) -> Text {
       + "{reason(misfit.refusal)}.\n"
   }
 
-  if request.start is some(start) and plan.rungs[0].pose.effort() > start {
+  if request.start is :torque(start) and plan.rungs[0].pose.effort() > start {
     text += "No pose is as easy as {start} N·m, so the ladder starts at the easiest.\n"
   }
 
