@@ -45,5 +45,7 @@ pub fn Segments.total_kg(self) -> F64 {
   @head.mass_kg + @torso.mass_kg + 2.0 * one_side
 }
 
+pub fn JointRange.has(self, angle: Degrees) -> Bool { @min_deg <= angle <= @max_deg }
+
 // Returns the angle in this range that's closest to the wanted one.
 pub fn JointRange.nearest(self, wanted: Degrees) -> Degrees { wanted.clamp(@min_deg, @max_deg) }

@@ -1,6 +1,6 @@
 // Turns a stance into a pose that the member can be shown, or says why there is none.
 import ./bands { Counts, Stock }
-import ./body { Degrees, JointRange, Ranges }
+import ./body { Degrees, JointRange, Ranges, Spread }
 import ./figure { Angle, Lean, Shape, Style }
 import ./rules
 import ./statics { Setup, Stance, gravity }
@@ -9,6 +9,11 @@ import ./statics { Setup, Stance, gravity }
 pub type Torque = Decimal(1)
 
 pub type AngleStep = Int where 1 <= it <= 180
+
+pub type NamedAngle = Int where 1 <= it <= 180
+
+// A shape as a member names it, by its style and the one angle that varies within that style.
+pub data Named { style: Style, angle: NamedAngle }
 
 pub data Torques { shoulder: Torque, elbow: Torque, hip: Torque, knee: Torque }
 
@@ -32,6 +37,11 @@ pub type Refusal =
   | no_effort
   | band_hits_bar
   | too_hard
+  | unlisted_style
+  | hip_range
+  | knee_range
+  | spread_range
+  | knees_too_straight
 
 const tolerance_mm = 2.0
 
@@ -198,6 +208,67 @@ pub fn shapes(ranges: Ranges, step: AngleStep, styles: [Style]) -> List<Shape> {
   }
 
   found
+}
+
+// It has the named style and angle, and the rest is as in that style's other shapes.
+pub spec fn is_named(ranges: Ranges, named: Named, shape: Shape) -> Bool {
+  (hip, knee) = (shape.hip, shape.knee)
+  is_bent = hip == named.angle and knee == level_knee(ranges, hip)
+  match shape.legs {
+    :together => named.style == :together and is_bent
+    :one_leg(other) =>
+      named.style == :one_leg and is_bent and is_bent_as_goal(ranges, other.hip, other.knee)
+    :half_lay => named.style == :half_lay
+      and hip == goal_hip(ranges)
+      and knee == named.angle
+      and knee > level_knee(ranges, hip)
+    :straddle(spread) =>
+      named.style == :straddle and is_bent_as_goal(ranges, hip, knee) and spread == named.angle
+  }
+}
+
+// The member can make this shape, and asked for its style unless it's the tuck's or the goal's.
+pub spec fn is_permitted(ranges: Ranges, styles: [Style], shape: Shape) -> Bool {
+  legs_fit(ranges, shape) and (styles.has(shape.style()) or is_tuck_or_goal(ranges, shape))
+}
+
+pub fn named_shape(ranges: Ranges, styles: [Style], named: Named) -> Shape {
+  claim if succeeds {
+    is_named(ranges, named, result) and is_permitted(ranges, styles, result)
+  }
+
+  claim every shape: Shape {
+    if is_named(ranges, named, shape) and is_permitted(ranges, styles, shape) {
+      succeeds and result == shape
+    }
+  }
+
+  (goal, angle) = (goal_shape(ranges), named.angle)
+  is_always_offered =
+    named.style == :together and (angle == ranges.hip.max_deg or angle == goal.hip)
+  if not styles.has(named.style) and not is_always_offered { fail Refusal.unlisted_style }
+
+  match named.style {
+    :together | :one_leg => {
+      if not ranges.hip.has(angle) { fail Refusal.hip_range }
+      bent = shape_at(ranges, angle)
+      if named.style == :together {
+        bent
+      } else {
+        Shape { ..bent, legs: :one_leg(goal.other_leg()) }
+      }
+    }
+    :half_lay => {
+      if not ranges.knee.has(angle) { fail Refusal.knee_range }
+      if angle <= goal.knee { fail Refusal.knees_too_straight }
+      Shape { ..goal, knee: angle, legs: :half_lay }
+    }
+    :straddle => {
+      most = ranges.max_spread_deg else fail Refusal.spread_range
+      if angle > most { fail Refusal.spread_range }
+      Shape { ..goal, legs: :straddle(Spread(angle)) }
+    }
+  }
 }
 
 // If several leans would do, this takes the furthest forward, which is the most like the goal.

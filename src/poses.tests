@@ -1,7 +1,7 @@
 import vectors { vec2 }
 import ./bands { Band, Counts, Reading, Stock }
 import ./body { Body, Spread }
-import ./figure { Hold, Loop }
+import ./figure { Bend, Hold, Loop }
 import ./samples
 import ./statics { Rig }
 
@@ -55,6 +55,56 @@ test "each style starts from the goal that stiff hips and knees allow" {
   ranges.hip.max_deg = 10
   ranges.knee.max_deg = 45
   expect angles(ranges, 5, [:one_leg, :half_lay]) == "10/45"
+}
+
+test "a named shape has its angle, and the rest is as in its style's other shapes" {
+  var ranges = samples.member().ranges
+  ranges.hip.min_deg = 10
+  ranges.knee = JointRange { min_deg: 20, max_deg: 100 }
+  (style, angle, shape): (Style, NamedAngle, Shape) = each(
+    (:together, 83, Shape { hip: 83, knee: 83 }),
+    (:together, 130, Shape { hip: 130, knee: 100 }),
+    (:together, 10, Shape { hip: 10, knee: 20 }),
+    (:one_leg, 111, Shape { hip: 111, knee: 100, legs: :one_leg(Bend { hip: 10, knee: 20 }) }),
+    (:half_lay, 21, Shape { hip: 10, knee: 21, legs: :half_lay }),
+    (:half_lay, 100, Shape { hip: 10, knee: 100, legs: :half_lay }),
+    (:straddle, 50, Shape { hip: 10, knee: 20, legs: :straddle(50) }),
+  )
+  expect named_shape(ranges, Style.all, Named { style, angle }) == shape
+}
+
+test "a named angle is refused, and not brought into range" {
+  var ranges = samples.member().ranges
+  ranges.hip.min_deg = 20
+  ranges.knee.min_deg = 5
+  (style, angle, why): (Style, NamedAngle, Refusal) = each(
+    (:together, 131, :hip_range),
+    (:together, 19, :hip_range),
+    (:one_leg, 131, :hip_range),
+    (:one_leg, 19, :hip_range),
+    (:half_lay, 141, :knee_range),
+    (:half_lay, 4, :knee_range),
+    (:half_lay, 5, :knees_too_straight),
+    (:half_lay, 20, :knees_too_straight),
+    (:straddle, 51, :spread_range),
+    (:straddle, 180, :spread_range),
+  )
+  expect named_shape(ranges, Style.all, Named { style, angle }) fails Refusal(given)
+    and given == why
+}
+
+test "a named shape needs its style listed, unless it's the tuck's or the goal's" {
+  var ranges = samples.member().ranges
+  ranges.hip.min_deg = 20
+  for angle in [130, 20] {
+    expect named_shape(ranges, [:straddle], Named { style: :together, angle }).hip == angle
+    expect named_shape(ranges, [:together], Named { style: :one_leg, angle }) fails :unlisted_style
+  }
+
+  expect named_shape(ranges, [:straddle], Named {
+    style: :together,
+    angle: 90,
+  }) fails :unlisted_style
 }
 
 test "a full front lever has the torques that were worked by hand" {

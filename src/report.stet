@@ -32,16 +32,21 @@ pub fn heading(setup: Setup, request: Request, plan: Plan) -> Text {
 }
 
 table reason(refusal: Refusal) -> Str {
-  :cant_be_looped    => "a loop can't hold spread legs"
-  :unbalanced        => "no lean balances it"
-  :leans_back        => "it only balances with the shoulders behind the bar"
-  :shoulder_range(_) => "the lean that balances it is outside the shoulder's range"
-  :hits_bar          => "the body would touch the bar"
-  :overstretched     => "a band would stretch past its last reading"
-  :no_help           => "the bands wouldn't ease the shoulders"
-  :no_effort         => "the shoulders would have nothing to hold"
-  :band_hits_bar     => "a band would touch the bar"
-  :too_hard          => "it's no easier than the goal"
+  :cant_be_looped     => "a loop can't hold spread legs"
+  :unbalanced         => "no lean balances it"
+  :leans_back         => "it only balances with the shoulders behind the bar"
+  :shoulder_range(_)  => "the lean that balances it is outside the shoulder's range"
+  :hits_bar           => "the body would touch the bar"
+  :overstretched      => "a band would stretch past its last reading"
+  :no_help            => "the bands wouldn't ease the shoulders"
+  :no_effort          => "the shoulders would have nothing to hold"
+  :band_hits_bar      => "a band would touch the bar"
+  :too_hard           => "it's no easier than the goal"
+  :unlisted_style     => "its style isn't listed in --legs"
+  :hip_range          => "it's outside the hips' range"
+  :knee_range         => "it's outside the knees' range"
+  :spread_range       => "it's wider than the legs spread"
+  :knees_too_straight => "a half-lay's knees have to bend more than the goal's"
 }
 
 // The reason, and what the shoulder needs if its range is at fault.
