@@ -156,7 +156,12 @@ fn run(options: Options) {
   }
 
   planned = plan.make(setup, request) catch e {
-    fail Failure.no_ladder("the goal can't be held: {report.explain(setup, e.refusal)}")
+    match e {
+      plan.NoGoal { refusal } =>
+        fail Failure.no_ladder("the goal can't be held: {report.explain(setup, refusal)}")
+      plan.NoStart { named, refusal } =>
+        fail Failure.bad_input("--from-pose {named}: {report.explain(setup, refusal)}")
+    }
   }
 
   names_legs = options.legs is not none

@@ -3,11 +3,11 @@ import ./bands { Counts, comes_before }
 import ./body { Ranges }
 import ./figure { Shape, Style }
 import ./ladder { Rung, Step, has_top, is_ranked, rises_and_marks_gaps }
-import ./poses { AngleStep, Pose, Refusal, Torque, is_sound, legs_fit }
+import ./poses { AngleStep, Named, Pose, Refusal, Torque, is_sound, legs_fit }
 import ./statics { Setup, Stance }
 
 // Where the ladder begins.
-pub type Start = tuck | torque(Torque)
+pub type Start = tuck | torque(Torque) | pose(Named)
 
 pub data Request {
   step: Step,
@@ -28,13 +28,24 @@ pub data Misfit { name: Text, refusal: Refusal }
 
 pub data NoGoal { refusal: Refusal }
 
+// The ladder can't start from the named pose.
+pub data NoStart { named: Named, refusal: Refusal }
+
 pub fn make(setup: Setup, request: Request) -> Plan {
   claim if succeeds {
     every rung in result.rungs { is_sound(setup, rung.pose) }
   }
 
+  // Only a named pose may be off the angle step, and only as the first rung.
   claim if succeeds {
-    every rung in result.rungs { is_allowed(setup, request, rung.pose.stance) }
+    every at, rung in result.rungs {
+      is_allowed(setup, request, rung.pose.stance) or (at == 0 and request.start is :pose(_))
+    }
+  }
+
+  // Nobody who names a pose is started from any other, or with a band.
+  claim if succeeds and request.start is :pose(named) {
+    is_named(setup, named, result.rungs[0].pose.stance)
   }
 
   // Nobody is given a style that they didn't list, except in the tuck's and the goal's shapes.
@@ -84,12 +95,12 @@ pub fn make(setup: Setup, request: Request) -> Plan {
       and bottom.counts.sum() == 0
   }
 
-  // Nobody whose goal can be held is refused a ladder.
+  // Nobody whose goal can be held is refused a ladder, unless it's for the pose that they named.
   claim every stance: Stance {
     if is_allowed(setup, request, stance)
         and is_goal(setup, stance)
         and poses.solve(setup, stance) returns _ {
-      succeeds
+      succeeds or (request.start is :pose(_) and fails NoStart)
     }
   }
 
@@ -119,12 +130,21 @@ pub fn make(setup: Setup, request: Request) -> Plan {
   }
 
   goal = unassisted(setup, goal_shape) catch refusal { fail NoGoal { refusal } }
+  named_start: Pose? = if request.start is :pose(named) {
+    named_pose(setup, request.styles, named, goal) catch refusal { fail NoStart { named, refusal } }
+  } else {
+    none
+  }
+
   shapes = poses.shapes(setup.body.ranges, request.angle_step, request.styles)
   tuck = tightest_unassisted(setup, shapes, :together) else panic("the goal is among the shapes")
   var ranked = ranked_up_to(goal, tuck, setup, shapes, request.bands_at_once)
 
   left_out = tuck_refusal(setup, shapes[0], goal)
-  if request.start is :tuck and left_out is none {
+  if named_start is some(first) {
+    ranked.retain(pose => pose.effort() > first.effort())
+    ranked.insert(0, first)
+  } else if request.start is :tuck and left_out is none {
     ranked.retain(pose => pose == tuck or pose.effort() > tuck.effort())
     prove is_ranked(ranked)
   } else {
@@ -158,6 +178,10 @@ spec fn is_tuck(setup: Setup, stance: Stance) -> Bool {
   stance.counts.all(count => count == 0)
     and stance.shape.legs is :together
     and stance.shape.hip == setup.body.ranges.hip.max_deg
+}
+
+pub spec fn is_named(setup: Setup, named: Named, stance: Stance) -> Bool {
+  stance.counts.all(count => count == 0) and poses.is_named(setup.body.ranges, named, stance.shape)
 }
 
 spec fn can_straighten(ranges: Ranges) -> Bool {
@@ -209,8 +233,21 @@ fn easiest_tightest(setup: Setup, shapes: [Shape]) -> Torque {
 fn tuck_refusal(setup: Setup, tuck: Shape, goal: Pose) -> Refusal? {
   proved require legs_fit(setup.body.ranges, tuck)
 
-  pose = unassisted(setup, tuck) catch refusal { return refusal }
-  if pose == goal or pose.effort() < goal.effort() { none } else { :too_hard }
+  _ = first_rung(setup, tuck, goal) catch refusal { return refusal }
+  none
+}
+
+fn named_pose(setup: Setup, styles: [Style], named: Named, goal: Pose) -> Pose {
+  first_rung(setup, poses.named_shape(setup.body.ranges, styles, named), goal)
+}
+
+// The shape's pose with no band, if a ladder can lead from it to the goal.
+fn first_rung(setup: Setup, shape: Shape, goal: Pose) -> Pose {
+  proved require legs_fit(setup.body.ranges, shape)
+
+  pose = unassisted(setup, shape)
+  if pose != goal and pose.effort() >= goal.effort() { fail Refusal.too_hard }
+  pose
 }
 
 fn refusal_of(setup: Setup, stance: Stance) -> Refusal? {

@@ -152,3 +152,59 @@ test "a band isn't named if it suits a shape of any listed style" {
   expect make(setup, Request { ..usual, styles: [:straddle] }).misfits == [misfit]
   expect make(setup, Request { ..usual, styles: [:half_lay] }).misfits.is_empty()
 }
+
+fn from_pose(style: Style, angle: poses.NamedAngle) -> Request {
+  Request { ..usual, start: :pose(Named { style, angle }), styles: Style.all }
+}
+
+test "a named pose is the first rung, and only that one is off the angle step" {
+  rungs = make(samples.setup(:front_lever), from_pose(:together, 97)).rungs
+  expect rungs[0].pose.stance == Stance { shape: Shape { hip: 97, knee: 97 }, counts: [0, 0, 0] }
+  expect rungs[1..].all(rung => rung.pose.stance.shape.hip != 97)
+}
+
+test "a named pose is the first rung, though another style shares its torque" {
+  (style, angle): (Style, poses.NamedAngle) = each((:together, 60), (:one_leg, 90))
+  first = first_pose(samples.setup(:front_lever), from_pose(style, angle))
+  expect (first.style(), first.effort()) == (style, 241.6)
+}
+
+test "naming the tuck gives the usual ladder" {
+  setup = samples.setup(each(Hold.front_lever, Hold.planche))
+  expect make(setup, from_pose(:together, 130))
+    == make(setup, Request { ..usual, styles: Style.all })
+}
+
+test "a ladder starts at the tuck though a listed style is easier, unless that's named" {
+  var setup = samples.setup(:front_lever)
+  setup.body.ranges.hip.max_deg = 30
+  tuck = first_pose(setup, Request { ..usual, styles: Style.all })
+  expect tuck.stance.shape == Shape { hip: 30, knee: 30 }
+  expect first_pose(setup, from_pose(:half_lay, 140)).effort() < tuck.effort()
+}
+
+test "naming the goal gives a ladder of one rung" {
+  var setup = samples.setup(:front_lever)
+  setup.body.ranges.hip.min_deg = 20
+  expect make(setup, from_pose(:together, 20)).rungs.map(rung => rung.pose.stance.shape)
+    == [Shape { hip: 20, knee: 20 }]
+  expect make(setup, from_pose(:one_leg, 20)) fails NoStart { refusal: :too_hard, .. }
+}
+
+test "a named pose is refused if its torque rounds to the goal's, or is above it" {
+  var setup = samples.setup(:front_lever)
+  expect make(setup, from_pose(each(Style.all), 1)) fails NoStart { refusal: :too_hard, .. }
+  setup.body.ranges.knee.min_deg = 90
+  expect make(setup, from_pose(:together, 30)) fails NoStart { refusal: :too_hard, .. }
+}
+
+test "a named pose that can't be held is refused, but the goal is refused first" {
+  var setup = samples.setup(:back_lever)
+  expect make(setup, from_pose(:together, 130)) fails NoStart {
+    refusal: :shoulder_range(-65.9),
+    ..,
+  }
+
+  setup.body.ranges.shoulder.min_deg = -40
+  expect make(setup, from_pose(:together, each(130, 131))) fails NoGoal { .. }
+}

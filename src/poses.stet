@@ -15,6 +15,10 @@ pub type NamedAngle = Int where 1 <= it <= 180
 // A shape as a member names it, by its style and the one angle that varies within that style.
 pub data Named { style: Style, angle: NamedAngle }
 
+pub Named is Shown {
+  fn text(self) -> Text { "{@style.title}:{@angle}" }
+}
+
 pub data Torques { shoulder: Torque, elbow: Torque, hip: Torque, knee: Torque }
 
 pub data Pose { stance: Stance, lean: Lean, torques: Torques }
