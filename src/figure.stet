@@ -25,6 +25,10 @@ pub table Style | title: Str {
   straddle      | "straddle"
 }
 
+pub fn Style.from_title(title: Str) -> Style? {
+  Style.all.first_where(style => style.title == title)
+}
+
 // A style, with what it adds to a shape's two angles.
 pub type Legs = together | one_leg(other: Bend) | half_lay | straddle(Spread)
 

@@ -9,7 +9,7 @@ import ./drawing
 import ./figure { Hold, Loop, Style }
 import ./ladder { Rung, Step }
 import ./plan { Request, Start }
-import ./poses { AngleStep, Torque }
+import ./poses { AngleStep, Named, Torque }
 import ./report
 import ./statics { Rig, Setup }
 
@@ -28,10 +28,7 @@ Styles is FromText {
 
   fn read(text: Str) -> Styles? {
     var listed = List<Style>()
-    for title in text.split(',') {
-      listed.push(try Style.all.first_where(style => style.title == title))
-    }
-
+    for title in text.split(',') { listed.push(try Style.from_title(title)) }
     Styles { listed }
   }
 }
@@ -45,6 +42,9 @@ data Options {
   legs: Styles?,
   step: Step = 10,     // the largest jump in shoulder torque that isn't a gap, in N·m
   from: StartTorque?,  // start at this shoulder torque or just below it, and not at the tuck
+  // or start at this pose with no band, such as together:80 (hips), one-leg:100 (the bent hip),
+  // half-lay:90 (knees) or straddle:40 (spread)
+  from_pose: Named?,
   // the degrees between one hip angle, knee angle or spread and the next
   angle_step: AngleStep = 15,
   max_bands: Size = 2,  // the most bands to use at once
@@ -52,7 +52,7 @@ data Options {
   anchor_up: OffsetCm?,  // how far above the bar bands are tied (default 0, or 120 for a planche)
   anchor_ahead: OffsetCm = 0,  // how far from the bar they're tied, toward the head
   as_table: Bool,  // print a table in place of the drawing
-}
+} where from is none or from_pose is none, "--from and --from-pose can't both be given"
 
 Options is cli.Cli {
   member as "MEMBER"
@@ -61,6 +61,7 @@ Options is cli.Cli {
   legs as "--legs STYLES"
   step as "--step TORQUE"
   from as "--from TORQUE"
+  from_pose as "--from-pose STYLE:ANGLE"
   as_table as "--table"
   loop_at as "--loop"
   anchor_up as "--anchor-up CM"
@@ -72,11 +73,16 @@ fn Options.styles(self) -> List<Style> {
 }
 
 fn Options.start(self) -> Start {
+  if @from_pose is some(named) { return :pose(named) }
   if @from is some(torque) { :torque(torque) } else { :tuck }
 }
 
 // Each holds the message for the user.
 type Failure = no_ladder(Text) | bad_input(Text) | output_lost(Text)
+
+fn Failure.cant_start(named: Named, why: Str) -> Failure {
+  :bad_input("the ladder can't start from --from-pose {named}: {why}")
+}
 
 fn read_file<T: Owned, E: Shown>(path: Path, parse: fn([u8]) -> T fails E) -> T {
   source = io.read(path) catch e { fail Failure.bad_input("{e}") }
@@ -90,9 +96,12 @@ fn read_setup(options: Options) -> Setup {
 
   member = read_file(options.member.path(), body.read)
   if options.styles().has(:straddle) and member.ranges.max_spread_deg is none {
-    fail Failure.bad_input(
-      "{options.member.path()}: \"ranges.max_spread_deg\": is needed for a straddle"
-    )
+    missing = "{options.member.path()}: \"ranges.max_spread_deg\": is needed for a straddle"
+    if options.from_pose is some(named) and named.style == :straddle {
+      fail Failure.cant_start(named, missing)
+    }
+
+    fail Failure.bad_input(missing)
   }
 
   stock = if options.bands is some(file) {
@@ -110,6 +119,7 @@ fn read_setup(options: Options) -> Setup {
 spec fn keeps_rules(options: Options, setup: Setup, rungs: [Rung]) -> Bool {
   ladder.rises_and_marks_gaps(rungs, options.step)
     and plan.is_goal(setup, rungs[rungs.size - 1].pose.stance)
+    and (if options.from_pose is some(named) { plan.is_named(setup, named, rungs[0].pose.stance) })
     and every rung in rungs {
       poses.is_sound(setup, rung.pose)
         and rung.pose.stance.counts.sum() <= options.max_bands
@@ -126,11 +136,11 @@ fn run(options: Options) {
       and asked.step == options.step
       and asked.angle_step == options.angle_step
       and asked.bands_at_once == options.max_bands
-      and (if options.from is some(torque) {
-        asked.start == :torque(torque)
-      } else {
-        asked.start is :tuck
-      })
+      and match asked.start {
+        :tuck => options.from is none and options.from_pose is none
+        :torque(torque) => options.from == torque
+        :pose(named) => options.from_pose == named
+      }
       and asked.styles == (options.legs?.listed else [:together])
   }
 
@@ -160,7 +170,7 @@ fn run(options: Options) {
       plan.NoGoal { refusal } =>
         fail Failure.no_ladder("the goal can't be held: {report.explain(setup, refusal)}")
       plan.NoStart { named, refusal } =>
-        fail Failure.bad_input("--from-pose {named}: {report.explain(setup, refusal)}")
+        fail Failure.cant_start(named, report.explain(setup, refusal))
     }
   }
 

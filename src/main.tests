@@ -508,6 +508,218 @@ test "listing only together adds a column to the same ladder" with scenarios {
   })
 }
 
+test "a ladder starts from a named pose that's between two rungs" with scenarios {
+  expected = """
+    Front lever for 70.0 kg, in steps of up to 10.0 N·m
+    Torques are for both sides together. Lean is the arms' angle from the vertical.
+
+    Rung  Hip°  Knee°  Lean°  Shoulder   Jump       Elbow   Hip  Knee  Bands
+       1    80     80   31.9     221.5      -       116.7  32.4  21.7  none
+       2    75     75   32.7     226.8   +5.3       119.6  37.6  21.7  none
+       3    60     60   35.1     241.6  +14.8  GAP  127.5  52.4  21.7  none
+       4    45     45   37.3     254.3  +12.7  GAP  134.1  65.1  21.7  none
+       5    30     30   39.0     264.1   +9.8       139.2  74.9  21.7  none
+       6     0      0   40.4     272.3   +8.2       143.7  83.1  21.7  none
+
+    6 rungs, 2 gaps above 10.0 N·m. A smaller --angle-step or more bands may help.
+
+    """
+  with_tool(() => {
+    write_file("me.json", samples.member_json_without_spread)
+    expect run_command("me.json --from-pose together:80 --table")
+      == CommandResult { stdout: expected }
+  })
+}
+
+test "the rungs above a named pose use bands, but not in its shape" with scenarios {
+  expected = """
+    Front lever for 70.0 kg, in steps of up to 10.0 N·m
+    Torques are for both sides together. Lean is the arms' angle from the vertical.
+    Bands run to the hips from the bar.
+
+    Rung  Hip°  Knee°  Lean°  Shoulder  Jump    Elbow   Hip  Knee  Bands
+       1    97     97   29.0     203.4     -    107.2  14.2  21.7  none
+       2    90     90   30.2     210.9  +7.5    111.1  21.7  21.7  none
+       3    75     75   32.7     218.1  +7.2    115.1  37.6  21.7  1×yellow
+       4    75     75   32.7     226.8  +8.7    119.6  37.6  21.7  none
+       5    60     60   35.1     233.3  +6.5    123.2  52.4  21.7  1×yellow
+       6    60     60   35.1     241.6  +8.3    127.5  52.4  21.7  none
+       7    45     45   37.3     246.4  +4.8    130.0  65.1  21.7  1×yellow
+       8    45     45   37.3     254.3  +7.9    134.1  65.1  21.7  none
+       9    30     30   39.0     264.1  +9.8    139.2  74.9  21.7  none
+      10     0      0   40.4     272.3  +8.2    143.7  83.1  21.7  none
+
+    10 rungs, no gaps.
+
+    """
+  with_tool(() => {
+    write_file("me.json", samples.member_json_without_spread)
+    expect run_command("me.json --bands crew.json --from-pose together:97 --table")
+      == CommandResult { stdout: expected }
+  })
+}
+
+test "a named pose is rung 1, though another with its torque needs no change of style"
+    with scenarios {
+  expected = """
+    Front lever for 70.0 kg, in steps of up to 10.0 N·m
+    Torques are for both sides together. Lean is the arms' angle from the vertical.
+
+    Rung      Legs  Hip°  Knee°  Lean°  Shoulder  Jump    Elbow   Hip  Knee  Bands
+       1  together    60     60   35.1     241.6     -    127.5  52.4  21.7  none
+       2   one-leg    75     75   36.5     249.5  +7.9    131.5  60.4  21.7  none
+       3   one-leg    60     60   37.7     256.9  +7.4    135.6  67.8  21.7  none
+       4   one-leg    45     45   38.8     263.3  +6.4    139.0  74.1  21.7  none
+       5  together     0      0   40.4     272.3  +9.0    143.7  83.1  21.7  none
+
+    5 rungs, no gaps.
+
+    """
+  with_tool(() => {
+    write_file("me.json", samples.member_json_without_spread)
+    expect run_command("me.json --legs together,one-leg --from-pose together:60 --table")
+      == CommandResult { stdout: expected }
+  })
+}
+
+test "the heading still says that the tuck is left out when a pose is named" with scenarios {
+  expected = """
+    Back lever for 70.0 kg, in steps of up to 10.0 N·m
+    Torques are for both sides together. Lean is the arms' angle from the vertical.
+    With no band, the tightest tuck is left out: the lean that balances it is outside the shoulder's range (it needs -65.9°, and the range is -60° to 180°).
+
+    Rung      Legs  Hip°  Knee°  Lean°  Shoulder  Jump    Elbow   Hip  Knee  Bands
+       1   one-leg   100    100   34.3     236.3     -    124.5  47.1  21.7  none
+       2   one-leg    90     90   35.1     241.6  +5.3    127.5  52.4  21.7  none
+       3   one-leg    75     75   36.5     249.5  +7.9    131.5  60.4  21.7  none
+       4   one-leg    60     60   37.7     256.9  +7.4    135.6  67.8  21.7  none
+       5   one-leg    45     45   38.8     263.3  +6.4    139.0  74.1  21.7  none
+       6  together     0      0   40.4     272.3  +9.0    143.7  83.1  21.7  none
+
+    6 rungs, no gaps.
+
+    """
+  with_tool(() => {
+    write_file("me.json", samples.member_json_without_spread)
+    options = "--legs together,one-leg --hold back-lever --from-pose one-leg:100 --table"
+    expect run_command("me.json {options}") == CommandResult { stdout: expected }
+  })
+}
+
+test "a named straddle's spread needn't be a multiple of the angle step" with scenarios {
+  expected = """
+    Planche for 70.0 kg, in steps of up to 10.0 N·m
+    Torques are for both sides together. Lean is the arms' angle from the vertical.
+
+    Rung          Legs  Hip°  Knee°  Lean°  Shoulder  Jump    Elbow   Hip  Knee  Bands
+       1  straddle 48°     0      0   35.7     244.8     -    129.0  55.6  14.5  none
+       2      half-lay     0     90   36.6     250.6  +5.8    132.3  61.4   0.0  none
+       3      half-lay     0     75   37.6     256.2  +5.6    135.1  67.0   5.6  none
+       4      half-lay     0     45   39.3     265.9  +9.7    140.3  76.8  15.4  none
+       5      together     0      0   40.4     272.3  +6.4    143.7  83.1  21.7  none
+
+    5 rungs, no gaps.
+
+    """
+  with_tool(() => {
+    options = "--legs half-lay,straddle --hold planche --from-pose straddle:48 --table"
+    expect run_command("me.json --bands crew.json {options}") == CommandResult { stdout: expected }
+  })
+}
+
+test "a named half-lay's angle is its knees'" with scenarios {
+  expected = """
+    Front lever for 70.0 kg, in steps of up to 10.0 N·m
+    Torques are for both sides together. Lean is the arms' angle from the vertical.
+
+    Rung      Legs  Hip°  Knee°  Lean°  Shoulder   Jump       Elbow   Hip  Knee  Bands
+       1  half-lay     0    110   35.4     243.1      -       128.2  54.0  -7.4  none
+       2  half-lay     0     90   36.6     250.6   +7.5       132.3  61.4   0.0  none
+       3  half-lay     0     60   38.5     261.4  +10.8  GAP  137.9  72.3  10.9  none
+       4  half-lay     0     30   39.9     269.4   +8.0       142.1  80.2  18.8  none
+       5  together     0      0   40.4     272.3   +2.9       143.7  83.1  21.7  none
+
+    5 rungs, 1 gap above 10.0 N·m. A smaller --angle-step or more bands may help.
+
+    """
+  with_tool(() => {
+    write_file("me.json", samples.member_json_without_spread)
+    expect run_command("me.json --legs half-lay --from-pose half-lay:110 --angle-step 30 --table")
+      == CommandResult { stdout: expected }
+  })
+}
+
+test "a pose that's named in any other form exits with 2" with scenarios {
+  with_tool(() => {
+    for value in [
+      "90", "", ":", "together", "together:", ":90", "tuck:90", "Together:90", "one_leg:90",
+      "together:0", "together:181", "together:-5", "together:+90", "together:90.0", "together:90°",
+      "together:90:1", "together,one-leg:90", "together:99999999999999999999",
+    ] {
+      expect run_command("me.json --from-pose={value} --table") == refused(
+        2,
+        "--from-pose must be STYLE:ANGLE, with together, one-leg, half-lay or straddle and whole "
+          + "degrees from 1 to 180 (see --help)",
+      )
+    }
+  })
+}
+
+test "a ladder can't start from both a pose and a torque" with scenarios {
+  with_tool(() => {
+    expect run_command("me.json --from-pose together:90 --from 200 --table")
+      == refused(2, "--from and --from-pose can't both be given (see --help)")
+  })
+}
+
+test "a pose that the ladder can't start from exits with 2, and says why" with scenarios {
+  with_tool(() => {
+    write_file("stiff.json", samples.member_json.replace("-10", "20"))
+    write_file("no_spread.json", samples.member_json_without_spread)
+    write_file("pike.json", samples.member_json.replace("140", "0"))
+    for (options, named, why) in [
+      ("me.json", "straddle:40", "its style isn't listed in --legs"),
+      ("me.json --legs one-leg", "together:80", "its style isn't listed in --legs"),
+      ("me.json", "together:180", "it's outside the hips' range (-10° to 130°)"),
+      ("stiff.json --legs one-leg", "one-leg:19", "it's outside the hips' range (20° to 130°)"),
+      ("me.json --legs half-lay", "half-lay:141", "it's outside the knees' range (0° to 140°)"),
+      ("me.json --legs straddle", "straddle:91", "it's wider than the legs spread (up to 50°)"),
+      (
+        "no_spread.json --legs straddle",
+        "straddle:40",
+        `no_spread.json: "ranges.max_spread_deg": is needed for a straddle`,
+      ),
+      (
+        "stiff.json --legs half-lay",
+        "half-lay:10",
+        "a half-lay's knees have to bend more than the goal's",
+      ),
+      (
+        "me.json --hold back-lever",
+        "together:130",
+        "the lean that balances it is outside the shoulder's range "
+          + "(it needs -65.9°, and the range is -60° to 180°)",
+      ),
+      ("pike.json", "together:115", "the body would touch the bar"),
+      ("me.json", "together:1", "it's no easier than the goal"),
+    ] {
+      expect run_command("{options} --from-pose {named}")
+        == refused(2, "the ladder can't start from --from-pose {named}: {why}")
+    }
+  })
+}
+
+test "a goal that can't be held exits with 1, whatever pose is named" with scenarios {
+  with_tool(() => {
+    write_file("stiff.json", samples.member_json.replace("-60", "-40"))
+    unnamed = run_command("stiff.json --hold back-lever")
+    expect unnamed.exit_code == 1
+    for named in ["together:80", "together:131", "straddle:40"] {
+      expect run_command("stiff.json --hold back-lever --from-pose {named}") == unnamed
+    }
+  })
+}
+
 test "the summary counts the rungs and the gaps" with scenarios {
   with_tool(() => {
     for (options, summary) in [
@@ -533,6 +745,7 @@ test "the help goes to standard output" with scenarios {
     outcome = run_command("--help")
     expect outcome.exit_code == 0 and outcome.stderr == ""
     expect outcome.stdout.starts_with("usage: hold-ladder [options] MEMBER\n")
+    expect outcome.stdout.contains("\n  --from-pose STYLE:ANGLE ")
     expect outcome.stdout.ends_with("\n  -h, --help\n")
   })
 }

@@ -19,6 +19,17 @@ pub Named is Shown {
   fn text(self) -> Text { "{@style.title}:{@angle}" }
 }
 
+pub Named is FromText {
+  misfit = "must be STYLE:ANGLE, with together, one-leg, half-lay or straddle "
+    + "and whole degrees from 1 to 180"
+
+  fn read(text: Str) -> Named? {
+    (title, digits) = text.cut(':')
+    angle = try digits?.parse_digits(10)
+    Named { style: try Style.from_title(title), angle: try NamedAngle.of(angle) }
+  }
+}
+
 pub data Torques { shoulder: Torque, elbow: Torque, hip: Torque, knee: Torque }
 
 pub data Pose { stance: Stance, lean: Lean, torques: Torques }

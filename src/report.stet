@@ -1,6 +1,7 @@
 // Puts a plan into words.
 import unicode
 import ./bands { Stock }
+import ./body { JointRange }
 import ./figure
 import ./ladder { Rung, Step }
 import ./plan { Plan, Request }
@@ -49,12 +50,21 @@ table reason(refusal: Refusal) -> Str {
   :knees_too_straight => "a half-lay's knees have to bend more than the goal's"
 }
 
-// The reason, and what the shoulder needs if its range is at fault.
+// The reason, with the numbers if one of the member's ranges is at fault.
 pub fn explain(setup: Setup, refusal: Refusal) -> Text {
-  :shoulder_range(needed) = refusal else return reason(refusal)
-  range = setup.body.ranges.shoulder
-  "{reason(refusal)} (it needs {needed}°, and the range is {range.min_deg}° to {range.max_deg}°)"
+  ranges = setup.body.ranges
+  numbers = match refusal {
+    :shoulder_range(needed) => "it needs {needed}°, and the range is {span(ranges.shoulder)}"
+    :hip_range => span(ranges.hip)
+    :knee_range => span(ranges.knee)
+    :spread_range if ranges.max_spread_deg is some(most) => "up to {most}°"
+    else => return reason(refusal)
+  }
+
+  "{reason(refusal)} ({numbers})"
 }
+
+fn span(range: JointRange) -> Text { "{range.min_deg}° to {range.max_deg}°" }
 
 fn anchor(point: figure.Point) -> Text {
   offsets = [offset(point.y, "above", "below"), offset(point.x, "ahead of", "behind")].filter_map(
