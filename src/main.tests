@@ -950,15 +950,16 @@ test "a stiff band's poses aren't left out" with scenarios {
   })
 }
 
-fn check_drawing(sample: Case) {
-  (drawn, tabled) = (run_case(sample), run_case(sample, "--table"))
+fn check_drawing(sample: Case, named: model.Named? = none) {
+  start = named?.option() else ""
+  (drawn, tabled) = (run_case(sample, start), run_case(sample, "{start} --table"))
   expect drawn.exit_code == tabled.exit_code
   if drawn.exit_code == 1 { return }
 
   panels = printed.panels(drawn.stdout)
   rungs = panels.map(panel => panel.rung)
   expect rungs == printed.table_rungs(tabled.stdout)
-  sample.check_rungs(rungs)
+  sample.check_rungs(rungs, named)
   sample.check_captions(panels)
   sketch.check_pictures(panels.map(panel => panel.picture), rungs.map(rung => sample.outline(rung)))
 }
@@ -970,4 +971,45 @@ test "the model agrees with any drawing" (sample: Case) with scenarios {
 test "the model agrees with the drawing for each hold and loop" with scenarios {
   sample = Case.typical(each(model.Hold.all), each(model.Loop.all))
   with_tool(() => check_drawing(sample))
+}
+
+fn check_named_start(sample: Case, named: model.Named) {
+  outcome = run_case(sample, "{named.option()} --table")
+  expected = if not sample.has_goal() { 1 } else if sample.can_start_from(named) { 0 } else { 2 }
+  expect outcome.exit_code == expected
+  if expected == 2 {
+    expect outcome.stdout == "" and outcome.stderr.contains("{named.option()}: ")
+    sample.check_named_need(named, printed.shoulder_need(outcome.stderr, named.option()))
+  }
+
+  if expected != 0 { return }
+  sample.check_nothing_left_out(printed.table_rungs(outcome.stdout), named)
+  expect printed.notices(outcome.stdout) == sample.notices()
+  check_drawing(sample, named)
+}
+
+test "the model agrees with the ladder from any named pose, or with its refusal" (
+  drawn: Case,
+  named: model.Named,
+) with scenarios {
+  with_tool(() => {
+    for sample in [drawn, drawn.with_legs([named.style, :together])] {
+      check_named_start(sample.without_from(), named) catch TooClose(_) {}
+    }
+  })
+}
+
+test "the model agrees with a ladder from a pose of each style, for each hold" with scenarios {
+  named = model.Named { style: each(model.Style.all), angle: 83 }
+  sample =
+    Case.typical(each(model.Hold.all), :hips).with_legs(copy model.Style.all[..]).without_from()
+  expect sample.can_start_from(named)
+  with_tool(() => check_named_start(sample, named))
+}
+
+test "the model agrees with what a stiff shoulder needs for a named pose" with scenarios {
+  named = model.Named { style: :together, angle: 123 }
+  sample = Case.typical(each(model.Hold.all), :hips).with_stiffness(30).without_from()
+  expect sample.has_goal() and not sample.can_start_from(named)
+  with_tool(() => check_named_start(sample, named))
 }

@@ -48,6 +48,13 @@ pub table Style | option: Str {
 
 pub type Styles = List<Style> where 1 <= it.size <= 5
 
+pub type NamedAngle = Int where 1 <= it <= 180
+
+// A value of --from-pose.
+pub data Named { style: Style, angle: NamedAngle }
+
+pub fn Named.option(self) -> Text { "--from-pose {@style.option}:{@angle}" }
+
 // The links run from the bar: forearm, upper arm, torso, thigh and shin.
 pub type Case {
   cm: [Cm; 5],
@@ -102,6 +109,8 @@ pub fn Case.typical(hold: Hold, loop_at: Loop) -> Case {
 }
 
 pub fn Case.with_legs(self, legs: Styles?) -> Case { Case { ..self, legs } }
+
+pub fn Case.without_from(self) -> Case { Case { ..self, from: none } }
 
 // These shoulders are too stiff for a plain tuck, and the bands are strong enough to move the lean
 // a long way. So bands often make a pose together that they don't make singly.
@@ -370,6 +379,18 @@ fn Case.shapes_of(self, style: Style) -> List<Shape> {
 
 fn Case.shapes(self) -> List<Shape> { Style.all.flat_map(style => @shapes_of(style)) }
 
+// With an angle step of 1, every shape that the ranges and the styles allow is on offer.
+fn Case.permits(self, shape: Shape) -> Bool { Case { ..self, angle_step: 1 }.shapes().has(shape) }
+
+fn Case.named_shape(self, named: Named) -> Shape {
+  (style, angle) = (named.style, named.angle)
+  match style {
+    :together | :one_leg => Shape { ..@level(angle), style }
+    :half_lay => Shape { ..@goal(), style, knee: angle }
+    :straddle => Shape { ..@goal(), style, spread: angle }
+  }
+}
+
 fn Case.band_choices(self) -> List<[Int; 2]> {
   var choices = List<[Int; 2]>()
   for blue in 0..=@bands[0].owned {
@@ -406,12 +427,17 @@ fn pose_on(rung: Rung) -> Pose {
   Pose { shape, lean: rung.lean, used }
 }
 
-fn Case.check_rung(self, rung: Rung) {
+fn Case.check_rung(self, rung: Rung, named: Named?) {
   pose = pose_on(rung)
   expect @hip_min <= rung.hip <= @hip_max and @knee_min <= rung.knee <= @knee_max
   expect pose.shape.spread <= @max_spread
   expect (rung.legs is none) == (@legs is none)
-  expect @shapes().has(pose.shape)
+  if rung.number == 1 and named is some(first) {
+    expect pose.shape == @named_shape(first) and pose.used == [0, 0]
+  } else {
+    expect @shapes().has(pose.shape)
+  }
+
   expect @band_choices().has(pose.used)
   expect @broken_rule(pose, rounding) == none
 
@@ -421,10 +447,10 @@ fn Case.check_rung(self, rung: Rung) {
   }
 }
 
-pub fn Case.check_rungs(self, rungs: [Rung]) {
+pub fn Case.check_rungs(self, rungs: [Rung], named: Named? = none) {
   for at, rung in rungs {
     expect rung.number == at + 1
-    @check_rung(rung)
+    @check_rung(rung, named)
   }
 
   expect rungs[0].jump is none and not rungs[0].is_gap
@@ -520,14 +546,31 @@ fn Case.solve(self, shape: Shape, used: [Int; 2]) -> Held? {
 
 pub fn Case.has_goal(self) -> Bool { @solve(@goal(), [0, 0]) is not none }
 
+// The named pose, if a ladder can start from it.
+fn Case.named_start(self, named: Named) -> Held? {
+  shape = @named_shape(named)
+  if not @permits(shape) { return none }
+  (start, goal) = (try @solve(shape, [0, 0]), try @solve(@goal(), [0, 0]))
+  if start == goal or start.effort < goal.effort { start } else { none }
+}
+
+pub fn Case.can_start_from(self, named: Named) -> Bool { @named_start(named) is not none }
+
 // In the order of the shapes.
 fn Case.all_held(self) -> List<Held> {
   @shapes().flat_map(shape => @band_choices().filter_map(used => @solve(shape, used)))
 }
 
 // Finds every pose that can be held, and expects that none of them would make a better ladder.
-pub fn Case.check_nothing_left_out(self, rungs: [Rung]) {
-  held = @all_held()
+pub fn Case.check_nothing_left_out(self, rungs: [Rung], named: Named? = none) {
+  var held = @all_held()
+  if named is some(first) {
+    // The named pose takes the place of all those that aren't harder.
+    start = @named_start(first) else panic("the ladder starts from it")
+    held.retain(other => other.effort > start.effort)
+    held.insert(0, start)
+  }
+
   for rung in rungs {
     pose = pose_on(rung)
     rivals = held.filter(other => other.effort == rung.torques.shoulder).map(other => other.pose)
@@ -544,9 +587,14 @@ pub fn Case.check_nothing_left_out(self, rungs: [Rung]) {
       other => other.pose.used == [0, 0] and other.pose.shape.style == style
     )
   )
-  starts_at_tuck = @from is none and tightest[0].pose.shape == @tuck() and tightest[0].effort < top
+  starts_at_tuck = @from is none
+    and named is none
+    and tightest[0].pose.shape == @tuck()
+    and tightest[0].effort < top
   wanted = if @from is some(torque) {
     10 * torque
+  } else if named is not none {
+    held[0].effort
   } else if starts_at_tuck {
     tightest[0].effort
   } else {
@@ -652,5 +700,10 @@ fn Case.check_need(self, shape: Shape, told: Need?) {
 }
 
 pub fn Case.check_goal_need(self, told: Need?) { @check_need(@goal(), told) }
+
+pub fn Case.check_named_need(self, named: Named, told: Need?) {
+  shape = @named_shape(named)
+  if @permits(shape) { @check_need(shape, told) } else { expect told is none }
+}
 
 pub fn Case.check_tuck_need(self, told: Need?) { @check_need(@tuck(), told) }
