@@ -104,6 +104,21 @@ pub fn make(setup: Setup, request: Request) -> Plan {
     }
   }
 
+  // A named pose is only refused if it's out of bounds, can't be held or is no easier than the
+  // goal.
+  claim if request.start is :pose(named) {
+    every first: Stance, last: Stance {
+      if can_name(setup, request, named, first)
+          and is_allowed(setup, request, last)
+          and is_goal(setup, last)
+          and poses.solve(setup, first) returns bottom
+          and poses.solve(setup, last) returns top
+          and (bottom == top or bottom.torques.shoulder < top.torques.shoulder) {
+        succeeds
+      }
+    }
+  }
+
   // Nobody is told that they need a shoulder angle that they have, or one for some other pose.
   claim if fails NoGoal { refusal: :shoulder_range(angle) } {
     every stance: Stance {
@@ -118,6 +133,12 @@ pub fn make(setup: Setup, request: Request) -> Plan {
       if is_allowed(setup, request, stance) and is_tuck(setup, stance) {
         poses.is_needed(setup, stance, angle)
       }
+    }
+  }
+
+  claim if fails NoStart { named, refusal: :shoulder_range(angle) } {
+    request.start == :pose(named) and every stance: Stance {
+      if can_name(setup, request, named, stance) { poses.is_needed(setup, stance, angle) }
     }
   }
 
@@ -139,27 +160,39 @@ pub fn make(setup: Setup, request: Request) -> Plan {
   shapes = poses.shapes(setup.body.ranges, request.angle_step, request.styles)
   tuck = tightest_unassisted(setup, shapes, :together) else panic("the goal is among the shapes")
   var ranked = ranked_up_to(goal, tuck, setup, shapes, request.bands_at_once)
+  spec all_ranked = ranked
+  prove every stance: Stance {
+    if is_allowed(setup, request, stance) and poses.solve(setup, stance) returns pose {
+      not is_left_out(stance, all_ranked, goal, setup, shapes, request.bands_at_once)
+        and (pose.effort() >= goal.effort() or has_effort(all_ranked, pose.style(), pose.effort()))
+    }
+  }
 
   left_out = tuck_refusal(setup, shapes[0], goal)
   if named_start is some(first) {
-    ranked.retain(pose => pose.effort() > first.effort())
-    ranked.insert(0, first)
+    start_with(edit ranked, first)
   } else if request.start is :tuck and left_out is none {
-    ranked.retain(pose => pose == tuck or pose.effort() > tuck.effort())
-    prove is_ranked(ranked)
+    start_with(edit ranked, tuck)
   } else {
     start = if request.start is :torque(wanted) { wanted } else { easiest_tightest(setup, shapes) }
-    first = ranked.find_last_where(pose => pose.effort() <= start) else 0  // or else the easiest
-    bottom = ranked[first].effort()
-    ranked.retain(pose => pose.effort() >= bottom)
-    prove is_ranked(ranked)
+    start_near(edit ranked, start)
   }
 
-  Plan {
-    rungs: ladder.climb(ranked, request.step),
-    tuck_refusal: left_out,
-    misfits: misfits(setup, shapes, goal_shape),
+  prove has_top(ranked) and ranked[ranked.size - 1] == goal
+  prove every pose in ranked { is_sound(setup, pose) }
+  prove every pose in ranked {
+    is_allowed(setup, request, pose.stance) or named_start == pose
   }
+
+  prove every pose in all_ranked {
+    if pose.effort() > ranked[0].effort() { ranked.has(pose) }
+  }
+
+  rungs = ladder.climb(ranked, request.step)
+  prove every pose in all_ranked { not narrows_a_gap(pose.effort(), rungs) }
+  prove if named_start is some(first) { rungs[0].pose == first }
+  prove every at in 1..rungs.size { rungs[at].pose.effort() > rungs[0].pose.effort() }
+  Plan { rungs, tuck_refusal: left_out, misfits: misfits(setup, shapes, goal_shape) }
 }
 
 // It uses no band, the legs are together, the hips are as straight as their range allows, and the
@@ -182,6 +215,12 @@ spec fn is_tuck(setup: Setup, stance: Stance) -> Bool {
 
 pub spec fn is_named(setup: Setup, named: Named, stance: Stance) -> Bool {
   stance.counts.all(count => count == 0) and poses.is_named(setup.body.ranges, named, stance.shape)
+}
+
+spec fn can_name(setup: Setup, request: Request, named: Named, stance: Stance) -> Bool {
+  is_named(setup, named, stance)
+    and poses.is_permitted(setup.body.ranges, request.styles, stance.shape)
+    and setup.stock.covers(stance.counts)
 }
 
 spec fn can_straighten(ranges: Ranges) -> Bool {
@@ -208,6 +247,10 @@ fn unassisted(setup: Setup, shape: Shape) -> Pose {
 // The style's most bent or spread shape that can be held with no band.
 fn tightest_unassisted(setup: Setup, shapes: [Shape], style: Style) -> Pose? {
   proved require every shape in shapes { legs_fit(setup.body.ranges, shape) }
+  claim if result is some(pose) {
+    is_sound(setup, pose) and shapes.has(pose.stance.shape) and pose.stance.counts.sum() == 0
+  }
+
   claim if shapes.size > 0
       and shapes[0].style() == style
       and unassisted(setup, shapes[0]) returns pose {
@@ -238,6 +281,14 @@ fn tuck_refusal(setup: Setup, tuck: Shape, goal: Pose) -> Refusal? {
 }
 
 fn named_pose(setup: Setup, styles: [Style], named: Named, goal: Pose) -> Pose {
+  claim if succeeds {
+    is_sound(setup, result)
+      and is_named(setup, named, result.stance)
+      and result.stance.counts.sum() == 0
+      and poses.is_permitted(setup.body.ranges, styles, result.stance.shape)
+      and (result == goal or result.effort() < goal.effort())
+  }
+
   first_rung(setup, poses.named_shape(setup.body.ranges, styles, named), goal)
 }
 
@@ -248,6 +299,45 @@ fn first_rung(setup: Setup, shape: Shape, goal: Pose) -> Pose {
   pose = unassisted(setup, shape)
   if pose != goal and pose.effort() >= goal.effort() { fail Refusal.too_hard }
   pose
+}
+
+// Puts this pose in place of all those that are no harder.
+fn start_with(edit ranked: List<Pose>, first: Pose) {
+  proved require is_ranked(ranked), has_top(ranked)
+  proved require first == ranked[ranked.size - 1]
+    or first.effort() < ranked[ranked.size - 1].effort()
+  claim is_ranked(ranked) and has_top(ranked) and ranked[0] == first
+  claim ranked[ranked.size - 1] == (old ranked)[(old ranked).size - 1]
+  claim every pose in ranked {
+    pose == first or (pose.effort() > first.effort() and (old ranked).has(pose))
+  }
+
+  claim every pose in old ranked {
+    if pose.effort() > first.effort() { ranked.has(pose) }
+  }
+
+  ranked.retain(pose => pose.effort() > first.effort())
+  ranked.insert(0, first)
+}
+
+// Drops the poses below the hardest torque that isn't above this one.
+fn start_near(edit ranked: List<Pose>, wanted: Torque) {
+  proved require is_ranked(ranked), has_top(ranked)
+  claim is_ranked(ranked) and has_top(ranked)
+  claim ranked[ranked.size - 1] == (old ranked)[(old ranked).size - 1]
+  claim every pose in ranked { (old ranked).has(pose) }
+  claim every pose in old ranked {
+    if pose.effort() >= ranked[0].effort() { ranked.has(pose) }
+  }
+
+  claim every pose in old ranked {
+    not (ranked[0].effort() < pose.effort() <= wanted)
+      and (ranked[0].effort() <= wanted or ranked[0].effort() <= pose.effort())
+  }
+
+  first = ranked.find_last_where(pose => pose.effort() <= wanted) else 0  // or else the easiest
+  bottom = ranked[first].effort()
+  ranked.retain(pose => pose.effort() >= bottom)
 }
 
 fn refusal_of(setup: Setup, stance: Stance) -> Refusal? {
