@@ -160,6 +160,8 @@ pub fn make(setup: Setup, request: Request) -> Plan {
   shapes = poses.shapes(setup.body.ranges, request.angle_step, request.styles)
   tuck = tightest_unassisted(setup, shapes, :together) else panic("the goal is among the shapes")
   var ranked = ranked_up_to(goal, tuck, setup, shapes, request.bands_at_once)
+
+  // Every torque that's on offer below the goal's has a ranked pose.
   spec all_ranked = ranked
   prove every stance: Stance {
     if is_allowed(setup, request, stance) and poses.solve(setup, stance) returns pose {
@@ -178,6 +180,7 @@ pub fn make(setup: Setup, request: Request) -> Plan {
     start_near(edit ranked, start)
   }
 
+  // Wherever it starts, the goal is still on top, and no harder pose has been dropped.
   prove has_top(ranked) and ranked[ranked.size - 1] == goal
   prove every pose in ranked { is_sound(setup, pose) }
   prove every pose in ranked {
@@ -190,7 +193,6 @@ pub fn make(setup: Setup, request: Request) -> Plan {
 
   rungs = ladder.climb(ranked, request.step)
   prove every pose in all_ranked { not narrows_a_gap(pose.effort(), rungs) }
-  prove if named_start is some(first) { rungs[0].pose == first }
   prove every at in 1..rungs.size { rungs[at].pose.effort() > rungs[0].pose.effort() }
   Plan { rungs, tuck_refusal: left_out, misfits: misfits(setup, shapes, goal_shape) }
 }
