@@ -29,8 +29,9 @@ END
   --table > table.txt
 
 # The rungs rise by the jumps that are printed, gaps are marked, and no band is used three times.
+# The second argument is a number that there are more rungs than.
 check_table() {
-  awk '
+  awk -v fewer="$2" '
     $1 ~ /^[0-9]+$/ && $2 ~ /^[0-9]+$/ {
       torque = int($5 * 10 + 0.5)
       if (rungs++ > 0) {
@@ -41,21 +42,28 @@ check_table() {
       previous = torque
     }
     END {
-      if (bad == "" && rungs > 2000 && previous == 2723) exit 0
+      if (bad == "" && rungs > fewer && previous == 2723) exit 0
       print rungs " rungs, ending at " previous / 10 ": " bad
       exit 1
     }
   ' "$1"
 }
 
-check_table table.txt
+check_table table.txt 2000
 
 # The same in every style, once the column that names them is taken out.
 "$PROGRAM" member.json --bands bands.json --max-bands 2 --angle-step 1 --step 0.1 --from 0 \
   --legs together,one-leg,half-lay,straddle --table > styles.txt
 for style in together one-leg half-lay straddle; do grep -q " $style " styles.txt; done
 sed -E 's/together|one-leg|half-lay|straddle [0-9]+°//' styles.txt > unnamed.txt
-check_table unnamed.txt
+check_table unnamed.txt 2000
+
+# From a named pose, which keeps its place though other styles and bands have its torque.
+"$PROGRAM" member.json --bands bands.json --max-bands 2 --angle-step 1 --step 0.1 \
+  --legs together,one-leg,half-lay,straddle --from-pose straddle:89 --table > named.txt
+grep -Eq '^ +1  straddle 89° .* none$' named.txt
+sed -E 's/together|one-leg|half-lay|straddle [0-9]+°//' named.txt > unnamed.txt
+check_table unnamed.txt 800
 
 "$PROGRAM" member.json --bands bands.json --hold planche > drawing.txt
 grep -q 'the goal' drawing.txt
