@@ -39,6 +39,7 @@ your own numbers.
     tmp/main examples/member.json --bands examples/bands.json --hold planche --from 150 --table
     tmp/main examples/member.json --hold back-lever --step 5 --angle-step 4
     tmp/main examples/member.json --legs together,one-leg,half-lay,straddle
+    tmp/main examples/member.json --legs half-lay,straddle --from-pose straddle:40
 
 | Option | Default | Meaning |
 |-|-|-|
@@ -46,6 +47,7 @@ your own numbers.
 | `--legs` | `together` | The styles to use, with commas between. Each rung then names its style. |
 | `--step` | 10 | A larger jump in shoulder torque, in N·m, is marked as a gap. |
 | `--from` | the tuck | Start at the hardest pose that needs no more than this torque. |
+| `--from-pose` | the tuck | Or start at this pose, with no band, such as `together:80`. See below. |
 | `--angle-step` | 15 | The degrees between one hip angle, half-lay's knee angle or spread and the next. |
 | `--bands` | none | The crew's bands. |
 | `--max-bands` | 2 | The most bands in one pose. Every combination is tried, so a high number with many kinds of band is slow: all 24 bands of 12 kinds take about half a minute, and a minute with every style. |
@@ -60,11 +62,18 @@ your own numbers.
 | `half-lay` | The hips are as in the goal, and both knees are bent further. |
 | `straddle` | They're as in the goal, but spread sideways. This needs `max_spread_deg` in your file, and only takes bands with the loop at the hips. |
 
+**To start from the pose that you can hold today,** give `--from-pose STYLE:ANGLE` in place of `--from`.
+The angle is both hips' for `together`, the bent leg's hip for `one-leg`, both knees' for `half-lay`,
+and the spread for `straddle`. It's in whole degrees from 1 to 180, and needn't be a multiple of the
+angle step. The style has to be one of `--legs`, unless you name the tuck or the goal. If the pose is
+outside your ranges, can't be held or is no easier than the goal, it says so and exits with 2.
+
 It exits with 1 if the goal can't be held, 2 for a mistake in a file or an option, and 3 if the
 output couldn't be written. A reader that stops early, as `head` does, ends it quietly with 141.
 
-If your shoulder's range rules out the goal, or the tuck with no band, it says what angle you'd need.
-A pose whose band would touch the bar is left out, unless the band is tied at the bar.
+If your shoulder's range rules out the goal, the pose that you named or the tuck with no band, it says
+what angle you'd need. A pose whose band would touch the bar is left out, unless the band is tied at
+the bar.
 
 **The member's file** has lengths (5 to 100 cm) and masses (0.1 to 200 kg, for one arm or one leg).
 Measure the head from the shoulder joint to the crown, the torso from there to the hip joint, the
@@ -85,23 +94,29 @@ bar. They leave out the sideways effort of holding a straddle.
 
 **Proved,** of every ladder that the planner returns:
 - Each pose keeps the shoulder, both hips, both knees and any spread within their ranges.
-- Apart from the tuck's and the goal's shapes, every rung has a style that was listed, and is one of
-  that style's shapes: at the greatest flexion or spread, or at a multiple of the angle step between
-  that and the goal. Except in a half-lay, its shins are as level as the knees allow.
+- Apart from the tuck's and the goal's shapes, every rung has a style that was listed. Unless it's
+  the named first rung, it's one of that style's shapes: at the greatest flexion or spread, or at a
+  multiple of the angle step between that and the goal. Except in a half-lay, its shins are as level
+  as the knees allow.
+- With `--from-pose`, the first rung has the named style and angle and no band, and the rest of its
+  shape is as in that style's others.
 - No pose uses more of a band than the crew owns, or more bands than `--max-bands`.
 - The computed shoulder torque rises with each rung, whatever their styles, and a rung is marked as
   a gap exactly when its jump is above the step.
 - The last rung has no band, its legs are together, and its hips are as straight as their range
   allows. If both the hips and the knees can straighten, both are straight.
-- Without `--from`, the first rung is the tuck with no band, unless the planner gives a reason to
-  leave that out. That the reason is true and is printed, and where the ladder then starts, are only
-  tested.
+- Without `--from` or `--from-pose`, the first rung is the tuck with no band, unless the planner gives
+  a reason to leave that out. That the reason is true and is printed, and where the ladder then
+  starts, are only tested.
 - No shape on offer, with any allowed bands, solves to a pose that would narrow a gap. With `--from`,
   the ladder starts at the torque of the hardest such pose that's no harder than that or the goal, or
-  else of the easiest. There's a ladder whenever the solver finds a pose for the goal.
+  else of the easiest.
+- There's a ladder whenever the solver finds a pose for the goal, unless a named pose is refused. That
+  only happens if it isn't a shape of a listed style within the ranges, if the solver finds no pose
+  for it, or if it's no easier than the goal. Which of those reasons is given is only tested.
 
-It's also proved that when the planner gives an angle that the shoulder needs, for the goal or the
-tuck, that angle is outside the member's range, and that shape balances there with no band.
+It's also proved that when the planner gives an angle that the shoulder needs, for the goal, the tuck
+or a named pose, that angle is outside the member's range, and that shape balances there with no band.
 
 **Checked on every run.** At its printed lean, each pose:
 - balances within 2 mm, with the shoulders not behind the bar and a shoulder torque above 0
@@ -119,9 +134,9 @@ leans that it finds which passes them and suits the shoulder's range.
   so a slip in the solver can't change both. But it uses the same formulas, in floating point, and
   doesn't show that they're good physics. The joint torques are the solver's own.
 - They don't say that the search finds every lean that balances, or that a run never panics.
-- They begin once the files and the list of styles are read, and end where the rungs are handed to
-  the table or the drawing. They cover passing the options to the planner, except for the anchor's
-  place.
+- They begin once the files, the list of styles and the named pose are read, and end where the rungs
+  are handed to the table or the drawing. They cover passing the options to the planner, except for
+  the anchor's place.
 
 **Only tested.** A separate model, which uses virtual work, reads what the command prints for
 generated bodies, band curves, rigs and options, and for each style and hold with each place for the
@@ -131,10 +146,11 @@ loop. Its bodies have segments of 30 to 50 cm, and its crews have two kinds of b
   torque with fewer bands, and that no ladder has fewer rungs, bands and changes of style in total.
   It tries every tenth of a degree itself, and skips a case if a pose is so near a limit that
   rounding decides.
+- Which named poses start a ladder, and which exit with 2.
 - Which notices the heading has about the tuck and the bands.
 - That the shoulder's need is printed exactly when it's due, with the right numbers, and that a wider
   range doesn't give the pose at some other angle.
 - Every number in the table and beside the figures, and each figure to within about two dots.
 
-Other tests cover reading the files and the styles, the ties between ladders, the heading and its
-reasons, the summary and the exit codes. Nothing has been compared with a real athlete.
+Other tests cover reading the files, the styles and the named pose, the ties between ladders, the
+heading and its reasons, the summary and the exit codes. Nothing has been compared with a real athlete.
