@@ -92,51 +92,51 @@ bar. They leave out the sideways effort of holding a straddle.
 
 ## How sure it is
 
-**Proved,** of every ladder that the planner returns:
-- Each pose keeps the shoulder, both hips, both knees and any spread within their ranges.
-- Apart from the tuck's and the goal's shapes, every rung has a style that was listed. Unless it's
-  the named first rung, it's one of that style's shapes: at the greatest flexion or spread, or at a
-  multiple of the angle step between that and the goal. Except in a half-lay, its shins are as level
-  as the knees allow.
-- With `--from-pose`, the first rung has the named style and angle and no band, and the rest of its
-  shape is as in that style's others.
+**Proved,** of every ladder before it's printed:
+- Each pose keeps your shoulder, both hips, both knees and any spread within their ranges.
 - No pose uses more of a band than the crew owns, or more bands than `--max-bands`.
 - The computed shoulder torque rises with each rung, whatever their styles, and a rung is marked as
   a gap exactly when its jump is above the step.
+- Apart from the tuck's and the goal's shapes, every rung has a style that you listed.
+- Each rung is bent or spread as the goal is, as far as you can go, or by a multiple of the angle step
+  between those, unless you named it. Except in a half-lay, its shins are as level as your knees allow.
 - The last rung has no band, its legs are together, and its hips are as straight as their range
   allows. If both the hips and the knees can straighten, both are straight.
-- Without `--from` or `--from-pose`, the first rung is the tuck with no band, unless the planner gives
-  a reason to leave that out. That the reason is true and is printed, and where the ladder then
-  starts, are only tested.
-- No shape on offer, with any allowed bands, solves to a pose that would narrow a gap. With `--from`,
-  the ladder starts at the torque of the hardest such pose that's no harder than that or the goal, or
-  else of the easiest.
-- There's a ladder whenever the solver finds a pose for the goal, unless a named pose is refused. That
-  only happens if it isn't a shape of a listed style within the ranges, if the solver finds no pose
-  for it, or if it's no easier than the goal. Which of those reasons is given is only tested.
+- With `--from-pose`, the first rung is exactly the pose that you named, with no band.
+- With neither that nor `--from`, the first rung is the tuck with no band, unless the command has a
+  reason to leave that out. That the reason is true, and where the ladder then starts, are only tested.
+- If you're told what angle your shoulder needs, that angle is outside your range, and the pose
+  balances there with no band.
 
-It's also proved that when the planner gives an angle that the shoulder needs, for the goal, the tuck
-or a named pose, that angle is outside the member's range, and that shape balances there with no band.
+**Proved, of the poses that the command finds.** It tries every shape on offer with every allowed choice
+of bands, and searches for the leans that balance each. That it finds them all is only tested.
+- A gap is only left where no pose lies between its two rungs.
+- With `--from`, the first rung is the hardest pose that's no harder than that torque or the goal. If
+  there's none, it's the easiest pose.
+- If it finds a pose for your goal, you get a ladder, unless it refuses the pose that you named.
+- It only refuses that pose if it isn't a shape of a listed style within your ranges, if no lean is
+  found that holds it, or if it's no easier than the goal. Which reason you're given is only tested.
 
 **Checked on every run.** At its printed lean, each pose:
 - balances within 2 mm, with the shoulders not behind the bar and a shoulder torque above 0
-- keeps the torso and each leg 5 cm from the bar
+- keeps the center lines of the torso and each leg 5 cm from the bar's center. The figure has no
+  thickness, so your own leg may still touch the bar
 - has no band around spread knees or ankles
 - keeps any bands 2 cm from the bar's center, unless they're tied within 5 cm of it
 - has no band that is slack, or stretched past its last reading
-- has its shoulders eased by its bands together, if it has any, and they don't lift the whole body.
+- only has bands that together ease the shoulders, and don't lift the whole body.
 
-It's proved that no rung skips these checks, and that the solver takes the furthest forward of the
-leans that it finds which passes them and suits the shoulder's range.
+It's proved that no rung skips these checks. If several leans are found that pass them and suit your
+shoulder, it's also proved that the one furthest forward is used.
 
 **Where the proofs stop:**
-- The checks are proved against src/rules.stet, which has its own limits, geometry and band curves,
-  so a slip in the solver can't change both. But it uses the same formulas, in floating point, and
-  doesn't show that they're good physics. The joint torques are the solver's own.
-- They don't say that the search finds every lean that balances, or that a run never panics.
-- They begin once the files, the list of styles and the named pose are read, and end where the rungs
-  are handed to the table or the drawing. They cover passing the options to the planner, except for
-  the anchor's place.
+- They don't show that the torques or the physics are right. The checks are proved to match a second
+  copy of the same formulas and limits, in src/rules.stet. That catches a slip in one copy, but not a
+  formula that's wrong in both.
+- They don't cover reading the files and options, or printing the table, the drawing and the messages.
+- They show that the options, once read, are the ones used. That your measurements, the bands' file
+  and the anchor's place are used as you gave them is only tested.
+- They don't rule out a crash.
 
 **Only tested.** A separate model, which uses virtual work, reads what the command prints for
 generated bodies, band curves, rigs and options, and for each style and hold with each place for the
