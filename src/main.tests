@@ -956,6 +956,19 @@ test "the model agrees with a ladder whose bands line up with the bar" with scen
   })
 }
 
+// Bent knees are under the torso in these holds, so an anchor's side decides if a band crosses it.
+test "the model agrees with a ladder whose bands may have the body in their way" with scenarios {
+  (hold, loop_at) = (each(model.Hold.back_lever, model.Hold.planche), each(model.Loop.all))
+  sample = Case.typical(hold, loop_at).tied_at(each(-50, 10, 70), each(0, 130))
+  with_tool(() => {
+    output = run_case(sample, "--table").stdout
+    rungs = printed.table_rungs(output)
+    sample.check_rungs(rungs)
+    sample.check_nothing_left_out(rungs)
+    expect printed.notices(output) == sample.notices()
+  })
+}
+
 test "the model agrees with a ladder in each style, for each hold and loop" with scenarios {
   style = each(model.Style.one_leg, model.Style.half_lay, model.Style.straddle)
   sample = Case.typical(each(model.Hold.all), each(model.Loop.all)).with_legs([style])

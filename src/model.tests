@@ -112,6 +112,10 @@ pub fn Case.with_legs(self, legs: Styles?) -> Case { Case { ..self, legs } }
 
 pub fn Case.without_from(self) -> Case { Case { ..self, from: none } }
 
+pub fn Case.tied_at(self, anchor_ahead: Int, anchor_up: Int) -> Case {
+  Case { ..self, anchor_ahead, anchor_up }
+}
+
 // These shoulders are too stiff for a plain tuck, and the bands are strong enough to move the lean
 // a long way. So bands often make a pose together that they don't make singly.
 pub fn Case.with_strong_bands(
@@ -310,6 +314,17 @@ pub fn distance_to_line(place: Place, from: Place, to: Place) -> F64 {
 // The model and the program round differently, by less than this in any unit that's used here.
 const rounding = 1e-6
 
+// How far the place is to the left of the endless line through the other two.
+fn left_of_line(place: Place, from: Place, to: Place) -> F64 {
+  (to - from).cross(place - from) / (to - from).length()
+}
+
+// The first two places are on opposite sides of the line, each by more than the margin.
+fn are_parted(places: (Place, Place), line: (Place, Place), margin: F64) -> Bool {
+  (first, second) = (left_of_line(places.0, line.0, line.1), left_of_line(places.1, line.0, line.1))
+  min(first, second) < -margin and max(first, second) > margin
+}
+
 // Names a rule that the pose breaks, after each limit has been eased by `slack`.
 fn Case.broken_rule(self, pose: Pose, slack: F64) -> Text? {
   ends = @link_ends(@other_side(pose))
@@ -339,6 +354,12 @@ fn Case.broken_rule(self, pose: Pose, slack: F64) -> Text? {
   if relief <= -slack { return "bands help" }
   lift_kg = @pull_kg(pose) * (@anchor() - ends[@loop_at.link]).y / @band_cm(ends)
   if lift_kg >= @body_kg() + slack { return "not lifted off" }
+
+  band = (@anchor(), ends[@loop_at.link])
+  trunk = (ends[2], ends[1] + vec2(F64(@head_cm), 0.0))
+  if are_parted(band, trunk, rounding) and are_parted(trunk, band, slack) {
+    return "bands off the body"
+  }
 
   is_tied_at_bar = @anchor_ahead * @anchor_ahead + @anchor_up * @anchor_up <= 5 * 5
   band_to_bar = distance_to_line(vec2(0.0, 0.0), @anchor(), ends[@loop_at.link])

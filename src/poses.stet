@@ -119,6 +119,7 @@ pub spec fn is_sound(setup: Setup, pose: Pose) -> Bool {
     and rules.bands_only_assist(setup, pose.stance.counts, joints)
     and rules.is_clear_of_bar(joints)
     and rules.bands_stay_off_bar(setup, pose.stance.counts, joints)
+    and rules.bands_stay_off_body(setup, pose.stance.counts, joints)
     and rules.is_within_readings(setup.stock, pose.stance.counts, band_cm)
     and rules.is_every_band_pulling(setup.stock, pose.stance.counts, band_cm)
 }

@@ -87,6 +87,21 @@ pub spec fn bands_stay_off_bar(setup: Setup, counts: [Size], body: Figure) -> Bo
   counts.all(count => count == 0) or is_band_off_bar(setup.rig.anchor, looped_joint(setup, body))
 }
 
+// A band's ends aren't on opposite sides of the level line from the hip joint to the crown, or else
+// it passes beyond that line's ends. Whatever is within a nanometer of the line is on it.
+pub spec fn is_band_off_body(body: Figure, anchor: Point, looped: Point) -> Bool {
+  opaque
+  (start, end) = (anchor.y - body.hip.y, looped.y - body.hip.y)
+  changes_sides = (start > 1e-9 and end < -1e-9) or (start < -1e-9 and end > 1e-9)
+  passes_at = anchor.mix(looped, start / (start - end)).x
+  not (changes_sides and body.hip.x - 1e-9 <= passes_at <= body.crown.x + 1e-9)
+}
+
+pub spec fn bands_stay_off_body(setup: Setup, counts: [Size], body: Figure) -> Bool {
+  counts.all(count => count == 0)
+    or is_band_off_body(body, setup.rig.anchor, looped_joint(setup, body))
+}
+
 // A loop at the knees or ankles can't hold spread legs.
 pub spec fn can_be_looped(setup: Setup, stance: Stance) -> Bool {
   stance.counts.all(count => count == 0)
