@@ -19,6 +19,7 @@
    pose would have if my range allowed it.
 10. Apart from the tuck's and the goal's shapes, every rung has a style that I listed.
 11. Any ladder that I get with `--from-pose` starts with exactly the pose that I named, with no band.
+12. No pose that I'm shown has a band crossing my torso or head.
 
 ## Other rules
 - The holds are the straight-arm front lever, back lever and planche.
@@ -62,6 +63,9 @@
 - A pose with bands is left out if any part of the straight line from the anchor to the loop is less
   than 2 cm from the bar's center. An anchor that's 5 cm or less from there is tied at the bar, and
   this doesn't apply to it.
+- It's also left out if that line crosses the center line from the hip joint to the crown, even right
+  at one of those two. A line that only starts or ends on it doesn't cross it. This comes after all of a
+  lean's other reasons, except that a band would touch the bar.
 - The only leans that are tried are the tenths of a degree nearest to an exact balance. If several
   keep every rule, the one furthest forward is used. So a shape with the same bands gives one rung
   at most.

@@ -73,7 +73,8 @@ output couldn't be written. A reader that stops early, as `head` does, ends it q
 
 If your shoulder's range rules out the goal, the pose that you named or the tuck with no band, it says
 what angle you'd need. A pose whose band would touch the bar is left out, unless the band is tied at
-the bar.
+the bar. So is one whose band would cross the center line from your hip joint to your crown. Arms and
+legs don't count, so a band may still be drawn across them.
 
 **The member's file** has lengths (5 to 100 cm) and masses (0.1 to 200 kg, for one arm or one leg).
 Measure the head from the shoulder joint to the crown, the torso from there to the hip joint, the
@@ -123,6 +124,7 @@ of bands, and searches for the leans that balance each. That it finds them all i
   thickness, so your own leg may still touch the bar
 - has no band around spread knees or ankles
 - keeps any bands 2 cm from the bar's center, unless they're tied within 5 cm of it
+- has no band that crosses the center line from the hip joint to the crown
 - has no band that is slack, or stretched past its last reading
 - only has bands that together ease the shoulders, and don't lift the whole body.
 

@@ -77,6 +77,9 @@ const band_clearance = 0.02
 // An anchor that's within this of the bar's center is a knot or a clip on the bar itself.
 const knot_reach = 0.05
 
+// A point this near to a line is on it. Rounding can leave a fully folded knee just off the torso.
+const rounding = 1e-9
+
 pub inline fn Figure.new(
   segments: Segments,
   hold: Hold,
@@ -154,6 +157,15 @@ pub fn band_clears_bar(anchor: Point, looped: Point) -> Bool {
   claim result == rules.is_band_off_bar(anchor, looped)
 
   anchor.length() <= knot_reach or distance_to_bar(anchor, looped) >= band_clearance
+}
+
+// Only the center line from the hip joint to the crown counts, and a band may start or end on it.
+pub fn Figure.is_crossed_by_band(self, anchor: Point, looped: Point) -> Bool {
+  claim result != rules.is_band_off_body(self, anchor, looped)
+
+  (start, end) = (anchor.y - @hip.y, looped.y - @hip.y)  // The torso and the head are level.
+  if not (min(start, end) < -rounding and max(start, end) > rounding) { return false }
+  @hip.x - rounding <= anchor.mix(looped, start / (start - end)).x <= @crown.x + rounding
 }
 
 fn distance_to_bar(from: Point, to: Point) -> F64 {

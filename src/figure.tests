@@ -78,3 +78,30 @@ test "a band may cross the bar exactly if it's tied within 5 cm of it" {
   anchor = vec2(F64(ahead), F64(up)) / 100.0
   expect band_clears_bar(anchor, anchor * -10.0) == (ahead * ahead + up * up <= 25)
 }
+
+test "a band crosses the body anywhere from the hip joint to the crown, in either direction" {
+  figure = posed(:planche, 90, 90, 0.0)  // Those are at -51 cm and 31 cm, and 64 cm up.
+  (cm, ends) = (each(-52, -51, -20, 0, 15, 31, 32), each((1.2, 0.2), (0.2, 1.2)))
+  x = F64(cm) / 100.0
+  expect figure.is_crossed_by_band(vec2(x, ends.0), vec2(x, ends.1)) == (-51 <= cm <= 31)
+}
+
+test "a band that stops short of the torso doesn't cross it" {
+  figure = posed(:planche, 90, 90, 0.0)
+  expect not figure.is_crossed_by_band(vec2(0.0, 1.2), vec2(-0.2, 0.65))
+  expect not figure.is_crossed_by_band(bar, figure.knee)
+  expect figure.is_crossed_by_band(vec2(0.0, 1.2), vec2(-0.2, 0.63))
+}
+
+// The knees are folded onto the torso. At 60° the torso is 32 cm from the bar's height.
+test "a band that only starts or ends on the torso doesn't cross it, however that's rounded" {
+  (hold, anchor) = (each(Hold.all), vec2(0.0, each(-1.2, 1.2)))
+  for lean in 0..90 {
+    figure = posed(hold, 180, 0, F64(lean))
+    expect not figure.is_crossed_by_band(anchor, figure.hip)
+    expect not figure.is_crossed_by_band(anchor, figure.knee)
+  }
+
+  tucked = posed(hold, 90, 90, 60.0)
+  expect not tucked.is_crossed_by_band(vec2(0.3, 0.32 * hold.shoulder_side), tucked.knee)
+}

@@ -257,6 +257,15 @@ test "a rung's band doesn't run through the torso" with scenarios {
   })
 }
 
+test "the heading names a band that would pass through the body in every shape" with scenarios {
+  with_tool(() => {
+    write_file("me.json", samples.member_json.replace("-10", "100"))
+    expect run_command("me.json --bands crew.json --hold planche --loop knees").stdout.contains(
+      `"yellow" suits no shape when one is used alone: a band would pass through the body.`
+    )
+  })
+}
+
 const only_yellow = samples.bands_json.replace(`"owned": 1`, `"owned": 0`)
 
 test "a band that's tied 5 cm from the bar is tied at it" with scenarios {

@@ -50,6 +50,7 @@ pub type Refusal =
   | overstretched
   | no_help
   | no_effort
+  | band_crosses_body
   | band_hits_bar
   | too_hard
   | unlisted_style
@@ -338,10 +339,11 @@ fn refusal(setup: Setup, stance: Stance, lean: Lean) -> Refusal? {
   is_lifted_off = assist.force.y >= setup.body.segments.total_kg() * gravity
   if is_lifted_off or torques(setup, stance, lean).shoulder <= 0 { return :no_effort }
 
+  (anchor, looped) = (setup.rig.anchor, drawn.at(setup.rig.loop_at))
+  if has_bands and drawn.is_crossed_by_band(anchor, looped) { return :band_crosses_body }
+
   // This comes last, since it's only given as the reason where there's no other.
-  if has_bands and not figure.band_clears_bar(setup.rig.anchor, drawn.at(setup.rig.loop_at)) {
-    return :band_hits_bar
-  }
+  if has_bands and not figure.band_clears_bar(anchor, looped) { return :band_hits_bar }
 
   none
 }

@@ -232,6 +232,21 @@ test "a band that touches the bar is refused for any other reason first" {
   expect solve(setup, stance_of(0, [1])) fails :no_help
 }
 
+// From here, the band passes the bar on its way to the knees, which are under the torso.
+test "a band through the body is refused for any other reason first, except touching the bar" {
+  var setup = samples.setup(:back_lever)
+  setup.body.ranges.shoulder.min_deg = -90
+  setup.rig = Rig { anchor: vec2(0.0, 0.06), loop_at: :knees }
+  stance = stance_of(130, [1, 0, 0])
+  drawn = setup.figure(stance.shape, F64(statics.balancing_leans(setup, stance)[0]))
+  expect not figure.band_clears_bar(setup.rig.anchor, drawn.knee)
+  expect solve(setup, stance) fails :band_crosses_body
+  setup.stock.bands[0].owned = 200
+  expect solve(setup, stance_of(130, [200, 0, 0])) fails :no_effort
+  setup.stock = Stock { bands: [band_of("short", [(10.0, 0.0), (20.0, 1.0)])] }
+  expect solve(setup, stance_of(130, [1])) fails :overstretched
+}
+
 test "a lean whose band touches the bar gives way to one that's further back" {
   var setup = samples.setup(:front_lever)
   setup.rig.anchor = vec2(0.3, 1.8)

@@ -41,6 +41,7 @@ table reason(refusal: Refusal) -> Str {
   :overstretched      => "a band would stretch past its last reading"
   :no_help            => "the bands wouldn't ease the shoulders"
   :no_effort          => "the shoulders would have nothing to hold"
+  :band_crosses_body  => "a band would pass through the body"
   :band_hits_bar      => "a band would touch the bar"
   :too_hard           => "it's no easier than the goal"
   :unlisted_style     => "its style isn't listed in --legs"
