@@ -1014,6 +1014,25 @@ test "the model agrees with the notices, wherever strong bands are tied" with sc
   with_tool(() => check_notices(sample))
 }
 
+fn check_strain(sample: Case) {
+  (drawn, tabled) = (run_case(sample), run_case(sample, "--table"))
+  if tabled.exit_code == 1 { return }
+  due = sample.strained_rungs(printed.table_rungs(tabled.stdout))
+  expect printed.strained_rungs(tabled.stdout) == due
+  expect printed.strained_rungs(drawn.stdout) == due
+}
+
+test "the model agrees with which rungs strain a hip or a knee" (sample: Case) with scenarios {
+  with_tool(() => check_strain(sample) catch TooClose(_) {})
+}
+
+test "the model agrees with the strain in each style, for each hold and loop" with scenarios {
+  sample = Case.typical(each(model.Hold.all), each(model.Loop.all))
+    .with_legs([each(model.Style.all)])
+    .tied_at(each(-50, 0), each(0, 130))
+  with_tool(() => check_strain(sample))
+}
+
 fn check_needs(sample: Case) {
   outcome = run_case(sample, "--table")
   sample.check_goal_need(printed.shoulder_need(outcome.stderr, "the goal can't be held"))

@@ -728,3 +728,33 @@ pub fn Case.check_named_need(self, named: Named, told: Need?) {
 }
 
 pub fn Case.check_tuck_need(self, told: Need?) { @check_need(@tuck(), told) }
+
+// At the near end of one leg's link, without sign and in tenths. It's half of what two such legs
+// would have, if the loop pulled each as hard as it does this one.
+fn Case.leg_load(self, leg: Shape, pose: Pose, loop_share: F64, link: Int) -> Int {
+  pair = Pose { ..pose, shape: leg }
+  (before, after) = (@link_ends(pair, link, -1e-6), @link_ends(pair, link, 1e-6))
+  band_work = loop_share * @pull_kg(pose) * (@band_cm(before) - @band_cm(after))
+  load = (0.0980665 * ((@energy(before) - @energy(after)) / 2.0 + band_work) / 2e-6).abs()
+  tenths = (10.0 * load).round()
+  if not load.is_near(tenths / 10.0, 0.05 - rounding) { fail TooClose {} }
+  tenths.to_int() else panic("it's finite")
+}
+
+fn Case.leg_loads(self, pose: Pose, link: Int) -> [Int; 2] {
+  shares = if pose.shape.style == :one_leg { (0.0, 1.0) } else { (0.5, 0.5) }
+  [
+    @leg_load(pose.shape, pose, shares.0, link),
+    @leg_load(@other_side(pose).shape, pose, shares.1, link),
+  ]
+}
+
+// The rungs with a hip over 5 N·m above one hip in the goal, or a knee that far above one knee.
+pub fn Case.strained_rungs(self, rungs: [Rung]) -> List<Int> {
+  goal = pose_on(rungs[rungs.size - 1])
+  rungs
+    .filter(rung => [3, 4].any(link => {
+      @leg_loads(pose_on(rung), link).any(load => load > @leg_loads(goal, link)[0] + 50)
+    }))
+    .map(rung => rung.number)
+}

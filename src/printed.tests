@@ -106,9 +106,21 @@ fn read_notice(line: Str) -> Notice {
   :single_band(blanks(statement, `The band "_" suits no shape when one is used alone`)[0])
 }
 
+fn heading_lines(output: Str) -> List<Str> { output.cut_text("\n\n").0.lines() }
+
+const strain_warning = "Rungs where a hip or a knee carries over 5 N·m more than in the goal: "
+
+// The rungs that the heading's last line warns of.
+pub fn strained_rungs(output: Str) -> List<Int> {
+  numbers = heading_lines(output).last()?.strip_prefix(strain_warning) else return []
+  blanks(numbers, "_.")[0].split_text(", ").map(number => whole(number))
+}
+
 // A notice has its reason after a colon.
 pub fn notices(output: Str) -> List<Notice> {
-  output.cut_text("\n\n").0.lines().filter(line => line.has(':')).map(line => read_notice(line))
+  var lines = heading_lines(output)
+  if not strained_rungs(output).is_empty() { _ = lines.pop() }
+  lines.filter(line => line.has(':')).map(line => read_notice(line))
 }
 
 // What the member is told of their shoulder, in degrees.
