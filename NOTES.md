@@ -20,6 +20,7 @@
 10. Apart from the tuck's and the goal's shapes, every rung has a style that I listed.
 11. Any ladder that I get with `--from-pose` starts with exactly the pose that I named, with no band.
 12. No pose that I'm shown has a band crossing my torso or head.
+13. The heading names exactly the rungs that load a hip or a knee over 5 N·m more than the goal does.
 
 ## Other rules
 - The holds are the straight-arm front lever, back lever and planche.
@@ -54,6 +55,9 @@
 - An unknown or empty style exits with 2, and so does `straddle` without `max_spread_deg`. The order
   of the styles and any repeats make no difference.
 - Each leg has its own mass. Hip and knee torques add up both legs, as seen from the side.
+- The heading's last line, on strain, takes each leg's own hip and knee torques, without sign and
+  rounded to a tenth. Two legs in one loop share its pull equally. A hip is compared with one hip in the
+  goal and a knee with one knee, and exactly 5.0 N·m more isn't named. It changes no rung or column.
 - A loop at the knees or ankles holds a one-leg pose by the leg that's as in the goal. It can't hold
   spread legs, so a straddle only has bands with the loop at the hips.
 - Leans and torques are rounded to a tenth before any rule is applied to them.

@@ -91,6 +91,10 @@ Torques are for both sides together, as seen from the side. A positive one holds
 estimates for a rigid figure with straight arms and a level torso, whose hands turn freely on the
 bar. They leave out the sideways effort of holding a straddle.
 
+Only the shoulder's torque orders the rungs, and a band on the legs can load them more than the goal
+does. So the heading ends by naming any rungs where one hip or one knee carries over 5 N·m more than in
+the goal, in either direction. The columns add up both legs, and may not show it.
+
 ## How sure it is
 
 **Proved,** of every ladder before it's printed:
@@ -150,6 +154,7 @@ loop. Its bodies have segments of 30 to 50 cm, and its crews have two kinds of b
   rounding decides.
 - Which named poses start a ladder, and which exit with 2.
 - Which notices the heading has about the tuck and the bands.
+- Which rungs the heading names for a hip's or a knee's load, in the table and the drawing.
 - That the shoulder's need is printed exactly when it's due, with the right numbers, and that a wider
   range doesn't give the pose at some other angle.
 - Every number in the table and beside the figures, and each figure to within about two dots.

@@ -362,6 +362,6 @@ fn torques(setup: Setup, stance: Stance, lean: Lean) -> Torques {
   }
 }
 
-fn rounded(moment: F64) -> Torque {
+pub fn rounded(moment: F64) -> Torque {
   Torque.from_float(moment, :half_even) else panic("bounded measurements give a bounded moment")
 }

@@ -7,6 +7,7 @@ import ./ladder { Rung, Step }
 import ./plan { Plan, Request }
 import ./poses { Refusal }
 import ./statics { Setup }
+import ./strain
 
 pub fn heading(setup: Setup, request: Request, plan: Plan) -> Text {
   mass = setup.body.segments.total_kg().to_fixed(1)
@@ -27,6 +28,12 @@ pub fn heading(setup: Setup, request: Request, plan: Plan) -> Text {
 
   if request.start is :torque(start) and plan.rungs[0].pose.effort() > start {
     text += "No pose is as easy as {start} N·m, so the ladder starts at the easiest.\n"
+  }
+
+  strained = strain.strained_rungs(setup, plan.rungs).map(number => "{number}")
+  if not strained.is_empty() {
+    text += "Rungs where a hip or a knee carries over {strain.margin_nm} N·m more than in the goal: "
+      + "{strained.join(", ")}.\n"
   }
 
   text

@@ -20,7 +20,17 @@ pub data Setup { body: Body, hold: Hold, stock: Stock, rig: Rig }
 pub data Stance { shape: Shape, counts: Counts }
 
 // The moment about each point, of the loads that are further from the hands than it is.
-pub data Moments { bar: F64, elbow: F64, shoulder: F64, hip: F64, knee: F64 }
+pub data Moments {
+  bar: F64,
+  elbow: F64,
+  shoulder: F64,
+  hip: F64,
+  knee: F64,
+  each_leg: (LegMoments, LegMoments),
+}
+
+// One leg's own part of the moments about the hips and the knees.
+pub data LegMoments { hip: F64, knee: F64 }
 
 // What a pose's bands do together.
 pub data Assist {
@@ -33,6 +43,8 @@ pub data Assist {
 // One force, or the sum of several, with its moment about the bar.
 data Load { force: Point, moment: F64 }
 Load is vector
+
+const no_load = Load { force: vec2(0.0, 0.0), moment: 0.0 }
 
 fn Load.at(point: Point, force: Point) -> Load { Load { force, moment: point.cross(force) } }
 
@@ -61,7 +73,7 @@ pub inline fn assist(setup: Setup, counts: Counts, figure: Figure) -> Assist {
   Assist { length_cm, pull_kg, force, relief: force.cross(looped - figure.shoulder) }
 }
 
-// The search for a lean only reads `bar`. Inlining this and what it calls spares it the other four.
+// The search for a lean only reads `bar`. Inlining this and what it calls spares it the others.
 pub inline fn moments(setup: Setup, stance: Stance, lean_degrees: F64) -> Moments {
   spec joints = rules.joints(setup, stance.shape, lean_degrees)
   claim identical(result.bar, rules.moment_about_bar(setup, stance.counts, joints))
@@ -75,17 +87,30 @@ pub inline fn moments(setup: Setup, stance: Stance, lean_degrees: F64) -> Moment
   shin = weight(segments.shin, figure.knee.mix(figure.ankle, 0.606))
   other_shin = weight(segments.shin, figure.other_knee.mix(figure.other_ankle, 0.606))
   shins = shin + other_shin
-  thighs = weight(segments.thigh, figure.hip.mix(figure.knee, 0.433))
-    + weight(segments.thigh, figure.hip.mix(figure.other_knee, 0.433))
+  thigh = weight(segments.thigh, figure.hip.mix(figure.knee, 0.433))
+  other_thigh = weight(segments.thigh, figure.hip.mix(figure.other_knee, 0.433))
+  thighs = thigh + other_thigh
   torso = weight(segments.torso, figure.shoulder.mix(figure.hip, 0.5))
   head = weight(segments.head, figure.shoulder.mix(figure.crown, 0.6))
   upper_arms = weight(segments.upper_arm, figure.shoulder.mix(figure.elbow, 0.436)) * 2.0
   forearms = weight(segments.forearm, figure.elbow.mix(bar, 0.53)) * 2.0
 
-  (past_other_knee, past_hip) = match setup.rig.loop_at {
-    :hips => (other_shin, shins + thighs)
-    :knees => (other_shin, shins + thighs + band)
-    :ankles => (other_shin + band, shins + thighs + band)
+  // Two legs in one loop share its pull equally. In a one-leg pose, it only holds the other leg.
+  (share, other_share) = if stance.shape.legs is :one_leg(_) { (0.0, 1.0) } else { (0.5, 0.5) }
+  (band_past_hip, band_past_knee) = match setup.rig.loop_at {
+    :hips => (no_load, no_load)
+    :knees => (band, no_load)
+    :ankles => (band, band)
+  }
+
+  leg = LegMoments {
+    hip: (shin + thigh + band_past_hip * share).moment_about(figure.hip),
+    knee: (shin + band_past_knee * share).moment_about(figure.knee),
+  }
+
+  other_leg = LegMoments {
+    hip: (other_shin + other_thigh + band_past_hip * other_share).moment_about(figure.hip),
+    knee: (other_shin + band_past_knee * other_share).moment_about(figure.other_knee),
   }
 
   past_shoulder = shins + thighs + torso + head + band
@@ -95,8 +120,9 @@ pub inline fn moments(setup: Setup, stance: Stance, lean_degrees: F64) -> Moment
     bar: whole.moment,
     elbow: past_elbow.moment_about(figure.elbow),
     shoulder: past_shoulder.moment_about(figure.shoulder),
-    hip: past_hip.moment_about(figure.hip),
-    knee: shin.moment_about(figure.knee) + past_other_knee.moment_about(figure.other_knee),
+    hip: leg.hip + other_leg.hip,
+    knee: leg.knee + other_leg.knee,
+    each_leg: (leg, other_leg),
   }
 }
 
