@@ -128,6 +128,13 @@ test "a torque that styles share starts the ladder in the style that goes on bes
   expect first_pose(setup, Request { ..both, styles: [:together] }).effort() == 241.6
 }
 
+// The hips at 20° with yellow and red have the torque of the hips at 70° with two yellows.
+test "a torque that one style has twice starts the ladder from the pose that swings least" {
+  request = Request { ..usual, step: 5, angle_step: 10, start: :torque(208.9) }
+  expect first_pose(samples.setup(:planche), request).stance
+    == Stance { shape: Shape { hip: 20, knee: 20 }, counts: [1, 1, 0] }
+}
+
 // Straight legs have the same torque whether they're raised by 60° or spread by as much.
 test "a ladder from the tuck has the tuck itself, though another style shares its torque" {
   var setup = samples.setup(:front_lever)
