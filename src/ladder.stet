@@ -57,13 +57,25 @@ Cost is Ordered
 fn Cost.with_move(self, from: Pose, to: Pose, is_last_move: Bool) -> Cost {
   jump = (to.effort() - from.effort()).units
   changes_style = not is_last_move and from.style() != to.style()
-  (before, after) = (from.stance.shape, to.stance.shape)
-  swing = (after.hip - before.hip).abs() + (after.other_leg().hip - before.other_leg().hip).abs()
   Cost {
     bother: @bother + 1 + from.band_count() + (if changes_style { 1 } else { 0 }),
-    hip_travel: @hip_travel + swing,
+    hip_travel: @hip_travel + swing(from, to),
     unevenness: @unevenness + jump * jump,
   }
+}
+
+// No ladder is worse for having this pose in the other's place. It has the same style and torque,
+// and either fewer bands, or as many and both hips at the same angles.
+pub fn is_as_good(pose: Pose, other: Pose) -> Bool {
+  pose.effort() == other.effort()
+    and pose.style() == other.style()
+    and (pose.band_count(), swing(pose, other)) <= (other.band_count(), 0)
+}
+
+// How far both hips move, added together.
+fn swing(from: Pose, to: Pose) -> Int {
+  (before, after) = (from.stance.shape, to.stance.shape)
+  (after.hip - before.hip).abs() + (after.other_leg().hip - before.other_leg().hip).abs()
 }
 
 // Returns where the cheapest ladder starts, and for each pose but the last, where the cheapest

@@ -1154,6 +1154,16 @@ test "the model agrees with any ladder that has every style on offer" (drawn: Ca
   })
 }
 
+test "the model finds no better ladder among many ties, with the bands in either order"
+    with scenarios {
+  tied = Case.with_ties(each(model.Hold.all), step: each(1, 4), from: each(0, 190))
+  with_tool(() => {
+    for sample in [tied, tied.with_bands_reversed()] {
+      sample.check_nothing_left_out(printed.table_rungs(run_case(sample, "--table").stdout))
+    }
+  })
+}
+
 test "a stiff band's poses aren't left out" with scenarios {
   sample = Case.with_stiff_band()
   with_tool(() => {

@@ -116,6 +116,13 @@ pub fn Case.tied_at(self, anchor_ahead: Int, anchor_up: Int) -> Case {
   Case { ..self, anchor_ahead, anchor_up }
 }
 
+// The shapes are so close that many poses share a torque.
+pub fn Case.with_ties(hold: Hold, step: Int, from: Int) -> Case {
+  Case { ..Case.typical(hold, :hips), angle_step: 3, step, from }
+}
+
+pub fn Case.with_bands_reversed(self) -> Case { Case { ..self, bands: [@bands[1], @bands[0]] } }
+
 // These shoulders are too stiff for a plain tuck, and the bands are strong enough to move the lean
 // a long way. So bands often make a pose together that they don't make singly.
 pub fn Case.with_strong_bands(
@@ -634,44 +641,51 @@ pub fn Case.check_nothing_left_out(self, rungs: [Rung], named: Named? = none) {
     other => bottom <= other.effort < top
       and not (starts_at_tuck and other.effort == bottom and other != tightest[0])
   )
-  expect bother(rungs.map(rung => pose_on(rung)))
-    == @least_bother(usable.sorted_by(other => other.effort), top)
+  goal = Held { pose: pose_on(rungs[rungs.size - 1]), effort: top }
+  expect @cost_of(rungs) == @least_cost(usable.sorted_by(other => other.effort) + [goal])
 }
 
-// The rungs, bands and changes of style in total.
-fn bother(poses: [Pose]) -> Int {
-  var total = poses.sum(pose => 1 + pose.used.sum())
-  for at in 1..poses.size - 1 {
-    if poses[at].shape.style != poses[at - 1].shape.style { total += 1 }
+// In the order that they count: the rungs, bands and changes of style in total, the swinging of
+// both hips, and the squares of the jumps.
+type Cost = (Int, Int, Int)
+
+fn first_cost(start: Pose) -> Cost { (1 + start.used.sum(), 0, 0) }
+
+fn Case.cost_after(self, cost: Cost, from: Held, to: Held, is_last: Bool) -> Cost {
+  changes = if is_last or from.pose.shape.style == to.pose.shape.style { 0 } else { 1 }
+  swing = (to.pose.shape.hip - from.pose.shape.hip).abs()
+    + (@other_side(to.pose).shape.hip - @other_side(from.pose).shape.hip).abs()
+  jump = to.effort - from.effort
+  (cost.0 + 1 + to.pose.used.sum() + changes, cost.1 + swing, cost.2 + jump * jump)
+}
+
+fn Case.cost_of(self, rungs: [Rung]) -> Cost {
+  held = rungs.map(rung => Held { pose: pose_on(rung), effort: rung.torques.shoulder })
+  var cost = first_cost(held[0].pose)
+  for at in 1..held.size {
+    cost = @cost_after(cost, held[at - 1], held[at], at == held.size - 1)
   }
 
-  total
+  cost
 }
 
-// Of any ladder from one of the easiest poses to the goal. It works upward, unlike the program.
-fn Case.least_bother(self, rising: [Held], top: Int) -> Int {
-  var to_reach = List<Int>(), to_finish = List<Int>()
+// Of any ladder from one of the easiest poses to the last. It works upward, unlike the program.
+fn Case.least_cost(self, rising: [Held]) -> Cost {
+  var to_reach = List<Cost>()
   for at, held in rising {
-    var ways = List<Int>()
-    if held.effort == rising[0].effort { ways.push(0) }
+    var ways = List<Cost>()
+    if held.effort == rising[0].effort { ways.push(first_cost(held.pose)) }
     just_below = rising[..at].last_where(lower => lower.effort < held.effort)?.effort
     for from, lower in rising[..at] {
       if 0 < held.effort - lower.effort <= 10 * @step or lower.effort == just_below {
-        ways.push(
-          to_reach[from] + (if lower.pose.shape.style == held.pose.shape.style { 0 } else { 1 })
-        )
+        ways.push(@cost_after(to_reach[from], lower, held, at == rising.size - 1))
       }
     }
 
-    to_reach.push(
-      (ways.min() else panic("a pose is easiest, or has one below")) + 1 + held.pose.used.sum()
-    )
-    if top - held.effort <= 10 * @step or held.effort == rising[rising.size - 1].effort {
-      to_finish.push(to_reach[at] + 1)
-    }
+    to_reach.push(ways.min() else panic("a pose is easiest, or has one below"))
   }
 
-  to_finish.min() else panic("the hardest pose leads to the goal")
+  to_reach[rising.size - 1]
 }
 
 fn Case.gaps(self, efforts: [Int]) -> List<(Int, Int)> {

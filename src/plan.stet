@@ -166,7 +166,7 @@ pub fn make(setup: Setup, request: Request) -> Plan {
   prove every stance: Stance {
     if is_allowed(setup, request, stance) and poses.solve(setup, stance) returns pose {
       not is_left_out(stance, all_ranked, goal, setup, shapes, request.bands_at_once)
-        and (pose.effort() >= goal.effort() or has_effort(all_ranked, pose.style(), pose.effort()))
+        and (pose.effort() >= goal.effort() or has_as_good(all_ranked, pose))
     }
   }
 
@@ -425,7 +425,7 @@ fn ranked_up_to(
   ranked
 }
 
-// The stance makes a pose that's easier than the goal, and no ranked pose has its style and torque.
+// The stance makes a pose that's easier than the goal, and no ranked pose is as good.
 spec fn is_left_out(
   stance: Stance,
   ranked: [Pose],
@@ -440,11 +440,11 @@ spec fn is_left_out(
     and setup.stock.allows(stance.counts, bands_at_once)
     and poses.solve(setup, stance) returns pose
     and pose.effort() < goal.effort()
-    and not has_effort(ranked, pose.style(), pose.effort())
+    and not has_as_good(ranked, pose)
 }
 
-spec fn has_effort(ranked: [Pose], style: Style, effort: Torque) -> Bool {
-  any pose in ranked { pose.style() == style and pose.effort() == effort }
+spec fn has_as_good(ranked: [Pose], pose: Pose) -> Bool {
+  any kept in ranked { ladder.is_as_good(kept, pose) }
 }
 
 // Of two poses with the same style and torque, this keeps the one with fewer bands, or else the
@@ -457,9 +457,9 @@ fn offer(edit ranked: List<Pose>, take pose: Pose) {
     if kept.stance.counts.sum() == 0 { ranked.has(kept) }
   }
 
-  claim has_effort(ranked, (old pose).style(), (old pose).effort())
-  claim every style: Style, effort: Torque {
-    if has_effort(old ranked, style, effort) { has_effort(ranked, style, effort) }
+  claim has_as_good(ranked, old pose)
+  claim every other: Pose {
+    if has_as_good(old ranked, other) { has_as_good(ranked, other) }
   }
 
   at = ranked.partition_point(other => is_ranked_below(other, pose))
