@@ -21,6 +21,8 @@
 11. Any ladder that I get with `--from-pose` starts with exactly the pose that I named, with no band.
 12. No pose that I'm shown has a band crossing my torso or head.
 13. The heading names exactly the rungs that load a hip or a knee over 5 N·m more than the goal does.
+14. No other allowed ladder beats mine by the written rules, ties included, whatever the order of the
+    bands' file.
 
 ## Other rules
 - The holds are the straight-arm front lever, back lever and planche.
@@ -79,9 +81,9 @@
 - If the tuck is left out, the heading says why, wherever the ladder starts. By default it then starts
   at the easiest of each style's most bent or spread shape that can be held with no band. If no pose
   is as easy as `--from`, it starts at the easiest, and says so.
-- If several styles have a pose with the torque that's picked in one of those ways, or by `--from`, the
-  ladder starts with the one that gives the winning ladder, counting that pose's own bands. A ladder
-  that starts from the tuck always has the tuck itself.
+- If several poses have the torque that's picked in one of those ways, or by `--from`, the ladder
+  starts with the one that gives the winning ladder, counting that pose's own bands. A ladder that
+  starts from the tuck always has the tuck itself.
 - A pose that's no easier than the goal is left out, which can happen if the knees can't straighten.
   If that's the tuck, the heading says so.
 - A gap is only left where no pose lies between its two rungs. Among such ladders, the one with the
@@ -90,8 +92,9 @@
 - A tie goes to the least swinging of both hips added together, and then to the most even jumps. So a
   rung with a band may be more open than the next. A one-leg pose always bends the same leg, and
   spreading the legs isn't swinging.
-- Of two poses with the same style and shoulder torque, only the one with fewer bands is considered.
-  Poses of different styles are all considered.
+- Of the poses with the same style and shoulder torque, all those with the fewest bands are considered.
+  Poses of different styles are all considered. The order of the bands' file only decides between
+  ladders that tie on every rule.
 - With `--legs`, even `--legs together`, the table and the captions name each rung's style, with a
   straddle's spread. A one-leg pose's angles are the bent leg's, and its figure shows both legs.
 - Bands in one pose share an anchor and a loop, and their pulls add up. Between two readings, the

@@ -149,9 +149,9 @@ generated bodies, band curves, rigs and options, and for each style and hold wit
 loop. Its bodies have segments of 30 to 50 cm, and its crews have two kinds of band. It checks:
 - The physics behind the checks and the torques.
 - That no pose was left out which would change the start, narrow a gap or give a rung's style and
-  torque with fewer bands, and that no ladder has fewer rungs, bands and changes of style in total.
-  It tries every tenth of a degree itself, and skips a case if a pose is so near a limit that
-  rounding decides.
+  torque with fewer bands, and that no ladder has fewer rungs, bands and changes of style in total,
+  or wins a tie by less swinging of the hips or more even jumps. It tries every tenth of a degree
+  itself, and skips a case if a pose is so near a limit that rounding decides.
 - Which named poses start a ladder, and which exit with 2.
 - Which notices the heading has about the tuck and the bands.
 - Which rungs the heading names for a hip's or a knee's load, in the table and the drawing.

@@ -5,7 +5,7 @@ pub type Step = Torque where it > 0, "must be above 0"
 
 pub data Rung { pose: Pose, is_gap: Bool }
 
-// From the easiest to the hardest. Poses of different styles may have the same torque.
+// From the easiest to the hardest. Several poses may have the same torque.
 pub spec fn is_ranked(poses: [Pose]) -> Bool {
   every i in 0..poses.size, j in i + 1..poses.size { poses[i].effort() <= poses[j].effort() }
 }
@@ -64,16 +64,18 @@ fn Cost.with_move(self, from: Pose, to: Pose, is_last_move: Bool) -> Cost {
   }
 }
 
-// No ladder is worse for having this pose in the other's place. It has the same style and torque,
-// and either fewer bands, or as many and both hips at the same angles.
-pub fn is_as_good(pose: Pose, other: Pose) -> Bool {
+// No ladder is worse for having this pose in the other's place.
+pub spec fn is_as_good(pose: Pose, other: Pose) -> Bool {
+  (bands, other_bands) = (pose.stance.counts.sum(), other.stance.counts.sum())
+  has_same_hips = pose.stance.shape.hip == other.stance.shape.hip
+    and pose.stance.shape.other_leg().hip == other.stance.shape.other_leg().hip
   pose.effort() == other.effort()
     and pose.style() == other.style()
-    and (pose.band_count(), swing(pose, other)) <= (other.band_count(), 0)
+    and (bands < other_bands or (bands == other_bands and has_same_hips))
 }
 
 // How far both hips move, added together.
-fn swing(from: Pose, to: Pose) -> Int {
+pub fn swing(from: Pose, to: Pose) -> Int {
   (before, after) = (from.stance.shape, to.stance.shape)
   (after.hip - before.hip).abs() + (after.other_leg().hip - before.other_leg().hip).abs()
 }

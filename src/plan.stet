@@ -367,8 +367,8 @@ fn misfits(setup: Setup, shapes: [Shape], goal: Shape) -> List<Misfit> {
   found
 }
 
-// Returns a pose for each style and torque that can be had below the goal's, and then the goal. The
-// tuck is kept over any other pose with its style and torque.
+// Returns the best poses for each style and torque that can be had below the goal's, and then the
+// goal. The tuck is kept over any other pose that's as good.
 fn ranked_up_to(
   goal: Pose,
   tuck: Pose,
@@ -447,8 +447,8 @@ spec fn has_as_good(ranked: [Pose], pose: Pose) -> Bool {
   any kept in ranked { ladder.is_as_good(kept, pose) }
 }
 
-// Of two poses with the same style and torque, this keeps the one with fewer bands, or else the
-// earlier.
+// Of the poses with one style and torque, this keeps those with the fewest bands. If several also
+// have the same hips, no rule tells them apart, so the earliest stands for them all.
 fn offer(edit ranked: List<Pose>, take pose: Pose) {
   proved require is_ranked(ranked)
   claim is_ranked(ranked)
@@ -462,14 +462,24 @@ fn offer(edit ranked: List<Pose>, take pose: Pose) {
     if has_as_good(old ranked, other) { has_as_good(ranked, other) }
   }
 
-  at = ranked.partition_point(other => is_ranked_below(other, pose))
-  if at == ranked.size or is_ranked_below(pose, ranked[at]) {
-    ranked.insert(at, pose)
-  } else if pose.band_count() < ranked[at].band_count() {
-    ranked[at] = pose
+  bands = pose.band_count()
+  var at = ranked.partition_point(other => rank(other) < rank(pose))
+  while at < ranked.size and rank(ranked[at]) == rank(pose) {
+    // This is still the new pose's place.
+    invariant is_ranked(ranked) and 0 <= at <= ranked.size
+    invariant at == 0 or ranked[at - 1].effort() <= pose.effort()
+    invariant at == ranked.size or pose.effort() <= ranked[at].effort()
+
+    // A rival is only removed if the new pose is as good.
+    invariant every was in old ranked { ranked.has(was) or ladder.is_as_good(pose, was) }
+
+    rival_bands = ranked[at].band_count()
+    if rival_bands < bands { return }
+    if rival_bands == bands and ladder.swing(ranked[at], pose) == 0 { return }
+    if rival_bands > bands { _ = ranked.remove(at) } else { at += 1 }
   }
+
+  ranked.insert(at, pose)
 }
 
-fn is_ranked_below(pose: Pose, other: Pose) -> Bool {
-  (pose.effort(), Int(pose.style())) < (other.effort(), Int(other.style()))
-}
+fn rank(pose: Pose) -> (Torque, Int) { (pose.effort(), Int(pose.style())) }
