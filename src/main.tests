@@ -1121,6 +1121,13 @@ test "the model agrees with the notices, wherever strong bands are tied" with sc
   with_tool(() => check_notices(sample))
 }
 
+test "the model agrees with why a band is no use, wherever it's tied" with scenarios {
+  sample = Case.typical(each(model.Hold.all), each(model.Loop.all))
+    .with_unsuited_bands()
+    .tied_at(each(-50, 20, 90), each(-50, 40, 130))
+  with_tool(() => check_notices(sample))
+}
+
 fn check_strain(sample: Case) {
   (drawn, tabled) = (run_case(sample), run_case(sample, "--table"))
   if tabled.exit_code == 1 { return }

@@ -116,6 +116,15 @@ pub fn Case.tied_at(self, anchor_ahead: Int, anchor_up: Int) -> Case {
   Case { ..self, anchor_ahead, anchor_up }
 }
 
+// One band is too long to go taut. The other is stiff enough to balance a shape at several leans.
+pub fn Case.with_unsuited_bands(self) -> Case {
+  bands = [
+    Band { owned: 1, taut_cm: 50, gains: [(200, 0), (10, 5)] },
+    Band { owned: 1, taut_cm: 30, gains: [(20, 20), (20, 20), (20, 20), (60, 20)] },
+  ]
+  Case { ..self, bands }
+}
+
 // The shapes are so close that many poses share a torque.
 pub fn Case.with_ties(hold: Hold, step: Int, from: Int) -> Case {
   Case { ..Case.typical(hold, :hips), angle_step: 3, step, from }
@@ -332,46 +341,64 @@ fn are_parted(places: (Place, Place), line: (Place, Place), margin: F64) -> Bool
   min(first, second) < -margin and max(first, second) > margin
 }
 
-// Names a rule that the pose breaks, after each limit has been eased by `slack`.
-fn Case.broken_rule(self, pose: Pose, slack: F64) -> Text? {
+table Rule       | reason: Str {
+  loop_holds     | "a loop can't hold spread legs"
+  balance        | "no lean balances it"
+  ahead_of_bar   | "it only balances with the shoulders behind the bar"
+  shoulder       | "the lean that balances it is outside the shoulder's range"
+  stretch        | "a band would stretch past its last reading"
+  clearance      | "the body would touch the bar"
+  taut           | "a band would be slack"
+  bands_help     | "the bands wouldn't ease the shoulders"
+  some_effort    | "the shoulders would have nothing to hold"
+  bands_off_body | "a band would pass through the body"
+  bands_off_bar  | "a band would touch the bar"
+}
+
+// Names the first rule that the pose breaks, after each limit has been eased by `slack`.
+fn Case.broken_rule(self, pose: Pose, slack: F64) -> Rule? {
   ends = @link_ends(@other_side(pose))
-  if 1000.0 * @torque(pose, 0).abs() / (9.80665 * @body_kg()) > 2.0 + slack { return "balance" }
-  if pose.lean < F64(max(@shoulder_stiffness, 0)) { return "least lean" }
+  has_bands = pose.used.sum() > 0
+  if has_bands and pose.shape.spread > 0 and @loop_at != :hips { return :loop_holds }
+  if 1000.0 * @torque(pose, 0).abs() / (9.80665 * @body_kg()) > 2.0 + slack { return :balance }
+  if pose.lean < 0.0 { return :ahead_of_bar }
+  if pose.lean < F64(@shoulder_stiffness) { return :shoulder }
+  for kind, band in @bands {
+    longest = F64(band.taut_cm + band.gains.sum(gain => gain.0))
+    if pose.used[kind] > 0 and @band_cm(ends) > longest + slack { return :stretch }
+  }
+
   for side in [ends, @link_ends(pose)] {
     for link in 2..5 {
       if distance_to_line(vec2(0.0, 0.0), side[link - 1], side[link]) < 5.0 - slack {
-        return "clearance"
+        return :clearance
       }
     }
   }
 
-  for kind, band in @bands {
-    longest = F64(band.taut_cm + band.gains.sum(gain => gain.0))
-    if pose.used[kind] > 0 and @band_cm(ends) > longest + slack { return "stretch" }
-
-    var alone = [0, 0]
-    alone[kind] = 1
-    if pose.used[kind] > 0 and @pull_kg(Pose { ..pose, used: alone }) == 0.0 { return "taut" }
+  for kind, count in pose.used {
+    if count > 0 and @pull_kg(Pose { ..pose, used: one_of(kind) }) == 0.0 { return :taut }
   }
 
-  if @torque(pose, 2) < 0.05 - slack { return "some effort" }
-  if pose.used.sum() == 0 { return none }
-  if pose.shape.spread > 0 and @loop_at != :hips { return "a loop can hold it" }
   relief = @torque(Pose { ..pose, used: [0, 0] }, 2) - @torque(pose, 2)
-  if relief <= -slack { return "bands help" }
+  if has_bands and relief <= -slack { return :bands_help }
+  if @torque(pose, 2) < 0.05 - slack { return :some_effort }
+  if not has_bands { return none }
   lift_kg = @pull_kg(pose) * (@anchor() - ends[@loop_at.link]).y / @band_cm(ends)
-  if lift_kg >= @body_kg() + slack { return "not lifted off" }
+  if lift_kg >= @body_kg() + slack { return :some_effort }
 
   band = (@anchor(), ends[@loop_at.link])
   trunk = (ends[2], ends[1] + vec2(F64(@head_cm), 0.0))
-  if are_parted(band, trunk, rounding) and are_parted(trunk, band, slack) {
-    return "bands off the body"
-  }
+  if are_parted(band, trunk, rounding) and are_parted(trunk, band, slack) { return :bands_off_body }
 
   is_tied_at_bar = @anchor_ahead * @anchor_ahead + @anchor_up * @anchor_up <= 5 * 5
   band_to_bar = distance_to_line(vec2(0.0, 0.0), @anchor(), ends[@loop_at.link])
-  if not is_tied_at_bar and band_to_bar < 2.0 - slack { return "bands off the bar" }
+  if not is_tied_at_bar and band_to_bar < 2.0 - slack { return :bands_off_bar }
   none
+}
+
+fn one_of(kind: Int) -> [Int; 2] {
+  if kind == 0 { [1, 0] } else { [0, 1] }
 }
 
 fn Case.level(self, hip: Int) -> Shape { Shape { hip, knee: min(max(hip, @knee_min), @knee_max) } }
@@ -694,6 +721,25 @@ fn Case.gaps(self, efforts: [Int]) -> List<(Int, Int)> {
     .filter(((low, high)) => high - low > 10 * @step)
 }
 
+// Why one of this band makes no pose in the goal's shape.
+fn Case.rule_against(self, kind: Int) -> Rule {
+  var pose = Pose { shape: @goal(), lean: -90.0, used: one_of(kind) }
+  var drops_behind = @drops_feet(pose, -90.0), broken = List<Rule>(), ahead = List<Rule>()
+  for tenths in -900..=900 {
+    pose.lean = F64(tenths) / 10.0
+    if @drops_feet(pose, min(pose.lean + 0.05, 90.0)) == drops_behind { continue }
+    drops_behind = not drops_behind
+    if @broken_rule(pose, rounding) != @broken_rule(pose, -rounding) { fail TooClose {} }
+    rule = @broken_rule(pose, rounding) else panic("the band suits no shape")
+    broken.push(rule)
+    if tenths >= 0 { ahead.push(rule) }
+  }
+
+  if ahead.has(:bands_off_bar) { return :bands_off_bar }
+  if ahead.any(rule => rule != :balance) { return ahead[0] }
+  if broken.has(:ahead_of_bar) { :ahead_of_bar } else { :balance }
+}
+
 pub fn Case.notices(self) -> List<Notice> {
   // A band is tried by itself even if the member allows none.
   held = Case { ..self, max_bands: 1 }.all_held().map(other => other.pose)
@@ -704,7 +750,7 @@ pub fn Case.notices(self) -> List<Notice> {
 
   for kind, band in @bands {
     if band.owned > 0 and not held.any(pose => pose.used[kind] > 0) {
-      due.push(:single_band(band_names[kind]))
+      due.push(:single_band(band_names[kind], @rule_against(kind).reason))
     }
   }
 

@@ -131,8 +131,12 @@ pub spec fn is_needed(setup: Setup, stance: Stance, angle: Angle) -> Bool {
     and any lean in statics.balancing_leans(setup, stance) {
       angle.units == shoulder_tenths(setup, lean)
         and lean.units >= 0
-        and rules.is_balanced(setup, stance.counts, rules.joints(setup, stance.shape, F64(lean)))
+        and balances_at(setup, stance, lean)
     }
+}
+
+spec fn balances_at(setup: Setup, stance: Stance, lean: Lean) -> Bool {
+  rules.is_balanced(setup, stance.counts, rules.joints(setup, stance.shape, F64(lean)))
 }
 
 // The shins stay level as far as the knees allow, which is easy to check without a protractor.
@@ -293,6 +297,13 @@ pub fn solve(setup: Setup, stance: Stance) -> Pose {
   proved require legs_fit(setup.body.ranges, stance.shape), setup.stock.covers(stance.counts)
   claim if succeeds { result.stance == stance and is_sound(setup, result) }
   claim if fails :shoulder_range(angle) { is_needed(setup, stance, angle) }
+
+  // Nobody is told that a stance only balances behind the bar, if it balances anywhere else.
+  claim if fails :leans_back {
+    every lean in statics.balancing_leans(setup, stance) {
+      lean < 0 or not balances_at(setup, stance, lean)
+    }
+  }
 
   // A lean that keeps the rules is only passed over for one that's further forward.
   claim every lean in statics.balancing_leans(setup, stance) {

@@ -98,12 +98,13 @@ fn blanks(line: Str, pattern: Str) -> List<Text> {
 }
 
 // What the heading says that there's no pose for.
-pub type Notice = tuck_with_no_band | single_band(Text)
+pub type Notice = tuck_with_no_band | single_band(name: Text, reason: Text)
 
 fn read_notice(line: Str) -> Notice {
   statement = line.cut(':').0
   if statement == "With no band, the tightest tuck is left out" { return :tuck_with_no_band }
-  :single_band(blanks(statement, `The band "_" suits no shape when one is used alone`)[0])
+  words = blanks(line, `The band "_" suits no shape when one is used alone: _.`)
+  :single_band(words[0], words[1])
 }
 
 fn heading_lines(output: Str) -> List<Str> { output.cut_text("\n\n").0.lines() }
