@@ -103,5 +103,7 @@
   the reason for the goal's shape. A rung may still use it together with others.
 - That reason is "a band would touch the bar" if nothing else rules out one of the leans that balance
   it. Otherwise it's the reason for the lean that's furthest back.
+- A band with no pull at that lean gets "a band would be slack", and not that it wouldn't ease the
+  shoulders.
 - A file is refused if it has an unknown field, two bands whose names differ only in case, spacing
   or invisible characters, or a curve whose pull falls. A reading is 1 to 1000 cm and 0 to 1000 kg.

@@ -48,6 +48,7 @@ pub type Refusal =
   | shoulder_range(needed: Angle)
   | hits_bar
   | overstretched
+  | slack
   | no_help
   | no_effort
   | band_crosses_body
@@ -345,7 +346,7 @@ fn refusal(setup: Setup, stance: Stance, lean: Lean) -> Refusal? {
   assist = statics.assist(setup, stance.counts, drawn)
   if is_overstretched(setup.stock, stance.counts, assist.length_cm) { return :overstretched }
   if not drawn.clears_bar() { return :hits_bar }
-  if has_slack_band(setup.stock, stance.counts, assist.length_cm) { return :no_help }
+  if has_slack_band(setup.stock, stance.counts, assist.length_cm) { return :slack }
   if has_bands and assist.relief <= 0.0 { return :no_help }
   is_lifted_off = assist.force.y >= setup.body.segments.total_kg() * gravity
   if is_lifted_off or torques(setup, stance, lean).shoulder <= 0 { return :no_effort }

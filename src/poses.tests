@@ -191,10 +191,12 @@ test "a band isn't used past its last reading" {
   expect solve(setup, stance_of(0, [0, 0, 1])) fails :overstretched
 }
 
-test "a band that pulls the hips down, or hangs slack, is no help" {
+test "a band that pulls the hips down is no help, and one with no pull is slack" {
   var setup = samples.setup(:planche)
-  setup.rig.anchor = vec2(0.0, each(-0.5, 0.6))
+  setup.rig.anchor = vec2(0.0, -0.5)
   expect solve(setup, stance_of(0, [0, 1, 0])) fails :no_help
+  setup.rig.anchor = vec2(0.0, 0.6)
+  expect solve(setup, stance_of(0, [0, 1, 0])) fails :slack
 }
 
 fn band_of(name: Str, readings: [(F64, F64)]) -> Band {
@@ -217,7 +219,7 @@ test "a slack band isn't listed beside one that does the work" {
   }
 
   expect solve(setup, stance_of(0, [1, 0])).lean == 67.4
-  expect solve(setup, stance_of(0, [1, 1])) fails :no_help
+  expect solve(setup, stance_of(0, [1, 1])) fails :slack
 }
 
 test "a band that touches the bar is refused for any other reason first" {
@@ -229,7 +231,7 @@ test "a band that touches the bar is refused for any other reason first" {
   setup.stock = Stock { bands: [band_of("short", [(10.0, 0.0), (20.0, 1.0)])] }
   expect solve(setup, stance_of(0, [1])) fails :overstretched
   setup.stock = Stock { bands: [band_of("long", [(200.0, 0.0), (300.0, 1.0)])] }
-  expect solve(setup, stance_of(0, [1])) fails :no_help
+  expect solve(setup, stance_of(0, [1])) fails :slack
 }
 
 // From here, the band passes the bar on its way to the knees, which are under the torso.

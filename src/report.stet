@@ -46,6 +46,7 @@ table reason(refusal: Refusal) -> Str {
   :shoulder_range(_)  => "the lean that balances it is outside the shoulder's range"
   :hits_bar           => "the body would touch the bar"
   :overstretched      => "a band would stretch past its last reading"
+  :slack              => "a band would be slack"
   :no_help            => "the bands wouldn't ease the shoulders"
   :no_effort          => "the shoulders would have nothing to hold"
   :band_crosses_body  => "a band would pass through the body"
