@@ -102,7 +102,8 @@
 - If one of a band makes no pose by itself, in any shape on offer, it's named above the ladder, with
   the reason for the goal's shape. A rung may still use it together with others.
 - That reason is "a band would touch the bar" if nothing else rules out one of the leans that balance
-  it. Otherwise it's the reason for the lean that's furthest back.
+  it. It's "it only balances with the shoulders behind the bar" only if all of those are behind the bar.
+  Otherwise it's the reason for the lean that's furthest back, of those that aren't behind the bar.
 - A band with no pull at that lean gets "a band would be slack", and not that it wouldn't ease the
   shoulders.
 - A file is refused if it has an unknown field, two bands whose names differ only in case, spacing

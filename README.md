@@ -153,7 +153,7 @@ loop. Its bodies have segments of 30 to 50 cm, and its crews have two kinds of b
   or wins a tie by less swinging of the hips or more even jumps. It tries every tenth of a degree
   itself, and skips a case if a pose is so near a limit that rounding decides.
 - Which named poses start a ladder, and which exit with 2.
-- Which notices the heading has about the tuck and the bands.
+- Which notices the heading has about the tuck and the bands, and each band's reason.
 - Which rungs the heading names for a hip's or a knee's load, in the table and the drawing.
 - That the shoulder's need is printed exactly when it's due, with the right numbers, and that a wider
   range doesn't give the pose at some other angle.

@@ -313,9 +313,21 @@ pub fn solve(setup: Setup, stance: Stance) -> Pose {
     }
   }
 
-  var reported = Refusal.unbalanced
-  for lean in reverse statics.balancing_leans(setup, stance) {
+  leans = statics.balancing_leans(setup, stance)
+  var reported = Refusal.unbalanced, has_balanced = false
+  for at, lean in reverse leans {
+    // These say that the reason so far is true, and why the loop may stop early.
+    invariant if reported is :shoulder_range(angle) { is_needed(setup, stance, angle) }
+    invariant every tried in leans[at..] { refusal(setup, stance, tried) is not none }
+    invariant has_balanced or every tried in leans[at..] { not balances_at(setup, stance, tried) }
+    invariant if reported is :leans_back {
+      every other in leans { other < 0 or not balances_at(setup, stance, other) }
+    }
+
+    // A lean behind the bar only gives the reason if none that's further forward balances.
+    if lean < 0 and has_balanced { break }
     refused = refusal(setup, stance, lean) else return pose_at(setup, stance, lean)
+    if refused is not :unbalanced { has_balanced = true }
 
     // A lean that keeps every other rule says more than one that's further back.
     if reported is not :band_hits_bar { reported = refused }
@@ -328,6 +340,14 @@ pub fn solve(setup: Setup, stance: Stance) -> Pose {
 fn refusal(setup: Setup, stance: Stance, lean: Lean) -> Refusal? {
   proved require legs_fit(setup.body.ranges, stance.shape), setup.stock.covers(stance.counts)
   claim if pose_at(setup, stance, lean) returns pose { (result is none) == is_sound(setup, pose) }
+  claim if result is some(:unbalanced) { not balances_at(setup, stance, lean) }
+  claim if result is some(:leans_back) { lean < 0 }
+  claim if result is some(:shoulder_range(angle)) {
+    angle.units == shoulder_tenths(setup, lean)
+      and not is_within(setup.body.ranges.shoulder, angle.units)
+      and lean >= 0
+      and balances_at(setup, stance, lean)
+  }
 
   has_bands = stance.counts.any(count => count > 0)
   if has_bands and setup.rig.loop_at != :hips and stance.shape.legs is :straddle(_) {

@@ -285,6 +285,14 @@ test "a band so stiff that no tenth of a degree balances is refused" {
   expect solve(setup, stance_of(0, [1])) fails :unbalanced
 }
 
+test "a rope that stops the body behind the bar doesn't hide that it's slack ahead of it" {
+  var setup = samples.setup(:planche)
+  setup.stock = Stock { bands: [band_of("rope", [(90.0, 0.0), (90.001, 90.0)])] }
+  expect statics.balancing_leans(setup, stance_of(0, [1])) == [-15.8, 40.4]
+  expect refusal(setup, stance_of(0, [1]), -15.8) == :unbalanced
+  expect solve(setup, stance_of(0, [1])) fails :slack
+}
+
 test "a band that drags the shoulders behind the bar doesn't make a planche" {
   expect solve(samples.setup(:planche), stance_of(30, [0, 1, 1])) fails :leans_back
 }
