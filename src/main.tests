@@ -328,9 +328,9 @@ test "the heading names a band that would touch the bar in every shape" with sce
 }
 
 // A bands' file, from each reading's length and pull.
-fn only_green(readings: [(Int, Int)]) -> Text {
+fn one_band(name: Str, readings: [(Int, Int)]) -> Text {
   curve = readings.map(((cm, kg)) => "\{\"length_cm\": {cm}, \"pull_kg\": {kg}}").join(", ")
-  "\{\"bands\": [\{\"name\": \"green\", \"owned\": 1, \"curve\": [{curve}]}]}"
+  "\{\"bands\": [\{\"name\": \"{name}\", \"owned\": 1, \"curve\": [{curve}]}]}"
 }
 
 test "the heading says that a band which is too long would be slack" with scenarios {
@@ -354,7 +354,7 @@ test "the heading says that a band which is too long would be slack" with scenar
 
     """
   with_tool(() => {
-    write_file("crew.json", only_green([(104, 0), (200, 30)]))
+    write_file("crew.json", one_band("green", [(104, 0), (200, 30)]))
     expect run_command("me.json --bands crew.json --table") == CommandResult { stdout: expected }
   })
 }
@@ -381,7 +381,7 @@ test "a band's notice passes over a lean behind the bar, for one that's ahead" w
 
     """
   with_tool(() => {
-    write_file("crew.json", only_green([(35, 0), (80, 45), (200, 90)]))
+    write_file("crew.json", one_band("green", [(35, 0), (80, 45), (200, 90)]))
     expect run_command("me.json --bands crew.json --anchor-up 140 --anchor-ahead 20 --table")
       == CommandResult { stdout: expected }
   })
@@ -967,6 +967,53 @@ test "the summary counts the rungs and the gaps" with scenarios {
     ] {
       expect run_command("me.json {options}").stdout.contains(summary)
     }
+  })
+}
+
+test "at the finest angle step, the summary suggests more styles" with scenarios {
+  expected = """
+    Front lever for 70.0 kg, in steps of up to 20.0 N·m
+    Torques are for both sides together. Lean is the arms' angle from the vertical.
+
+    Rung          Legs  Hip°  Knee°  Lean°  Shoulder   Jump       Elbow    Hip  Knee  Bands
+       1      together   130    130   24.1     171.4      -        90.4  -17.7  21.7  none
+       2  straddle 50°     0      0   35.3     242.6  +71.2  GAP  128.0   53.4  14.0  none
+       3  straddle 35°     0      0   37.8     257.3  +14.7       135.7   68.1  17.8  none
+       4      together     0      0   40.4     272.3  +15.0       143.7   83.1  21.7  none
+
+    4 rungs, 1 gap above 20.0 N·m. More bands or more styles in --legs may help.
+
+    """
+  with_tool(() => {
+    expect run_command("me.json --legs straddle --angle-step 1 --step 20 --table")
+      == CommandResult { stdout: expected }
+  })
+}
+
+test "at the finest angle step and in every style, it only suggests more bands" with scenarios {
+  expected = """
+    Front lever for 70.0 kg, in steps of up to 20.0 N·m
+    Torques are for both sides together. Lean is the arms' angle from the vertical.
+    Bands run to the ankles from the bar.
+
+    Rung      Legs  Hip°  Knee°  Lean°  Shoulder   Jump       Elbow    Hip  Knee  Bands
+       1  together   130    130   24.1      98.3      -        52.7  -59.4  -4.9  1×purple
+       2  together   130    130   24.1     171.4  +73.1  GAP   90.4  -17.7  21.7  none
+       3  together   112    112   26.6     187.9  +16.5        99.0   -1.3  21.7  none
+       4  together    96     96   29.1     204.5  +16.6       108.0   15.3  21.7  none
+       5  together    80     80   31.9     221.5  +17.0       116.7   32.4  21.7  none
+       6  together    63     63   34.7     238.8  +17.3       125.8   49.6  21.7  none
+       7  together    43     43   37.5     255.8  +17.0       135.0   66.6  21.7  none
+       8  together     0      0   40.4     272.3  +16.5       143.7   83.1  21.7  none
+
+    8 rungs, 1 gap above 20.0 N·m. More bands may help.
+
+    """
+  with_tool(() => {
+    write_file("crew.json", one_band("purple", [(35, 0), (50, 14), (80, 27), (110, 37)]))
+    options = "--legs together,one-leg,half-lay,straddle --loop ankles --angle-step 1 --step 20"
+    expect run_command("me.json --bands crew.json {options} --from 100 --table")
+      == CommandResult { stdout: expected }
   })
 }
 
