@@ -1017,6 +1017,29 @@ test "at the finest angle step and in every style, it only suggests more bands" 
   })
 }
 
+// The list always has a repeat, so that its length doesn't say if a style is missing.
+test "the summary's advice can always be followed" (legs: model.Styles) with scenarios {
+  with_tool(() => {
+    for styles in [legs + [legs[0]], legs + model.Style.all] {
+      options = "me.json --legs {styles.map(style => style.option).join(",")} --step 0.1 --table"
+      can_add_style = Set.of(styles).size < 4
+      for angle_step in [1, 2, 180] {
+        can_go_finer = run_command("{options} --angle-step {angle_step - 1}").exit_code == 0
+        advice = if can_go_finer {
+          "A smaller --angle-step or more bands"
+        } else if can_add_style {
+          "More bands or more styles in --legs"
+        } else {
+          "More bands"
+        }
+
+        expect run_command("{options} --angle-step {angle_step}").stdout
+          .ends_with(" N·m. {advice} may help.\n")
+      }
+    }
+  })
+}
+
 test "a reader that stops early, as head does, ends the command quietly" with scenarios {
   with_tool(() => {
     process = start_command("me.json")
