@@ -106,5 +106,7 @@
   Otherwise it's the reason for the lean that's furthest back, of those that aren't behind the bar.
 - A band with no pull at that lean gets "a band would be slack", and not that it wouldn't ease the
   shoulders.
+- Where there are gaps, the summary suggests more bands or a smaller `--angle-step`. At an angle step of
+  1, it suggests more bands or more styles, or just more bands if all four styles are listed.
 - A file is refused if it has an unknown field, two bands whose names differ only in case, spacing
   or invisible characters, or a curve whose pull falls. A reading is 1 to 1000 cm and 0 to 1000 kg.

@@ -182,7 +182,7 @@ fn run(options: Options) {
     } else {
       drawing.draw(setup, planned.rungs, names_legs)
     },
-    report.summary(planned.rungs, request.step),
+    report.summary(planned.rungs, request),
   ]
   print(sections.join("\n"))
 }

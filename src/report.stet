@@ -3,7 +3,7 @@ import unicode
 import ./bands { Stock }
 import ./body { JointRange }
 import ./figure
-import ./ladder { Rung, Step }
+import ./ladder { Rung }
 import ./plan { Plan, Request }
 import ./poses { Refusal }
 import ./statics { Setup }
@@ -87,12 +87,17 @@ fn offset(meters: F64, positive: Str, negative: Str) -> Text? {
   "{(meters.abs() * 100.0).to_fixed(0)} cm {if meters > 0.0 { positive } else { negative }}"
 }
 
-pub fn summary(rungs: [Rung], step: Step) -> Text {
+pub fn summary(rungs: [Rung], request: Request) -> Text {
   gaps = rungs.count(rung => rung.is_gap)
   count = rungs.size.with_noun("rung", "rungs")
   if gaps == 0 { return "{count}, no gaps.\n" }
-  "{count}, {gaps.with_noun("gap", "gaps")} above {step} N·m. "
-    + "A smaller --angle-step or more bands may help.\n"
+  "{count}, {gaps.with_noun("gap", "gaps")} above {request.step} N·m. {advice(request)}\n"
+}
+
+fn advice(request: Request) -> Str {
+  if request.angle_step > 1 { return "A smaller --angle-step or more bands may help." }
+  if figure.Style.all.all(style => request.styles.has(style)) { return "More bands may help." }
+  "More bands or more styles in --legs may help."
 }
 
 pub fn rung_table(stock: Stock, rungs: [Rung], names_legs: Bool) -> Text {
