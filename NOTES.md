@@ -1,8 +1,10 @@
 # Notes
 
 ## Open questions about the spec
-- **Should `--from-pose` take a style that `--legs` doesn't list?** It's refused, because of rule 10.
-  So starting from a straddle also puts straddles on offer for the rungs above.
+- **Should a band's notice also pass over a lean that misses the 2 mm tolerance?** A band as stiff as a
+  rope can have such a lean. If it's the furthest back of those ahead of the bar, the notice says "no
+  lean balances it", even if another lean does and is ruled out for some other reason. That's kept,
+  since only the leans behind the bar were to be ignored.
 
 ## Rules that must always hold
 1. Every pose that I'm shown balances, at the lean that's printed, in every style.
@@ -102,8 +104,9 @@
 - If one of a band makes no pose by itself, in any shape on offer, it's named above the ladder, with
   the reason for the goal's shape. A rung may still use it together with others.
 - That reason is "a band would touch the bar" if nothing else rules out one of the leans that balance
-  it. It's "it only balances with the shoulders behind the bar" only if all of those are behind the bar.
-  Otherwise it's the reason for the lean that's furthest back, of those that aren't behind the bar.
+  it. It's "it only balances with the shoulders behind the bar" if some lean balances it within the
+  tolerance, and all that do are behind the bar. Otherwise it's the reason for the lean that's furthest
+  back, of those that aren't behind the bar.
 - A band with no pull at that lean gets "a band would be slack", and not that it wouldn't ease the
   shoulders.
 - Where there are gaps, the summary suggests more bands or a smaller `--angle-step`. At an angle step of

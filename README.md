@@ -118,6 +118,8 @@ of bands, and searches for the leans that balance each. That it finds them all i
 - A gap is only left where no pose lies between its two rungs.
 - With `--from`, the first rung is the hardest pose that's no harder than that torque or the goal. If
   there's none, it's the easiest pose.
+- Where poses below the goal share a style and a torque, the search only drops one for another that has
+  fewer bands, or as many and the same hip angles. That the best ladder is then chosen is only tested.
 - If it finds a pose for your goal, you get a ladder, unless it refuses the pose that you named.
 - It only refuses that pose if it isn't a shape of a listed style within your ranges, if no lean is
   found that holds it, or if it's no easier than the goal. Which reason you're given is only tested.
