@@ -1,11 +1,5 @@
 # Notes
 
-## Open questions about the spec
-- **Should a band's notice also pass over a lean that misses the 2 mm tolerance?** A band as stiff as a
-  rope can have such a lean. If it's the furthest back of those ahead of the bar, the notice says "no
-  lean balances it", even if another lean does and is ruled out for some other reason. That's kept,
-  since only the leans behind the bar were to be ignored.
-
 ## Rules that must always hold
 1. Every pose that I'm shown balances, at the lean that's printed, in every style.
 2. No pose takes my shoulder, or either hip or knee, outside the range that I entered, or spreads my
@@ -27,89 +21,73 @@
     bands' file.
 
 ## Other rules
-- The holds are the straight-arm front lever, back lever and planche.
+SPEC.md and README.md give the rest.
+
+### Shapes
+- The tuck has the hips at their greatest flexion. The knees bend as much as the hips, as far as their
+  range allows, and that goes for the goal too: hips that stop at 20° give knees at 20°.
+- The tuck's and the goal's shapes count as `together`, and are on offer with bands as well as without.
+  The bent leg of a `one-leg` shape on offer is as in any `together` shape but the goal.
+- From the side, a straddle's thighs and shins keep their directions, and are shorter by the cosine of
+  the spread. At 90° they're in line with the hips.
+- The order of the styles in `--legs` and any repeats make no difference, and an empty one is a mistake.
+  Even `--legs together` names each rung's style. A straddle's name comes with its spread, and a one-leg
+  figure shows both legs.
+
+### Poses
+- Leans and torques are rounded to a tenth before any rule is applied to them. The only leans that are
+  tried are the tenths nearest to an exact balance, and a shape with the same bands gives one rung at most.
 - A pose balances if moving the body's weight 2 mm would cancel the moment that's left about the bar.
   That tolerance is never spent to stay within the shoulder's range: a pose that needs 50.1° is
   refused to a shoulder that stops at 50°.
-- By default, bands run to the hips from the bar, or for a planche from 120 cm above it.
-- A ladder starts at the tuck with no band, unless the member asks for another torque or names a pose.
-  That holds even if a listed style is easier than the tuck, since `--from` reaches those poses.
-- `--from-pose STYLE:ANGLE` names a shape by both hips' angle for `together`, the bent leg's hip for
-  `one-leg`, both knees for `half-lay` or the spread for `straddle`. The angle is 1 to 180, in digits,
-  and needn't be a multiple of the angle step. The rest is as in that style's other shapes.
-- The named pose is rung 1, even if another has its torque, and the move from it counts like any
-  other. Its shape isn't added to those on offer, for the rungs above or for a band's notice.
-- A named pose exits with 2 if its style isn't listed (unless it's the tuck or the goal), if it's
-  outside a range, if it's a half-lay whose knees bend no more than the goal's, if it can't be held
-  with no band, or if it's no easier than the goal. Naming the goal itself gives a ladder of one rung.
-- A value of `--from-pose` in any other form exits with 2, and so does giving `--from` too. After
-  those and the files, a goal that can't be held exits with 1, whatever pose is named.
-- The tuck is the hips' greatest flexion, and the goal has them as near to straight as they go. The
-  shapes between have hip angles that are multiples of the angle step.
-- The knees bend as much as the hips, so that the shins stay level, as far as their range allows.
-  That goes for the goal too, since it reaches furthest: hips that stop at 20° give knees at 20°.
-- Those shapes are the style `together`, which is the only one without `--legs`. The tuck's and the
-  goal's shapes are always on offer, with or without bands, and count as `together`.
-- `one-leg` has one leg as in the goal, and the other as in any `together` shape but the goal.
-- `half-lay` has the hips as in the goal, and both knees bent more than there: at their greatest
-  flexion, or at a multiple of the angle step below it.
-- `straddle` is the goal's shape with each leg spread from the midline, by `max_spread_deg` or by a
-  positive multiple of the angle step below it. From the side, thighs and shins keep their
-  directions, and are shorter by the cosine of the spread. At 90° they're in line with the hips.
-- An unknown or empty style exits with 2, and so does `straddle` without `max_spread_deg`. The order
-  of the styles and any repeats make no difference.
-- Each leg has its own mass. Hip and knee torques add up both legs, as seen from the side.
-- The heading's last line, on strain, takes each leg's own hip and knee torques, without sign and
-  rounded to a tenth. Two legs in one loop share its pull equally. A hip is compared with one hip in the
-  goal and a knee with one knee, and exactly 5.0 N·m more isn't named. It changes no rung or column.
-- A loop at the knees or ankles holds a one-leg pose by the leg that's as in the goal. It can't hold
-  spread legs, so a straddle only has bands with the loop at the hips.
-- Leans and torques are rounded to a tenth before any rule is applied to them.
-- A pose is left out if the shoulders are behind the bar, if the torso or a leg comes within 5 cm of
-  the bar, if any of its bands is slack, if they don't ease the shoulders, or if they lift the whole
-  body or leave the shoulders nothing to hold. The ground and the bar's posts are ignored.
-- A pose with bands is left out if any part of the straight line from the anchor to the loop is less
-  than 2 cm from the bar's center. An anchor that's 5 cm or less from there is tied at the bar, and
-  this doesn't apply to it.
-- It's also left out if that line crosses the center line from the hip joint to the crown, even right
-  at one of those two. A line that only starts or ends on it doesn't cross it. This comes after all of a
-  lean's other reasons, except that a band would touch the bar.
-- The only leans that are tried are the tenths of a degree nearest to an exact balance. If several
-  keep every rule, the one furthest forward is used. So a shape with the same bands gives one rung
-  at most.
-- Where the shoulder's range rules out the goal, the named pose or the tuck with no band, the message
-  adds the range and the angle that's needed, to one decimal and signed as in the captions. A band's
-  notice doesn't. Only the shoulder is named, even if something else is also in the way.
-- If the tuck is left out, the heading says why, wherever the ladder starts. By default it then starts
-  at the easiest of each style's most bent or spread shape that can be held with no band. If no pose
-  is as easy as `--from`, it starts at the easiest, and says so.
-- If several poses have the torque that's picked in one of those ways, or by `--from`, the ladder
-  starts with the one that gives the winning ladder, counting that pose's own bands. A ladder that
-  starts from the tuck always has the tuck itself.
-- A pose that's no easier than the goal is left out, which can happen if the knees can't straighten.
-  If that's the tuck, the heading says so.
-- A gap is only left where no pose lies between its two rungs. Among such ladders, the one with the
-  fewest rungs, bands and changes of style in total wins. The move onto the last rung is never a
-  change of style, and nor is a change of spread.
-- A tie goes to the least swinging of both hips added together, and then to the most even jumps. So a
-  rung with a band may be more open than the next. A one-leg pose always bends the same leg, and
-  spreading the legs isn't swinging.
-- Of the poses with the same style and shoulder torque, all those with the fewest bands are considered.
-  Poses of different styles are all considered. The order of the bands' file only decides between
-  ladders that tie on every rule.
-- With `--legs`, even `--legs together`, the table and the captions name each rung's style, with a
-  straddle's spread. A one-leg pose's angles are the bent leg's, and its figure shows both legs.
-- Bands in one pose share an anchor and a loop, and their pulls add up. Between two readings, the
-  pull follows a straight line.
-- If one of a band makes no pose by itself, in any shape on offer, it's named above the ladder, with
-  the reason for the goal's shape. A rung may still use it together with others.
-- That reason is "a band would touch the bar" if nothing else rules out one of the leans that balance
-  it. It's "it only balances with the shoulders behind the bar" if some lean balances it within the
-  tolerance, and all that do are behind the bar. Otherwise it's the reason for the lean that's furthest
-  back, of those that aren't behind the bar.
-- A band with no pull at that lean gets "a band would be slack", and not that it wouldn't ease the
-  shoulders.
+- The ground and the bar's posts are ignored.
+- Bands in one pose run straight from one anchor to one loop, and their pulls add up. Between two
+  readings, the pull follows a straight line.
+- A band crosses the body even right at the hip joint or the crown, but not if it only starts or ends
+  on the line between them. An anchor that's exactly 5 cm from the bar's center is tied at the bar.
+- Each leg has its own mass, and two legs in one loop share its pull equally.
+
+### Ladders
+- **The start.** By default it's the tuck itself, with no band, even if a listed style is easier or
+  another pose has its torque. If the tuck is left out, it's the torque of the easiest of each style's
+  most bent or spread shape that can be held with no band. If several poses have that torque, or the one
+  that `--from` picks, the start is the one that gives the winning ladder, counting its own bands.
+- **A named pose.** Its angle is written in digits, and the rest is as in its style's other shapes, so a
+  half-lay whose knees bend no more than the goal's is refused. The move from it counts like any other,
+  but its shape isn't added to those on offer, for the rungs above or for a band's notice. Naming the
+  goal itself gives a ladder of one rung.
+- Any other pose that's no easier than the goal is left out. That can happen even to the tuck, if the
+  knees can't straighten.
+- **The winner.** Of the ladders that leave no needless gap, it's the one with the fewest rungs, bands
+  and changes of style in total. The move onto the last rung is never a change of style, and nor is a
+  change of spread.
+- **Ties.** A tie goes to the least swinging of both hips added together, and then to the most even jumps.
+  So a rung with a band may be more open than the next. A one-leg pose always bends the same leg, and
+  spreading the legs isn't swinging. Every pose with the fewest bands for its style and torque is
+  considered, so the order of the bands' file only decides between ladders that tie on every rule.
+
+### Messages
+- If the tuck is left out, the heading says why, wherever the ladder starts. It also says so if no pose
+  is as easy as `--from`.
+- **A lean's reason** is the first of these that applies: it doesn't balance, the shoulders are behind
+  the bar, it's outside the shoulder's range, a band is overstretched, the body touches the bar, a band
+  is slack, the bands don't ease the shoulders, the shoulders have nothing to hold, a band crosses the
+  body, or a band touches the bar.
+- **A band's notice.** If one of a band makes no pose by itself, in any shape on offer, the heading names
+  it, though a rung may still use it together with others. The reason is the one for the goal's shape.
+  It's "a band would touch the bar" if that's any lean's reason. It's "it only balances with the
+  shoulders behind the bar" if some lean balances within the tolerance, and all that do are behind the
+  bar. Otherwise it's the reason for the lean that's furthest back, of those that aren't behind the bar,
+  even if that lean misses the tolerance.
+- The angle that a shoulder needs is given with its range, to one decimal and signed as in the captions.
+  A band's notice has no such numbers.
+- The line on strain compares a hip with one hip in the goal, and a knee with one knee, each rounded to
+  a tenth. Exactly 5.0 N·m more isn't named.
 - Where there are gaps, the summary suggests more bands or a smaller `--angle-step`. At an angle step of
   1, it suggests more bands or more styles, or just more bands if all four styles are listed.
+
+### Refusals
+- A mistake in an option or a file is reported first. After that, a goal that can't be held exits
+  with 1, whatever pose is named.
 - A file is refused if it has an unknown field, two bands whose names differ only in case, spacing
   or invisible characters, or a curve whose pull falls. A reading is 1 to 1000 cm and 0 to 1000 kg.
