@@ -1,4 +1,3 @@
-import ./bands { Band, Reading, Stock }
 import ./body { Body, JointRange, Ranges, Segment, Segments }
 import ./figure { Hold, Loop, Style }
 import ./plan { Request }
@@ -53,12 +52,7 @@ test "measurements at their limits are planned and drawn without a panic" (
   })
 
   pull_kg = if is_strong { 1000.0 } else { 1e-300 }
-  curve: List<Reading> = [
-    Reading { length_cm: 1.0, pull_kg: 0.0 },
-    Reading { length_cm: 1.0 + F64.epsilon(), pull_kg },
-    Reading { length_cm: 1000.0, pull_kg },
-  ]
-
+  rope = samples.one_band("rope", [(1.0, 0.0), (1.0 + F64.epsilon(), pull_kg), (1000.0, pull_kg)])
   free = JointRange { min_deg: -180, max_deg: 180 }
   segments = Segments {
     head: parts[0],
@@ -75,7 +69,7 @@ test "measurements at their limits are planned and drawn without a panic" (
       ranges: Ranges { shoulder: free, hip: free, knee: free, max_spread_deg: 90 },
     },
     hold,
-    stock: Stock { bands: [Band { name: "rope", owned: 1, curve }] },
+    stock: rope,
     rig: Rig { anchor: if is_far { vec2(-10.0, 10.0) } else { bar }, loop_at },
   })
 }

@@ -1,8 +1,8 @@
 import vectors { vec2 }
-import ./bands { Band, Counts, Reading, Stock }
+import ./bands { Counts, Stock }
 import ./body { Body, Spread }
 import ./figure { Bend, Hold, Loop }
-import ./samples
+import ./samples { band_of, one_band }
 import ./statics { Rig }
 
 fn stance_of(hip: Degrees, counts: Counts) -> Stance {
@@ -199,14 +199,6 @@ test "a band that pulls the hips down is no help, and one with no pull is slack"
   expect solve(setup, stance_of(0, [0, 1, 0])) fails :slack
 }
 
-fn band_of(name: Str, readings: [(F64, F64)]) -> Band {
-  Band {
-    name,
-    owned: 1,
-    curve: readings.map(((length_cm, pull_kg)) => Reading { length_cm, pull_kg }),
-  }
-}
-
 // The first band balances the body at 93 cm and at 118 cm, where the second is overstretched.
 test "a slack band isn't listed beside one that does the work" {
   var setup = samples.setup(:planche)
@@ -228,9 +220,9 @@ test "a band that touches the bar is refused for any other reason first" {
   expect solve(setup, stance_of(0, [0, 0, 1])) fails :band_hits_bar
   setup.stock.bands[2].owned = 5
   expect solve(setup, stance_of(0, [0, 0, 5])) fails :no_effort
-  setup.stock = Stock { bands: [band_of("short", [(10.0, 0.0), (20.0, 1.0)])] }
+  setup.stock = one_band("short", [(10.0, 0.0), (20.0, 1.0)])
   expect solve(setup, stance_of(0, [1])) fails :overstretched
-  setup.stock = Stock { bands: [band_of("long", [(200.0, 0.0), (300.0, 1.0)])] }
+  setup.stock = one_band("long", [(200.0, 0.0), (300.0, 1.0)])
   expect solve(setup, stance_of(0, [1])) fails :slack
 }
 
@@ -245,14 +237,14 @@ test "a band through the body is refused for any other reason first, except touc
   expect solve(setup, stance) fails :band_crosses_body
   setup.stock.bands[0].owned = 200
   expect solve(setup, stance_of(130, [200, 0, 0])) fails :no_effort
-  setup.stock = Stock { bands: [band_of("short", [(10.0, 0.0), (20.0, 1.0)])] }
+  setup.stock = one_band("short", [(10.0, 0.0), (20.0, 1.0)])
   expect solve(setup, stance_of(130, [1])) fails :overstretched
 }
 
 test "a lean whose band touches the bar gives way to one that's further back" {
   var setup = samples.setup(:front_lever)
   setup.rig.anchor = vec2(0.3, 1.8)
-  setup.stock = Stock { bands: [band_of("stiff", [(232.0, 0.0), (234.0, 60.0), (300.0, 60.0)])] }
+  setup.stock = one_band("stiff", [(232.0, 0.0), (234.0, 60.0), (300.0, 60.0)])
   expect statics.balancing_leans(setup, stance_of(0, [1])) == [37.8, 38.5, 40.3]
   expect refusal(setup, stance_of(0, [1]), 40.3) == :band_hits_bar
   expect solve(setup, stance_of(0, [1])).lean == 38.5
@@ -261,7 +253,7 @@ test "a lean whose band touches the bar gives way to one that's further back" {
 test "a pose that only the bar is in the way of isn't said to balance only behind it" {
   var setup = samples.setup(:front_lever)
   setup.rig.anchor = vec2(0.2, 1.1)
-  setup.stock = Stock { bands: [band_of("stiff", [(161.0, 0.0), (171.0, 100.0)])] }
+  setup.stock = one_band("stiff", [(161.0, 0.0), (171.0, 100.0)])
   expect statics.balancing_leans(setup, stance_of(0, [1])) == [-84.8, 40.4]
   expect solve(setup, stance_of(0, [1])) fails :band_hits_bar
 }
@@ -275,19 +267,14 @@ test "bands that do all the work make no pose" {
 // The hips are 72 cm from the anchor with no band, so this one stops them short, as a rope would.
 test "a band so stiff that no tenth of a degree balances is refused" {
   var setup = samples.setup(:planche)
-  curve: List<Reading> = [
-    Reading { length_cm: 69.0, pull_kg: 0.0 },
-    Reading { length_cm: 69.001, pull_kg: 20.0 },
-    Reading { length_cm: 300.0, pull_kg: 20.0 },
-  ]
-  setup.stock = Stock { bands: [Band { name: "rope", owned: 1, curve }] }
+  setup.stock = one_band("rope", [(69.0, 0.0), (69.001, 20.0), (300.0, 20.0)])
   expect statics.balancing_leans(setup, stance_of(0, [1])).size == 1
   expect solve(setup, stance_of(0, [1])) fails :unbalanced
 }
 
 test "a rope that stops the body behind the bar doesn't hide that it's slack ahead of it" {
   var setup = samples.setup(:planche)
-  setup.stock = Stock { bands: [band_of("rope", [(90.0, 0.0), (90.001, 90.0)])] }
+  setup.stock = one_band("rope", [(90.0, 0.0), (90.001, 90.0)])
   expect statics.balancing_leans(setup, stance_of(0, [1])) == [-15.8, 40.4]
   expect refusal(setup, stance_of(0, [1]), -15.8) == :unbalanced
   expect solve(setup, stance_of(0, [1])) fails :slack

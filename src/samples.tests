@@ -1,6 +1,6 @@
-// The example files, for the tests of every module.
+// The example files and some builders, for the tests of every module.
 import vectors { vec2 }
-import ./bands { Stock }
+import ./bands { Band, Reading, Stock }
 import ./body { Body }
 import ./figure { Hold }
 import ./statics { Rig, Setup }
@@ -16,6 +16,16 @@ pub fn member() -> Body {
 
 pub fn stock() -> Stock {
   bands.read(bands_json) catch _ { panic("the example is valid") }
+}
+
+// A band that the crew has one of, from each reading's length in cm and pull in kg.
+pub fn band_of(name: Str, readings: [(F64, F64)]) -> Band {
+  curve = readings.map(((length_cm, pull_kg)) => Reading { length_cm, pull_kg })
+  Band { name, owned: 1, curve }
+}
+
+pub fn one_band(name: Str, readings: [(F64, F64)]) -> Stock {
+  Stock { bands: [band_of(name, readings)] }
 }
 
 // The bands go to the hips, from the bar, or for a planche from 1.2 m above it.

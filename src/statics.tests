@@ -1,4 +1,3 @@
-import ./bands { Band, Reading }
 import ./body { Degrees, Segments }
 import ./figure { Bend }
 import ./samples
@@ -121,14 +120,10 @@ fn stiff_planche() -> Setup {
     shin: Segment { length_cm: 30.0, mass_kg: 1.0 },
   }
 
-  curve: List<Reading> = [
-    Reading { length_cm: 32.0, pull_kg: 0.0 },
-    Reading { length_cm: 34.0, pull_kg: 20.0 },
-  ]
   Setup {
     body: member,
     hold: :planche,
-    stock: Stock { bands: [Band { name: "stiff", owned: 1, curve }] },
+    stock: samples.one_band("stiff", [(32.0, 0.0), (34.0, 20.0)]),
     rig: Rig { anchor: vec2(-0.48, 0.0), loop_at: :knees },
   }
 }
