@@ -1,11 +1,12 @@
 import ./body { Degrees }
 import ./figure { Bend, Legs, Shape, Style }
 import ./poses { Torques }
+import ./samples { shape_of }
 import ./statics { Stance }
 
 fn pose_of(effort: Int, bands: Size, hip: Degrees = 0, legs: Legs = :together) -> Pose {
   Pose {
-    stance: Stance { shape: Shape { hip, knee: 0, legs }, counts: [bands] },
+    stance: Stance { shape: shape_of(hip, 0, legs), counts: [bands] },
     lean: 0,
     torques: Torques { shoulder: Torque(effort), elbow: 0, hip: 0, knee: 0 },
   }

@@ -1,6 +1,6 @@
 import ./body { JointRange }
 import ./figure { Hold }
-import ./samples
+import ./samples { shape_of }
 
 const usual = Request { step: 10, angle_step: 15, bands_at_once: 2, start: :tuck }
 
@@ -13,17 +13,14 @@ fn gap_count(setup: Setup, request: Request) -> Int {
 test "a ladder runs from the tuck to the full hold, both without a band" {
   plan = make(samples.setup(each(Hold.front_lever, Hold.planche)), usual)
   stances = plan.rungs.map(rung => rung.pose.stance)
-  expect stances.first() == Stance { shape: Shape { hip: 130, knee: 130 }, counts: [0, 0, 0] }
-  expect stances.last() == Stance { shape: Shape { hip: 0, knee: 0 }, counts: [0, 0, 0] }
+  expect stances.first() == Stance { shape: shape_of(130, 130), counts: [0, 0, 0] }
+  expect stances.last() == Stance { shape: shape_of(0, 0), counts: [0, 0, 0] }
   expect plan.tuck_refusal is none
 }
 
 test "the goal's knees only bend if they can't straighten, or to level the shins" {
-  (hip_min, knee_min, goal) = each(
-    (-10, -5, Shape { hip: 0, knee: 0 }),
-    (0, 15, Shape { hip: 0, knee: 15 }),
-    (20, 0, Shape { hip: 20, knee: 20 }),
-  )
+  (hip_min, knee_min, goal) =
+    each((-10, -5, shape_of(0, 0)), (0, 15, shape_of(0, 15)), (20, 0, shape_of(20, 20)))
   var setup = samples.setup(:front_lever)
   setup.body.ranges.hip = JointRange { min_deg: hip_min, max_deg: 130 }
   setup.body.ranges.knee = JointRange { min_deg: knee_min, max_deg: 140 }
@@ -77,7 +74,7 @@ test "no shape with any bands would narrow a gap" {
   for hip in [130, 120, 105, 90, 75, 60, 45, 30, 15, 0] {
     for choice in 0..12 {
       counts: List<Size> = [choice % 3, choice / 3 % 2, choice / 6]
-      stance = Stance { shape: Shape { hip, knee: hip }, counts }
+      stance = Stance { shape: shape_of(hip, hip), counts }
       effort = (poses.solve(setup, stance) catch _ { continue }).effort()
       expect effort >= rungs[0].pose.effort()
       for i in 1..rungs.size {
@@ -117,7 +114,7 @@ test "a tuck that's no easier than the goal gives way to another style" {
 
   plan = make(setup, Request { ..usual, styles: [:half_lay] })
   expect plan.tuck_refusal == :too_hard
-  expect plan.rungs[0].pose.stance.shape == Shape { hip: 0, knee: 140, legs: :half_lay }
+  expect plan.rungs[0].pose.stance.shape == shape_of(0, 140, :half_lay)
 }
 
 // Both legs at 60° have the torque of one leg at 90°.
@@ -132,7 +129,7 @@ test "a torque that styles share starts the ladder in the style that goes on bes
 test "a torque that one style has twice starts the ladder from the pose that swings least" {
   request = Request { ..usual, step: 5, angle_step: 10, start: :torque(208.9) }
   expect first_pose(samples.setup(:planche), request).stance
-    == Stance { shape: Shape { hip: 20, knee: 20 }, counts: [1, 1, 0] }
+    == Stance { shape: shape_of(20, 20), counts: [1, 1, 0] }
 }
 
 // Straight legs have the same torque whether they're raised by 60° or spread by as much.
@@ -143,7 +140,7 @@ test "a ladder from the tuck has the tuck itself, though another style shares it
   setup.body.ranges.max_spread_deg = 60
   request = Request { ..usual, bands_at_once: 0, styles: [:straddle] }
   tuck = first_pose(setup, request)
-  expect tuck.stance.shape == Shape { hip: 60, knee: 0 }
+  expect tuck.stance.shape == shape_of(60, 0)
 
   chosen = first_pose(setup, Request { ..request, start: :torque(tuck.effort()) })
   expect chosen.effort() == tuck.effort() and chosen.style() == :straddle
@@ -166,7 +163,7 @@ fn from_pose(style: Style, angle: poses.NamedAngle) -> Request {
 
 test "a named pose is the first rung, and only that one is off the angle step" {
   rungs = make(samples.setup(:front_lever), from_pose(:together, 97)).rungs
-  expect rungs[0].pose.stance == Stance { shape: Shape { hip: 97, knee: 97 }, counts: [0, 0, 0] }
+  expect rungs[0].pose.stance == Stance { shape: shape_of(97, 97), counts: [0, 0, 0] }
   expect rungs[1..].all(rung => rung.pose.stance.shape.hip != 97)
 }
 
@@ -186,7 +183,7 @@ test "a ladder starts at the tuck though a listed style is easier, unless that's
   var setup = samples.setup(:front_lever)
   setup.body.ranges.hip.max_deg = 30
   tuck = first_pose(setup, Request { ..usual, styles: Style.all })
-  expect tuck.stance.shape == Shape { hip: 30, knee: 30 }
+  expect tuck.stance.shape == shape_of(30, 30)
   expect first_pose(setup, from_pose(:half_lay, 140)).effort() < tuck.effort()
 }
 
@@ -194,7 +191,7 @@ test "naming the goal gives a ladder of one rung" {
   var setup = samples.setup(:front_lever)
   setup.body.ranges.hip.min_deg = 20
   expect make(setup, from_pose(:together, 20)).rungs.map(rung => rung.pose.stance.shape)
-    == [Shape { hip: 20, knee: 20 }]
+    == [shape_of(20, 20)]
   expect make(setup, from_pose(:one_leg, 20)) fails NoStart { refusal: :too_hard, .. }
 }
 

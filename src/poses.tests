@@ -2,11 +2,11 @@ import vectors { vec2 }
 import ./bands { Counts, Stock }
 import ./body { Body, Spread }
 import ./figure { Bend, Hold, Loop }
-import ./samples { band_of, one_band }
+import ./samples { band_of, one_band, shape_of }
 import ./statics { Rig }
 
 fn stance_of(hip: Degrees, counts: Counts) -> Stance {
-  Stance { shape: Shape { hip, knee: hip }, counts }
+  Stance { shape: shape_of(hip, hip), counts }
 }
 
 // Writes a one-leg shape's other leg after "+", and a spread after "<".
@@ -62,13 +62,13 @@ test "a named shape has its angle, and the rest is as in its style's other shape
   ranges.hip.min_deg = 10
   ranges.knee = JointRange { min_deg: 20, max_deg: 100 }
   (style, angle, shape): (Style, NamedAngle, Shape) = each(
-    (:together, 83, Shape { hip: 83, knee: 83 }),
-    (:together, 130, Shape { hip: 130, knee: 100 }),
-    (:together, 10, Shape { hip: 10, knee: 20 }),
-    (:one_leg, 111, Shape { hip: 111, knee: 100, legs: :one_leg(Bend { hip: 10, knee: 20 }) }),
-    (:half_lay, 21, Shape { hip: 10, knee: 21, legs: :half_lay }),
-    (:half_lay, 100, Shape { hip: 10, knee: 100, legs: :half_lay }),
-    (:straddle, 50, Shape { hip: 10, knee: 20, legs: :straddle(50) }),
+    (:together, 83, shape_of(83, 83)),
+    (:together, 130, shape_of(130, 100)),
+    (:together, 10, shape_of(10, 20)),
+    (:one_leg, 111, shape_of(111, 100, :one_leg(Bend { hip: 10, knee: 20 }))),
+    (:half_lay, 21, shape_of(10, 21, :half_lay)),
+    (:half_lay, 100, shape_of(10, 100, :half_lay)),
+    (:straddle, 50, shape_of(10, 20, :straddle(50))),
   )
   expect named_shape(ranges, Style.all, Named { style, angle }) == shape
 }
@@ -119,14 +119,14 @@ test "a straddle has the torques that were worked by hand" {
     each((60, 230.7, 41.6, 10.9), (90, 189.2, 0.0, 0.0))
   var setup = samples.setup(:front_lever)
   setup.body.ranges.max_spread_deg = 90
-  shape = Shape { hip: 0, knee: 0, legs: :straddle(spread) }
+  shape = shape_of(0, 0, :straddle(spread))
   found = solve(setup, Stance { shape, counts: [0, 0, 0] }).torques
   expect (found.shoulder, found.hip, found.knee) == (shoulder, hip, knee)
 }
 
 test "a straddle only has bands with the loop at the hips" {
   var setup = samples.setup(:front_lever)
-  shape = Shape { hip: 0, knee: 0, legs: :straddle(45) }
+  shape = shape_of(0, 0, :straddle(45))
   expect solve(setup, Stance { shape, counts: [1, 0, 0] }).effort() < 247.9
   setup.rig.loop_at = each(Loop.knees, Loop.ankles)
   expect solve(setup, Stance { shape, counts: [0, 0, 0] }).effort() == 247.9
@@ -172,14 +172,14 @@ test "arms that are too short can't bring the weight under the bar" {
 }
 
 test "legs that would pass through the bar are refused" {
-  folded = Stance { shape: Shape { hip: 115, knee: 0 }, counts: [0, 0, 0] }
+  folded = Stance { shape: shape_of(115, 0), counts: [0, 0, 0] }
   expect solve(samples.setup(:front_lever), folded) fails :hits_bar
 }
 
 test "a shape that the shoulder and the bar both rule out is put down to the shoulder" {
   var setup = samples.setup(:front_lever)
   setup.body.ranges.shoulder.max_deg = 60
-  folded = Stance { shape: Shape { hip: 115, knee: 0 }, counts: [0, 0, 0] }
+  folded = Stance { shape: shape_of(115, 0), counts: [0, 0, 0] }
   expect solve(setup, folded) fails :shoulder_range(needed)
     and statics.balancing_leans(setup, folded) == [90 - needed]
 }

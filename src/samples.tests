@@ -1,8 +1,8 @@
 // The example files and some builders, for the tests of every module.
 import vectors { vec2 }
 import ./bands { Band, Reading, Stock }
-import ./body { Body }
-import ./figure { Hold }
+import ./body { Body, Degrees }
+import ./figure { Hold, Legs, Shape }
 import ./statics { Rig, Setup }
 
 pub const member_json: Str = embed "../examples/member.json"
@@ -16,6 +16,10 @@ pub fn member() -> Body {
 
 pub fn stock() -> Stock {
   bands.read(bands_json) catch _ { panic("the example is valid") }
+}
+
+pub fn shape_of(hip: Degrees, knee: Degrees, legs: Legs = :together) -> Shape {
+  Shape { hip, knee, legs }
 }
 
 // A band that the crew has one of, from each reading's length in cm and pull in kg.

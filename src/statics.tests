@@ -1,8 +1,8 @@
 import ./body { Degrees, Segments }
 import ./figure { Bend }
-import ./samples
+import ./samples { shape_of }
 
-const straight = Stance { shape: Shape { hip: 0, knee: 0 }, counts: [0, 0, 0] }
+const straight = Stance { shape: shape_of(0, 0), counts: [0, 0, 0] }
 
 // Worked by hand, in kg·m behind the shoulder:
 //   torso 34.8 × 0.255, thighs 14 × 0.69619, shins 8.5 × 1.20058, head 5.7 × -0.186: 27.76539.
@@ -41,7 +41,7 @@ test "with no band, the lean is the one that trigonometry gives" (
 test "the arms' torques are the same when they're worked out from the hands" {
   hip: Degrees = each(0, 45, 90, 130)
   setup = samples.setup(each(Hold.all))
-  stance = Stance { ..straight, shape: Shape { hip, knee: hip } }
+  stance = Stance { ..straight, shape: shape_of(hip, hip) }
   lean = F64(balancing_leans(setup, stance)[0])
   found = moments(setup, stance, lean)
   reach = lean.to_radians().sin() * 9.80665
@@ -78,7 +78,7 @@ test "a band from overhead, worked by hand" {
   expect (plain.knee - banded.knee).is_near(lift * max(behind_shoulder - 0.94, 0.0), 1e-6)
 }
 
-const one_leg = Shape { hip: 90, knee: 90, legs: :one_leg(Bend { hip: 0, knee: 0 }) }
+const one_leg = shape_of(90, 90, :one_leg(Bend { hip: 0, knee: 0 }))
 
 // The straight leg is as above. The bent one's thigh is upright, so only its shin has a lever.
 test "a one-leg body, worked by hand" {
@@ -143,7 +143,7 @@ fn leans_by_full_scan(setup: Setup, stance: Stance) -> List<Lean> {
 }
 
 test "two leans that are under a degree apart are both found" {
-  stance = Stance { shape: Shape { hip: 63, knee: 30 }, counts: [1] }
+  stance = Stance { shape: shape_of(63, 30), counts: [1] }
   expect balancing_leans(stiff_planche(), stance) == [14.9, 32.5, 32.9]
 }
 
@@ -153,7 +153,7 @@ test "skipping leans misses none, wherever a stiff band is tied" {
   for ahead in -100..=100 by 20 {
     for up in -100..=100 by 20 {
       setup.rig.anchor = vec2(F64(ahead), F64(up)) / 100.0
-      stance = Stance { shape: Shape { hip: 63, knee: 30 }, counts: [1] }
+      stance = Stance { shape: shape_of(63, 30), counts: [1] }
       expect balancing_leans(setup, stance) == leans_by_full_scan(setup, stance)
     }
   }

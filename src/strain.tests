@@ -1,5 +1,5 @@
 import ./figure { Bend, Legs, Shape }
-import ./samples
+import ./samples { shape_of }
 import ./statics { Stance }
 
 test "a hip or a knee is strained above 5.0 N·m more than in the goal, and not at it" {
@@ -24,7 +24,7 @@ test "two legs share a loop's pull, and one leg has it all, worked by hand" {
     (:one_leg(straight), 1, Peaks { hip: 59.6, knee: 39.7 }),
   )
   pose = Pose {
-    stance: Stance { shape: Shape { hip: 0, knee: 0, legs }, counts: [0, red, 0] },
+    stance: Stance { shape: shape_of(0, 0, legs), counts: [0, red, 0] },
     lean: 30,
     torques: poses.Torques { shoulder: 0, elbow: 0, hip: 0, knee: 0 },
   }
