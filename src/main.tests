@@ -1,8 +1,11 @@
 // These tests run the real main on a simulated machine.
+import json
 import server/scenarios { CommandResult, run_command, start_command, write_file }
+import ./bands { Stock }
+import ./body { Body, Degrees, JointRange }
 import ./model { Case, TooClose }
 import ./printed
-import ./samples
+import ./samples { one_band }
 import ./sketch
 
 fn with_tool(scene: fn()) {
@@ -12,6 +15,40 @@ fn with_tool(scene: fn()) {
     files: [("me.json", samples.member_json), ("crew.json", samples.bands_json)],
     scene,
   )
+}
+
+fn write_member(member: Body, path: Str = "me.json") { write_file(path, json.encode(member)) }
+
+fn write_bands(stock: Stock) { write_file("crew.json", json.encode(stock)) }
+
+// Their hips bend to 30°, and their knees don't straighten past 90°. So bending the hips lifts the
+// shins out, and makes the tuck harder than the goal.
+fn member_with_hard_tuck() -> Body {
+  var member = samples.member()
+  member.ranges.hip.max_deg = 30
+  member.ranges.knee.min_deg = 90
+  member
+}
+
+fn member_with_shoulder(min_deg: Degrees, max_deg: Degrees) -> Body {
+  var member = samples.member()
+  member.ranges.shoulder = JointRange { min_deg, max_deg }
+  member
+}
+
+fn member_with_least_hip(min_deg: Degrees) -> Body {
+  var member = samples.member()
+  member.ranges.hip.min_deg = min_deg
+  member
+}
+
+fn only_yellow() -> Stock {
+  var stock = samples.stock()
+  for edit band in stock.bands {
+    if band.name != "yellow" { band.owned = 0 }
+  }
+
+  stock
 }
 
 fn refused(exit_code: u8, message: Str) -> CommandResult {
@@ -119,12 +156,10 @@ test "the heading doesn't rule out a band that the ladder uses with another" wit
   })
 }
 
-// With the knees stuck at 90°, bending the hips lifts the shins out, and so lengthens the lever.
 test "the heading says why a tuck that's no easier than the goal is left out" with scenarios {
   with_tool(() => {
-    stiff = samples.member_json.replace("130", "30").replace(`"min_deg": 0`, `"min_deg": 90`)
-    write_file("stiff.json", stiff)
-    expect run_command("stiff.json").stdout.contains("left out: it's no easier than the goal.")
+    write_member(member_with_hard_tuck())
+    expect run_command("me.json").stdout.contains("left out: it's no easier than the goal.")
   })
 }
 
@@ -259,14 +294,12 @@ test "a rung's band doesn't run through the torso" with scenarios {
 
 test "the heading names a band that would pass through the body in every shape" with scenarios {
   with_tool(() => {
-    write_file("me.json", samples.member_json.replace("-10", "100"))
+    write_member(member_with_least_hip(100))
     expect run_command("me.json --bands crew.json --hold planche --loop knees").stdout.contains(
       `"yellow" suits no shape when one is used alone: a band would pass through the body.`
     )
   })
 }
-
-const only_yellow = samples.bands_json.replace(`"owned": 1`, `"owned": 0`)
 
 test "a band that's tied 5 cm from the bar is tied at it" with scenarios {
   expected = """
@@ -294,7 +327,7 @@ test "a band that's tied 5 cm from the bar is tied at it" with scenarios {
 
     """
   with_tool(() => {
-    write_file("crew.json", only_yellow)
+    write_bands(only_yellow())
     expect run_command("me.json --bands crew.json --anchor-up 5 --table")
       == CommandResult { stdout: expected }
   })
@@ -321,16 +354,10 @@ test "the heading names a band that would touch the bar in every shape" with sce
 
     """
   with_tool(() => {
-    write_file("crew.json", only_yellow)
+    write_bands(only_yellow())
     expect run_command("me.json --bands crew.json --anchor-up 6 --anchor-ahead 1 --table")
       == CommandResult { stdout: expected }
   })
-}
-
-// A bands' file, from each reading's length and pull.
-fn one_band(name: Str, readings: [(Int, Int)]) -> Text {
-  curve = readings.map(((cm, kg)) => "\{\"length_cm\": {cm}, \"pull_kg\": {kg}}").join(", ")
-  "\{\"bands\": [\{\"name\": \"{name}\", \"owned\": 1, \"curve\": [{curve}]}]}"
 }
 
 test "the heading says that a band which is too long would be slack" with scenarios {
@@ -354,7 +381,7 @@ test "the heading says that a band which is too long would be slack" with scenar
 
     """
   with_tool(() => {
-    write_file("crew.json", one_band("green", [(104, 0), (200, 30)]))
+    write_bands(one_band("green", [(104.0, 0.0), (200.0, 30.0)]))
     expect run_command("me.json --bands crew.json --table") == CommandResult { stdout: expected }
   })
 }
@@ -381,7 +408,7 @@ test "a band's notice passes over a lean behind the bar, for one that's ahead" w
 
     """
   with_tool(() => {
-    write_file("crew.json", one_band("green", [(35, 0), (80, 45), (200, 90)]))
+    write_bands(one_band("green", [(35.0, 0.0), (80.0, 45.0), (200.0, 90.0)]))
     expect run_command("me.json --bands crew.json --anchor-up 140 --anchor-ahead 20 --table")
       == CommandResult { stdout: expected }
   })
@@ -403,7 +430,6 @@ test "a start that two styles share is the one that needs no change of style" wi
 
     """
   with_tool(() => {
-    write_file("me.json", samples.member_json_without_spread)
     expect run_command("me.json --legs together,one-leg --from 242 --table")
       == CommandResult { stdout: expected }
   })
@@ -506,7 +532,6 @@ test "without the tuck, a ladder starts at the easiest style's tightest shape" w
 
     """
   with_tool(() => {
-    write_file("me.json", samples.member_json_without_spread)
     expect run_command("me.json --legs half-lay,one-leg --hold back-lever --table")
       == CommandResult { stdout: expected }
   })
@@ -538,7 +563,6 @@ test "a loop at the ankles holds a one-leg pose by its straight leg" with scenar
 
     """
   with_tool(() => {
-    write_file("me.json", samples.member_json_without_spread)
     expect run_command("me.json --bands crew.json --legs one-leg --loop ankles --table")
       == CommandResult { stdout: expected }
   })
@@ -672,11 +696,10 @@ test "a half-lay and a straddle keep the bend of a stiff member's goal" with sce
 
     """
   with_tool(() => {
-    stiff = samples.member_json
-      .replace(`"min_deg": -10`, `"min_deg": 20`)
-      .replace(`"min_deg": 0, "max_deg": 140`, `"min_deg": 5, "max_deg": 100`)
-      .replace(`"max_spread_deg": 50`, `"max_spread_deg": 40`)
-    write_file("me.json", stiff)
+    var stiff = member_with_least_hip(20)
+    stiff.ranges.knee = JointRange { min_deg: 5, max_deg: 100 }
+    stiff.ranges.max_spread_deg = 40
+    write_member(stiff)
     expect run_command("me.json --legs straddle,half-lay --step 5 --angle-step 20 --table")
       == CommandResult { stdout: expected }
   })
@@ -701,11 +724,11 @@ test "a one-leg pose is left out if its bent leg would touch the bar" with scena
 
     """
   with_tool(() => {
-    long_thighs = samples.member_json_without_spread
-      .replace(`31, "mass_kg": 2.0`, `27, "mass_kg": 2.0`)
-      .replace(`33, "mass_kg": 1.5`, `28, "mass_kg": 1.5`)
-      .replace(`43, "mass_kg": 7.0`, `49, "mass_kg": 7.0`)
-    write_file("me.json", long_thighs)
+    var long_thighs = samples.member()
+    long_thighs.segments.upper_arm.length_cm = 27.0
+    long_thighs.segments.forearm.length_cm = 28.0
+    long_thighs.segments.thigh.length_cm = 49.0
+    write_member(long_thighs)
     expect run_command("me.json --legs one-leg --table") == CommandResult { stdout: expected }
   })
 }
@@ -715,6 +738,26 @@ test "a straddle needs the member's greatest spread" with scenarios {
     write_file("me.json", samples.member_json_without_spread)
     expect run_command("me.json --legs together,straddle --table")
       == refused(2, `me.json: "ranges.max_spread_deg": is needed for a straddle`)
+  })
+}
+
+test "no other style needs the member's greatest spread" with scenarios {
+  with_tool(() => {
+    write_file("no_spread.json", samples.member_json_without_spread)
+    for options in [
+      "--legs one-leg",
+      "--legs together,one-leg --from 242",
+      "--legs half-lay,one-leg --hold back-lever",
+      "--bands crew.json --legs one-leg --loop ankles",
+      "--from-pose together:80",
+      "--bands crew.json --from-pose together:97",
+      "--legs together,one-leg --from-pose together:60",
+      "--legs together,one-leg --hold back-lever --from-pose one-leg:100",
+      "--legs half-lay --from-pose half-lay:110 --angle-step 30",
+    ] {
+      outcome = run_command("no_spread.json {options} --table")
+      expect outcome.exit_code == 0 and outcome == run_command("me.json {options} --table")
+    }
   })
 }
 
@@ -764,7 +807,6 @@ test "a ladder starts from a named pose that's between two rungs" with scenarios
 
     """
   with_tool(() => {
-    write_file("me.json", samples.member_json_without_spread)
     expect run_command("me.json --from-pose together:80 --table")
       == CommandResult { stdout: expected }
   })
@@ -792,7 +834,6 @@ test "the rungs above a named pose use bands, but not in its shape" with scenari
 
     """
   with_tool(() => {
-    write_file("me.json", samples.member_json_without_spread)
     expect run_command("me.json --bands crew.json --from-pose together:97 --table")
       == CommandResult { stdout: expected }
   })
@@ -815,7 +856,6 @@ test "a named pose is rung 1, though another with its torque needs no change of 
 
     """
   with_tool(() => {
-    write_file("me.json", samples.member_json_without_spread)
     expect run_command("me.json --legs together,one-leg --from-pose together:60 --table")
       == CommandResult { stdout: expected }
   })
@@ -839,7 +879,6 @@ test "the heading still says that the tuck is left out when a pose is named" wit
 
     """
   with_tool(() => {
-    write_file("me.json", samples.member_json_without_spread)
     options = "--legs together,one-leg --hold back-lever --from-pose one-leg:100 --table"
     expect run_command("me.json {options}") == CommandResult { stdout: expected }
   })
@@ -882,7 +921,6 @@ test "a named half-lay's angle is its knees'" with scenarios {
 
     """
   with_tool(() => {
-    write_file("me.json", samples.member_json_without_spread)
     expect run_command("me.json --legs half-lay --from-pose half-lay:110 --angle-step 30 --table")
       == CommandResult { stdout: expected }
   })
@@ -913,9 +951,11 @@ test "a ladder can't start from both a pose and a torque" with scenarios {
 
 test "a pose that the ladder can't start from exits with 2, and says why" with scenarios {
   with_tool(() => {
-    write_file("stiff.json", samples.member_json.replace("-10", "20"))
+    write_member(member_with_least_hip(20), "stiff.json")
     write_file("no_spread.json", samples.member_json_without_spread)
-    write_file("pike.json", samples.member_json.replace("140", "0"))
+    var pike = samples.member()
+    pike.ranges.knee.max_deg = 0
+    write_member(pike, "pike.json")
     for (options, named, why) in [
       ("me.json", "straddle:40", "its style isn't listed in --legs"),
       ("me.json --legs one-leg", "together:80", "its style isn't listed in --legs"),
@@ -950,7 +990,7 @@ test "a pose that the ladder can't start from exits with 2, and says why" with s
 
 test "a goal that can't be held exits with 1, whatever pose is named" with scenarios {
   with_tool(() => {
-    write_file("stiff.json", samples.member_json.replace("-60", "-40"))
+    write_member(member_with_shoulder(-40, 180), "stiff.json")
     unnamed = run_command("stiff.json --hold back-lever")
     expect unnamed.exit_code == 1
     for named in ["together:80", "together:131", "straddle:40"] {
@@ -1010,7 +1050,7 @@ test "at the finest angle step and in every style, it only suggests more bands" 
 
     """
   with_tool(() => {
-    write_file("crew.json", one_band("purple", [(35, 0), (50, 14), (80, 27), (110, 37)]))
+    write_bands(one_band("purple", [(35.0, 0.0), (50.0, 14.0), (80.0, 27.0), (110.0, 37.0)]))
     options = "--legs together,one-leg,half-lay,straddle --loop ankles --angle-step 1 --step 20"
     expect run_command("me.json --bands crew.json {options} --from 100 --table")
       == CommandResult { stdout: expected }
@@ -1061,7 +1101,7 @@ test "the help goes to standard output" with scenarios {
 
 test "a goal that can't be held exits with 1" with scenarios {
   with_tool(() => {
-    write_file("stiff.json", samples.member_json.replace("-60", "-40"))
+    write_member(member_with_shoulder(-40, 180), "stiff.json")
     expect run_command("stiff.json --hold back-lever") == refused(
       1,
       "the goal can't be held: the lean that balances it is outside the shoulder's range "
@@ -1072,12 +1112,9 @@ test "a goal that can't be held exits with 1" with scenarios {
 
 test "a goal that's a tenth of a degree out of range is refused, with the numbers" with scenarios {
   with_tool(() => {
-    write_file(
-      "me.json",
-      samples.member_json
-        .replace("-60", "-50")
-        .replace(`43, "mass_kg": 4.25`, `37, "mass_kg": 4.25`),
-    )
+    var member = member_with_shoulder(-50, 180)
+    member.segments.shin.length_cm = 37.0
+    write_member(member)
     expect run_command("me.json --hold back-lever --table") == refused(
       1,
       "the goal can't be held: the lean that balances it is outside the shoulder's range "
@@ -1124,14 +1161,14 @@ test "the heading says how much flexion the tuck needs" with scenarios {
 
     """
   with_tool(() => {
-    write_file("me.json", samples.member_json.replace("180", "60"))
+    write_member(member_with_shoulder(-60, 60))
     expect run_command("me.json --angle-step 30 --table") == CommandResult { stdout: expected }
   })
 }
 
 test "a band's notice doesn't say what the shoulder needs" with scenarios {
   with_tool(() => {
-    write_file("me.json", samples.member_json.replace("180", "50"))
+    write_member(member_with_shoulder(-60, 50))
     expect run_command("me.json --bands crew.json --hold planche").stdout
       .contains("is used alone: the lean that balances it is outside the shoulder's range.\n")
   })
@@ -1139,7 +1176,8 @@ test "a band's notice doesn't say what the shoulder needs" with scenarios {
 
 test "a mistake in a file or an option exits with 2" with scenarios {
   with_tool(() => {
-    write_file("meters.json", samples.member_json.replace("51", "0.51"))
+    torso_in_meters = samples.member_json.replace(`"length_cm": 51`, `"length_cm": 0.51`)
+    write_file("meters.json", torso_in_meters)
     write_file("debt.json", samples.bands_json.replace(`"owned": 2`, `"owned": -2`))
     expect run_command("nobody.json") == refused(2, `"nobody.json": no such file or folder`)
     expect run_command("meters.json")
