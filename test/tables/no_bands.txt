@@ -1,0 +1,15 @@
+Front lever for 70.0 kg, in steps of up to 10.0 N·m
+Torques are for both sides together. Lean is the arms' angle from the vertical.
+
+Rung  Hip°  Knee°  Lean°  Shoulder   Jump       Elbow    Hip  Knee  Bands
+   1   130    130   24.1     171.4      -        90.4  -17.7  21.7  none
+   2   120    120   25.4     180.2   +8.8        95.1   -9.0  21.7  none
+   3   105    105   27.7     195.0  +14.8  GAP  102.8    5.8  21.7  none
+   4    90     90   30.2     210.9  +15.9  GAP  111.1   21.7  21.7  none
+   5    75     75   32.7     226.8  +15.9  GAP  119.6   37.6  21.7  none
+   6    60     60   35.1     241.6  +14.8  GAP  127.5   52.4  21.7  none
+   7    45     45   37.3     254.3  +12.7  GAP  134.1   65.1  21.7  none
+   8    30     30   39.0     264.1   +9.8       139.2   74.9  21.7  none
+   9     0      0   40.4     272.3   +8.2       143.7   83.1  21.7  none
+
+9 rungs, 5 gaps above 10.0 N·m. A smaller --angle-step or more bands may help.

@@ -1,0 +1,15 @@
+Back lever for 70.0 kg, in steps of up to 10.0 N·m
+Torques are for both sides together. Lean is the arms' angle from the vertical.
+With no band, the tightest tuck is left out: the lean that balances it is outside the shoulder's range (it needs -65.9°, and the range is -60° to 180°).
+
+Rung      Legs  Hip°  Knee°  Lean°  Shoulder  Jump    Elbow   Hip  Knee  Bands
+   1   one-leg   130    130   31.9     221.8     -    117.0  32.7  21.7  none
+   2   one-leg   120    120   32.6     226.2  +4.4    119.3  37.1  21.7  none
+   3   one-leg   105    105   33.8     233.6  +7.4    123.3  44.5  21.7  none
+   4   one-leg    90     90   35.1     241.6  +8.0    127.5  52.4  21.7  none
+   5   one-leg    75     75   36.5     249.5  +7.9    131.5  60.4  21.7  none
+   6   one-leg    60     60   37.7     256.9  +7.4    135.6  67.8  21.7  none
+   7   one-leg    45     45   38.8     263.3  +6.4    139.0  74.1  21.7  none
+   8  together     0      0   40.4     272.3  +9.0    143.7  83.1  21.7  none
+
+8 rungs, no gaps.
