@@ -98,6 +98,13 @@ test "each style is drawn, and named in its caption" with scenarios {
   })
 }
 
+test "a one-leg pose is drawn with its band on the straight leg" with scenarios {
+  with_tool(() => {
+    options = "--legs one-leg --loop ankles --from 150 --angle-step 90 --step 40 --max-bands 1"
+    expect run_command("me.json --bands crew.json {options}") == prints_drawing("one_leg_by_ankle")
+  })
+}
+
 test "a table lists each rung, and marks the gaps" with scenarios {
   with_tool(() => {
     expect run_command("me.json --table --step 40 --angle-step 90") == prints_table("gap")
@@ -198,6 +205,15 @@ test "the heading names a band that would pass through the body in every shape" 
   })
 }
 
+test "a band that would pass through the body leaves a ladder with no bands" with scenarios {
+  with_tool(() => {
+    write_member(member_with_least_hip(100))
+    write_bands(Stock { bands: [samples.stock().bands[0]] })
+    expect run_command("me.json --bands crew.json --hold planche --loop knees --table")
+      == prints_table("band_through_body")
+  })
+}
+
 test "a band that's tied 5 cm from the bar is tied at it" with scenarios {
   with_tool(() => {
     write_bands(only_yellow())
@@ -239,6 +255,16 @@ test "a band's notice passes over a lean behind the bar, for one that's ahead" w
   })
 }
 
+// The band is as stiff as a rope, so the lean at which it goes taut misses the tolerance.
+test "a band's notice doesn't pass over a lean ahead of the bar that doesn't balance"
+    with scenarios {
+  with_tool(() => {
+    write_bands(one_band("green", [(110.0, 0.0), (110.001, 40.0)]))
+    options = "--loop knees --anchor-up 60 --anchor-ahead -60 --angle-step 180 --table"
+    expect run_command("me.json --bands crew.json {options}") == prints_table("rope")
+  })
+}
+
 test "a start that two styles share is the one that needs no change of style" with scenarios {
   with_tool(() => {
     expect run_command("me.json --legs together,one-leg --from 242 --table")
@@ -266,6 +292,21 @@ test "without the tuck, a ladder starts at the easiest style's tightest shape" w
   with_tool(() => {
     expect run_command("me.json --legs half-lay,one-leg --hold back-lever --table")
       == prints_table("start_without_tuck")
+  })
+}
+
+test "a tuck that's no easier than the goal gives way to a half-lay" with scenarios {
+  with_tool(() => {
+    write_member(member_with_hard_tuck())
+    expect run_command("me.json --legs half-lay --table") == prints_table("hard_tuck")
+  })
+}
+
+test "a tuck that only holds with bands can start a ladder from a torque" with scenarios {
+  with_tool(() => {
+    options = "--hold back-lever --anchor-ahead 30 --from 0 --max-bands 3 --step 30 --angle-step 45"
+    expect run_command("me.json --bands crew.json {options} --table")
+      == prints_table("tuck_only_with_bands")
   })
 }
 
@@ -421,6 +462,14 @@ test "a named half-lay's angle is its knees'" with scenarios {
   })
 }
 
+test "naming the goal gives one rung, though its style isn't listed" with scenarios {
+  with_tool(() => {
+    write_member(member_with_least_hip(20))
+    expect run_command("me.json --bands crew.json --legs one-leg --from-pose together:20 --table")
+      == prints_table("named_goal")
+  })
+}
+
 test "a pose that's named in any other form exits with 2" with scenarios {
   with_tool(() => {
     for value in [
@@ -454,12 +503,13 @@ test "a pose that the ladder can't start from exits with 2, and says why" with s
     for (options, named, why) in [
       ("me.json", "straddle:40", "its style isn't listed in --legs"),
       ("me.json --legs one-leg", "together:80", "its style isn't listed in --legs"),
+      ("me.json --table", "together:131", "it's outside the hips' range (-10° to 130°)"),
       ("me.json", "together:180", "it's outside the hips' range (-10° to 130°)"),
       ("stiff.json --legs one-leg", "one-leg:19", "it's outside the hips' range (20° to 130°)"),
       ("me.json --legs half-lay", "half-lay:141", "it's outside the knees' range (0° to 140°)"),
       ("me.json --legs straddle", "straddle:91", "it's wider than the legs spread (up to 50°)"),
       (
-        "no_spread.json --legs straddle",
+        "no_spread.json --legs straddle --table",
         "straddle:40",
         `no_spread.json: "ranges.max_spread_deg": is needed for a straddle`,
       ),
