@@ -1,7 +1,7 @@
 // The example files and some builders, for the tests of every module.
 import vectors { vec2 }
 import ./bands { Band, Reading, Stock }
-import ./body { Body, Degrees }
+import ./body { Body, Degrees, JointRange }
 import ./figure { Hold, Legs, Shape }
 import ./statics { Rig, Setup }
 
@@ -14,8 +14,38 @@ pub fn member() -> Body {
   body.read(member_json) catch _ { panic("the example is valid") }
 }
 
+// Their hips bend to 30°, and their knees don't straighten past 90°. So bending the hips lifts the
+// shins out, and makes the tuck harder than the goal.
+pub fn member_with_hard_tuck() -> Body {
+  var stiff = member()
+  stiff.ranges.hip.max_deg = 30
+  stiff.ranges.knee.min_deg = 90
+  stiff
+}
+
+pub fn member_with_shoulder(min_deg: Degrees, max_deg: Degrees) -> Body {
+  var stiff = member()
+  stiff.ranges.shoulder = JointRange { min_deg, max_deg }
+  stiff
+}
+
+pub fn member_with_least_hip(min_deg: Degrees) -> Body {
+  var stiff = member()
+  stiff.ranges.hip.min_deg = min_deg
+  stiff
+}
+
 pub fn stock() -> Stock {
   bands.read(bands_json) catch _ { panic("the example is valid") }
+}
+
+pub fn only_yellow() -> Stock {
+  var crew = stock()
+  for edit band in crew.bands {
+    if band.name != "yellow" { band.owned = 0 }
+  }
+
+  crew
 }
 
 pub fn shape_of(hip: Degrees, knee: Degrees, legs: Legs = :together) -> Shape {
