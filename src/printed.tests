@@ -118,10 +118,21 @@ pub fn strained_rungs(output: Str) -> List<Int> {
 }
 
 // A notice has its reason after a colon.
-pub fn notices(output: Str) -> List<Notice> {
+fn notices(output: Str) -> List<Notice> {
   var lines = heading_lines(output)
   if not strained_rungs(output).is_empty() { _ = lines.pop() }
   lines.filter(line => line.has(':')).map(line => read_notice(line))
+}
+
+// A run with --table, with what its heading says.
+pub data Table { rungs: List<Rung>, notices: List<Notice>, strained_rungs: List<Int> }
+
+pub fn read_table(output: Str) -> Table {
+  Table {
+    rungs: table_rungs(output),
+    notices: notices(output),
+    strained_rungs: strained_rungs(output),
+  }
 }
 
 // What the member is told of their shoulder, in degrees.

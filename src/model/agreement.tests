@@ -1,19 +1,45 @@
 // Runs the command on the model's cases, and expects the model to agree with what it prints.
 import server/scenarios { CommandResult, run_command, write_file }
 import ../main { with_tool }
-import ../model { Case, TooClose }
-import ../printed
+import ../model { Case, Hold, Loop, Named, Style, TooClose }
+import ../printed { Table }
 import ../sketch
 
-fn run_case(sample: Case, flags: Str = "") -> CommandResult {
+fn run_case(sample: Case, named: Named? = none, as_table: Bool = true) -> CommandResult {
   write_file("me.json", sample.member_json())
   write_file("crew.json", sample.bands_json())
+  flags = "{named?.option() else ""} {if as_table { "--table" } else { "" }}"
   run_command("me.json --bands crew.json {sample.options()} {flags}")
 }
 
+// It's none if the goal can't be held.
+fn table_for(sample: Case, named: Named? = none) -> Table? {
+  outcome = run_case(sample, named)
+  if outcome.exit_code == 1 { none } else { printed.read_table(outcome.stdout) }
+}
+
+// For a case that may have no ladder, or be so near a limit that rounding decides.
+fn check_if_decided(sample: Case, check: fn(Table) fails TooClose) {
+  with_tool(() => {
+    shown = table_for(sample) else return
+    check(shown) catch TooClose(_) {}
+  })
+}
+
+// For a case that has to have a ladder. Returns its rungs.
+fn check_ladder(sample: Case, named: Named? = none) -> List<printed.Rung> {
+  shown = table_for(sample, named) else panic("this case has a ladder")
+  sample.check_rungs(shown.rungs, named)
+  sample.check_nothing_left_out(shown.rungs, named)
+  expect shown.notices == sample.notices()
+  shown.rungs
+}
+
+// The rungs.
+
 test "every printed rung keeps the rules, by a separate model" (sample: Case) with scenarios {
   with_tool(() => {
-    outcome = run_case(sample, "--table")
+    outcome = run_case(sample)
     if outcome.exit_code != 1 { sample.check_rungs(printed.table_rungs(outcome.stdout)) }
     has_goal = sample.has_goal() catch TooClose(_) { return }
     expect outcome.exit_code == (if has_goal { 0 } else { 1 })
@@ -21,58 +47,98 @@ test "every printed rung keeps the rules, by a separate model" (sample: Case) wi
 }
 
 test "the model finds no pose that was wrongly left out" (sample: Case) with scenarios {
-  with_tool(() => {
-    outcome = run_case(sample, "--table")
-    if outcome.exit_code == 1 { return }
-    sample.check_nothing_left_out(printed.table_rungs(outcome.stdout)) catch TooClose(_) {}
+  check_if_decided(sample, shown => sample.check_nothing_left_out(shown.rungs))
+}
+
+test "the model agrees with any ladder that has every style on offer" (drawn: Case) with scenarios {
+  sample = drawn.with_legs(copy Style.all[..])
+  check_if_decided(sample, shown => {
+    sample.check_rungs(shown.rungs)
+    sample.check_nothing_left_out(shown.rungs)
   })
 }
 
-fn check_notices(sample: Case) {
-  outcome = run_case(sample, "--table")
-  if outcome.exit_code == 1 { return }
-  due = sample.notices() catch TooClose(_) { return }
-  expect printed.notices(outcome.stdout) == due
+test "the model agrees with a ladder of bands for each hold and loop" with scenarios {
+  sample = Case.typical(each(Hold.all), each(Loop.all))
+  with_tool(() => {
+    rungs = check_ladder(sample)
+    expect rungs.any(rung => rung.bands != "none") and rungs.any(rung => rung.is_gap)
+  })
 }
 
-test "the model agrees with any notices" (sample: Case) with scenarios {
-  with_tool(() => check_notices(sample))
+test "the model agrees with a ladder whose bands line up with the bar" with scenarios {
+  sample = Case.tied_beyond_bar(each(Hold.all), each(Loop.all), each(-10.0, 4.0, 6.0, 30.0))
+  with_tool(() => { _ = check_ladder(sample) })
 }
+
+// Bent knees are under the torso in these holds, so an anchor's side decides if a band crosses it.
+test "the model agrees with a ladder whose bands may have the body in their way" with scenarios {
+  sample = Case.typical(each(Hold.back_lever, Hold.planche), each(Loop.all))
+    .tied_at(each(-50, 10, 70), each(0, 130))
+  with_tool(() => { _ = check_ladder(sample) })
+}
+
+test "the model agrees with a ladder in each style, for each hold and loop" with scenarios {
+  style = each(Style.one_leg, Style.half_lay, Style.straddle)
+  sample = Case.typical(each(Hold.all), each(Loop.all)).with_legs([style])
+  with_tool(() => {
+    rungs = check_ladder(sample)
+    expect rungs.any(rung => rung.legs is some(legs) and legs.starts_with(style.option))
+    check_drawing(sample)
+  })
+}
+
+test "the model finds no better ladder among many ties, with the bands in either order"
+    with scenarios {
+  tied = Case.with_ties(each(Hold.all), step: each(1, 4), from: each(0, 190))
+  with_tool(() => {
+    for sample in [tied, tied.with_bands_reversed()] { _ = check_ladder(sample) }
+  })
+}
+
+test "a stiff band's poses aren't left out" with scenarios {
+  with_tool(() => { _ = check_ladder(Case.with_stiff_band()) })
+}
+
+// The heading and the refusals.
+
+fn check_notices(sample: Case) {
+  check_if_decided(sample, shown => { expect shown.notices == sample.notices() })
+}
+
+test "the model agrees with any notices" (sample: Case) with scenarios { check_notices(sample) }
 
 test "the model agrees with the notices, wherever strong bands are tied" with scenarios {
-  (hold, loop_at) = (each(model.Hold.all), each(model.Loop.all))
-  sample = Case.with_strong_bands(hold, loop_at, each(-50, 0, 50), each(0, 40, 80, 120))
-  with_tool(() => check_notices(sample))
+  (hold, loop_at) = (each(Hold.all), each(Loop.all))
+  check_notices(Case.with_strong_bands(hold, loop_at, each(-50, 0, 50), each(0, 40, 80, 120)))
 }
 
 test "the model agrees with why a band is no use, wherever it's tied" with scenarios {
-  sample = Case.typical(each(model.Hold.all), each(model.Loop.all))
+  sample = Case.typical(each(Hold.all), each(Loop.all))
     .with_unsuited_bands()
     .tied_at(each(-50, 20, 90), each(-50, 40, 130))
-  with_tool(() => check_notices(sample))
+  check_notices(sample)
 }
 
-fn check_strain(sample: Case) {
-  (drawn, tabled) = (run_case(sample), run_case(sample, "--table"))
-  if tabled.exit_code == 1 { return }
-  due = sample.strained_rungs(printed.table_rungs(tabled.stdout))
-  expect printed.strained_rungs(tabled.stdout) == due
-  expect printed.strained_rungs(drawn.stdout) == due
+fn check_strain(sample: Case, shown: Table) {
+  due = sample.strained_rungs(shown.rungs)
+  expect shown.strained_rungs == due
+  expect printed.strained_rungs(run_case(sample, as_table: false).stdout) == due
 }
 
 test "the model agrees with which rungs strain a hip or a knee" (sample: Case) with scenarios {
-  with_tool(() => check_strain(sample) catch TooClose(_) {})
+  check_if_decided(sample, shown => check_strain(sample, shown))
 }
 
 test "the model agrees with the strain in each style, for each hold and loop" with scenarios {
-  sample = Case.typical(each(model.Hold.all), each(model.Loop.all))
-    .with_legs([each(model.Style.all)])
+  sample = Case.typical(each(Hold.all), each(Loop.all))
+    .with_legs([each(Style.all)])
     .tied_at(each(-50, 0), each(0, 130))
-  with_tool(() => check_strain(sample))
+  with_tool(() => check_strain(sample, table_for(sample) else panic("this case has a ladder")))
 }
 
 fn check_needs(sample: Case) {
-  outcome = run_case(sample, "--table")
+  outcome = run_case(sample)
   sample.check_goal_need(printed.shoulder_need(outcome.stderr, "the goal can't be held"))
   if outcome.exit_code == 1 { return }
   sample.check_tuck_need(printed.shoulder_need(outcome.stdout, "the tightest tuck is left out"))
@@ -86,85 +152,10 @@ test "the model agrees with what a stiff shoulder is said to need" (drawn: Case)
   })
 }
 
-test "the model agrees with a ladder of bands for each hold and loop" with scenarios {
-  sample = Case.typical(each(model.Hold.all), each(model.Loop.all))
-  with_tool(() => {
-    rungs = printed.table_rungs(run_case(sample, "--table").stdout)
-    expect rungs.any(rung => rung.bands != "none") and rungs.any(rung => rung.is_gap)
-    sample.check_rungs(rungs)
-    sample.check_nothing_left_out(rungs)
-  })
-}
+// The drawing.
 
-test "the model agrees with a ladder whose bands line up with the bar" with scenarios {
-  (hold, loop_at) = (each(model.Hold.all), each(model.Loop.all))
-  sample = Case.tied_beyond_bar(hold, loop_at, each(-10.0, 4.0, 6.0, 30.0))
-  with_tool(() => {
-    output = run_case(sample, "--table").stdout
-    rungs = printed.table_rungs(output)
-    sample.check_rungs(rungs)
-    sample.check_nothing_left_out(rungs)
-    expect printed.notices(output) == sample.notices()
-  })
-}
-
-// Bent knees are under the torso in these holds, so an anchor's side decides if a band crosses it.
-test "the model agrees with a ladder whose bands may have the body in their way" with scenarios {
-  (hold, loop_at) = (each(model.Hold.back_lever, model.Hold.planche), each(model.Loop.all))
-  sample = Case.typical(hold, loop_at).tied_at(each(-50, 10, 70), each(0, 130))
-  with_tool(() => {
-    output = run_case(sample, "--table").stdout
-    rungs = printed.table_rungs(output)
-    sample.check_rungs(rungs)
-    sample.check_nothing_left_out(rungs)
-    expect printed.notices(output) == sample.notices()
-  })
-}
-
-test "the model agrees with a ladder in each style, for each hold and loop" with scenarios {
-  style = each(model.Style.one_leg, model.Style.half_lay, model.Style.straddle)
-  sample = Case.typical(each(model.Hold.all), each(model.Loop.all)).with_legs([style])
-  with_tool(() => {
-    output = run_case(sample, "--table").stdout
-    rungs = printed.table_rungs(output)
-    expect rungs.any(rung => rung.legs is some(legs) and legs.starts_with(style.option))
-    sample.check_nothing_left_out(rungs)
-    expect printed.notices(output) == sample.notices()
-    check_drawing(sample)
-  })
-}
-
-test "the model agrees with any ladder that has every style on offer" (drawn: Case) with scenarios {
-  sample = drawn.with_legs(copy model.Style.all[..])
-  with_tool(() => {
-    outcome = run_case(sample, "--table")
-    if outcome.exit_code == 1 { return }
-    rungs = printed.table_rungs(outcome.stdout)
-    sample.check_rungs(rungs)
-    sample.check_nothing_left_out(rungs) catch TooClose(_) {}
-  })
-}
-
-test "the model finds no better ladder among many ties, with the bands in either order"
-    with scenarios {
-  tied = Case.with_ties(each(model.Hold.all), step: each(1, 4), from: each(0, 190))
-  with_tool(() => {
-    for sample in [tied, tied.with_bands_reversed()] {
-      sample.check_nothing_left_out(printed.table_rungs(run_case(sample, "--table").stdout))
-    }
-  })
-}
-
-test "a stiff band's poses aren't left out" with scenarios {
-  sample = Case.with_stiff_band()
-  with_tool(() => {
-    sample.check_nothing_left_out(printed.table_rungs(run_case(sample, "--table").stdout))
-  })
-}
-
-fn check_drawing(sample: Case, named: model.Named? = none) {
-  start = named?.option() else ""
-  (drawn, tabled) = (run_case(sample, start), run_case(sample, "{start} --table"))
+fn check_drawing(sample: Case, named: Named? = none) {
+  (drawn, tabled) = (run_case(sample, named, as_table: false), run_case(sample, named))
   expect drawn.exit_code == tabled.exit_code
   if drawn.exit_code == 1 { return }
 
@@ -181,12 +172,14 @@ test "the model agrees with any drawing" (sample: Case) with scenarios {
 }
 
 test "the model agrees with the drawing for each hold and loop" with scenarios {
-  sample = Case.typical(each(model.Hold.all), each(model.Loop.all))
+  sample = Case.typical(each(Hold.all), each(Loop.all))
   with_tool(() => check_drawing(sample))
 }
 
-fn check_named_start(sample: Case, named: model.Named) {
-  outcome = run_case(sample, "{named.option()} --table")
+// A named start.
+
+fn check_named_start(sample: Case, named: Named) {
+  outcome = run_case(sample, named)
   expected = if not sample.has_goal() { 1 } else if sample.can_start_from(named) { 0 } else { 2 }
   expect outcome.exit_code == expected
   if expected == 2 {
@@ -195,14 +188,13 @@ fn check_named_start(sample: Case, named: model.Named) {
   }
 
   if expected != 0 { return }
-  sample.check_nothing_left_out(printed.table_rungs(outcome.stdout), named)
-  expect printed.notices(outcome.stdout) == sample.notices()
+  _ = check_ladder(sample, named)
   check_drawing(sample, named)
 }
 
 test "the model agrees with the ladder from any named pose, or with its refusal" (
   drawn: Case,
-  named: model.Named,
+  named: Named,
 ) with scenarios {
   with_tool(() => {
     for sample in [drawn, drawn.with_legs([named.style, :together])] {
@@ -212,16 +204,15 @@ test "the model agrees with the ladder from any named pose, or with its refusal"
 }
 
 test "the model agrees with a ladder from a pose of each style, for each hold" with scenarios {
-  named = model.Named { style: each(model.Style.all), angle: 83 }
-  sample =
-    Case.typical(each(model.Hold.all), :hips).with_legs(copy model.Style.all[..]).without_from()
+  named = Named { style: each(Style.all), angle: 83 }
+  sample = Case.typical(each(Hold.all), :hips).with_legs(copy Style.all[..]).without_from()
   expect sample.can_start_from(named)
   with_tool(() => check_named_start(sample, named))
 }
 
 test "the model agrees with what a stiff shoulder needs for a named pose" with scenarios {
-  named = model.Named { style: :together, angle: 123 }
-  sample = Case.typical(each(model.Hold.all), :hips).with_stiffness(30).without_from()
+  named = Named { style: :together, angle: 123 }
+  sample = Case.typical(each(Hold.all), :hips).with_stiffness(30).without_from()
   expect sample.has_goal() and not sample.can_start_from(named)
   with_tool(() => check_named_start(sample, named))
 }
