@@ -32,11 +32,23 @@ pub table Hold | option: Str   | arm_side: F64 | chest_side: F64 {
   planche      | "planche"     | 1.0           | -1.0
 }
 
-// `link` is the one whose far end the band holds.
-pub table Loop | link: Int {
-  hips         | 2
-  knees        | 3
-  ankles       | 4
+// In order from the bar to the feet.
+pub type Joint = grip | elbow | shoulder | hip | knee | ankle
+
+// The parts between the joints. A link's center of mass is `center` of the way from its near joint
+// to its far one. The body has `count` of it, and each weighs `kg_scale` times what a case draws.
+pub table Link | near: Joint | far: Joint | center: F64 | count: Int | kg_scale: Int {
+  forearm      | :grip       | :elbow     | 0.47        | 2          | 1
+  upper_arm    | :elbow      | :shoulder  | 0.564       | 2          | 1
+  torso        | :shoulder   | :hip       | 0.5         | 1          | 6
+  thigh        | :hip        | :knee      | 0.433       | 2          | 1
+  shin         | :knee       | :ankle     | 0.606       | 2          | 1
+}
+
+pub table Loop | joint: Joint {
+  hips         | :hip
+  knees        | :knee
+  ankles       | :ankle
 }
 
 pub table Style | option: Str {
@@ -55,7 +67,7 @@ pub data Named { style: Style, angle: NamedAngle }
 
 pub fn Named.option(self) -> Text { "--from-pose {@style.option}:{@angle}" }
 
-// The links run from the bar: forearm, upper arm, torso, thigh and shin.
+// A member, their crew's bands and their options. `cm` and `kg` have an item for each link.
 pub type Case {
   cm: [Cm; 5],
   kg: [Kg; 5],
@@ -157,7 +169,7 @@ pub fn Case.with_strong_bands(
 pub fn Case.tied_beyond_bar(hold: Hold, loop_at: Loop, beyond_cm: F64) -> Case {
   usual = Case.typical(hold, loop_at)
   half_open = Pose { shape: Shape { hip: 80, knee: 80 }, lean: 32.0, used: [0, 0] }
-  looped = usual.link_ends(half_open)[loop_at.link]
+  looped = usual.skeleton(half_open).at(loop_at.joint)
   anchor = looped * (-beyond_cm / looped.length())
   Case {
     ..usual,
@@ -196,15 +208,19 @@ pub fn Case.with_stiff_band() -> Case {
   }
 }
 
-fn Case.segment(self, link: Int) -> Text {
-  "\{\"length_cm\": {@cm[link]}, \"mass_kg\": {@kg[link] * (if link == 2 { 6 } else { 1 })}}"
+fn Case.length_cm(self, link: Link) -> Int { @cm[Int(link)] }
+
+fn Case.mass_kg(self, link: Link) -> Int { @kg[Int(link)] * link.kg_scale }
+
+fn Case.segment(self, link: Link) -> Text {
+  "\{\"length_cm\": {@length_cm(link)}, \"mass_kg\": {@mass_kg(link)}}"
 }
 
 pub fn Case.member_json(self) -> Text {
   """
     \{"segments": \{
-      "forearm": {@segment(0)}, "upper_arm": {@segment(1)}, "torso": {@segment(2)},
-      "thigh": {@segment(3)}, "shin": {@segment(4)},
+      "forearm": {@segment(:forearm)}, "upper_arm": {@segment(:upper_arm)},
+      "torso": {@segment(:torso)}, "thigh": {@segment(:thigh)}, "shin": {@segment(:shin)},
       "head": \{"length_cm": {@head_cm}, "mass_kg": {@head_kg}}
     }, "ranges": \{
       "shoulder": \{"min_deg": {@shoulder_stiffness - 90}, "max_deg": {90 - @shoulder_stiffness}},
@@ -257,28 +273,38 @@ fn Case.other_side(self, pose: Pose) -> Pose {
 // In centimeters from the bar, toward the head and upward.
 pub type Place = Vec2<F64>
 
-// The far end of each link, after those from `first` on have turned counterclockwise.
-fn Case.link_ends(self, pose: Pose, first: Int = 0, turn: F64 = 0.0) -> [Place; 5] {
-  arm = @hold.arm_side * (90.0 - pose.lean)
+// Where each joint is, on one side of the body.
+pub data Skeleton { places: [Place; 6] }
+
+pub fn Skeleton.at(self, joint: Joint) -> Place { @places[Int(joint)] }
+
+// All that's beyond the pivot is turned counterclockwise by `turn`, in radians.
+fn Case.skeleton(self, pose: Pose, pivot: Joint = :grip, turn: F64 = 0.0) -> Skeleton {
   thigh = 180.0 - @hold.chest_side * F64(pose.shape.hip)
-  headings = [arm, arm, 180.0, thigh, thigh + @hold.chest_side * F64(pose.shape.knee)]
-  var ends = [vec2(0.0, 0.0); 5], end = vec2(0.0, 0.0)
-  for link in 0..5 {
-    heading = headings[link].to_radians() + (if link >= first { turn } else { 0.0 })
-    cm = F64(@cm[link]) * (if link >= 3 { F64(pose.shape.spread).to_radians().cos() } else { 1.0 })
-    end += vec2(heading.cos(), heading.sin()) * cm
-    ends[link] = end
+  var places = [vec2(0.0, 0.0); 6]
+  for link in Link.all {
+    degrees = match link {
+      :forearm | :upper_arm => @hold.arm_side * (90.0 - pose.lean)
+      :torso => 180.0
+      :thigh => thigh
+      :shin => thigh + @hold.chest_side * F64(pose.shape.knee)
+    }
+
+    heading = degrees.to_radians() + (if Int(link.near) >= Int(pivot) { turn } else { 0.0 })
+    seen = if link is :thigh | :shin { F64(pose.shape.spread).to_radians().cos() } else { 1.0 }
+    span = vec2(heading.cos(), heading.sin()) * (F64(@length_cm(link)) * seen)
+    places[Int(link.far)] = places[Int(link.near)] + span
   }
 
-  ends
+  Skeleton { places }
 }
 
 fn Case.anchor(self) -> Place { vec2(F64(@anchor_ahead), F64(@anchor_up)) }
 
-fn Case.band_cm(self, ends: [Place; 5]) -> F64 { (@anchor() - ends[@loop_at.link]).length() }
+fn Case.band_cm(self, side: Skeleton) -> F64 { (@anchor() - side.at(@loop_at.joint)).length() }
 
 fn Case.pull_kg(self, pose: Pose) -> F64 {
-  length = @band_cm(@link_ends(@other_side(pose)))
+  length = @band_cm(@skeleton(@other_side(pose)))
   var kg = 0.0
   for kind, band in @bands {
     var stretch = length - F64(band.taut_cm)
@@ -291,33 +317,41 @@ fn Case.pull_kg(self, pose: Pose) -> F64 {
   kg
 }
 
-fn Case.body_kg(self) -> F64 { F64(@head_kg + 2 * @kg.sum() + 4 * @kg[2]) }
+fn Case.body_kg(self) -> F64 {
+  F64(@head_kg + Link.all.sum(link => link.count * @mass_kg(link)))
+}
 
-// The body's potential energy, in kilogram-centimeters.
-fn Case.energy(self, ends: [Place; 5]) -> F64 {
-  centers = [0.47, 0.564, 0.5, 0.433, 0.606]
-  head_rise = 0.6 * F64(@head_cm) * (ends[1].y - ends[2].y) / F64(@cm[2])
-  var total = F64(@head_kg) * (ends[1].y + head_rise), y = 0.0
-  for link, end in ends {
-    total += F64(@kg[link] * (if link == 2 { 6 } else { 2 })) * (y + centers[link] * (end.y - y))
-    y = end.y
+// The potential energy of a body whose sides are both like this one, in kilogram-centimeters.
+fn Case.energy(self, side: Skeleton) -> F64 {
+  (shoulder, hip) = (side.at(:shoulder).y, side.at(:hip).y)
+  head_rise = 0.6 * F64(@head_cm) * (shoulder - hip) / F64(@length_cm(:torso))
+  var total = F64(@head_kg) * (shoulder + head_rise)
+  for link in Link.all {
+    (near, far) = (side.at(link.near).y, side.at(link.far).y)
+    total += F64(link.count * @mass_kg(link)) * (near + link.center * (far - near))
   }
 
   total
 }
 
-// In newton-meters, at the near end of the link. Each side of the body has half of the energy.
-fn Case.torque(self, pose: Pose, link: Int) -> F64 {
-  other = @other_side(pose)
-  (before, after) = (@link_ends(other, link, -1e-6), @link_ends(other, link, 1e-6))
-  var released = @energy(before) - @energy(after)
-  if other != pose {
-    bent = @energy(@link_ends(pose, link, -1e-6)) - @energy(@link_ends(pose, link, 1e-6))
-    released = (released + bent) / 2.0
-  }
-
-  band_work = @pull_kg(pose) * (@band_cm(before) - @band_cm(after))
+// In newton-meters, for one side of the body, which has half of the energy and this much pull.
+fn Case.side_torque(self, side: Pose, pull_kg: F64, joint: Joint) -> F64 {
+  (before, after) = (@skeleton(side, joint, -1e-6), @skeleton(side, joint, 1e-6))
+  released = (@energy(before) - @energy(after)) / 2.0
+  band_work = pull_kg * (@band_cm(before) - @band_cm(after))
   0.0980665 * (released + band_work) / 2e-6
+}
+
+// Two legs in one loop share its pull equally. In a one-leg pose, it only holds the other leg.
+fn Case.side_torques(self, pose: Pose, joint: Joint) -> [F64; 2] {
+  pull = @pull_kg(pose)
+  if pose.shape.style != :one_leg { return [@side_torque(pose, pull / 2.0, joint); 2] }
+  [@side_torque(pose, 0.0, joint), @side_torque(@other_side(pose), pull, joint)]
+}
+
+fn Case.torque(self, pose: Pose, joint: Joint) -> F64 {
+  [side, other] = @side_torques(pose, joint)
+  side + other
 }
 
 // The distance to an end of the line, or else the height of the triangle that the three make.
@@ -357,20 +391,20 @@ table Rule       | reason: Str {
 
 // Names the first rule that the pose breaks, after each limit has been eased by `slack`.
 fn Case.broken_rule(self, pose: Pose, slack: F64) -> Rule? {
-  ends = @link_ends(@other_side(pose))
+  looped_side = @skeleton(@other_side(pose))
   has_bands = pose.used.sum() > 0
   if has_bands and pose.shape.spread > 0 and @loop_at != :hips { return :loop_holds }
-  if 1000.0 * @torque(pose, 0).abs() / (9.80665 * @body_kg()) > 2.0 + slack { return :balance }
+  if 1000.0 * @torque(pose, :grip).abs() / (9.80665 * @body_kg()) > 2.0 + slack { return :balance }
   if pose.lean < 0.0 { return :ahead_of_bar }
   if pose.lean < F64(@shoulder_stiffness) { return :shoulder }
   for kind, band in @bands {
     longest = F64(band.taut_cm + band.gains.sum(gain => gain.0))
-    if pose.used[kind] > 0 and @band_cm(ends) > longest + slack { return :stretch }
+    if pose.used[kind] > 0 and @band_cm(looped_side) > longest + slack { return :stretch }
   }
 
-  for side in [ends, @link_ends(pose)] {
-    for link in 2..5 {
-      if distance_to_line(vec2(0.0, 0.0), side[link - 1], side[link]) < 5.0 - slack {
+  for side in [looped_side, @skeleton(pose)] {
+    for link in [Link.torso, Link.thigh, Link.shin] {
+      if distance_to_line(vec2(0.0, 0.0), side.at(link.near), side.at(link.far)) < 5.0 - slack {
         return :clearance
       }
     }
@@ -380,19 +414,19 @@ fn Case.broken_rule(self, pose: Pose, slack: F64) -> Rule? {
     if count > 0 and @pull_kg(Pose { ..pose, used: one_of(kind) }) == 0.0 { return :taut }
   }
 
-  relief = @torque(Pose { ..pose, used: [0, 0] }, 2) - @torque(pose, 2)
+  relief = @torque(Pose { ..pose, used: [0, 0] }, :shoulder) - @torque(pose, :shoulder)
   if has_bands and relief <= -slack { return :bands_help }
-  if @torque(pose, 2) < 0.05 - slack { return :some_effort }
+  if @torque(pose, :shoulder) < 0.05 - slack { return :some_effort }
   if not has_bands { return none }
-  lift_kg = @pull_kg(pose) * (@anchor() - ends[@loop_at.link]).y / @band_cm(ends)
+  lift_kg = @pull_kg(pose) * (@anchor() - looped_side.at(@loop_at.joint)).y / @band_cm(looped_side)
   if lift_kg >= @body_kg() + slack { return :some_effort }
 
-  band = (@anchor(), ends[@loop_at.link])
-  trunk = (ends[2], ends[1] + vec2(F64(@head_cm), 0.0))
+  band = (@anchor(), looped_side.at(@loop_at.joint))
+  trunk = (looped_side.at(:hip), looped_side.at(:shoulder) + vec2(F64(@head_cm), 0.0))
   if are_parted(band, trunk, rounding) and are_parted(trunk, band, slack) { return :bands_off_body }
 
   is_tied_at_bar = @anchor_ahead * @anchor_ahead + @anchor_up * @anchor_up <= 5 * 5
-  band_to_bar = distance_to_line(vec2(0.0, 0.0), @anchor(), ends[@loop_at.link])
+  band_to_bar = distance_to_line(vec2(0.0, 0.0), @anchor(), looped_side.at(@loop_at.joint))
   if not is_tied_at_bar and band_to_bar < 2.0 - slack { return :bands_off_bar }
   none
 }
@@ -497,8 +531,13 @@ fn Case.check_rung(self, rung: Rung, named: Named?) {
   expect @broken_rule(pose, rounding) == none
 
   shown = rung.torques
-  for at, tenths in [shown.elbow, shown.shoulder, shown.hip, shown.knee] {
-    expect @torque(pose, at + 1).is_near(F64(tenths) / 10.0, 0.0501)
+  for (joint, tenths) in [
+    (Joint.elbow, shown.elbow),
+    (Joint.shoulder, shown.shoulder),
+    (Joint.hip, shown.hip),
+    (Joint.knee, shown.knee),
+  ] {
+    expect @torque(pose, joint).is_near(F64(tenths) / 10.0, 0.0501)
   }
 }
 
@@ -520,7 +559,7 @@ pub fn Case.check_rungs(self, rungs: [Rung], named: Named? = none) {
 }
 
 fn Case.shoulder_flexion(self, pose: Pose) -> F64 {
-  shoulder = @link_ends(pose)[1]
+  shoulder = @skeleton(pose).at(:shoulder)
   (-@hold.chest_side * shoulder.y).atan2(shoulder.x).to_degrees()
 }
 
@@ -530,21 +569,21 @@ pub fn Case.check_captions(self, panels: [Panel]) {
     expect panel.is_goal == (at == panels.size - 1)
 
     pose = pose_on(panel.rung)
-    ends = @link_ends(@other_side(pose))
+    looped_side = @skeleton(@other_side(pose))
     expect panel.shoulder_angle.is_near(@shoulder_flexion(pose), rounding)
 
     expect (panel.pull is none) == (pose.used == [0, 0])
     if panel.pull is some(pull) {
       expect pull.kg.is_near(@pull_kg(pose), 0.05 + rounding)
-      expect pull.cm.is_near(@band_cm(ends), 0.5 + rounding)
+      expect pull.cm.is_near(@band_cm(looped_side), 0.5 + rounding)
     }
   }
 }
 
 // What a rung's figure should show, in centimeters.
 pub data Outline {
-  link_ends: [Place; 5],
-  other_ends: [Place; 5],
+  side: Skeleton,
+  other_side: Skeleton,
   head: Place,
   head_radius: F64,
   faces_up: Bool,
@@ -552,15 +591,15 @@ pub data Outline {
 }
 
 pub fn Case.outline(self, rung: Rung) -> Outline {
-  ends = @link_ends(pose_on(rung))
-  other_ends = @link_ends(@other_side(pose_on(rung)))
+  side = @skeleton(pose_on(rung))
+  other = @skeleton(@other_side(pose_on(rung)))
   Outline {
-    link_ends: ends,
-    other_ends,
-    head: ends[1] + vec2(0.65 * F64(@head_cm), 0.0),
+    side,
+    other_side: other,
+    head: side.at(:shoulder) + vec2(0.65 * F64(@head_cm), 0.0),
     head_radius: 0.35 * F64(@head_cm),
     faces_up: @hold == :front_lever,
-    band: if rung.bands == "none" { none } else { (other_ends[@loop_at.link], @anchor()) },
+    band: if rung.bands == "none" { none } else { (other.at(@loop_at.joint), @anchor()) },
   }
 }
 
@@ -568,7 +607,7 @@ pub fn Case.outline(self, rung: Rung) -> Outline {
 pub data TooClose {}
 
 fn Case.drops_feet(self, pose: Pose, lean: F64) -> Bool {
-  moment = @torque(Pose { ..pose, lean }, 0)
+  moment = @torque(Pose { ..pose, lean }, :grip)
   if moment.abs() < rounding { fail TooClose {} }
   moment > 0.0
 }
@@ -586,14 +625,8 @@ fn Case.solve(self, shape: Shape, used: [Int; 2]) -> Held? {
     drops_ahead = not drops_ahead
     if @broken_rule(pose, rounding) is not none { continue }
 
-    torque = @torque(pose, 2)
-    effort = (10.0 * torque).round()
-    if @broken_rule(pose, -rounding) is not none
-        or not torque.is_near(effort / 10.0, 0.05 - rounding) {
-      fail TooClose {}
-    }
-
-    return Held { pose, effort: effort.to_int() else panic("it's finite") }
+    if @broken_rule(pose, -rounding) is not none { fail TooClose {} }
+    return Held { pose, effort: in_tenths(@torque(pose, :shoulder)) }
   }
 
   none
@@ -789,32 +822,24 @@ pub fn Case.check_named_need(self, named: Named, told: Need?) {
 
 pub fn Case.check_tuck_need(self, told: Need?) { @check_need(@tuck(), told) }
 
-// At the near end of one leg's link, without sign and in tenths. It's half of what two such legs
-// would have, if the loop pulled each as hard as it does this one.
-fn Case.leg_load(self, leg: Shape, pose: Pose, loop_share: F64, link: Int) -> Int {
-  pair = Pose { ..pose, shape: leg }
-  (before, after) = (@link_ends(pair, link, -1e-6), @link_ends(pair, link, 1e-6))
-  band_work = loop_share * @pull_kg(pose) * (@band_cm(before) - @band_cm(after))
-  load = (0.0980665 * ((@energy(before) - @energy(after)) / 2.0 + band_work) / 2e-6).abs()
-  tenths = (10.0 * load).round()
-  if not load.is_near(tenths / 10.0, 0.05 - rounding) { fail TooClose {} }
+// To the nearest tenth of a newton-meter.
+fn in_tenths(torque: F64) -> Int {
+  tenths = (10.0 * torque).round()
+  if not torque.is_near(tenths / 10.0, 0.05 - rounding) { fail TooClose {} }
   tenths.to_int() else panic("it's finite")
 }
 
-fn Case.leg_loads(self, pose: Pose, link: Int) -> [Int; 2] {
-  shares = if pose.shape.style == :one_leg { (0.0, 1.0) } else { (0.5, 0.5) }
-  [
-    @leg_load(pose.shape, pose, shares.0, link),
-    @leg_load(@other_side(pose).shape, pose, shares.1, link),
-  ]
+// What each leg carries at this joint, without sign and in tenths.
+fn Case.leg_loads(self, pose: Pose, joint: Joint) -> List<Int> {
+  @side_torques(pose, joint).map(torque => in_tenths(torque.abs()))
 }
 
 // The rungs with a hip over 5 N·m above one hip in the goal, or a knee that far above one knee.
 pub fn Case.strained_rungs(self, rungs: [Rung]) -> List<Int> {
   goal = pose_on(rungs[rungs.size - 1])
   rungs
-    .filter(rung => [3, 4].any(link => {
-      @leg_loads(pose_on(rung), link).any(load => load > @leg_loads(goal, link)[0] + 50)
+    .filter(rung => [Joint.hip, Joint.knee].any(joint => {
+      @leg_loads(pose_on(rung), joint).any(load => load > @leg_loads(goal, joint)[0] + 50)
     }))
     .map(rung => rung.number)
 }

@@ -1,7 +1,7 @@
 // Compares the dots of each printed figure with where the model puts the body and the band.
 import math { tau }
 import vectors { vec2 }
-import ./model { Outline, Place, distance_to_line }
+import ./model { Link, Outline, Place, Skeleton, distance_to_line }
 import ./printed { Picture }
 
 // In dots. Wherever a pen lands, the middle of the dot that it makes is this near.
@@ -17,8 +17,8 @@ fn Frame.around(outlines: [Outline], size: Place) -> Frame {
   var low = vec2(0.0, 0.0), high = vec2(0.0, 0.0)
   for outline in outlines {
     to_corner = vec2(outline.head_radius, outline.head_radius)
-    for place in outline.link_ends[..]
-        + outline.other_ends
+    for place in outline.side.places[..]
+        + outline.other_side.places
         + [outline.head - to_corner, outline.head + to_corner] {
       low = low.min(place)
       high = high.max(place)
@@ -43,27 +43,22 @@ fn ring(center: Place, radius: F64) -> List<Stroke> {
   List.filled_by(128, at => Stroke { from: corners[at], to: corners[at + 1] })
 }
 
+fn Frame.stroke(self, side: Skeleton, link: Link) -> Stroke {
+  Stroke { from: @spot(side.at(link.near)), to: @spot(side.at(link.far)) }
+}
+
 fn Frame.strokes(self, outline: Outline) -> List<Stroke> {
   bar = @spot(vec2(0.0, 0.0))
-  joints = outline.link_ends.map(end => @spot(end))
   head = @spot(outline.head)
   radius = outline.head_radius * @dots_per_cm
   chest = vec2(0.0, if outline.faces_up { -1.0 } else { 1.0 })
 
   var strokes = List<Stroke>()
-  for link, end in joints {
-    strokes.push(Stroke { from: joints.get(link - 1) else bar, to: end })
-  }
-
-  for link in 3..5 {
-    strokes.push(Stroke {
-      from: @spot(outline.other_ends[link - 1]),
-      to: @spot(outline.other_ends[link]),
-    })
-  }
-
-  strokes.push(Stroke { from: joints[1] + chest, to: joints[2] + chest })
-  strokes.push(Stroke { from: joints[1], to: head - vec2(radius, 0.0) })
+  for link in Link.all { strokes.push(@stroke(outline.side, link)) }
+  for link in [Link.thigh, Link.shin] { strokes.push(@stroke(outline.other_side, link)) }
+  torso = @stroke(outline.side, :torso)
+  strokes.push(Stroke { from: torso.from + chest, to: torso.to + chest })
+  strokes.push(Stroke { from: @spot(outline.side.at(:shoulder)), to: head - vec2(radius, 0.0) })
   if outline.band is some((looped, anchor)) {
     strokes.push(Stroke { from: @spot(looped), to: @spot(anchor), spacing: 2.0 })
   }
