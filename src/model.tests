@@ -615,21 +615,27 @@ fn Case.drops_feet(self, pose: Pose, lean: F64) -> Bool {
 // A pose that can be held, with its shoulder torque in tenths.
 data Held { pose: Pose, effort: Int }
 
-// Tries every tenth of a degree, from the furthest forward.
-fn Case.solve(self, shape: Shape, used: [Int; 2]) -> Held? {
-  var pose = Pose { shape, lean: 90.0, used }
-  var drops_ahead = @drops_feet(pose, 90.0)
-  for tenths in reverse 0..=900 {
+// Tries every tenth of a degree from the least lean to 90°, and returns the poses at those that are
+// nearest to an exact balance, from the furthest back.
+fn Case.balance_points(self, shape: Shape, used: [Int; 2], least_lean: Int = 0) -> List<Pose> {
+  var pose = Pose { shape, lean: F64(least_lean), used }, found = List<Pose>()
+  var drops_behind = @drops_feet(pose, max(pose.lean - 0.05, -90.0))
+  for tenths in 10 * least_lean..=900 {
     pose.lean = F64(tenths) / 10.0
-    if @drops_feet(pose, pose.lean - 0.05) == drops_ahead { continue }
-    drops_ahead = not drops_ahead
-    if @broken_rule(pose, rounding) is not none { continue }
-
-    if @broken_rule(pose, -rounding) is not none { fail TooClose {} }
-    return Held { pose, effort: in_tenths(@torque(pose, :shoulder)) }
+    drops_ahead = @drops_feet(pose, min(pose.lean + 0.05, 90.0))
+    if drops_ahead != drops_behind { found.push(pose) }
+    drops_behind = drops_ahead
   }
 
-  none
+  found
+}
+
+// The furthest forward that breaks no rule.
+fn Case.solve(self, shape: Shape, used: [Int; 2]) -> Held? {
+  points = @balance_points(shape, used)
+  pose = try points.last_where(point => @broken_rule(point, rounding) is none)
+  if @broken_rule(pose, -rounding) is not none { fail TooClose {} }
+  Held { pose, effort: in_tenths(@torque(pose, :shoulder)) }
 }
 
 pub fn Case.has_goal(self) -> Bool { @solve(@goal(), [0, 0]) is not none }
@@ -756,16 +762,12 @@ fn Case.gaps(self, efforts: [Int]) -> List<(Int, Int)> {
 
 // Why one of this band makes no pose in the goal's shape.
 fn Case.rule_against(self, kind: Int) -> Rule {
-  var pose = Pose { shape: @goal(), lean: -90.0, used: one_of(kind) }
-  var drops_behind = @drops_feet(pose, -90.0), broken = List<Rule>(), ahead = List<Rule>()
-  for tenths in -900..=900 {
-    pose.lean = F64(tenths) / 10.0
-    if @drops_feet(pose, min(pose.lean + 0.05, 90.0)) == drops_behind { continue }
-    drops_behind = not drops_behind
+  var broken = List<Rule>(), ahead = List<Rule>()
+  for pose in @balance_points(@goal(), one_of(kind), least_lean: -90) {
     if @broken_rule(pose, rounding) != @broken_rule(pose, -rounding) { fail TooClose {} }
     rule = @broken_rule(pose, rounding) else panic("the band suits no shape")
     broken.push(rule)
-    if tenths >= 0 { ahead.push(rule) }
+    if pose.lean >= 0.0 { ahead.push(rule) }
   }
 
   if ahead.has(:bands_off_bar) { return :bands_off_bar }
@@ -796,21 +798,20 @@ pub fn Case.with_stiffness(self, shoulder_stiffness: Stiffness) -> Case {
 
 // A need is due exactly if the shape balances, with no band, where the shoulder can't go.
 fn Case.check_need(self, shape: Shape, told: Need?) {
-  range = (@shoulder_stiffness - 90, 90 - @shoulder_stiffness)
-  for tenths in 0..10 * max(@shoulder_stiffness, 0) {
-    pose = Pose { shape, lean: F64(tenths) / 10.0, used: [0, 0] }
-    if @drops_feet(pose, pose.lean - 0.05) == @drops_feet(pose, pose.lean + 0.05) { continue }
-    expect told is some(need)
-      and need.range == range
-      and not (F64(range.0) <= need.angle <= F64(range.1))
-      and need.angle.is_near(@shoulder_flexion(pose), rounding)
-
-    // With all the range that it needs, the shape isn't held at some other lean.
-    if @with_stiffness(0).solve(shape, [0, 0]) is some(held) { expect held.pose == pose }
+  points = @balance_points(shape, [0, 0])
+  pose = points.first_where(point => point.lean < F64(@shoulder_stiffness)) else {
+    expect told is none
     return
   }
 
-  expect told is none
+  range = (@shoulder_stiffness - 90, 90 - @shoulder_stiffness)
+  expect told is some(need)
+    and need.range == range
+    and not (F64(range.0) <= need.angle <= F64(range.1))
+    and need.angle.is_near(@shoulder_flexion(pose), rounding)
+
+  // With all the range that it needs, the shape isn't held at some other lean.
+  if @with_stiffness(0).solve(shape, [0, 0]) is some(held) { expect held.pose == pose }
 }
 
 pub fn Case.check_goal_need(self, told: Need?) { @check_need(@goal(), told) }
