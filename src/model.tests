@@ -657,58 +657,57 @@ fn Case.all_held(self) -> List<Held> {
 
 // Finds every pose that can be held, and expects that none of them would make a better ladder.
 pub fn Case.check_nothing_left_out(self, rungs: [Rung], named: Named? = none) {
-  var held = @all_held()
-  if named is some(first) {
-    // The named pose takes the place of all those that aren't harder.
-    start = @named_start(first) else panic("the ladder starts from it")
-    held.retain(other => other.effort > start.effort)
-    held.insert(0, start)
-  }
+  held = @candidates(named)
+  ladder = rungs.map(rung => Held { pose: pose_on(rung), effort: rung.torques.shoulder })
+  goal = ladder[ladder.size - 1]
+  check_fewest_bands(ladder, held)
 
-  for rung in rungs {
-    pose = pose_on(rung)
-    rivals = held.filter(other => other.effort == rung.torques.shoulder).map(other => other.pose)
-    expect rivals.has(pose)
-    expect rivals.all(
-      rival => rival.shape.style != pose.shape.style or rival.used.sum() >= pose.used.sum()
+  starts = @starts(held, goal, named)
+  expect starts.has(ladder[0])
+
+  if ladder.size == 1 { return }
+  above = held.filter(other => ladder[0].effort < other.effort < goal.effort)
+  rising = starts + above.sorted_by(other => other.effort) + [goal]
+  expect @gaps(ladder) == @gaps(rising)
+  expect @cost_of(ladder) == @least_cost(rising)
+}
+
+// A named pose comes first, and takes the place of all those that aren't harder.
+fn Case.candidates(self, named: Named?) -> List<Held> {
+  held = @all_held()
+  start = @named_start(named else return held) else panic("the ladder starts from it")
+  [start][..] + held.filter(other => other.effort > start.effort)
+}
+
+// Each rung can be held, and no pose of its style has its torque with fewer bands.
+fn check_fewest_bands(ladder: [Held], held: [Held]) {
+  for rung in ladder {
+    expect held.has(rung)
+    rivals = held.filter(
+      other => other.effort == rung.effort and other.pose.shape.style == rung.pose.shape.style
     )
+    expect rivals.all(rival => rival.pose.used.sum() >= rung.pose.used.sum())
   }
+}
 
-  top = rungs[rungs.size - 1].torques.shoulder
-  efforts = held.map(other => other.effort).filter(effort => effort <= top).sorted()
+// The poses that a ladder may start from, which all have one torque.
+fn Case.starts(self, held: [Held], goal: Held, named: Named?) -> List<Held> {
+  if named is not none { return [held[0]] }
+  if @from is some(torque) { return hardest_within(held, min(10 * torque, goal.effort)) }
+
+  plain = held.filter(other => other.pose.used == [0, 0])
+  if plain[0].pose.shape == @tuck() and plain[0].effort < goal.effort { return [plain[0]] }
   tightest = Style.all.filter_map(
-    style => held.first_where(
-      other => other.pose.used == [0, 0] and other.pose.shape.style == style
-    )
+    style => plain.first_where(other => other.pose.shape.style == style)?.effort
   )
-  starts_at_tuck = @from is none
-    and named is none
-    and tightest[0].pose.shape == @tuck()
-    and tightest[0].effort < top
-  wanted = if @from is some(torque) {
-    10 * torque
-  } else if named is not none {
-    held[0].effort
-  } else if starts_at_tuck {
-    tightest[0].effort
-  } else {
-    tightest.map(other => other.effort).min() else panic("the goal has no band")
-  }
+  hardest_within(held, min(tightest.min() else panic("the goal has no band"), goal.effort))
+}
 
-  bottom = efforts.filter(effort => effort <= wanted).max() else efforts[0]
-  expect rungs[0].torques.shoulder == bottom
-  expect @gaps(rungs.map(rung => rung.torques.shoulder))
-    == @gaps(efforts.filter(effort => effort >= bottom))
-
-  if starts_at_tuck { expect pose_on(rungs[0]) == tightest[0].pose }
-  if bottom == top { return }
-
-  usable = held.filter(
-    other => bottom <= other.effort < top
-      and not (starts_at_tuck and other.effort == bottom and other != tightest[0])
-  )
-  goal = Held { pose: pose_on(rungs[rungs.size - 1]), effort: top }
-  expect @cost_of(rungs) == @least_cost(usable.sorted_by(other => other.effort) + [goal])
+// The hardest poses that are no harder than this, or else the easiest.
+fn hardest_within(held: [Held], most: Int) -> List<Held> {
+  efforts = held.map(other => other.effort).sorted()
+  chosen = efforts.last_where(effort => effort <= most) else efforts[0]
+  held.filter(other => other.effort == chosen)
 }
 
 // In the order that they count: the rungs, bands and changes of style in total, the swinging of
@@ -725,11 +724,10 @@ fn Case.cost_after(self, cost: Cost, from: Held, to: Held, is_last: Bool) -> Cos
   (cost.0 + 1 + to.pose.used.sum() + changes, cost.1 + swing, cost.2 + jump * jump)
 }
 
-fn Case.cost_of(self, rungs: [Rung]) -> Cost {
-  held = rungs.map(rung => Held { pose: pose_on(rung), effort: rung.torques.shoulder })
-  var cost = first_cost(held[0].pose)
-  for at in 1..held.size {
-    cost = @cost_after(cost, held[at - 1], held[at], at == held.size - 1)
+fn Case.cost_of(self, ladder: [Held]) -> Cost {
+  var cost = first_cost(ladder[0].pose)
+  for at in 1..ladder.size {
+    cost = @cost_after(cost, ladder[at - 1], ladder[at], at == ladder.size - 1)
   }
 
   cost
@@ -754,9 +752,10 @@ fn Case.least_cost(self, rising: [Held]) -> Cost {
   to_reach[rising.size - 1]
 }
 
-fn Case.gaps(self, efforts: [Int]) -> List<(Int, Int)> {
+// The torques on either side of each jump that's above the step.
+fn Case.gaps(self, rising: [Held]) -> List<(Int, Int)> {
   List
-    .filled_by(efforts.size - 1, at => (efforts[at], efforts[at + 1]))
+    .filled_by(rising.size - 1, at => (rising[at].effort, rising[at + 1].effort))
     .filter(((low, high)) => high - low > 10 * @step)
 }
 
