@@ -2,7 +2,7 @@
 //
 // Nothing here may call the program's functions or use its constants, or one slip would change both
 // a rule and its check. Floats round at each step, so sums go in the same order as the solver's.
-// Whether the formulas are good physics is tested by model.tests, which uses other ones.
+// Whether the formulas are good physics is tested by the model in model/, which uses other ones.
 import vectors { vec2 }
 import ./bands { Reading, Stock }
 import ./body { Segment, Segments }

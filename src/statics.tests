@@ -108,7 +108,7 @@ test "a band from overhead lets a planche lean less" {
   expect moments(setup, banded, F64(lean) + 0.05).bar < 0.0
 }
 
-// The band goes taut at 32 cm, and pulls 20 kg at 34. The model in model.tests found this case.
+// The band goes taut at 32 cm, and pulls 20 kg at 34. The model found this case.
 fn stiff_planche() -> Setup {
   var member = samples.member()
   member.segments = Segments {

@@ -1,7 +1,7 @@
 // The line below the ladder.
 import server/scenarios { run_command }
 import ../main { prints_table, with_tool, write_bands }
-import ../model
+import ../model/cases { Style, Styles }
 import ../samples { one_band }
 
 test "the summary counts the rungs and the gaps" with scenarios {
@@ -32,9 +32,9 @@ test "at the finest angle step and in every style, it only suggests more bands" 
 }
 
 // The list always has a repeat, so that its length doesn't say if a style is missing.
-test "the summary's advice can always be followed" (legs: model.Styles) with scenarios {
+test "the summary's advice can always be followed" (legs: Styles) with scenarios {
   with_tool(() => {
-    for styles in [legs + [legs[0]], legs + model.Style.all] {
+    for styles in [legs + [legs[0]], legs + Style.all] {
       options = "me.json --legs {styles.map(style => style.option).join(",")} --step 0.1 --table"
       can_add_style = Set.of(styles).size < 4
       for angle_step in [1, 2, 180] {

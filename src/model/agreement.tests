@@ -1,9 +1,15 @@
 // Runs the command on the model's cases, and expects the model to agree with what it prints.
+// The model is the rest of this folder, and shares no code with the program.
 import server/scenarios { CommandResult, run_command, write_file }
 import ../main { with_tool }
-import ../model { Case, Hold, Loop, Named, Style, TooClose }
 import ../printed { Table }
-import ../sketch
+import ./cases { Case, Hold, Loop, Named, Style }
+import ./choice
+import ./messages
+import ./physics { TooClose }
+import ./rungs
+import ./search
+import ./sketch
 
 fn run_case(sample: Case, named: Named? = none, as_table: Bool = true) -> CommandResult {
   write_file("me.json", sample.member_json())
@@ -29,9 +35,9 @@ fn check_if_decided(sample: Case, check: fn(Table) fails TooClose) {
 // For a case that has to have a ladder. Returns its rungs.
 fn check_ladder(sample: Case, named: Named? = none) -> List<printed.Rung> {
   shown = table_for(sample, named) else panic("this case has a ladder")
-  sample.check_rungs(shown.rungs, named)
-  sample.check_nothing_left_out(shown.rungs, named)
-  expect shown.notices == sample.notices()
+  rungs.check_rungs(sample, shown.rungs, named)
+  choice.check_nothing_left_out(sample, shown.rungs, named)
+  expect shown.notices == messages.notices(sample)
   shown.rungs
 }
 
@@ -40,29 +46,32 @@ fn check_ladder(sample: Case, named: Named? = none) -> List<printed.Rung> {
 test "every printed rung keeps the rules, by a separate model" (sample: Case) with scenarios {
   with_tool(() => {
     outcome = run_case(sample)
-    if outcome.exit_code != 1 { sample.check_rungs(printed.table_rungs(outcome.stdout)) }
-    has_goal = sample.has_goal() catch TooClose(_) { return }
+    if outcome.exit_code != 1 {
+      rungs.check_rungs(sample, printed.table_rungs(outcome.stdout))
+    }
+
+    has_goal = search.has_goal(sample) catch TooClose(_) { return }
     expect outcome.exit_code == (if has_goal { 0 } else { 1 })
   })
 }
 
 test "the model finds no pose that was wrongly left out" (sample: Case) with scenarios {
-  check_if_decided(sample, shown => sample.check_nothing_left_out(shown.rungs))
+  check_if_decided(sample, shown => choice.check_nothing_left_out(sample, shown.rungs))
 }
 
 test "the model agrees with any ladder that has every style on offer" (drawn: Case) with scenarios {
   sample = drawn.with_legs(copy Style.all[..])
   check_if_decided(sample, shown => {
-    sample.check_rungs(shown.rungs)
-    sample.check_nothing_left_out(shown.rungs)
+    rungs.check_rungs(sample, shown.rungs)
+    choice.check_nothing_left_out(sample, shown.rungs)
   })
 }
 
 test "the model agrees with a ladder of bands for each hold and loop" with scenarios {
   sample = Case.typical(each(Hold.all), each(Loop.all))
   with_tool(() => {
-    rungs = check_ladder(sample)
-    expect rungs.any(rung => rung.bands != "none") and rungs.any(rung => rung.is_gap)
+    ladder = check_ladder(sample)
+    expect ladder.any(rung => rung.bands != "none") and ladder.any(rung => rung.is_gap)
   })
 }
 
@@ -82,8 +91,8 @@ test "the model agrees with a ladder in each style, for each hold and loop" with
   style = each(Style.one_leg, Style.half_lay, Style.straddle)
   sample = Case.typical(each(Hold.all), each(Loop.all)).with_legs([style])
   with_tool(() => {
-    rungs = check_ladder(sample)
-    expect rungs.any(rung => rung.legs is some(legs) and legs.starts_with(style.option))
+    ladder = check_ladder(sample)
+    expect ladder.any(rung => rung.legs is some(legs) and legs.starts_with(style.option))
     check_drawing(sample)
   })
 }
@@ -103,7 +112,7 @@ test "a stiff band's poses aren't left out" with scenarios {
 // The heading and the refusals.
 
 fn check_notices(sample: Case) {
-  check_if_decided(sample, shown => { expect shown.notices == sample.notices() })
+  check_if_decided(sample, shown => { expect shown.notices == messages.notices(sample) })
 }
 
 test "the model agrees with any notices" (sample: Case) with scenarios { check_notices(sample) }
@@ -121,7 +130,7 @@ test "the model agrees with why a band is no use, wherever it's tied" with scena
 }
 
 fn check_strain(sample: Case, shown: Table) {
-  due = sample.strained_rungs(shown.rungs)
+  due = messages.strained_rungs(sample, shown.rungs)
   expect shown.strained_rungs == due
   expect printed.strained_rungs(run_case(sample, as_table: false).stdout) == due
 }
@@ -139,9 +148,12 @@ test "the model agrees with the strain in each style, for each hold and loop" wi
 
 fn check_needs(sample: Case) {
   outcome = run_case(sample)
-  sample.check_goal_need(printed.shoulder_need(outcome.stderr, "the goal can't be held"))
+  messages.check_goal_need(sample, printed.shoulder_need(outcome.stderr, "the goal can't be held"))
   if outcome.exit_code == 1 { return }
-  sample.check_tuck_need(printed.shoulder_need(outcome.stdout, "the tightest tuck is left out"))
+  messages.check_tuck_need(
+    sample,
+    printed.shoulder_need(outcome.stdout, "the tightest tuck is left out"),
+  )
 }
 
 test "the model agrees with what a stiff shoulder is said to need" (drawn: Case) with scenarios {
@@ -160,11 +172,11 @@ fn check_drawing(sample: Case, named: Named? = none) {
   if drawn.exit_code == 1 { return }
 
   panels = printed.panels(drawn.stdout)
-  rungs = panels.map(panel => panel.rung)
-  expect rungs == printed.table_rungs(tabled.stdout)
-  sample.check_rungs(rungs, named)
-  sample.check_captions(panels)
-  sketch.check_pictures(panels.map(panel => panel.picture), rungs.map(rung => sample.outline(rung)))
+  ladder = panels.map(panel => panel.rung)
+  expect ladder == printed.table_rungs(tabled.stdout)
+  rungs.check_rungs(sample, ladder, named)
+  rungs.check_captions(sample, panels)
+  sketch.check_pictures(sample, panels)
 }
 
 test "the model agrees with any drawing" (sample: Case) with scenarios {
@@ -180,11 +192,18 @@ test "the model agrees with the drawing for each hold and loop" with scenarios {
 
 fn check_named_start(sample: Case, named: Named) {
   outcome = run_case(sample, named)
-  expected = if not sample.has_goal() { 1 } else if sample.can_start_from(named) { 0 } else { 2 }
+  expected = if not search.has_goal(sample) {
+    1
+  } else if search.can_start_from(sample, named) {
+    0
+  } else {
+    2
+  }
+
   expect outcome.exit_code == expected
   if expected == 2 {
     expect outcome.stdout == "" and outcome.stderr.contains("{named.option()}: ")
-    sample.check_named_need(named, printed.shoulder_need(outcome.stderr, named.option()))
+    messages.check_named_need(sample, named, printed.shoulder_need(outcome.stderr, named.option()))
   }
 
   if expected != 0 { return }
@@ -206,13 +225,13 @@ test "the model agrees with the ladder from any named pose, or with its refusal"
 test "the model agrees with a ladder from a pose of each style, for each hold" with scenarios {
   named = Named { style: each(Style.all), angle: 83 }
   sample = Case.typical(each(Hold.all), :hips).with_legs(copy Style.all[..]).without_from()
-  expect sample.can_start_from(named)
+  expect search.can_start_from(sample, named)
   with_tool(() => check_named_start(sample, named))
 }
 
 test "the model agrees with what a stiff shoulder needs for a named pose" with scenarios {
   named = Named { style: :together, angle: 123 }
   sample = Case.typical(each(Hold.all), :hips).with_stiffness(30).without_from()
-  expect sample.has_goal() and not sample.can_start_from(named)
+  expect search.has_goal(sample) and not search.can_start_from(sample, named)
   with_tool(() => check_named_start(sample, named))
 }

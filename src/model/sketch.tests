@@ -1,11 +1,41 @@
 // Compares the dots of each printed figure with where the model puts the body and the band.
 import math { tau }
 import vectors { vec2 }
-import ./model { Link, Outline, Place, Skeleton, distance_to_line }
-import ./printed { Picture }
+import ../printed { Panel, Picture, Rung }
+import ./cases { Case, Link }
+import ./limits { distance_to_line }
+import ./physics { Place, Skeleton }
+import ./rungs { pose_on }
 
 // In dots. Wherever a pen lands, the middle of the dot that it makes is this near.
 const blur = 0.71
+
+// What a rung's figure should show, in centimeters.
+data Outline {
+  side: Skeleton,
+  other_side: Skeleton,
+  head: Place,
+  head_radius: F64,
+  faces_up: Bool,
+  band: (Place, Place)?,  // its ends, on the body and at the anchor
+}
+
+fn outline_of(sample: Case, rung: Rung) -> Outline {
+  side = physics.skeleton(sample, pose_on(rung))
+  other = physics.skeleton(sample, physics.other_side(sample, pose_on(rung)))
+  Outline {
+    side,
+    other_side: other,
+    head: side.at(:shoulder) + vec2(0.65 * F64(sample.head_cm), 0.0),
+    head_radius: 0.35 * F64(sample.head_cm),
+    faces_up: sample.hold == :front_lever,
+    band: if rung.bands == "none" {
+      none
+    } else {
+      (other.at(sample.loop_at.joint), physics.anchor(sample))
+    },
+  }
+}
 
 // In dots. The pen lands at least once in every `spacing` rows or columns.
 data Stroke { from: Place, to: Place, spacing: F64 = 1.0 }
@@ -81,7 +111,9 @@ fn check_is_inked(stroke: Stroke, picture: Picture) {
 }
 
 // Expects ink all along each stroke, and nowhere else.
-pub fn check_pictures(pictures: [Picture], outlines: [Outline]) {
+pub fn check_pictures(sample: Case, panels: [Panel]) {
+  pictures = panels.map(panel => panel.picture)
+  outlines = panels.map(panel => outline_of(sample, panel.rung))
   frame = Frame.around(outlines, pictures[0].size)
   for at, picture in pictures {
     expect picture.size == frame.size
