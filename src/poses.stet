@@ -30,6 +30,7 @@ pub Named is FromText {
   }
 }
 
+// Each is for both sides of the body together.
 pub data Torques { shoulder: Torque, elbow: Torque, hip: Torque, knee: Torque }
 
 pub data Pose { stance: Stance, lean: Lean, torques: Torques }
@@ -389,8 +390,8 @@ fn torques(setup: Setup, stance: Stance, lean: Lean) -> Torques {
   Torques {
     shoulder: rounded(moments.shoulder),
     elbow: rounded(moments.elbow),
-    hip: rounded(moments.hip),
-    knee: rounded(moments.knee),
+    hip: rounded(moments.leg.hip + moments.other_leg.hip),
+    knee: rounded(moments.leg.knee + moments.other_leg.knee),
   }
 }
 

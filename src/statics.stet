@@ -1,7 +1,7 @@
 // The moments on a figure that holds still, and the leans at which it can.
 //
-// Moments are in newton-meters, for the left and right sides together. A positive one would drop
-// the feet. The hands turn freely on the bar, so a figure balances when the moment there is zero.
+// Moments are in newton-meters, and a positive one would drop the feet. The hands turn freely on
+// the bar, so a figure balances when the moment there is zero.
 import vectors { vec2 }
 import ./bands { Counts, Stock }
 import ./body { Body, Segment }
@@ -19,17 +19,10 @@ pub data Setup { body: Body, hold: Hold, stock: Stock, rig: Rig }
 // All of a pose but its lean.
 pub data Stance { shape: Shape, counts: Counts }
 
-// The moment about each point, of the loads that are further from the hands than it is.
-pub data Moments {
-  bar: F64,
-  elbow: F64,
-  shoulder: F64,
-  hip: F64,
-  knee: F64,
-  each_leg: (LegMoments, LegMoments),
-}
+// The moment about each point, of the loads that are further from the hands than it is. Those about
+// the bar, the elbows and the shoulders are for both arms together. Each leg has its own.
+pub data Moments { bar: F64, elbow: F64, shoulder: F64, leg: LegMoments, other_leg: LegMoments }
 
-// One leg's own part of the moments about the hips and the knees.
 pub data LegMoments { hip: F64, knee: F64 }
 
 // What a pose's bands do together.
@@ -120,9 +113,8 @@ pub inline fn moments(setup: Setup, stance: Stance, lean_degrees: F64) -> Moment
     bar: whole.moment,
     elbow: past_elbow.moment_about(figure.elbow),
     shoulder: past_shoulder.moment_about(figure.shoulder),
-    hip: leg.hip + other_leg.hip,
-    knee: leg.knee + other_leg.knee,
-    each_leg: (leg, other_leg),
+    leg,
+    other_leg,
   }
 }
 

@@ -4,6 +4,10 @@ import ./samples { shape_of }
 
 const straight = Stance { shape: shape_of(0, 0), counts: [0, 0, 0] }
 
+fn Moments.both_hips(self) -> F64 { @leg.hip + @other_leg.hip }
+
+fn Moments.both_knees(self) -> F64 { @leg.knee + @other_leg.knee }
+
 // Worked by hand, in kg·m behind the shoulder:
 //   torso 34.8 × 0.255, thighs 14 × 0.69619, shins 8.5 × 1.20058, head 5.7 × -0.186: 27.76539.
 // The lean has to move the 63 kg at the shoulder (0.64 m from the bar), the upper arms' 4 kg
@@ -15,8 +19,8 @@ test "a straight body, worked by hand" {
   found = moments(setup, straight, 40.44)
   expect found.bar.abs() < 0.01
   expect found.shoulder.is_near(27.76539 * 9.80665, 1e-6)
-  expect found.hip.is_near((14.0 * 0.18619 + 8.5 * 0.69058) * 9.80665, 1e-6)
-  expect found.knee.is_near(8.5 * 0.26058 * 9.80665, 1e-6)
+  expect found.both_hips().is_near((14.0 * 0.18619 + 8.5 * 0.69058) * 9.80665, 1e-6)
+  expect found.both_knees().is_near(8.5 * 0.26058 * 9.80665, 1e-6)
 }
 
 test "with no band, the lean is the one that trigonometry gives" (
@@ -74,8 +78,11 @@ test "a band from overhead, worked by hand" {
   expect (plain.bar - banded.bar).is_near(lift * (behind_shoulder - 0.32), 1e-6)
   expect (plain.elbow - banded.elbow).is_near(lift * (behind_shoulder - 0.155), 1e-6)
   expect (plain.shoulder - banded.shoulder).is_near(lift * behind_shoulder, 1e-6)
-  expect (plain.hip - banded.hip).is_near(lift * (behind_shoulder - 0.51), 1e-6)
-  expect (plain.knee - banded.knee).is_near(lift * max(behind_shoulder - 0.94, 0.0), 1e-6)
+  expect (plain.both_hips() - banded.both_hips()).is_near(lift * (behind_shoulder - 0.51), 1e-6)
+  expect (plain.both_knees() - banded.both_knees()).is_near(
+    lift * max(behind_shoulder - 0.94, 0.0),
+    1e-6,
+  )
 }
 
 const one_leg = shape_of(90, 90, :one_leg(Bend { hip: 0, knee: 0 }))
@@ -83,8 +90,9 @@ const one_leg = shape_of(90, 90, :one_leg(Bend { hip: 0, knee: 0 }))
 // The straight leg is as above. The bent one's thigh is upright, so only its shin has a lever.
 test "a one-leg body, worked by hand" {
   found = moments(samples.setup(each(Hold.all)), Stance { ..straight, shape: one_leg }, 35.1)
-  expect found.hip.is_near((7.0 * 0.18619 + 4.25 * 0.69058 + 4.25 * 0.26058) * 9.80665, 1e-6)
-  expect found.knee.is_near(8.5 * 0.26058 * 9.80665, 1e-6)
+  expect found.both_hips()
+    .is_near((7.0 * 0.18619 + 4.25 * 0.69058 + 4.25 * 0.26058) * 9.80665, 1e-6)
+  expect found.both_knees().is_near(8.5 * 0.26058 * 9.80665, 1e-6)
   expect found.shoulder.is_near((27.76539 - 7.0 * 0.18619 - 4.25 * 0.43) * 9.80665, 1e-6)
 }
 
@@ -93,7 +101,11 @@ test "a band eases a one-leg body's joints as much as a straight one's" {
   eased = [straight.shape, one_leg].map(shape => {
     plain = moments(setup, Stance { ..straight, shape }, 35.1)
     banded = moments(setup, Stance { shape, counts: [1, 0, 0] }, 35.1)
-    [plain.shoulder - banded.shoulder, plain.hip - banded.hip, plain.knee - banded.knee]
+    [
+      plain.shoulder - banded.shoulder,
+      plain.both_hips() - banded.both_hips(),
+      plain.both_knees() - banded.both_knees(),
+    ]
   })
 
   for joint in 0..3 { expect eased[0][joint].is_near(eased[1][joint], 1e-6) }

@@ -1,7 +1,7 @@
 // Finds the rungs that ask much more of a hip or a knee than the goal does.
 import ./ladder { Rung }
 import ./poses { Pose, Torque, rounded }
-import ./statics { Setup }
+import ./statics { Moments, Setup }
 
 pub const margin_nm = 5
 
@@ -9,10 +9,10 @@ pub const margin_nm = 5
 data Peaks { hip: Torque, knee: Torque }
 
 fn Peaks.of(setup: Setup, pose: Pose) -> Peaks {
-  (leg, other) = statics.moments(setup, pose.stance, F64(pose.lean)).each_leg
+  Moments { leg, other_leg, .. } = statics.moments(setup, pose.stance, F64(pose.lean))
   Peaks {
-    hip: rounded(max(leg.hip.abs(), other.hip.abs())),
-    knee: rounded(max(leg.knee.abs(), other.knee.abs())),
+    hip: rounded(max(leg.hip.abs(), other_leg.hip.abs())),
+    knee: rounded(max(leg.knee.abs(), other_leg.knee.abs())),
   }
 }
 
