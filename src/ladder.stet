@@ -36,7 +36,7 @@ pub fn climb(ranked: [Pose], step: Step) -> List<Rung> {
     not (result[i].is_gap and result[i - 1].pose.effort() < pose.effort() < result[i].pose.effort())
   }
 
-  (first, next) = best_moves(ranked, step)
+  Moves { first, next } = best_moves(ranked, step)
   var rungs: List<Rung> = [Rung { pose: ranked[first], is_gap: false }], at = first
   while at < ranked.size - 1 {
     to = next[at]
@@ -80,13 +80,18 @@ pub fn swing(from: Pose, to: Pose) -> Int {
   (after.hip - before.hip).abs() + (after.other_leg().hip - before.other_leg().hip).abs()
 }
 
-// Returns where the cheapest ladder starts, and for each pose but the last, where the cheapest
-// ladder from there goes next. A move either stays within the step or goes to the very next torque.
-fn best_moves(ranked: [Pose], step: Step) -> (Int, List<Int>) {
+// These are positions among the ranked poses.
+data Moves {
+  first: Int,       // where the cheapest ladder starts
+  next: List<Int>,  // for each pose but the last, where the cheapest ladder from there goes
+}
+
+// A move either stays within the step or goes to the very next torque.
+fn best_moves(ranked: [Pose], step: Step) -> Moves {
   proved require is_ranked(ranked), has_top(ranked)
-  claim 0 <= result.0 < ranked.size and ranked[result.0].effort() == ranked[0].effort()
-  claim result.1.size == ranked.size - 1
-  claim every at, to in result.1 { is_move(ranked, step, at, to) }
+  claim 0 <= result.first < ranked.size and ranked[result.first].effort() == ranked[0].effort()
+  claim result.next.size == ranked.size - 1
+  claim every at, to in result.next { is_move(ranked, step, at, to) }
 
   top = ranked.size - 1
   var next = List.filled(top, top)
@@ -108,7 +113,8 @@ fn best_moves(ranked: [Pose], step: Step) -> (Int, List<Int>) {
   }
 
   starts = costs[..first_harder(ranked, ranked[0].effort())]
-  (starts.find_min_by(cost => cost) else panic("the first pose is among the easiest"), next)
+  first = starts.find_min_by(cost => cost) else panic("the first pose is among the easiest")
+  Moves { first, next }
 }
 
 spec fn is_move(ranked: [Pose], step: Step, at: Int, to: Int) -> Bool {
