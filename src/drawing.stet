@@ -93,9 +93,9 @@ fn caption(setup: Setup, rungs: [Rung], at: Int, names_legs: Bool) -> List<Text>
   if names_legs { lines.push("Legs: {report.legs(shape)}") }
   lines.push(
     if shape.legs is :one_leg(_) {
-      "Bent hip at {shape.hip}°, knee at {shape.knee}°"
+      "Bent hip at {shape.bend.hip}°, knee at {shape.bend.knee}°"
     } else {
-      "Hips at {shape.hip}°, knees at {shape.knee}°"
+      "Hips at {shape.bend.hip}°, knees at {shape.bend.knee}°"
     }
   )
 

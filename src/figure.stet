@@ -29,11 +29,11 @@ pub fn Style.from_title(title: Str) -> Style? {
   Style.all.first_where(style => style.title == title)
 }
 
-// A style, with what it adds to a shape's two angles.
+// A style, with what it adds to a shape's bend.
 pub type Legs = together | one_leg(other: Bend) | half_lay | straddle(Spread)
 
-// How far the hips and knees are bent. In a one-leg shape, these angles are the bent leg's.
-pub data Shape { hip: Degrees, knee: Degrees, legs: Legs = :together }
+// Both legs have this bend, except in a one-leg shape, where it's the bent leg's.
+pub data Shape { bend: Bend, legs: Legs = :together }
 
 pub fn Shape.style(self) -> Style {
   match @legs {
@@ -44,8 +44,8 @@ pub fn Shape.style(self) -> Style {
   }
 }
 
-pub fn Shape.other_leg(self) -> Bend {
-  if @legs is :one_leg(other) { other } else { Bend { hip: @hip, knee: @knee } }
+pub fn Shape.other_bend(self) -> Bend {
+  if @legs is :one_leg(other) { other } else { @bend }
 }
 
 pub type Angle = Decimal(1)  // in degrees
@@ -96,8 +96,8 @@ pub inline fn Figure.new(
   // Spread legs keep their directions, and look shorter from the side.
   seen = if shape.legs is :straddle(spread) { F64(spread).to_radians().cos() } else { 1.0 }
   (thigh, shin) = (segments.thigh.meters() * seen, segments.shin.meters() * seen)
-  knee = hip + along_leg(hold, shape.hip) * thigh
-  ankle = knee + along_leg(hold, shape.hip - shape.knee) * shin
+  knee = hip + along_leg(hold, shape.bend.hip) * thigh
+  ankle = knee + along_leg(hold, shape.bend.hip - shape.bend.knee) * shin
   var figure = Figure {
     elbow,
     shoulder,

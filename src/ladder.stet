@@ -67,8 +67,8 @@ fn Cost.with_move(self, from: Pose, to: Pose, is_last_move: Bool) -> Cost {
 // No ladder is worse for having this pose in the other's place.
 pub spec fn is_as_good(pose: Pose, other: Pose) -> Bool {
   (bands, other_bands) = (pose.stance.counts.sum(), other.stance.counts.sum())
-  has_same_hips = pose.stance.shape.hip == other.stance.shape.hip
-    and pose.stance.shape.other_leg().hip == other.stance.shape.other_leg().hip
+  has_same_hips = pose.stance.shape.bend.hip == other.stance.shape.bend.hip
+    and pose.stance.shape.other_bend().hip == other.stance.shape.other_bend().hip
   pose.effort() == other.effort()
     and pose.style() == other.style()
     and (bands < other_bands or (bands == other_bands and has_same_hips))
@@ -77,7 +77,8 @@ pub spec fn is_as_good(pose: Pose, other: Pose) -> Bool {
 // How far both hips move, added together.
 pub fn swing(from: Pose, to: Pose) -> Int {
   (before, after) = (from.stance.shape, to.stance.shape)
-  (after.hip - before.hip).abs() + (after.other_leg().hip - before.other_leg().hip).abs()
+  (after.bend.hip - before.bend.hip).abs()
+    + (after.other_bend().hip - before.other_bend().hip).abs()
 }
 
 // These are positions among the ranked poses.

@@ -41,7 +41,7 @@ test "a rung with no band is preferred, and then even spacing" {
 
 test "of two banded rungs, the one that's shaped like its neighbors is preferred" {
   ranked = [pose_of(10, 0, 105), pose_of(18, 1, 15), pose_of(20, 1, 90), pose_of(26, 0, 90)]
-  expect climb(ranked, 10).map(rung => rung.pose.stance.shape.hip) == [105, 90, 90]
+  expect climb(ranked, 10).map(rung => rung.pose.stance.shape.bend.hip) == [105, 90, 90]
 }
 
 const one_leg = Legs.one_leg(Bend { hip: 0, knee: 0 })
@@ -101,7 +101,7 @@ type BandCount = Int where 0 <= it <= 2
 
 // The angles of the hip that bends and of the other one.
 fn model_hips(pose: Pose) -> [Int; 2] {
-  hip = pose.stance.shape.hip
+  hip = pose.stance.shape.bend.hip
   [hip, if pose.stance.shape.legs == one_leg { 0 } else { hip }]
 }
 

@@ -1,7 +1,7 @@
 // Tries every shape with every choice of bands, and makes a ladder of the poses that hold.
 import ./bands { Counts, comes_before }
 import ./body { Ranges }
-import ./figure { Shape, Style }
+import ./figure { Bend, Shape, Style }
 import ./ladder { Rung, Step, has_top, is_ranked, rises_and_marks_gaps }
 import ./poses { AngleStep, Named, Pose, Refusal, Torque, is_sound, legs_fit }
 import ./statics { Setup, Stance }
@@ -63,7 +63,8 @@ pub fn make(setup: Setup, request: Request) -> Plan {
 
   // Nobody who can straighten their legs is given a goal with bent hips or knees.
   claim if succeeds and can_straighten(setup.body.ranges) {
-    result.rungs[result.rungs.size - 1].pose.stance.shape == Shape { hip: 0, knee: 0 }
+    result.rungs[result.rungs.size - 1].pose.stance.shape
+      == Shape { bend: Bend { hip: 0, knee: 0 } }
   }
 
   // Nobody is left with a gap that some shape and choice of bands would have narrowed.
@@ -91,7 +92,7 @@ pub fn make(setup: Setup, request: Request) -> Plan {
   claim if succeeds and request.start is :tuck and result.tuck_refusal is none {
     bottom = result.rungs[0].pose.stance
     bottom.shape.legs is :together
-      and bottom.shape.hip == setup.body.ranges.hip.max_deg
+      and bottom.shape.bend.hip == setup.body.ranges.hip.max_deg
       and bottom.counts.sum() == 0
   }
 
@@ -145,7 +146,7 @@ pub fn make(setup: Setup, request: Request) -> Plan {
   goal_shape = poses.goal_shape(setup.body.ranges)
   prove every stance: Stance {
     if is_allowed(setup, request, stance) and is_goal(setup, stance) {
-      stance.shape.hip.abs() <= goal_shape.hip.abs()
+      stance.shape.bend.hip.abs() <= goal_shape.bend.hip.abs()
         and identical(stance, Stance { shape: goal_shape, counts: setup.stock.none_used() })
     }
   }
@@ -203,16 +204,16 @@ pub spec fn is_goal(setup: Setup, stance: Stance) -> Bool {
   (hips, knees, shape) = (setup.body.ranges.hip, setup.body.ranges.knee, stance.shape)
   stance.counts.all(count => count == 0)
     and shape.legs is :together
-    and every hip in hips.min_deg..=hips.max_deg { shape.hip.abs() <= hip.abs() }
+    and every hip in hips.min_deg..=hips.max_deg { shape.bend.hip.abs() <= hip.abs() }
     and every knee in knees.min_deg..=knees.max_deg {
-      (shape.hip - shape.knee).abs() <= (shape.hip - knee).abs()
+      (shape.bend.hip - shape.bend.knee).abs() <= (shape.bend.hip - knee).abs()
     }
 }
 
 spec fn is_tuck(setup: Setup, stance: Stance) -> Bool {
   stance.counts.all(count => count == 0)
     and stance.shape.legs is :together
-    and stance.shape.hip == setup.body.ranges.hip.max_deg
+    and stance.shape.bend.hip == setup.body.ranges.hip.max_deg
 }
 
 pub spec fn is_named(setup: Setup, named: Named, stance: Stance) -> Bool {

@@ -43,7 +43,7 @@ test "a ladder starts at the hardest pose that the member can already hold" {
     ..usual,
     start: :torque(0),
     bands_at_once: 0,
-  }).stance.shape.hip == 130
+  }).stance.shape.bend.hip == 130
 
   expect make(setup, Request { ..usual, start: :torque(999) }).rungs.size == 1
 }
@@ -51,7 +51,9 @@ test "a ladder starts at the hardest pose that the member can already hold" {
 test "a back lever skips the tucks that stiff shoulders don't allow" {
   plan = make(samples.setup(:back_lever), usual)
   expect plan.tuck_refusal == :shoulder_range(-65.9)
-  expect plan.rungs[0].pose.stance.shape.hip == 90  // It leans 30.2°, so it needs 59.8° of the 60°.
+
+  // It leans 30.2°, so it needs 59.8° of the 60°.
+  expect plan.rungs[0].pose.stance.shape.bend.hip == 90
 }
 
 test "there's no ladder to a goal that can't be held" {
@@ -164,7 +166,7 @@ fn from_pose(style: Style, angle: poses.NamedAngle) -> Request {
 test "a named pose is the first rung, and only that one is off the angle step" {
   rungs = make(samples.setup(:front_lever), from_pose(:together, 97)).rungs
   expect rungs[0].pose.stance == Stance { shape: shape_of(97, 97), counts: [0, 0, 0] }
-  expect rungs[1..].all(rung => rung.pose.stance.shape.hip != 97)
+  expect rungs[1..].all(rung => rung.pose.stance.shape.bend.hip != 97)
 }
 
 test "a named pose is the first rung, though another style shares its torque" {

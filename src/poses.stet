@@ -1,7 +1,7 @@
 // Turns a stance into a pose that the member can be shown, or says why there is none.
 import ./bands { Counts, Stock }
 import ./body { Degrees, JointRange, Ranges, Spread }
-import ./figure { Angle, Lean, Shape, Style }
+import ./figure { Angle, Bend, Lean, Shape, Style }
 import ./rules
 import ./statics { Setup, Stance, gravity }
 
@@ -91,14 +91,14 @@ spec fn is_within(range: JointRange, tenths: Int) -> Bool {
   10 * range.min_deg <= tenths <= 10 * range.max_deg
 }
 
-spec fn leg_fits(ranges: Ranges, hip: Int, knee: Int) -> Bool {
-  is_within(ranges.hip, 10 * hip) and is_within(ranges.knee, 10 * knee)
+spec fn leg_fits(ranges: Ranges, bend: Bend) -> Bool {
+  is_within(ranges.hip, 10 * bend.hip) and is_within(ranges.knee, 10 * bend.knee)
 }
 
 pub spec fn legs_fit(ranges: Ranges, shape: Shape) -> Bool {
-  leg_fits(ranges, shape.hip, shape.knee) and match shape.legs {
+  leg_fits(ranges, shape.bend) and match shape.legs {
     :together | :half_lay => true
-    :one_leg(other) => leg_fits(ranges, other.hip, other.knee)
+    :one_leg(other) => leg_fits(ranges, other)
     :straddle(spread) => ranges.max_spread_deg is some(most) and spread <= most
   }
 }
@@ -142,12 +142,14 @@ spec fn balances_at(setup: Setup, stance: Stance, lean: Lean) -> Bool {
 }
 
 // The shins stay level as far as the knees allow, which is easy to check without a protractor.
-fn shape_at(ranges: Ranges, hip: Degrees) -> Shape { Shape { hip, knee: ranges.knee.nearest(hip) } }
+fn level_bend(ranges: Ranges, hip: Degrees) -> Bend { Bend { hip, knee: ranges.knee.nearest(hip) } }
+
+fn goal_bend(ranges: Ranges) -> Bend { level_bend(ranges, ranges.hip.nearest(0)) }
 
 pub fn goal_shape(ranges: Ranges) -> Shape {
   claim legs_fit(ranges, result)
 
-  shape_at(ranges, ranges.hip.nearest(0))
+  Shape { bend: goal_bend(ranges) }
 }
 
 // The greatest angle, or a multiple of the step below it, and in either case above the goal's.
@@ -161,27 +163,27 @@ spec fn level_knee(ranges: Ranges, hip: Int) -> Int {
 
 spec fn goal_hip(ranges: Ranges) -> Int { max(ranges.hip.min_deg, min(0, ranges.hip.max_deg)) }
 
-spec fn is_bent_as_goal(ranges: Ranges, hip: Int, knee: Int) -> Bool {
-  hip == goal_hip(ranges) and knee == level_knee(ranges, hip)
+spec fn is_bent_as_goal(ranges: Ranges, bend: Bend) -> Bool {
+  bend.hip == goal_hip(ranges) and bend.knee == level_knee(ranges, bend.hip)
 }
 
 pub spec fn is_tuck_or_goal(ranges: Ranges, shape: Shape) -> Bool {
   shape.legs is :together
-    and (shape.hip == ranges.hip.max_deg or shape.hip == goal_hip(ranges))
-    and shape.knee == level_knee(ranges, shape.hip)
+    and (shape.bend.hip == ranges.hip.max_deg or shape.bend.hip == goal_hip(ranges))
+    and shape.bend.knee == level_knee(ranges, shape.bend.hip)
 }
 
 // It's one of its own style's shapes, other than the goal.
 spec fn is_on_the_way(ranges: Ranges, step: AngleStep, shape: Shape) -> Bool {
-  (hip, knee) = (shape.hip, shape.knee)
+  Bend { hip, knee } = shape.bend
   is_bent =
     is_stop(hip, goal_hip(ranges), ranges.hip.max_deg, step) and knee == level_knee(ranges, hip)
   match shape.legs {
     :together => is_bent
-    :one_leg(other) => is_bent and is_bent_as_goal(ranges, other.hip, other.knee)
+    :one_leg(other) => is_bent and is_bent_as_goal(ranges, other)
     :half_lay =>
       hip == goal_hip(ranges) and is_stop(knee, level_knee(ranges, hip), ranges.knee.max_deg, step)
-    :straddle(spread) => is_bent_as_goal(ranges, hip, knee)
+    :straddle(spread) => is_bent_as_goal(ranges, shape.bend)
       and ranges.max_spread_deg is some(most)
       and is_stop(spread, 0, most, step)
   }
@@ -209,25 +211,25 @@ fn stops(goal: Degrees, greatest: Degrees, step: AngleStep) -> List<Degrees> {
 // The tightest tuck comes first, and each style's shapes start from its most bent or spread.
 pub fn shapes(ranges: Ranges, step: AngleStep, styles: [Style]) -> List<Shape> {
   claim every shape in result { legs_fit(ranges, shape) }
-  claim result.size > 0 and result[0].hip == ranges.hip.max_deg and result[0].legs is :together
+  claim result.size > 0 and result[0].bend.hip == ranges.hip.max_deg and result[0].legs is :together
   claim every shape: Shape { result.has(shape) == is_offered(ranges, step, styles, shape) }
 
-  goal = goal_shape(ranges)
-  bent = stops(goal.hip, ranges.hip.max_deg, step).map(hip => shape_at(ranges, hip))
-  var found = copy bent
+  goal = goal_bend(ranges)
+  bent = stops(goal.hip, ranges.hip.max_deg, step).map(hip => level_bend(ranges, hip))
+  var found = bent.map(bend => Shape { bend })
   if not styles.has(:together) { found.truncate(1) }  // The tuck is always on offer.
-  found.push(goal)
+  found.push(Shape { bend: goal })
   if styles.has(:one_leg) {
-    found += bent.map(shape => Shape { ..shape, legs: :one_leg(goal.other_leg()) })
+    found += bent.map(bend => Shape { bend, legs: :one_leg(goal) })
   }
 
   if styles.has(:half_lay) {
     found += stops(goal.knee, ranges.knee.max_deg, step)
-      .map(knee => Shape { ..goal, knee, legs: :half_lay })
+      .map(knee => Shape { bend: Bend { ..goal, knee }, legs: :half_lay })
   }
 
   if styles.has(:straddle) and ranges.max_spread_deg is some(most) {
-    found += stops(0, most, step).map(spread => Shape { ..goal, legs: :straddle(spread) })
+    found += stops(0, most, step).map(spread => Shape { bend: goal, legs: :straddle(spread) })
   }
 
   found
@@ -235,18 +237,17 @@ pub fn shapes(ranges: Ranges, step: AngleStep, styles: [Style]) -> List<Shape> {
 
 // It has the named style and angle, and the rest is as in that style's other shapes.
 pub spec fn is_named(ranges: Ranges, named: Named, shape: Shape) -> Bool {
-  (hip, knee) = (shape.hip, shape.knee)
+  Bend { hip, knee } = shape.bend
   is_bent = hip == named.angle and knee == level_knee(ranges, hip)
   match shape.legs {
     :together => named.style == :together and is_bent
-    :one_leg(other) =>
-      named.style == :one_leg and is_bent and is_bent_as_goal(ranges, other.hip, other.knee)
+    :one_leg(other) => named.style == :one_leg and is_bent and is_bent_as_goal(ranges, other)
     :half_lay => named.style == :half_lay
       and hip == goal_hip(ranges)
       and knee == named.angle
       and knee > level_knee(ranges, hip)
     :straddle(spread) =>
-      named.style == :straddle and is_bent_as_goal(ranges, hip, knee) and spread == named.angle
+      named.style == :straddle and is_bent_as_goal(ranges, shape.bend) and spread == named.angle
   }
 }
 
@@ -266,7 +267,7 @@ pub fn named_shape(ranges: Ranges, styles: [Style], named: Named) -> Shape {
     }
   }
 
-  (goal, angle) = (goal_shape(ranges), named.angle)
+  (goal, angle) = (goal_bend(ranges), named.angle)
   is_always_offered =
     named.style == :together and (angle == ranges.hip.max_deg or angle == goal.hip)
   if not styles.has(named.style) and not is_always_offered { fail Refusal.unlisted_style }
@@ -274,22 +275,18 @@ pub fn named_shape(ranges: Ranges, styles: [Style], named: Named) -> Shape {
   match named.style {
     :together | :one_leg => {
       if not ranges.hip.has(angle) { fail Refusal.hip_range }
-      bent = shape_at(ranges, angle)
-      if named.style == :together {
-        bent
-      } else {
-        Shape { ..bent, legs: :one_leg(goal.other_leg()) }
-      }
+      bend = level_bend(ranges, angle)
+      Shape { bend, legs: if named.style == :together { :together } else { :one_leg(goal) } }
     }
     :half_lay => {
       if not ranges.knee.has(angle) { fail Refusal.knee_range }
       if angle <= goal.knee { fail Refusal.knees_too_straight }
-      Shape { ..goal, knee: angle, legs: :half_lay }
+      Shape { bend: Bend { ..goal, knee: angle }, legs: :half_lay }
     }
     :straddle => {
       most = ranges.max_spread_deg else fail Refusal.spread_range
       if angle > most { fail Refusal.spread_range }
-      Shape { ..goal, legs: :straddle(Spread(angle)) }
+      Shape { bend: goal, legs: :straddle(Spread(angle)) }
     }
   }
 }

@@ -19,7 +19,7 @@ fn angles(ranges: Ranges, step: AngleStep, styles: [Style] = [:together]) -> Tex
         :straddle(spread) => "<{spread}"
       }
 
-      "{shape.hip}/{shape.knee}{more}"
+      "{shape.bend.hip}/{shape.bend.knee}{more}"
     })
     .join(" ")
 }
@@ -97,7 +97,7 @@ test "a named shape needs its style listed, unless it's the tuck's or the goal's
   var ranges = samples.member().ranges
   ranges.hip.min_deg = 20
   for angle in [130, 20] {
-    expect named_shape(ranges, [:straddle], Named { style: :together, angle }).hip == angle
+    expect named_shape(ranges, [:straddle], Named { style: :together, angle }).bend.hip == angle
     expect named_shape(ranges, [:together], Named { style: :one_leg, angle }) fails :unlisted_style
   }
 

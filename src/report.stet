@@ -108,8 +108,8 @@ pub fn rung_table(stock: Stock, rungs: [Rung], names_legs: Bool) -> Text {
     pose = rung.pose
     rows.push([
       "{at + 1}",
-      "{pose.stance.shape.hip}",
-      "{pose.stance.shape.knee}",
+      "{pose.stance.shape.bend.hip}",
+      "{pose.stance.shape.bend.knee}",
       "{pose.lean}",
       "{pose.torques.shoulder}",
       if at == 0 { "-" } else { "+{jump_to(rungs, at)}" },

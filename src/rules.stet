@@ -6,7 +6,7 @@
 import vectors { vec2 }
 import ./bands { Reading, Stock }
 import ./body { Segment, Segments }
-import ./figure { Figure, Point, Shape }
+import ./figure { Bend, Figure, Point, Shape }
 import ./statics { Setup, Stance }
 
 const origin: Point = vec2(0.0, 0.0)  // where the bar is
@@ -25,9 +25,9 @@ pub spec fn joints(setup: Setup, shape: Shape, lean_degrees: F64) -> Figure {
   crown = shoulder + vec2(meters(parts.head), 0.0)
   hip = shoulder - vec2(meters(parts.torso), 0.0)
   seen = if shape.legs is :straddle(spread) { F64(spread).to_radians().cos() } else { 1.0 }
-  (knee, ankle) = knee_and_ankle(setup, hip, shape.hip, shape.knee, seen)
+  (knee, ankle) = knee_and_ankle(setup, hip, shape.bend, seen)
   (other_knee, other_ankle) = match shape.legs {
-    :one_leg(other) => knee_and_ankle(setup, hip, other.hip, other.knee, seen)
+    :one_leg(other) => knee_and_ankle(setup, hip, other, seen)
     else => (knee, ankle)
   }
 
@@ -37,12 +37,11 @@ pub spec fn joints(setup: Setup, shape: Shape, lean_degrees: F64) -> Figure {
 spec fn knee_and_ankle(
   setup: Setup,
   hip: Point,
-  hip_degrees: Int,
-  knee_degrees: Int,
+  bend: Bend,
   seen: F64,  // the share of the leg's length that shows from the side
 ) -> (Point, Point) {
   parts = setup.body.segments
-  (thigh, shin) = (F64(hip_degrees).to_radians(), F64(hip_degrees - knee_degrees).to_radians())
+  (thigh, shin) = (F64(bend.hip).to_radians(), F64(bend.hip - bend.knee).to_radians())
   chest_up = if setup.hold == :front_lever { 1.0 } else { -1.0 }
   knee = hip + vec2(-thigh.cos(), chest_up * thigh.sin()) * (meters(parts.thigh) * seen)
   (knee, knee + vec2(-shin.cos(), chest_up * shin.sin()) * (meters(parts.shin) * seen))

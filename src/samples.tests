@@ -2,7 +2,7 @@
 import vectors { vec2 }
 import ./bands { Band, Reading, Stock }
 import ./body { Body, Degrees, JointRange }
-import ./figure { Hold, Legs, Shape }
+import ./figure { Bend, Hold, Legs, Shape }
 import ./statics { Rig, Setup }
 
 pub const member_json: Str = embed "../examples/member.json"
@@ -49,7 +49,7 @@ pub fn only_yellow() -> Stock {
 }
 
 pub fn shape_of(hip: Degrees, knee: Degrees, legs: Legs = :together) -> Shape {
-  Shape { hip, knee, legs }
+  Shape { bend: Bend { hip, knee }, legs }
 }
 
 // A band that the crew has one of, from each reading's length in cm and pull in kg.
