@@ -9,8 +9,9 @@ import ./drawing
 import ./figure { Hold, Loop, Style }
 import ./ladder { Rung, Step }
 import ./plan { Request, Start }
-import ./poses { AngleStep, Named, Torque }
+import ./poses { Named, Torque }
 import ./report
+import ./shapes { AngleStep }
 import ./statics { Rig, Setup }
 
 type OffsetCm = Int where -1000 <= it <= 1000
@@ -124,7 +125,7 @@ spec fn keeps_rules(options: Options, setup: Setup, rungs: [Rung]) -> Bool {
       poses.is_sound(setup, rung.pose)
         and rung.pose.stance.counts.sum() <= options.max_bands
         and (options.styles().has(rung.pose.style())
-          or poses.is_tuck_or_goal(setup.body.ranges, rung.pose.stance.shape))
+          or shapes.is_tuck_or_goal(setup.body.ranges, rung.pose.stance.shape))
     }
 }
 

@@ -3,7 +3,9 @@ import ./bands { Counts, comes_before }
 import ./body { Ranges }
 import ./figure { Bend, Shape, Style }
 import ./ladder { Rung, Step, has_top, is_ranked, rises_and_marks_gaps }
-import ./poses { AngleStep, Named, Pose, Refusal, Torque, is_sound, legs_fit }
+import ./poses { Named, Pose, Refusal, Torque, is_sound }
+import ./rules { legs_fit }
+import ./shapes { AngleStep }
 import ./statics { Setup, Stance }
 
 // Where the ladder begins.
@@ -52,7 +54,7 @@ pub fn make(setup: Setup, request: Request) -> Plan {
   claim if succeeds {
     every rung in result.rungs {
       request.styles.has(rung.pose.style())
-        or poses.is_tuck_or_goal(setup.body.ranges, rung.pose.stance.shape)
+        or shapes.is_tuck_or_goal(setup.body.ranges, rung.pose.stance.shape)
     }
   }
 
@@ -143,7 +145,7 @@ pub fn make(setup: Setup, request: Request) -> Plan {
     }
   }
 
-  goal_shape = poses.goal_shape(setup.body.ranges)
+  goal_shape = shapes.goal_shape(setup.body.ranges)
   prove every stance: Stance {
     if is_allowed(setup, request, stance) and is_goal(setup, stance) {
       stance.shape.bend.hip.abs() <= goal_shape.bend.hip.abs()
@@ -158,26 +160,26 @@ pub fn make(setup: Setup, request: Request) -> Plan {
     none
   }
 
-  shapes = poses.shapes(setup.body.ranges, request.angle_step, request.styles)
-  tuck = tightest_unassisted(setup, shapes, :together) else panic("the goal is among the shapes")
-  var ranked = ranked_up_to(goal, tuck, setup, shapes, request.bands_at_once)
+  offered = shapes.on_offer(setup.body.ranges, request.angle_step, request.styles)
+  tuck = tightest_unassisted(setup, offered, :together) else panic("the goal is among the shapes")
+  var ranked = ranked_up_to(goal, tuck, setup, offered, request.bands_at_once)
 
   // Every torque that's on offer below the goal's has a ranked pose.
   spec all_ranked = ranked
   prove every stance: Stance {
     if is_allowed(setup, request, stance) and poses.solve(setup, stance) returns pose {
-      not is_left_out(stance, all_ranked, goal, setup, shapes, request.bands_at_once)
+      not is_left_out(stance, all_ranked, goal, setup, offered, request.bands_at_once)
         and (pose.effort() >= goal.effort() or has_as_good(all_ranked, pose))
     }
   }
 
-  left_out = tuck_refusal(setup, shapes[0], goal)
+  left_out = tuck_refusal(setup, offered[0], goal)
   if named_start is some(first) {
     start_with(edit ranked, first)
   } else if request.start is :tuck and left_out is none {
     start_with(edit ranked, tuck)
   } else {
-    start = if request.start is :torque(wanted) { wanted } else { easiest_tightest(setup, shapes) }
+    start = if request.start is :torque(wanted) { wanted } else { easiest_tightest(setup, offered) }
     start_near(edit ranked, start)
   }
 
@@ -195,7 +197,7 @@ pub fn make(setup: Setup, request: Request) -> Plan {
   rungs = ladder.climb(ranked, request.step)
   prove every pose in all_ranked { not narrows_a_gap(pose.effort(), rungs) }
   prove every at in 1..rungs.size { rungs[at].pose.effort() > rungs[0].pose.effort() }
-  Plan { rungs, tuck_refusal: left_out, misfits: misfits(setup, shapes, goal_shape) }
+  Plan { rungs, tuck_refusal: left_out, misfits: misfits(setup, offered, goal_shape) }
 }
 
 // It uses no band, the legs are together, the hips are as straight as their range allows, and the
@@ -231,7 +233,7 @@ spec fn can_straighten(ranges: Ranges) -> Bool {
 }
 
 spec fn is_allowed(setup: Setup, request: Request, stance: Stance) -> Bool {
-  poses.is_offered(setup.body.ranges, request.angle_step, request.styles, stance.shape)
+  shapes.is_offered(setup.body.ranges, request.angle_step, request.styles, stance.shape)
     and setup.stock.allows(stance.counts, request.bands_at_once)
 }
 
@@ -248,19 +250,19 @@ fn unassisted(setup: Setup, shape: Shape) -> Pose {
 }
 
 // The style's most bent or spread shape that can be held with no band.
-fn tightest_unassisted(setup: Setup, shapes: [Shape], style: Style) -> Pose? {
-  proved require every shape in shapes { legs_fit(setup.body.ranges, shape) }
+fn tightest_unassisted(setup: Setup, offered: [Shape], style: Style) -> Pose? {
+  proved require every shape in offered { legs_fit(setup.body.ranges, shape) }
   claim if result is some(pose) {
-    is_sound(setup, pose) and shapes.has(pose.stance.shape) and pose.stance.counts.sum() == 0
+    is_sound(setup, pose) and offered.has(pose.stance.shape) and pose.stance.counts.sum() == 0
   }
 
-  claim if shapes.size > 0
-      and shapes[0].style() == style
-      and unassisted(setup, shapes[0]) returns pose {
+  claim if offered.size > 0
+      and offered[0].style() == style
+      and unassisted(setup, offered[0]) returns pose {
     result == pose
   }
 
-  for shape in shapes {
+  for shape in offered {
     if shape.style() != style { continue }
     return unassisted(setup, shape) catch _ { continue }
   }
@@ -269,10 +271,10 @@ fn tightest_unassisted(setup: Setup, shapes: [Shape], style: Style) -> Pose? {
 }
 
 // The torque to start at, if the tuck is left out.
-fn easiest_tightest(setup: Setup, shapes: [Shape]) -> Torque {
-  proved require every shape in shapes { legs_fit(setup.body.ranges, shape) }
+fn easiest_tightest(setup: Setup, offered: [Shape]) -> Torque {
+  proved require every shape in offered { legs_fit(setup.body.ranges, shape) }
 
-  efforts = Style.all.filter_map(style => tightest_unassisted(setup, shapes, style)?.effort())
+  efforts = Style.all.filter_map(style => tightest_unassisted(setup, offered, style)?.effort())
   efforts.min() else panic("the goal is among the shapes")
 }
 
@@ -350,9 +352,9 @@ fn refusal_of(setup: Setup, stance: Stance) -> Refusal? {
   none
 }
 
-fn misfits(setup: Setup, shapes: [Shape], goal: Shape) -> List<Misfit> {
+fn misfits(setup: Setup, offered: [Shape], goal: Shape) -> List<Misfit> {
   proved require legs_fit(setup.body.ranges, goal)
-  proved require every shape in shapes { legs_fit(setup.body.ranges, shape) }
+  proved require every shape in offered { legs_fit(setup.body.ranges, shape) }
 
   var found = List<Misfit>()
   for i, band in setup.stock.bands {
@@ -360,7 +362,7 @@ fn misfits(setup: Setup, shapes: [Shape], goal: Shape) -> List<Misfit> {
     var counts = setup.stock.none_used()
     counts[i] = 1
     refusal = refusal_of(setup, Stance { shape: goal, counts: copy counts }) else continue
-    if shapes.all(shape => refusal_of(setup, Stance { shape, counts: copy counts }) is not none) {
+    if offered.all(shape => refusal_of(setup, Stance { shape, counts: copy counts }) is not none) {
       found.push(Misfit { name: band.name, refusal })
     }
   }
@@ -374,20 +376,21 @@ fn ranked_up_to(
   goal: Pose,
   tuck: Pose,
   setup: Setup,
-  shapes: [Shape],
+  offered: [Shape],
   bands_at_once: Size,
 ) -> List<Pose> {
-  proved require is_sound(setup, goal), every shape in shapes { legs_fit(setup.body.ranges, shape) }
-  proved require shapes.has(goal.stance.shape), goal.stance.counts.sum() <= bands_at_once
-  proved require is_sound(setup, tuck), shapes.has(tuck.stance.shape)
+  proved require is_sound(setup, goal),
+    every shape in offered { legs_fit(setup.body.ranges, shape) }
+  proved require offered.has(goal.stance.shape), goal.stance.counts.sum() <= bands_at_once
+  proved require is_sound(setup, tuck), offered.has(tuck.stance.shape)
   proved require tuck.stance.counts.sum() == 0
   claim is_ranked(result) and has_top(result) and result[result.size - 1] == goal
   claim if tuck.effort() < goal.effort() { result.has(tuck) }
   claim every pose in result { is_sound(setup, pose) }
   claim every pose in result { pose.stance.counts.sum() <= bands_at_once }
-  claim every pose in result { shapes.has(pose.stance.shape) }
+  claim every pose in result { offered.has(pose.stance.shape) }
   claim every stance: Stance {
-    not is_left_out(stance, result, goal, setup, shapes, bands_at_once)
+    not is_left_out(stance, result, goal, setup, offered, bands_at_once)
   }
 
   var ranked = List<Pose>(), counts = setup.stock.none_used()
@@ -402,14 +405,14 @@ fn ranked_up_to(
     invariant if tuck.effort() < goal.effort() { ranked.has(tuck) }
 
     // The prover can find this, but only by a long search.
-    invariant every kept in ranked { shapes.has(kept.stance.shape) }
+    invariant every kept in ranked { offered.has(kept.stance.shape) }
 
-    for at, shape in shapes {
+    for at, shape in offered {
       // This one also spares it a long search.
-      invariant every kept in ranked { shapes.has(kept.stance.shape) }
+      invariant every kept in ranked { offered.has(kept.stance.shape) }
       invariant every stance: Stance {
-        if is_left_out(stance, ranked, goal, setup, shapes, bands_at_once) {
-          (counts == stance.counts and shapes[at..].has(stance.shape))
+        if is_left_out(stance, ranked, goal, setup, offered, bands_at_once) {
+          (counts == stance.counts and offered[at..].has(stance.shape))
             or comes_before(counts, stance.counts)
         }
       }
@@ -432,11 +435,11 @@ spec fn is_left_out(
   ranked: [Pose],
   goal: Pose,
   setup: Setup,
-  shapes: [Shape],
+  offered: [Shape],
   bands_at_once: Size,
 ) -> Bool {
   opaque
-  shapes.has(stance.shape)
+  offered.has(stance.shape)
     and legs_fit(setup.body.ranges, stance.shape)
     and setup.stock.allows(stance.counts, bands_at_once)
     and poses.solve(setup, stance) returns pose

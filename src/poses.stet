@@ -3,12 +3,11 @@ import ./bands { Counts, Stock }
 import ./body { Degrees, JointRange, Ranges, Spread }
 import ./figure { Angle, Bend, Lean, Shape, Style }
 import ./rules
+import ./shapes
 import ./statics { Setup, Stance, gravity }
 
 // In newton-meters. Torques are compared as they're printed, to one decimal place.
 pub type Torque = Decimal(1)
-
-pub type AngleStep = Int where 1 <= it <= 180
 
 pub type NamedAngle = Int where 1 <= it <= 180
 
@@ -87,22 +86,6 @@ fn has_slack_band(stock: Stock, counts: Counts, length_cm: F64) -> Bool {
   }
 }
 
-spec fn is_within(range: JointRange, tenths: Int) -> Bool {
-  10 * range.min_deg <= tenths <= 10 * range.max_deg
-}
-
-spec fn leg_fits(ranges: Ranges, bend: Bend) -> Bool {
-  is_within(ranges.hip, 10 * bend.hip) and is_within(ranges.knee, 10 * bend.knee)
-}
-
-pub spec fn legs_fit(ranges: Ranges, shape: Shape) -> Bool {
-  leg_fits(ranges, shape.bend) and match shape.legs {
-    :together | :half_lay => true
-    :one_leg(other) => leg_fits(ranges, other)
-    :straddle(spread) => ranges.max_spread_deg is some(most) and spread <= most
-  }
-}
-
 spec fn shoulder_tenths(setup: Setup, lean: Lean) -> Int {
   arm_to_torso = 900 - lean.units
   if setup.hold == :back_lever { -arm_to_torso } else { arm_to_torso }
@@ -112,8 +95,8 @@ spec fn shoulder_tenths(setup: Setup, lean: Lean) -> Int {
 pub spec fn is_sound(setup: Setup, pose: Pose) -> Bool {
   joints = rules.joints(setup, pose.stance.shape, F64(pose.lean))
   band_cm = rules.band_length_cm(setup, joints)
-  is_within(setup.body.ranges.shoulder, shoulder_tenths(setup, pose.lean))
-    and legs_fit(setup.body.ranges, pose.stance.shape)
+  rules.is_within(setup.body.ranges.shoulder, shoulder_tenths(setup, pose.lean))
+    and rules.legs_fit(setup.body.ranges, pose.stance.shape)
     and setup.stock.covers(pose.stance.counts)
     and rules.can_be_looped(setup, pose.stance)
     and pose.lean.units >= 0
@@ -129,7 +112,7 @@ pub spec fn is_sound(setup: Setup, pose: Pose) -> Bool {
 
 // The stance balances with the shoulder at this angle, and the member's doesn't go there.
 pub spec fn is_needed(setup: Setup, stance: Stance, angle: Angle) -> Bool {
-  not is_within(setup.body.ranges.shoulder, angle.units)
+  not rules.is_within(setup.body.ranges.shoulder, angle.units)
     and any lean in statics.balancing_leans(setup, stance) {
       angle.units == shoulder_tenths(setup, lean)
         and lean.units >= 0
@@ -141,119 +124,27 @@ spec fn balances_at(setup: Setup, stance: Stance, lean: Lean) -> Bool {
   rules.is_balanced(setup, stance.counts, rules.joints(setup, stance.shape, F64(lean)))
 }
 
-// The shins stay level as far as the knees allow, which is easy to check without a protractor.
-fn level_bend(ranges: Ranges, hip: Degrees) -> Bend { Bend { hip, knee: ranges.knee.nearest(hip) } }
-
-fn goal_bend(ranges: Ranges) -> Bend { level_bend(ranges, ranges.hip.nearest(0)) }
-
-pub fn goal_shape(ranges: Ranges) -> Shape {
-  claim legs_fit(ranges, result)
-
-  Shape { bend: goal_bend(ranges) }
-}
-
-// The greatest angle, or a multiple of the step below it, and in either case above the goal's.
-spec fn is_stop(angle: Int, goal: Int, greatest: Int, step: AngleStep) -> Bool {
-  goal < angle <= greatest and (angle == greatest or angle % step == 0)
-}
-
-spec fn level_knee(ranges: Ranges, hip: Int) -> Int {
-  max(ranges.knee.min_deg, min(hip, ranges.knee.max_deg))
-}
-
-spec fn goal_hip(ranges: Ranges) -> Int { max(ranges.hip.min_deg, min(0, ranges.hip.max_deg)) }
-
-spec fn is_bent_as_goal(ranges: Ranges, bend: Bend) -> Bool {
-  bend.hip == goal_hip(ranges) and bend.knee == level_knee(ranges, bend.hip)
-}
-
-pub spec fn is_tuck_or_goal(ranges: Ranges, shape: Shape) -> Bool {
-  shape.legs is :together
-    and (shape.bend.hip == ranges.hip.max_deg or shape.bend.hip == goal_hip(ranges))
-    and shape.bend.knee == level_knee(ranges, shape.bend.hip)
-}
-
-// It's one of its own style's shapes, other than the goal.
-spec fn is_on_the_way(ranges: Ranges, step: AngleStep, shape: Shape) -> Bool {
-  Bend { hip, knee } = shape.bend
-  is_bent =
-    is_stop(hip, goal_hip(ranges), ranges.hip.max_deg, step) and knee == level_knee(ranges, hip)
-  match shape.legs {
-    :together => is_bent
-    :one_leg(other) => is_bent and is_bent_as_goal(ranges, other)
-    :half_lay =>
-      hip == goal_hip(ranges) and is_stop(knee, level_knee(ranges, hip), ranges.knee.max_deg, step)
-    :straddle(spread) => is_bent_as_goal(ranges, shape.bend)
-      and ranges.max_spread_deg is some(most)
-      and is_stop(spread, 0, most, step)
-  }
-}
-
-pub spec fn is_offered(ranges: Ranges, step: AngleStep, styles: [Style], shape: Shape) -> Bool {
-  legs_fit(ranges, shape)
-    and (is_tuck_or_goal(ranges, shape)
-      or (styles.has(shape.style()) and is_on_the_way(ranges, step, shape)))
-}
-
-// From the greatest angle down toward the goal's, by round angles.
-fn stops(goal: Degrees, greatest: Degrees, step: AngleStep) -> List<Degrees> {
-  claim every angle: Degrees { result.has(angle) == is_stop(angle, goal, greatest, step) }
-  claim if goal < greatest { result.size > 0 and result[0] == greatest }
-
-  var found = List<Degrees>()
-  for angle in reverse goal + 1..greatest + 1 {
-    if angle == greatest or angle % step == 0 { found.push(angle) }
-  }
-
-  found
-}
-
-// The tightest tuck comes first, and each style's shapes start from its most bent or spread.
-pub fn shapes(ranges: Ranges, step: AngleStep, styles: [Style]) -> List<Shape> {
-  claim every shape in result { legs_fit(ranges, shape) }
-  claim result.size > 0 and result[0].bend.hip == ranges.hip.max_deg and result[0].legs is :together
-  claim every shape: Shape { result.has(shape) == is_offered(ranges, step, styles, shape) }
-
-  goal = goal_bend(ranges)
-  bent = stops(goal.hip, ranges.hip.max_deg, step).map(hip => level_bend(ranges, hip))
-  var found = bent.map(bend => Shape { bend })
-  if not styles.has(:together) { found.truncate(1) }  // The tuck is always on offer.
-  found.push(Shape { bend: goal })
-  if styles.has(:one_leg) {
-    found += bent.map(bend => Shape { bend, legs: :one_leg(goal) })
-  }
-
-  if styles.has(:half_lay) {
-    found += stops(goal.knee, ranges.knee.max_deg, step)
-      .map(knee => Shape { bend: Bend { ..goal, knee }, legs: :half_lay })
-  }
-
-  if styles.has(:straddle) and ranges.max_spread_deg is some(most) {
-    found += stops(0, most, step).map(spread => Shape { bend: goal, legs: :straddle(spread) })
-  }
-
-  found
-}
-
 // It has the named style and angle, and the rest is as in that style's other shapes.
 pub spec fn is_named(ranges: Ranges, named: Named, shape: Shape) -> Bool {
   Bend { hip, knee } = shape.bend
-  is_bent = hip == named.angle and knee == level_knee(ranges, hip)
+  is_bent = hip == named.angle and knee == shapes.level_knee(ranges, hip)
   match shape.legs {
     :together => named.style == :together and is_bent
-    :one_leg(other) => named.style == :one_leg and is_bent and is_bent_as_goal(ranges, other)
+    :one_leg(other) => named.style == :one_leg and is_bent and shapes.is_bent_as_goal(ranges, other)
     :half_lay => named.style == :half_lay
-      and hip == goal_hip(ranges)
+      and hip == shapes.goal_hip(ranges)
       and knee == named.angle
-      and knee > level_knee(ranges, hip)
-    :straddle(spread) =>
-      named.style == :straddle and is_bent_as_goal(ranges, shape.bend) and spread == named.angle
+      and knee > shapes.level_knee(ranges, hip)
+    :straddle(spread) => named.style == :straddle
+      and shapes.is_bent_as_goal(ranges, shape.bend)
+      and spread == named.angle
   }
 }
 
 // The member can make this shape, and asked for its style unless it's the tuck's or the goal's.
 pub spec fn is_permitted(ranges: Ranges, styles: [Style], shape: Shape) -> Bool {
-  legs_fit(ranges, shape) and (styles.has(shape.style()) or is_tuck_or_goal(ranges, shape))
+  rules.legs_fit(ranges, shape)
+    and (styles.has(shape.style()) or shapes.is_tuck_or_goal(ranges, shape))
 }
 
 pub fn named_shape(ranges: Ranges, styles: [Style], named: Named) -> Shape {
@@ -267,7 +158,7 @@ pub fn named_shape(ranges: Ranges, styles: [Style], named: Named) -> Shape {
     }
   }
 
-  (goal, angle) = (goal_bend(ranges), named.angle)
+  (goal, angle) = (shapes.goal_bend(ranges), named.angle)
   is_always_offered =
     named.style == :together and (angle == ranges.hip.max_deg or angle == goal.hip)
   if not styles.has(named.style) and not is_always_offered { fail Refusal.unlisted_style }
@@ -275,7 +166,7 @@ pub fn named_shape(ranges: Ranges, styles: [Style], named: Named) -> Shape {
   match named.style {
     :together | :one_leg => {
       if not ranges.hip.has(angle) { fail Refusal.hip_range }
-      bend = level_bend(ranges, angle)
+      bend = shapes.level_bend(ranges, angle)
       Shape { bend, legs: if named.style == :together { :together } else { :one_leg(goal) } }
     }
     :half_lay => {
@@ -293,7 +184,7 @@ pub fn named_shape(ranges: Ranges, styles: [Style], named: Named) -> Shape {
 
 // If several leans would do, this takes the furthest forward, which is the most like the goal.
 pub fn solve(setup: Setup, stance: Stance) -> Pose {
-  proved require legs_fit(setup.body.ranges, stance.shape), setup.stock.covers(stance.counts)
+  proved require rules.legs_fit(setup.body.ranges, stance.shape), setup.stock.covers(stance.counts)
   claim if succeeds { result.stance == stance and is_sound(setup, result) }
   claim if fails :shoulder_range(angle) { is_needed(setup, stance, angle) }
 
@@ -336,13 +227,13 @@ pub fn solve(setup: Setup, stance: Stance) -> Pose {
 
 // Judges the lean after it's been rounded, since that's the one that the member will try.
 fn refusal(setup: Setup, stance: Stance, lean: Lean) -> Refusal? {
-  proved require legs_fit(setup.body.ranges, stance.shape), setup.stock.covers(stance.counts)
+  proved require rules.legs_fit(setup.body.ranges, stance.shape), setup.stock.covers(stance.counts)
   claim if pose_at(setup, stance, lean) returns pose { (result is none) == is_sound(setup, pose) }
   claim if result is some(:unbalanced) { not balances_at(setup, stance, lean) }
   claim if result is some(:leans_back) { lean < 0 }
   claim if result is some(:shoulder_range(angle)) {
     angle.units == shoulder_tenths(setup, lean)
-      and not is_within(setup.body.ranges.shoulder, angle.units)
+      and not rules.is_within(setup.body.ranges.shoulder, angle.units)
       and lean >= 0
       and balances_at(setup, stance, lean)
   }

@@ -5,11 +5,27 @@
 // Whether the formulas are good physics is tested by the model in model/, which uses other ones.
 import vectors { vec2 }
 import ./bands { Reading, Stock }
-import ./body { Segment, Segments }
+import ./body { JointRange, Ranges, Segment, Segments }
 import ./figure { Bend, Figure, Point, Shape }
 import ./statics { Setup, Stance }
 
 const origin: Point = vec2(0.0, 0.0)  // where the bar is
+
+pub spec fn is_within(range: JointRange, tenths: Int) -> Bool {
+  10 * range.min_deg <= tenths <= 10 * range.max_deg
+}
+
+spec fn leg_fits(ranges: Ranges, bend: Bend) -> Bool {
+  is_within(ranges.hip, 10 * bend.hip) and is_within(ranges.knee, 10 * bend.knee)
+}
+
+pub spec fn legs_fit(ranges: Ranges, shape: Shape) -> Bool {
+  leg_fits(ranges, shape.bend) and match shape.legs {
+    :together | :half_lay => true
+    :one_leg(other) => leg_fits(ranges, other)
+    :straddle(spread) => ranges.max_spread_deg is some(most) and spread <= most
+  }
+}
 
 spec fn meters(segment: Segment) -> F64 { segment.length_cm / 100.0 }
 
