@@ -1,9 +1,10 @@
-// Tries every shape with every choice of bands, and makes a ladder of the poses that hold.
-import ./bands { Counts, comes_before }
+// Makes a ladder of the poses that a member can hold, and states what they can rely on.
 import ./body { Ranges }
 import ./figure { Bend, Shape, Style }
 import ./ladder { Rung, Step, has_top, is_ranked, rises_and_marks_gaps }
+import ./misfits { Misfit }
 import ./poses { Named, Pose, Refusal, Torque, is_sound }
+import ./ranking { has_as_good, is_left_out }
 import ./rules { legs_fit }
 import ./shapes { AngleStep }
 import ./statics { Setup, Stance }
@@ -24,9 +25,6 @@ pub data Plan {
   tuck_refusal: Refusal?,  // why the tightest tuck can't be a rung without a band
   misfits: List<Misfit>,
 }
-
-// A band that makes no pose by itself, with the reason that it doesn't in the goal's shape.
-pub data Misfit { name: Text, refusal: Refusal }
 
 pub data NoGoal { refusal: Refusal }
 
@@ -162,7 +160,7 @@ pub fn make(setup: Setup, request: Request) -> Plan {
 
   offered = shapes.on_offer(setup.body.ranges, request.angle_step, request.styles)
   tuck = tightest_unassisted(setup, offered, :together) else panic("the goal is among the shapes")
-  var ranked = ranked_up_to(goal, tuck, setup, offered, request.bands_at_once)
+  var ranked = ranking.up_to(goal, setup, offered, request.bands_at_once)
 
   // Every torque that's on offer below the goal's has a ranked pose.
   spec all_ranked = ranked
@@ -197,7 +195,7 @@ pub fn make(setup: Setup, request: Request) -> Plan {
   rungs = ladder.climb(ranked, request.step)
   prove every pose in all_ranked { not narrows_a_gap(pose.effort(), rungs) }
   prove every at in 1..rungs.size { rungs[at].pose.effort() > rungs[0].pose.effort() }
-  Plan { rungs, tuck_refusal: left_out, misfits: misfits(setup, offered, goal_shape) }
+  Plan { rungs, tuck_refusal: left_out, misfits: misfits.find(setup, offered, goal_shape) }
 }
 
 // It uses no band, the legs are together, the hips are as straight as their range allows, and the
@@ -344,146 +342,3 @@ fn start_near(edit ranked: List<Pose>, wanted: Torque) {
   bottom = ranked[first].effort()
   ranked.retain(pose => pose.effort() >= bottom)
 }
-
-fn refusal_of(setup: Setup, stance: Stance) -> Refusal? {
-  proved require legs_fit(setup.body.ranges, stance.shape), setup.stock.covers(stance.counts)
-
-  _ = poses.solve(setup, stance) catch refusal { return refusal }
-  none
-}
-
-fn misfits(setup: Setup, offered: [Shape], goal: Shape) -> List<Misfit> {
-  proved require legs_fit(setup.body.ranges, goal)
-  proved require every shape in offered { legs_fit(setup.body.ranges, shape) }
-
-  var found = List<Misfit>()
-  for i, band in setup.stock.bands {
-    if band.owned == 0 { continue }
-    var counts = setup.stock.none_used()
-    counts[i] = 1
-    refusal = refusal_of(setup, Stance { shape: goal, counts: copy counts }) else continue
-    if offered.all(shape => refusal_of(setup, Stance { shape, counts: copy counts }) is not none) {
-      found.push(Misfit { name: band.name, refusal })
-    }
-  }
-
-  found
-}
-
-// Returns the best poses for each style and torque that can be had below the goal's, and then the
-// goal. The tuck is kept over any other pose that's as good.
-fn ranked_up_to(
-  goal: Pose,
-  tuck: Pose,
-  setup: Setup,
-  offered: [Shape],
-  bands_at_once: Size,
-) -> List<Pose> {
-  proved require is_sound(setup, goal),
-    every shape in offered { legs_fit(setup.body.ranges, shape) }
-  proved require offered.has(goal.stance.shape), goal.stance.counts.sum() <= bands_at_once
-  proved require is_sound(setup, tuck), offered.has(tuck.stance.shape)
-  proved require tuck.stance.counts.sum() == 0
-  claim is_ranked(result) and has_top(result) and result[result.size - 1] == goal
-  claim if tuck.effort() < goal.effort() { result.has(tuck) }
-  claim every pose in result { is_sound(setup, pose) }
-  claim every pose in result { pose.stance.counts.sum() <= bands_at_once }
-  claim every pose in result { offered.has(pose.stance.shape) }
-  claim every stance: Stance {
-    not is_left_out(stance, result, goal, setup, offered, bands_at_once)
-  }
-
-  var ranked = List<Pose>(), counts = setup.stock.none_used()
-  if tuck.effort() < goal.effort() { ranked.push(tuck) }
-  prove every other: Counts {
-    if setup.stock.covers(other) { counts == other or comes_before(counts, other) }
-  } by {
-    bands.fewer_comes_first(counts, other)
-  }
-
-  loop {
-    invariant if tuck.effort() < goal.effort() { ranked.has(tuck) }
-
-    // The prover can find this, but only by a long search.
-    invariant every kept in ranked { offered.has(kept.stance.shape) }
-
-    for at, shape in offered {
-      // This one also spares it a long search.
-      invariant every kept in ranked { offered.has(kept.stance.shape) }
-      invariant every stance: Stance {
-        if is_left_out(stance, ranked, goal, setup, offered, bands_at_once) {
-          (counts == stance.counts and offered[at..].has(stance.shape))
-            or comes_before(counts, stance.counts)
-        }
-      }
-
-      // Many stances can't be held, and they just aren't on offer.
-      pose = poses.solve(setup, Stance { shape, counts: copy counts }) catch _ { continue }
-      if pose.effort() < goal.effort() { offer(edit ranked, pose) }
-    }
-
-    if not setup.stock.next_choice(edit counts, bands_at_once) { break }
-  }
-
-  ranked.push(goal)
-  ranked
-}
-
-// The stance makes a pose that's easier than the goal, and no ranked pose is as good.
-spec fn is_left_out(
-  stance: Stance,
-  ranked: [Pose],
-  goal: Pose,
-  setup: Setup,
-  offered: [Shape],
-  bands_at_once: Size,
-) -> Bool {
-  opaque
-  offered.has(stance.shape)
-    and legs_fit(setup.body.ranges, stance.shape)
-    and setup.stock.allows(stance.counts, bands_at_once)
-    and poses.solve(setup, stance) returns pose
-    and pose.effort() < goal.effort()
-    and not has_as_good(ranked, pose)
-}
-
-spec fn has_as_good(ranked: [Pose], pose: Pose) -> Bool {
-  any kept in ranked { ladder.is_as_good(kept, pose) }
-}
-
-// Of the poses with one style and torque, this keeps those with the fewest bands. If several also
-// have the same hips, no rule tells them apart, so the earliest stands for them all.
-fn offer(edit ranked: List<Pose>, take pose: Pose) {
-  proved require is_ranked(ranked)
-  claim is_ranked(ranked)
-  claim every kept in ranked { kept == old pose or (old ranked).has(kept) }
-  claim every kept in old ranked {
-    if kept.stance.counts.sum() == 0 { ranked.has(kept) }
-  }
-
-  claim has_as_good(ranked, old pose)
-  claim every other: Pose {
-    if has_as_good(old ranked, other) { has_as_good(ranked, other) }
-  }
-
-  bands = pose.band_count()
-  var at = ranked.partition_point(other => rank(other) < rank(pose))
-  while at < ranked.size and rank(ranked[at]) == rank(pose) {
-    // This is still the new pose's place.
-    invariant is_ranked(ranked) and 0 <= at <= ranked.size
-    invariant at == 0 or ranked[at - 1].effort() <= pose.effort()
-    invariant at == ranked.size or pose.effort() <= ranked[at].effort()
-
-    // A rival is only removed if the new pose is as good.
-    invariant every was in old ranked { ranked.has(was) or ladder.is_as_good(pose, was) }
-
-    rival_bands = ranked[at].band_count()
-    if rival_bands < bands { return }
-    if rival_bands == bands and ladder.swing(ranked[at], pose) == 0 { return }
-    if rival_bands > bands { _ = ranked.remove(at) } else { at += 1 }
-  }
-
-  ranked.insert(at, pose)
-}
-
-fn rank(pose: Pose) -> (Torque, Int) { (pose.effort(), Int(pose.style())) }
