@@ -8,10 +8,11 @@ import ./body
 import ./drawing
 import ./figure { Hold, Loop, Style }
 import ./ladder { Rung, Step }
-import ./plan { Request, Start }
+import ./plan { Request }
 import ./poses { Named, Torque }
 import ./report
 import ./shapes { AngleStep }
+import ./starts { Start }
 import ./statics { Rig, Setup }
 
 type OffsetCm = Int where -1000 <= it <= 1000
@@ -170,7 +171,7 @@ fn run(options: Options) {
     match e {
       plan.NoGoal { refusal } =>
         fail Failure.no_ladder("the goal can't be held: {report.explain(setup, refusal)}")
-      plan.NoStart { named, refusal } =>
+      starts.NoStart { named, refusal } =>
         fail Failure.cant_start(named, report.explain(setup, refusal))
     }
   }

@@ -30,7 +30,7 @@ fn suits_any(setup: Setup, offered: [Shape], counts: Counts) -> Bool {
   proved require setup.stock.covers(counts)
 
   for shape in offered {
-    _ = poses.solve(setup, Stance { shape, counts }) catch _ { continue }
+    _ = poses.solve(setup, Stance { shape, counts: copy counts }) catch _ { continue }
     return true
   }
 

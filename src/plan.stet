@@ -1,16 +1,13 @@
 // Makes a ladder of the poses that a member can hold, and states what they can rely on.
 import ./body { Ranges }
 import ./figure { Bend, Shape, Style }
-import ./ladder { Rung, Step, has_top, is_ranked, rises_and_marks_gaps }
+import ./ladder { Rung, Step, has_top, rises_and_marks_gaps }
 import ./misfits { Misfit }
-import ./poses { Named, Pose, Refusal, Torque, is_sound }
+import ./poses { Named, Refusal, Torque, is_sound }
 import ./ranking { has_as_good, is_left_out }
-import ./rules { legs_fit }
 import ./shapes { AngleStep }
+import ./starts { NoStart, Settled, Start }
 import ./statics { Setup, Stance }
-
-// Where the ladder begins.
-pub type Start = tuck | torque(Torque) | pose(Named)
 
 pub data Request {
   step: Step,
@@ -27,9 +24,6 @@ pub data Plan {
 }
 
 pub data NoGoal { refusal: Refusal }
-
-// The ladder can't start from the named pose.
-pub data NoStart { named: Named, refusal: Refusal }
 
 pub fn make(setup: Setup, request: Request) -> Plan {
   claim if succeeds {
@@ -151,15 +145,10 @@ pub fn make(setup: Setup, request: Request) -> Plan {
     }
   }
 
-  goal = unassisted(setup, goal_shape) catch refusal { fail NoGoal { refusal } }
-  named_start: Pose? = if request.start is :pose(named) {
-    named_pose(setup, request.styles, named, goal) catch refusal { fail NoStart { named, refusal } }
-  } else {
-    none
-  }
-
+  goal = poses.solve_with_no_band(setup, goal_shape) catch refusal { fail NoGoal { refusal } }
   offered = shapes.on_offer(setup.body.ranges, request.angle_step, request.styles)
-  tuck = tightest_unassisted(setup, offered, :together) else panic("the goal is among the shapes")
+  Settled { bottom, tuck_refusal } =
+    starts.settle(request.start, setup, request.styles, offered, goal)
   var ranked = ranking.up_to(goal, setup, offered, request.bands_at_once)
 
   // Every torque that's on offer below the goal's has a ranked pose.
@@ -171,21 +160,16 @@ pub fn make(setup: Setup, request: Request) -> Plan {
     }
   }
 
-  left_out = tuck_refusal(setup, offered[0], goal)
-  if named_start is some(first) {
-    start_with(edit ranked, first)
-  } else if request.start is :tuck and left_out is none {
-    start_with(edit ranked, tuck)
-  } else {
-    start = if request.start is :torque(wanted) { wanted } else { easiest_tightest(setup, offered) }
-    start_near(edit ranked, start)
+  match bottom {
+    :exactly(first) => starts.start_with(edit ranked, first)
+    :near(torque) => starts.start_near(edit ranked, torque)
   }
 
   // Wherever it starts, the goal is still on top, and no harder pose has been dropped.
   prove has_top(ranked) and ranked[ranked.size - 1] == goal
   prove every pose in ranked { is_sound(setup, pose) }
   prove every pose in ranked {
-    is_allowed(setup, request, pose.stance) or named_start == pose
+    is_allowed(setup, request, pose.stance) or bottom == :exactly(pose)
   }
 
   prove every pose in all_ranked {
@@ -195,7 +179,7 @@ pub fn make(setup: Setup, request: Request) -> Plan {
   rungs = ladder.climb(ranked, request.step)
   prove every pose in all_ranked { not narrows_a_gap(pose.effort(), rungs) }
   prove every at in 1..rungs.size { rungs[at].pose.effort() > rungs[0].pose.effort() }
-  Plan { rungs, tuck_refusal: left_out, misfits: misfits.find(setup, offered, goal_shape) }
+  Plan { rungs, tuck_refusal, misfits: misfits.find(setup, offered, goal_shape) }
 }
 
 // It uses no band, the legs are together, the hips are as straight as their range allows, and the
@@ -239,106 +223,4 @@ spec fn narrows_a_gap(effort: Torque, rungs: [Rung]) -> Bool {
   any i in 1..rungs.size {
     rungs[i].is_gap and rungs[i - 1].pose.torques.shoulder < effort < rungs[i].pose.torques.shoulder
   }
-}
-
-fn unassisted(setup: Setup, shape: Shape) -> Pose {
-  proved require legs_fit(setup.body.ranges, shape)
-
-  poses.solve(setup, Stance { shape, counts: setup.stock.none_used() })
-}
-
-// The style's most bent or spread shape that can be held with no band.
-fn tightest_unassisted(setup: Setup, offered: [Shape], style: Style) -> Pose? {
-  proved require every shape in offered { legs_fit(setup.body.ranges, shape) }
-  claim if result is some(pose) {
-    is_sound(setup, pose) and offered.has(pose.stance.shape) and pose.stance.counts.sum() == 0
-  }
-
-  claim if offered.size > 0
-      and offered[0].style() == style
-      and unassisted(setup, offered[0]) returns pose {
-    result == pose
-  }
-
-  for shape in offered {
-    if shape.style() != style { continue }
-    return unassisted(setup, shape) catch _ { continue }
-  }
-
-  none
-}
-
-// The torque to start at, if the tuck is left out.
-fn easiest_tightest(setup: Setup, offered: [Shape]) -> Torque {
-  proved require every shape in offered { legs_fit(setup.body.ranges, shape) }
-
-  efforts = Style.all.filter_map(style => tightest_unassisted(setup, offered, style)?.effort())
-  efforts.min() else panic("the goal is among the shapes")
-}
-
-fn tuck_refusal(setup: Setup, tuck: Shape, goal: Pose) -> Refusal? {
-  proved require legs_fit(setup.body.ranges, tuck)
-
-  _ = first_rung(setup, tuck, goal) catch refusal { return refusal }
-  none
-}
-
-fn named_pose(setup: Setup, styles: [Style], named: Named, goal: Pose) -> Pose {
-  claim if succeeds {
-    is_sound(setup, result)
-      and is_named(setup, named, result.stance)
-      and result.stance.counts.sum() == 0
-      and poses.is_permitted(setup.body.ranges, styles, result.stance.shape)
-      and (result == goal or result.effort() < goal.effort())
-  }
-
-  first_rung(setup, poses.named_shape(setup.body.ranges, styles, named), goal)
-}
-
-// The shape's pose with no band, if a ladder can lead from it to the goal.
-fn first_rung(setup: Setup, shape: Shape, goal: Pose) -> Pose {
-  proved require legs_fit(setup.body.ranges, shape)
-
-  pose = unassisted(setup, shape)
-  if pose != goal and pose.effort() >= goal.effort() { fail Refusal.too_hard }
-  pose
-}
-
-// Puts this pose in place of all those that are no harder.
-fn start_with(edit ranked: List<Pose>, first: Pose) {
-  proved require is_ranked(ranked), has_top(ranked)
-  proved require first == ranked[ranked.size - 1]
-    or first.effort() < ranked[ranked.size - 1].effort()
-  claim is_ranked(ranked) and has_top(ranked) and ranked[0] == first
-  claim ranked[ranked.size - 1] == (old ranked)[(old ranked).size - 1]
-  claim every pose in ranked {
-    pose == first or (pose.effort() > first.effort() and (old ranked).has(pose))
-  }
-
-  claim every pose in old ranked {
-    if pose.effort() > first.effort() { ranked.has(pose) }
-  }
-
-  ranked.retain(pose => pose.effort() > first.effort())
-  ranked.insert(0, first)
-}
-
-// Drops the poses below the hardest torque that isn't above this one.
-fn start_near(edit ranked: List<Pose>, wanted: Torque) {
-  proved require is_ranked(ranked), has_top(ranked)
-  claim is_ranked(ranked) and has_top(ranked)
-  claim ranked[ranked.size - 1] == (old ranked)[(old ranked).size - 1]
-  claim every pose in ranked { (old ranked).has(pose) }
-  claim every pose in old ranked {
-    if pose.effort() >= ranked[0].effort() { ranked.has(pose) }
-  }
-
-  claim every pose in old ranked {
-    not (ranked[0].effort() < pose.effort() <= wanted)
-      and (ranked[0].effort() <= wanted or ranked[0].effort() <= pose.effort())
-  }
-
-  first = ranked.find_last_where(pose => pose.effort() <= wanted) else 0  // or else the easiest
-  bottom = ranked[first].effort()
-  ranked.retain(pose => pose.effort() >= bottom)
 }

@@ -1,5 +1,6 @@
 import ./body { JointRange }
 import ./figure { Hold }
+import ./poses { Pose }
 import ./samples { shape_of }
 
 const usual = Request { step: 10, angle_step: 15, bands_at_once: 2, start: :tuck }

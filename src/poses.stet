@@ -225,6 +225,12 @@ pub fn solve(setup: Setup, stance: Stance) -> Pose {
   fail reported
 }
 
+pub fn solve_with_no_band(setup: Setup, shape: Shape) -> Pose {
+  proved require rules.legs_fit(setup.body.ranges, shape)
+
+  solve(setup, Stance { shape, counts: setup.stock.none_used() })
+}
+
 // Judges the lean after it's been rounded, since that's the one that the member will try.
 fn refusal(setup: Setup, stance: Stance, lean: Lean) -> Refusal? {
   proved require rules.legs_fit(setup.body.ranges, stance.shape), setup.stock.covers(stance.counts)

@@ -20,6 +20,12 @@ pub fn goal_shape(ranges: Ranges) -> Shape {
   Shape { bend: goal_bend(ranges) }
 }
 
+pub fn tuck_shape(ranges: Ranges) -> Shape {
+  claim legs_fit(ranges, result)
+
+  Shape { bend: level_bend(ranges, ranges.hip.max_deg) }
+}
+
 // The greatest angle, or a multiple of the step below it, and in either case above the goal's.
 spec fn is_stop(angle: Int, goal: Int, greatest: Int, step: AngleStep) -> Bool {
   goal < angle <= greatest and (angle == greatest or angle % step == 0)
