@@ -8,8 +8,9 @@ import ./body
 import ./drawing
 import ./figure { Hold, Loop, Style }
 import ./ladder { Rung, Step }
+import ./naming { Named }
 import ./plan { Request }
-import ./poses { Named, Torque }
+import ./poses { Torque }
 import ./report
 import ./shapes { AngleStep }
 import ./starts { Start }
@@ -86,6 +87,16 @@ fn Failure.cant_start(named: Named, why: Str) -> Failure {
   :bad_input("the ladder can't start from --from-pose {named}: {why}")
 }
 
+// If a straddle was named as the start, the message says so, as it does for any other named pose.
+fn Failure.no_spread(options: Options) -> Failure {
+  missing = "{options.member.path()}: \"ranges.max_spread_deg\": is needed for a straddle"
+  if options.from_pose is some(named) and named.style == :straddle {
+    Failure.cant_start(named, missing)
+  } else {
+    :bad_input(missing)
+  }
+}
+
 fn read_file<T: Owned, E: Shown>(path: Path, parse: fn([u8]) -> T fails E) -> T {
   source = io.read(path) catch e { fail Failure.bad_input("{e}") }
   parse(source) catch e { fail Failure.bad_input("{path}: {e}") }
@@ -96,14 +107,11 @@ fn read_setup(options: Options) -> Setup {
     result.hold == options.hold and result.rig.loop_at == options.loop_at
   }
 
+  claim if succeeds { shapes.has_ranges_for(result.body.ranges, options.styles()) }
+
   member = read_file(options.member.path(), body.read)
   if options.styles().has(:straddle) and member.ranges.max_spread_deg is none {
-    missing = "{options.member.path()}: \"ranges.max_spread_deg\": is needed for a straddle"
-    if options.from_pose is some(named) and named.style == :straddle {
-      fail Failure.cant_start(named, missing)
-    }
-
-    fail Failure.bad_input(missing)
+    fail Failure.no_spread(options)
   }
 
   stock = if options.bands is some(file) {
@@ -121,7 +129,9 @@ fn read_setup(options: Options) -> Setup {
 spec fn keeps_rules(options: Options, setup: Setup, rungs: [Rung]) -> Bool {
   ladder.rises_and_marks_gaps(rungs, options.step)
     and plan.is_goal(setup, rungs[rungs.size - 1].pose.stance)
-    and (if options.from_pose is some(named) { plan.is_named(setup, named, rungs[0].pose.stance) })
+    and (if options.from_pose is some(named) {
+      naming.is_named_stance(setup.body.ranges, named, rungs[0].pose.stance)
+    })
     and every rung in rungs {
       poses.is_sound(setup, rung.pose)
         and rung.pose.stance.counts.sum() <= options.max_bands
@@ -172,7 +182,7 @@ fn run(options: Options) {
       plan.NoGoal { refusal } =>
         fail Failure.no_ladder("the goal can't be held: {report.explain(setup, refusal)}")
       starts.NoStart { named, refusal } =>
-        fail Failure.cant_start(named, report.explain(setup, refusal))
+        fail Failure.cant_start(named, report.explain_start(setup, refusal))
     }
   }
 

@@ -3,7 +3,8 @@ import ./body { Ranges }
 import ./figure { Bend, Shape, Style }
 import ./ladder { Rung, Step, has_top, rises_and_marks_gaps }
 import ./misfits { Misfit }
-import ./poses { Named, Refusal, Torque, is_sound }
+import ./naming { Named }
+import ./poses { Torque, is_sound }
 import ./ranking { has_as_good, is_left_out }
 import ./shapes { AngleStep }
 import ./starts { NoStart, Settled, Start }
@@ -19,13 +20,14 @@ pub data Request {
 
 pub data Plan {
   rungs: List<Rung>,
-  tuck_refusal: Refusal?,  // why the tightest tuck can't be a rung without a band
+  tuck_refusal: starts.Refusal?,  // why the tightest tuck can't be a rung without a band
   misfits: List<Misfit>,
 }
 
-pub data NoGoal { refusal: Refusal }
+pub data NoGoal { refusal: poses.Refusal }
 
 pub fn make(setup: Setup, request: Request) -> Plan {
+  proved require shapes.has_ranges_for(setup.body.ranges, request.styles)
   claim if succeeds {
     every rung in result.rungs { is_sound(setup, rung.pose) }
   }
@@ -39,7 +41,7 @@ pub fn make(setup: Setup, request: Request) -> Plan {
 
   // Nobody who names a pose is started from any other, or with a band.
   claim if succeeds and request.start is :pose(named) {
-    is_named(setup, named, result.rungs[0].pose.stance)
+    naming.is_named_stance(setup.body.ranges, named, result.rungs[0].pose.stance)
   }
 
   // Nobody is given a style that they didn't list, except in the tuck's and the goal's shapes.
@@ -123,7 +125,7 @@ pub fn make(setup: Setup, request: Request) -> Plan {
     }
   }
 
-  claim if succeeds and result.tuck_refusal is some(:shoulder_range(angle)) {
+  claim if succeeds and result.tuck_refusal is some(:not_held(:shoulder_range(angle))) {
     every stance: Stance {
       if is_allowed(setup, request, stance) and is_tuck(setup, stance) {
         poses.is_needed(setup, stance, angle)
@@ -131,7 +133,7 @@ pub fn make(setup: Setup, request: Request) -> Plan {
     }
   }
 
-  claim if fails NoStart { named, refusal: :shoulder_range(angle) } {
+  claim if fails NoStart { named, refusal: :not_held(:shoulder_range(angle)) } {
     request.start == :pose(named) and every stance: Stance {
       if can_name(setup, request, named, stance) { poses.is_needed(setup, stance, angle) }
     }
@@ -200,13 +202,9 @@ spec fn is_tuck(setup: Setup, stance: Stance) -> Bool {
     and stance.shape.bend.hip == setup.body.ranges.hip.max_deg
 }
 
-pub spec fn is_named(setup: Setup, named: Named, stance: Stance) -> Bool {
-  stance.counts.all(count => count == 0) and poses.is_named(setup.body.ranges, named, stance.shape)
-}
-
 spec fn can_name(setup: Setup, request: Request, named: Named, stance: Stance) -> Bool {
-  is_named(setup, named, stance)
-    and poses.is_permitted(setup.body.ranges, request.styles, stance.shape)
+  naming.is_named_stance(setup.body.ranges, named, stance)
+    and naming.is_permitted(setup.body.ranges, request.styles, stance.shape)
     and setup.stock.covers(stance.counts)
 }
 

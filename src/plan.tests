@@ -1,5 +1,6 @@
 import ./body { JointRange }
 import ./figure { Hold }
+import ./naming { NamedAngle }
 import ./poses { Pose }
 import ./samples { shape_of }
 
@@ -51,7 +52,7 @@ test "a ladder starts at the hardest pose that the member can already hold" {
 
 test "a back lever skips the tucks that stiff shoulders don't allow" {
   plan = make(samples.setup(:back_lever), usual)
-  expect plan.tuck_refusal == :shoulder_range(-65.9)
+  expect plan.tuck_refusal == :not_held(:shoulder_range(-65.9))
 
   // It leans 30.2°, so it needs 59.8° of the 60°.
   expect plan.rungs[0].pose.stance.shape.bend.hip == 90
@@ -160,7 +161,7 @@ test "a band isn't named if it suits a shape of any listed style" {
   expect make(setup, Request { ..usual, styles: [:half_lay] }).misfits.is_empty()
 }
 
-fn from_pose(style: Style, angle: poses.NamedAngle) -> Request {
+fn from_pose(style: Style, angle: NamedAngle) -> Request {
   Request { ..usual, start: :pose(Named { style, angle }), styles: Style.all }
 }
 
@@ -171,7 +172,7 @@ test "a named pose is the first rung, and only that one is off the angle step" {
 }
 
 test "a named pose is the first rung, though another style shares its torque" {
-  (style, angle): (Style, poses.NamedAngle) = each((:together, 60), (:one_leg, 90))
+  (style, angle): (Style, NamedAngle) = each((:together, 60), (:one_leg, 90))
   first = first_pose(samples.setup(:front_lever), from_pose(style, angle))
   expect (first.style(), first.effort()) == (style, 241.6)
 }
@@ -208,7 +209,7 @@ test "a named pose is refused if its torque rounds to the goal's, or is above it
 test "a named pose that can't be held is refused, but the goal is refused first" {
   var setup = samples.setup(:back_lever)
   expect make(setup, from_pose(:together, 130)) fails NoStart {
-    refusal: :shoulder_range(-65.9),
+    refusal: :not_held(:shoulder_range(-65.9)),
     ..,
   }
 

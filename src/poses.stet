@@ -1,33 +1,11 @@
 // Turns a stance into a pose that the member can be shown, or says why there is none.
 import ./bands { Counts, Stock }
-import ./body { Degrees, JointRange, Ranges, Spread }
-import ./figure { Angle, Bend, Lean, Shape, Style }
+import ./figure { Angle, Lean, Shape, Style }
 import ./rules
-import ./shapes
 import ./statics { Setup, Stance, gravity }
 
 // In newton-meters. Torques are compared as they're printed, to one decimal place.
 pub type Torque = Decimal(1)
-
-pub type NamedAngle = Int where 1 <= it <= 180
-
-// A shape as a member names it, by its style and the one angle that varies within that style.
-pub data Named { style: Style, angle: NamedAngle }
-
-pub Named is Shown {
-  fn text(self) -> Text { "{@style.title}:{@angle}" }
-}
-
-pub Named is FromText {
-  misfit = "must be STYLE:ANGLE, with together, one-leg, half-lay or straddle "
-    + "and whole degrees from 1 to 180"
-
-  fn read(text: Str) -> Named? {
-    (title, digits) = text.cut(':')
-    angle = try digits?.parse_digits(10)
-    Named { style: try Style.from_title(title), angle: try NamedAngle.of(angle) }
-  }
-}
 
 // Each is for both sides of the body together.
 pub data Torques { shoulder: Torque, elbow: Torque, hip: Torque, knee: Torque }
@@ -41,6 +19,7 @@ pub fn Pose.style(self) -> Style { @stance.shape.style() }
 
 pub fn Pose.band_count(self) -> Int { @stance.counts.sum() }
 
+// Why a lean, or a stance at all of its leans, makes no pose.
 pub type Refusal =
   | cant_be_looped
   | unbalanced
@@ -53,12 +32,6 @@ pub type Refusal =
   | no_effort
   | band_crosses_body
   | band_hits_bar
-  | too_hard
-  | unlisted_style
-  | hip_range
-  | knee_range
-  | spread_range
-  | knees_too_straight
 
 const tolerance_mm = 2.0
 
@@ -122,64 +95,6 @@ pub spec fn is_needed(setup: Setup, stance: Stance, angle: Angle) -> Bool {
 
 spec fn balances_at(setup: Setup, stance: Stance, lean: Lean) -> Bool {
   rules.is_balanced(setup, stance.counts, rules.joints(setup, stance.shape, F64(lean)))
-}
-
-// It has the named style and angle, and the rest is as in that style's other shapes.
-pub spec fn is_named(ranges: Ranges, named: Named, shape: Shape) -> Bool {
-  Bend { hip, knee } = shape.bend
-  is_bent = hip == named.angle and knee == shapes.level_knee(ranges, hip)
-  match shape.legs {
-    :together => named.style == :together and is_bent
-    :one_leg(other) => named.style == :one_leg and is_bent and shapes.is_bent_as_goal(ranges, other)
-    :half_lay => named.style == :half_lay
-      and hip == shapes.goal_hip(ranges)
-      and knee == named.angle
-      and knee > shapes.level_knee(ranges, hip)
-    :straddle(spread) => named.style == :straddle
-      and shapes.is_bent_as_goal(ranges, shape.bend)
-      and spread == named.angle
-  }
-}
-
-// The member can make this shape, and asked for its style unless it's the tuck's or the goal's.
-pub spec fn is_permitted(ranges: Ranges, styles: [Style], shape: Shape) -> Bool {
-  rules.legs_fit(ranges, shape)
-    and (styles.has(shape.style()) or shapes.is_tuck_or_goal(ranges, shape))
-}
-
-pub fn named_shape(ranges: Ranges, styles: [Style], named: Named) -> Shape {
-  claim if succeeds {
-    is_named(ranges, named, result) and is_permitted(ranges, styles, result)
-  }
-
-  claim every shape: Shape {
-    if is_named(ranges, named, shape) and is_permitted(ranges, styles, shape) {
-      succeeds and result == shape
-    }
-  }
-
-  (goal, angle) = (shapes.goal_bend(ranges), named.angle)
-  is_always_offered =
-    named.style == :together and (angle == ranges.hip.max_deg or angle == goal.hip)
-  if not styles.has(named.style) and not is_always_offered { fail Refusal.unlisted_style }
-
-  match named.style {
-    :together | :one_leg => {
-      if not ranges.hip.has(angle) { fail Refusal.hip_range }
-      bend = shapes.level_bend(ranges, angle)
-      Shape { bend, legs: if named.style == :together { :together } else { :one_leg(goal) } }
-    }
-    :half_lay => {
-      if not ranges.knee.has(angle) { fail Refusal.knee_range }
-      if angle <= goal.knee { fail Refusal.knees_too_straight }
-      Shape { bend: Bend { ..goal, knee: angle }, legs: :half_lay }
-    }
-    :straddle => {
-      most = ranges.max_spread_deg else fail Refusal.spread_range
-      if angle > most { fail Refusal.spread_range }
-      Shape { bend: goal, legs: :straddle(Spread(angle)) }
-    }
-  }
 }
 
 // If several leans would do, this takes the furthest forward, which is the most like the goal.

@@ -4,8 +4,10 @@ import ./bands { Stock }
 import ./body { JointRange }
 import ./figure
 import ./ladder { Rung }
+import ./naming
 import ./plan { Plan, Request }
-import ./poses { Refusal }
+import ./poses
+import ./starts
 import ./statics { Setup }
 import ./strain
 
@@ -18,7 +20,7 @@ pub fn heading(setup: Setup, request: Request, plan: Plan) -> Text {
   }
 
   if plan.tuck_refusal is some(refusal) {
-    text += "With no band, the tightest tuck is left out: {explain(setup, refusal)}.\n"
+    text += "With no band, the tightest tuck is left out: {explain_start(setup, refusal)}.\n"
   }
 
   for misfit in plan.misfits {
@@ -39,38 +41,40 @@ pub fn heading(setup: Setup, request: Request, plan: Plan) -> Text {
   text
 }
 
-table reason(refusal: Refusal) -> Str {
-  :cant_be_looped     => "a loop can't hold spread legs"
-  :unbalanced         => "no lean balances it"
-  :leans_back         => "it only balances with the shoulders behind the bar"
-  :shoulder_range(_)  => "the lean that balances it is outside the shoulder's range"
-  :hits_bar           => "the body would touch the bar"
-  :overstretched      => "a band would stretch past its last reading"
-  :slack              => "a band would be slack"
-  :no_help            => "the bands wouldn't ease the shoulders"
-  :no_effort          => "the shoulders would have nothing to hold"
-  :band_crosses_body  => "a band would pass through the body"
-  :band_hits_bar      => "a band would touch the bar"
-  :too_hard           => "it's no easier than the goal"
-  :unlisted_style     => "its style isn't listed in --legs"
-  :hip_range          => "it's outside the hips' range"
-  :knee_range         => "it's outside the knees' range"
-  :spread_range       => "it's wider than the legs spread"
-  :knees_too_straight => "a half-lay's knees have to bend more than the goal's"
+table reason(refusal: poses.Refusal) -> Str {
+  :cant_be_looped    => "a loop can't hold spread legs"
+  :unbalanced        => "no lean balances it"
+  :leans_back        => "it only balances with the shoulders behind the bar"
+  :shoulder_range(_) => "the lean that balances it is outside the shoulder's range"
+  :hits_bar          => "the body would touch the bar"
+  :overstretched     => "a band would stretch past its last reading"
+  :slack             => "a band would be slack"
+  :no_help           => "the bands wouldn't ease the shoulders"
+  :no_effort         => "the shoulders would have nothing to hold"
+  :band_crosses_body => "a band would pass through the body"
+  :band_hits_bar     => "a band would touch the bar"
 }
 
-// The reason, with the numbers if one of the member's ranges is at fault.
-pub fn explain(setup: Setup, refusal: Refusal) -> Text {
-  ranges = setup.body.ranges
-  numbers = match refusal {
-    :shoulder_range(needed) => "it needs {needed}°, and the range is {span(ranges.shoulder)}"
-    :hip_range => span(ranges.hip)
-    :knee_range => span(ranges.knee)
-    :spread_range if ranges.max_spread_deg is some(most) => "up to {most}°"
-    else => return reason(refusal)
-  }
+// The reason, with the numbers if the shoulder's range is at fault.
+pub fn explain(setup: Setup, refusal: poses.Refusal) -> Text {
+  :shoulder_range(needed) = refusal else return reason(refusal)
+  "{reason(refusal)} (it needs {needed}°, and the range is {span(setup.body.ranges.shoulder)})"
+}
 
-  "{reason(refusal)} ({numbers})"
+pub fn explain_start(setup: Setup, refusal: starts.Refusal) -> Text {
+  match refusal {
+    :no_shape(why) => explain_name(why)
+    :not_held(why) => explain(setup, why)
+    :too_hard => "it's no easier than the goal"
+  }
+}
+
+table explain_name(refusal: naming.Refusal) -> Text {
+  :unlisted_style     => "its style isn't listed in --legs"
+  :hip_range(range)   => "it's outside the hips' range ({span(range)})"
+  :knee_range(range)  => "it's outside the knees' range ({span(range)})"
+  :spread_range(most) => "it's wider than the legs spread (up to {most}°)"
+  :knees_too_straight => "a half-lay's knees have to bend more than the goal's"
 }
 
 fn span(range: JointRange) -> Text { "{range.min_deg}° to {range.max_deg}°" }

@@ -69,6 +69,11 @@ pub spec fn is_offered(ranges: Ranges, step: AngleStep, styles: [Style], shape: 
       or (styles.has(shape.style()) and is_on_the_way(ranges, step, shape)))
 }
 
+// The member's file has what these styles need. The command refuses one that doesn't.
+pub spec fn has_ranges_for(ranges: Ranges, styles: [Style]) -> Bool {
+  not styles.has(:straddle) or ranges.max_spread_deg is not none
+}
+
 // From the greatest angle down toward the goal's, by round angles.
 fn stops(goal: Degrees, greatest: Degrees, step: AngleStep) -> List<Degrees> {
   claim every angle: Degrees { result.has(angle) == is_stop(angle, goal, greatest, step) }

@@ -1,8 +1,8 @@
 // Decides where a ladder starts.
 import ./figure { Shape, Style }
 import ./ladder { has_top, is_ranked }
-import ./plan
-import ./poses { Named, Pose, Refusal, Torque }
+import ./naming { Named }
+import ./poses { Pose, Torque }
 import ./rules { legs_fit }
 import ./shapes
 import ./statics { Setup }
@@ -12,6 +12,9 @@ pub type Start = tuck | torque(Torque) | pose(Named)
 
 // What that comes to: this very pose, or whichever is best of those at or just below a torque.
 pub type Bottom = exactly(Pose) | near(Torque)
+
+// Why a ladder can't start from the tuck or a named pose.
+pub type Refusal = no_shape(naming.Refusal) | not_held(poses.Refusal) | too_hard
 
 // The heading says why the tuck is left out, wherever the ladder starts.
 pub data Settled { bottom: Bottom, tuck_refusal: Refusal? }
@@ -26,6 +29,7 @@ pub fn settle(
   offered: [Shape],
   goal: Pose,
 ) -> Settled {
+  proved require shapes.has_ranges_for(setup.body.ranges, styles)
   proved require every shape in offered { legs_fit(setup.body.ranges, shape) }
 
   tuck = try_first_rung(setup, shapes.tuck_shape(setup.body.ranges), goal)
@@ -51,21 +55,25 @@ fn try_first_rung(setup: Setup, shape: Shape, goal: Pose) -> FirstRung {
       and (pose == goal or pose.effort() < goal.effort())
   }
 
-  pose = poses.solve_with_no_band(setup, shape) catch refusal { return :refused(refusal) }
+  pose = poses.solve_with_no_band(setup, shape) catch refusal {
+    return :refused(:not_held(refusal))
+  }
+
   if pose == goal or pose.effort() < goal.effort() { :held(pose) } else { :refused(:too_hard) }
 }
 
 fn named_rung(setup: Setup, styles: [Style], named: Named, goal: Pose) -> Pose {
+  proved require shapes.has_ranges_for(setup.body.ranges, styles)
   claim if succeeds {
     poses.is_sound(setup, result)
-      and plan.is_named(setup, named, result.stance)
+      and naming.is_named_stance(setup.body.ranges, named, result.stance)
       and result.stance.counts.sum() == 0
-      and poses.is_permitted(setup.body.ranges, styles, result.stance.shape)
+      and naming.is_permitted(setup.body.ranges, styles, result.stance.shape)
       and (result == goal or result.effort() < goal.effort())
   }
 
-  shape = poses.named_shape(setup.body.ranges, styles, named) catch refusal {
-    fail NoStart { named, refusal }
+  shape = naming.named_shape(setup.body.ranges, styles, named) catch refusal {
+    fail NoStart { named, refusal: :no_shape(refusal) }
   }
 
   match try_first_rung(setup, shape, goal) {
