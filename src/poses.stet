@@ -117,27 +117,26 @@ pub fn solve(setup: Setup, stance: Stance) -> Pose {
     }
   }
 
+  if not can_be_looped(setup, stance) { fail Refusal.cant_be_looped }
+
   leans = statics.balancing_leans(setup, stance)
-  var reported = Refusal.unbalanced, has_balanced = false
+  var refused = List<RefusedLean>()
   for at, lean in reverse leans {
-    // These say that the reason so far is true, and why the loop may stop early.
-    invariant if reported is :shoulder_range(angle) { is_needed(setup, stance, angle) }
-    invariant every tried in leans[at..] { refusal(setup, stance, tried) is not none }
-    invariant has_balanced or every tried in leans[at..] { not balances_at(setup, stance, tried) }
-    invariant if reported is :leans_back {
-      every other in leans { other < 0 or not balances_at(setup, stance, other) }
+    // These say that every lean so far was refused, and for the reason that's recorded.
+    invariant every tried in leans[at..] {
+      refusal_at(setup, stance, tried) is some(why)
+        and refused.has(RefusedLean { lean: tried, why })
     }
 
-    // A lean behind the bar only gives the reason if none that's further forward balances.
-    if lean < 0 and has_balanced { break }
-    refused = refusal(setup, stance, lean) else return pose_at(setup, stance, lean)
-    if refused is not :unbalanced { has_balanced = true }
+    invariant every entry in refused {
+      leans.has(entry.lean) and refusal_at(setup, stance, entry.lean) == entry.why
+    }
 
-    // A lean that keeps every other rule says more than one that's further back.
-    if reported is not :band_hits_bar { reported = refused }
+    why = refusal_at(setup, stance, lean) else return pose_at(setup, stance, lean)
+    refused.push(RefusedLean { lean, why })
   }
 
-  fail reported
+  fail main_reason(refused)
 }
 
 pub fn solve_with_no_band(setup: Setup, shape: Shape) -> Pose {
@@ -146,9 +145,34 @@ pub fn solve_with_no_band(setup: Setup, shape: Shape) -> Pose {
   solve(setup, Stance { shape, counts: setup.stock.none_used() })
 }
 
+data RefusedLean { lean: Lean, why: Refusal }
+
+// Picks the reason that the member is given, from those of the leans from front to back.
+fn main_reason(refused: [RefusedLean]) -> Refusal {
+  // Such a lean keeps every other rule, so it's the nearest to a pose.
+  if refused.any(entry => entry.why is :band_hits_bar) { return :band_hits_bar }
+
+  if refused.any(entry => entry.lean >= 0 and entry.why is not :unbalanced) {
+    furthest_back = refused.last_where(entry => entry.lean >= 0) else panic("one is ahead")
+    return furthest_back.why
+  }
+
+  // No lean ahead of the bar balances.
+  if refused.any(entry => entry.why is :leans_back) { :leans_back } else { :unbalanced }
+}
+
+// A loop at the knees or ankles can't hold spread legs.
+fn can_be_looped(setup: Setup, stance: Stance) -> Bool {
+  claim result == rules.can_be_looped(setup, stance)
+
+  is_spread = stance.shape.legs is :straddle(_)
+  not (is_spread and setup.rig.loop_at != :hips and stance.counts.any(count => count > 0))
+}
+
 // Judges the lean after it's been rounded, since that's the one that the member will try.
-fn refusal(setup: Setup, stance: Stance, lean: Lean) -> Refusal? {
+fn refusal_at(setup: Setup, stance: Stance, lean: Lean) -> Refusal? {
   proved require rules.legs_fit(setup.body.ranges, stance.shape), setup.stock.covers(stance.counts)
+  proved require rules.can_be_looped(setup, stance)
   claim if pose_at(setup, stance, lean) returns pose { (result is none) == is_sound(setup, pose) }
   claim if result is some(:unbalanced) { not balances_at(setup, stance, lean) }
   claim if result is some(:leans_back) { lean < 0 }
@@ -159,11 +183,6 @@ fn refusal(setup: Setup, stance: Stance, lean: Lean) -> Refusal? {
       and balances_at(setup, stance, lean)
   }
 
-  has_bands = stance.counts.any(count => count > 0)
-  if has_bands and setup.rig.loop_at != :hips and stance.shape.legs is :straddle(_) {
-    return :cant_be_looped
-  }
-
   if not (imbalance_mm(setup, stance, lean) <= tolerance_mm) { return :unbalanced }
   if lean < 0 { return :leans_back }
   range = setup.body.ranges.shoulder
@@ -172,6 +191,7 @@ fn refusal(setup: Setup, stance: Stance, lean: Lean) -> Refusal? {
     return :shoulder_range(flexion)
   }
 
+  has_bands = stance.counts.any(count => count > 0)
   drawn = setup.figure(stance.shape, F64(lean))
   assist = statics.assist(setup, stance.counts, drawn)
   if is_overstretched(setup.stock, stance.counts, assist.length_cm) { return :overstretched }

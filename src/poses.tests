@@ -148,7 +148,7 @@ test "a lean whose band touches the bar gives way to one that's further back" {
   setup.rig.anchor = vec2(0.3, 1.8)
   setup.stock = one_band("stiff", [(232.0, 0.0), (234.0, 60.0), (300.0, 60.0)])
   expect statics.balancing_leans(setup, stance_of(0, [1])) == [37.8, 38.5, 40.3]
-  expect refusal(setup, stance_of(0, [1]), 40.3) == :band_hits_bar
+  expect refusal_at(setup, stance_of(0, [1]), 40.3) == :band_hits_bar
   expect solve(setup, stance_of(0, [1])).lean == 38.5
 }
 
@@ -178,10 +178,29 @@ test "a rope that stops the body behind the bar doesn't hide that it's slack ahe
   var setup = samples.setup(:planche)
   setup.stock = one_band("rope", [(90.0, 0.0), (90.001, 90.0)])
   expect statics.balancing_leans(setup, stance_of(0, [1])) == [-15.8, 40.4]
-  expect refusal(setup, stance_of(0, [1]), -15.8) == :unbalanced
+  expect refusal_at(setup, stance_of(0, [1]), -15.8) == :unbalanced
   expect solve(setup, stance_of(0, [1])) fails :slack
 }
 
 test "a band that drags the shoulders behind the bar doesn't make a planche" {
   expect solve(samples.setup(:planche), stance_of(30, [0, 1, 1])) fails :leans_back
+}
+
+fn reason_among(leans: [(Lean, Refusal)]) -> Refusal {
+  main_reason(leans.map(((lean, why)) => RefusedLean { lean, why }))
+}
+
+test "the reason is the one for the lean that's furthest back, of those ahead of the bar" {
+  expect reason_among([(40, :slack), (0, :no_help), (-20, :leans_back)]) == :no_help
+  expect reason_among([(40, :slack), (10, :unbalanced), (-20, :leans_back)]) == :unbalanced
+}
+
+test "a band that only touches the bar gives the reason, whatever is further back" {
+  expect reason_among([(40, :band_hits_bar), (10, :overstretched)]) == :band_hits_bar
+}
+
+test "a lean behind the bar only gives the reason if no other balances" {
+  expect reason_among([(40, :unbalanced), (-10, :leans_back), (-20, :unbalanced)]) == :leans_back
+  expect reason_among([(40, :unbalanced), (-10, :unbalanced)]) == :unbalanced
+  expect reason_among([]) == :unbalanced
 }
