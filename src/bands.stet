@@ -98,7 +98,7 @@ pub spec fn Stock.covers(self, counts: [Size]) -> Bool {
 }
 
 pub fn Stock.none_used(self) -> Counts {
-  claim @covers(result) and result.sum() == 0 and every count in result { count == 0 }
+  claim @covers(result) and rules.has_no_band(result) and result.sum() == 0
 
   List.filled(@bands.size, 0)
 }

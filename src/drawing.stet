@@ -74,7 +74,7 @@ fn picture(setup: Setup, pose: Pose, view: View) -> List<Text> {
   canvas.line(view.spot(figure.shoulder) + chest, view.spot(figure.hip) + chest)
   canvas.circle(view.spot(neck.mix(figure.crown, 0.5)), radius * view.dots_per_meter)
   for ring in [0.5, 1.4] { canvas.circle(view.spot(bar), ring) }
-  if pose.band_count() > 0 {
+  if pose.stance.has_bands() {
     canvas.line(view.spot(figure.at(setup.rig.loop_at)), view.spot(setup.rig.anchor), spacing: 2)
   }
 
@@ -100,7 +100,7 @@ fn caption(setup: Setup, rungs: [Rung], at: Int, names_legs: Bool) -> List<Text>
   )
 
   lines.push("Bands: {report.band_list(setup.stock, pose.stance.counts)}")
-  if pose.band_count() > 0 {
+  if pose.stance.has_bands() {
     assist = statics.assist(setup, pose.stance.counts, figure_of(setup, pose))
     lines.push("Pull {assist.pull_kg.to_fixed(1)} kg at {assist.length_cm.to_fixed(0)} cm")
   }

@@ -64,7 +64,8 @@ fn Cost.with_move(self, from: Pose, to: Pose, is_last_move: Bool) -> Cost {
   }
 }
 
-// No ladder is worse for having this pose in the other's place.
+// No ladder is worse for having this pose in the other's place. It counts the bands and compares
+// the hips by itself, so that it checks the code's `band_count` and `swing`.
 pub spec fn is_as_good(pose: Pose, other: Pose) -> Bool {
   (bands, other_bands) = (pose.stance.counts.sum(), other.stance.counts.sum())
   has_same_hips = pose.stance.shape.bend.hip == other.stance.shape.bend.hip

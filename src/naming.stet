@@ -51,7 +51,7 @@ spec fn is_named_shape(ranges: Ranges, named: Named, shape: Shape) -> Bool {
 
 // It's the named shape, with no band.
 pub spec fn is_named_stance(ranges: Ranges, named: Named, stance: Stance) -> Bool {
-  stance.counts.all(count => count == 0) and is_named_shape(ranges, named, stance.shape)
+  rules.has_no_band(stance.counts) and is_named_shape(ranges, named, stance.shape)
 }
 
 // The member can make this shape, and asked for its style unless it's the tuck's or the goal's.

@@ -6,6 +6,7 @@ import ./misfits { Misfit }
 import ./naming { Named }
 import ./poses { Torque, is_sound }
 import ./ranking { has_as_good, is_left_out }
+import ./rules
 import ./shapes { AngleStep }
 import ./starts { NoStart, Settled, Start }
 import ./statics { Setup, Stance }
@@ -89,7 +90,7 @@ pub fn make(setup: Setup, request: Request) -> Plan {
     bottom = result.rungs[0].pose.stance
     bottom.shape.legs is :together
       and bottom.shape.bend.hip == setup.body.ranges.hip.max_deg
-      and bottom.counts.sum() == 0
+      and rules.has_no_band(bottom.counts)
   }
 
   // Nobody whose goal can be held is refused a ladder, unless it's for the pose that they named.
@@ -188,7 +189,7 @@ pub fn make(setup: Setup, request: Request) -> Plan {
 // shins are as level as the knees' range allows.
 pub spec fn is_goal(setup: Setup, stance: Stance) -> Bool {
   (hips, knees, shape) = (setup.body.ranges.hip, setup.body.ranges.knee, stance.shape)
-  stance.counts.all(count => count == 0)
+  rules.has_no_band(stance.counts)
     and shape.legs is :together
     and every hip in hips.min_deg..=hips.max_deg { shape.bend.hip.abs() <= hip.abs() }
     and every knee in knees.min_deg..=knees.max_deg {
@@ -197,7 +198,7 @@ pub spec fn is_goal(setup: Setup, stance: Stance) -> Bool {
 }
 
 spec fn is_tuck(setup: Setup, stance: Stance) -> Bool {
-  stance.counts.all(count => count == 0)
+  rules.has_no_band(stance.counts)
     and stance.shape.legs is :together
     and stance.shape.bend.hip == setup.body.ranges.hip.max_deg
 }

@@ -40,7 +40,7 @@ test "bands or finer angles close the gaps" {
 test "a ladder starts at the hardest pose that the member can already hold" {
   setup = samples.setup(:front_lever)
   expect 115 < first_pose(setup, Request { ..usual, start: :torque(120) }).effort() <= 120
-  expect first_pose(setup, Request { ..usual, start: :torque(120) }).band_count() > 0
+  expect first_pose(setup, Request { ..usual, start: :torque(120) }).stance.has_bands()
   expect first_pose(setup, Request {
     ..usual,
     start: :torque(0),

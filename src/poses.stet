@@ -12,7 +12,8 @@ pub data Torques { shoulder: Torque, elbow: Torque, hip: Torque, knee: Torque }
 
 pub data Pose { stance: Stance, lean: Lean, torques: Torques }
 
-// Poses are ranked by this.
+// Poses are ranked by this. The claims about a finished ladder read `torques.shoulder` in its
+// place, since that's what is printed, so a slip here can't change both the order and its check.
 pub fn Pose.effort(self) -> Torque { @torques.shoulder }
 
 pub fn Pose.style(self) -> Style { @stance.shape.style() }
@@ -166,7 +167,7 @@ fn can_be_looped(setup: Setup, stance: Stance) -> Bool {
   claim result == rules.can_be_looped(setup, stance)
 
   is_spread = stance.shape.legs is :straddle(_)
-  not (is_spread and setup.rig.loop_at != :hips and stance.counts.any(count => count > 0))
+  not (is_spread and setup.rig.loop_at != :hips and stance.has_bands())
 }
 
 // Judges the lean after it's been rounded, since that's the one that the member will try.
@@ -191,7 +192,7 @@ fn refusal_at(setup: Setup, stance: Stance, lean: Lean) -> Refusal? {
     return :shoulder_range(flexion)
   }
 
-  has_bands = stance.counts.any(count => count > 0)
+  has_bands = stance.has_bands()
   drawn = setup.figure(stance.shape, F64(lean))
   assist = statics.assist(setup, stance.counts, drawn)
   if is_overstretched(setup.stock, stance.counts, assist.length_cm) { return :overstretched }

@@ -82,7 +82,7 @@ fn keep_if_best(edit ranked: List<Pose>, take pose: Pose) {
   claim is_ranked(ranked)
   claim every kept in ranked { kept == old pose or (old ranked).has(kept) }
   claim every kept in old ranked {
-    if kept.stance.counts.sum() == 0 { ranked.has(kept) }
+    if rules.has_no_band(kept.stance.counts) { ranked.has(kept) }
   }
 
   claim has_as_good(ranked, old pose)

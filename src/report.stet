@@ -15,7 +15,7 @@ pub fn heading(setup: Setup, request: Request, plan: Plan) -> Text {
   mass = setup.body.segments.total_kg().to_fixed(1)
   var text = "{setup.hold.title} for {mass} kg, in steps of up to {request.step} N·m\n"
   text += "Torques are for both sides together. Lean is the arms' angle from the vertical.\n"
-  if plan.rungs.any(rung => rung.pose.band_count() > 0) {
+  if plan.rungs.any(rung => rung.pose.stance.has_bands()) {
     text += "Bands run to the {setup.rig.loop_at.name} from {anchor(setup.rig.anchor)}.\n"
   }
 

@@ -27,6 +27,9 @@ pub spec fn legs_fit(ranges: Ranges, shape: Shape) -> Bool {
   }
 }
 
+// Every claim says it this way, and not by the code's `Stance.has_bands`, which it has to check.
+pub spec fn has_no_band(counts: [Size]) -> Bool { counts.all(count => count == 0) }
+
 spec fn meters(segment: Segment) -> F64 { segment.length_cm / 100.0 }
 
 pub spec fn joints(setup: Setup, shape: Shape, lean_degrees: F64) -> Figure {
@@ -99,7 +102,7 @@ pub spec fn is_band_off_bar(anchor: Point, looped: Point) -> Bool {
 }
 
 pub spec fn bands_stay_off_bar(setup: Setup, counts: [Size], body: Figure) -> Bool {
-  counts.all(count => count == 0) or is_band_off_bar(setup.rig.anchor, looped_joint(setup, body))
+  has_no_band(counts) or is_band_off_bar(setup.rig.anchor, looped_joint(setup, body))
 }
 
 // A band's ends aren't on opposite sides of the level line from the hip joint to the crown, or else
@@ -113,15 +116,12 @@ pub spec fn is_band_off_body(body: Figure, anchor: Point, looped: Point) -> Bool
 }
 
 pub spec fn bands_stay_off_body(setup: Setup, counts: [Size], body: Figure) -> Bool {
-  counts.all(count => count == 0)
-    or is_band_off_body(body, setup.rig.anchor, looped_joint(setup, body))
+  has_no_band(counts) or is_band_off_body(body, setup.rig.anchor, looped_joint(setup, body))
 }
 
 // A loop at the knees or ankles can't hold spread legs.
 pub spec fn can_be_looped(setup: Setup, stance: Stance) -> Bool {
-  stance.counts.all(count => count == 0)
-    or setup.rig.loop_at == :hips
-    or stance.shape.legs is not :straddle(_)
+  has_no_band(stance.counts) or setup.rig.loop_at == :hips or stance.shape.legs is not :straddle(_)
 }
 
 // Each band that's in use was measured at this length or a greater one.
@@ -207,6 +207,6 @@ pub spec fn relief(setup: Setup, counts: [Size], body: Figure) -> F64 {
 
 // Any bands ease the shoulders, and don't lift the whole body.
 pub spec fn bands_only_assist(setup: Setup, counts: [Size], body: Figure) -> Bool {
-  (counts.all(count => count == 0) or not (relief(setup, counts, body) <= 0.0))
+  (has_no_band(counts) or not (relief(setup, counts, body) <= 0.0))
     and not (band_force(setup, counts, body).y >= weight_newtons(setup.body.segments))
 }

@@ -51,7 +51,7 @@ fn try_first_rung(setup: Setup, shape: Shape, goal: Pose) -> FirstRung {
   claim if result is :held(pose) {
     poses.is_sound(setup, pose)
       and pose.stance.shape == shape
-      and pose.stance.counts.sum() == 0
+      and rules.has_no_band(pose.stance.counts)
       and (pose == goal or pose.effort() < goal.effort())
   }
 
@@ -67,7 +67,6 @@ fn named_rung(setup: Setup, styles: [Style], named: Named, goal: Pose) -> Pose {
   claim if succeeds {
     poses.is_sound(setup, result)
       and naming.is_named_stance(setup.body.ranges, named, result.stance)
-      and result.stance.counts.sum() == 0
       and naming.is_permitted(setup.body.ranges, styles, result.stance.shape)
       and (result == goal or result.effort() < goal.effort())
   }

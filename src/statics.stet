@@ -19,6 +19,8 @@ pub data Setup { body: Body, hold: Hold, stock: Stock, rig: Rig }
 // All of a pose but its lean.
 pub data Stance { shape: Shape, counts: Counts }
 
+pub fn Stance.has_bands(self) -> Bool { @counts.any(count => count > 0) }
+
 // The moment about each point, of the loads that are further from the hands than it is. Those about
 // the bar, the elbows and the shoulders are for both arms together. Each leg has its own.
 pub data Moments { bar: F64, elbow: F64, shoulder: F64, leg: LegMoments, other_leg: LegMoments }
