@@ -55,7 +55,8 @@ pub spec fn is_named_stance(ranges: Ranges, named: Named, stance: Stance) -> Boo
 }
 
 // The member can make this shape, and asked for its style unless it's the tuck's or the goal's.
-pub spec fn is_permitted(ranges: Ranges, styles: [Style], shape: Shape) -> Bool {
+// Unlike a shape on offer, it may be off the angle step.
+pub spec fn fits_ranges_and_styles(ranges: Ranges, styles: [Style], shape: Shape) -> Bool {
   rules.legs_fit(ranges, shape)
     and (styles.has(shape.style()) or shapes.is_tuck_or_goal(ranges, shape))
 }
@@ -63,11 +64,11 @@ pub spec fn is_permitted(ranges: Ranges, styles: [Style], shape: Shape) -> Bool 
 pub fn named_shape(ranges: Ranges, styles: [Style], named: Named) -> Shape {
   proved require shapes.has_ranges_for(ranges, styles)
   claim if succeeds {
-    is_named_shape(ranges, named, result) and is_permitted(ranges, styles, result)
+    is_named_shape(ranges, named, result) and fits_ranges_and_styles(ranges, styles, result)
   }
 
   claim every shape: Shape {
-    if is_named_shape(ranges, named, shape) and is_permitted(ranges, styles, shape) {
+    if is_named_shape(ranges, named, shape) and fits_ranges_and_styles(ranges, styles, shape) {
       succeeds and result == shape
     }
   }

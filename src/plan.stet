@@ -36,7 +36,7 @@ pub fn make(setup: Setup, request: Request) -> Plan {
   // Only a named pose may be off the angle step, and only as the first rung.
   claim if succeeds {
     every at, rung in result.rungs {
-      is_allowed(setup, request, rung.pose.stance) or (at == 0 and request.start is :pose(_))
+      is_searched(setup, request, rung.pose.stance) or (at == 0 and request.start is :pose(_))
     }
   }
 
@@ -67,7 +67,7 @@ pub fn make(setup: Setup, request: Request) -> Plan {
   // Nobody is left with a gap that some shape and choice of bands would have narrowed.
   claim if succeeds {
     every stance: Stance {
-      if is_allowed(setup, request, stance) and poses.solve(setup, stance) returns pose {
+      if is_searched(setup, request, stance) and poses.solve(setup, stance) returns pose {
         not narrows_a_gap(pose.torques.shoulder, result.rungs)
       }
     }
@@ -78,7 +78,7 @@ pub fn make(setup: Setup, request: Request) -> Plan {
     bottom = result.rungs[0].pose.torques.shoulder
     top = result.rungs[result.rungs.size - 1].pose.torques.shoulder
     every stance: Stance {
-      if is_allowed(setup, request, stance) and poses.solve(setup, stance) returns pose {
+      if is_searched(setup, request, stance) and poses.solve(setup, stance) returns pose {
         not (bottom < pose.torques.shoulder <= min(wanted, top))
           and (bottom <= wanted or bottom <= pose.torques.shoulder)
       }
@@ -95,7 +95,7 @@ pub fn make(setup: Setup, request: Request) -> Plan {
 
   // Nobody whose goal can be held is refused a ladder, unless it's for the pose that they named.
   claim every stance: Stance {
-    if is_allowed(setup, request, stance)
+    if is_searched(setup, request, stance)
         and is_goal(setup, stance)
         and poses.solve(setup, stance) returns _ {
       succeeds or (request.start is :pose(_) and fails NoStart)
@@ -106,8 +106,8 @@ pub fn make(setup: Setup, request: Request) -> Plan {
   // goal.
   claim if request.start is :pose(named) {
     every first: Stance, last: Stance {
-      if can_name(setup, request, named, first)
-          and is_allowed(setup, request, last)
+      if is_named_and_fits(setup, request, named, first)
+          and is_searched(setup, request, last)
           and is_goal(setup, last)
           and poses.solve(setup, first) returns bottom
           and poses.solve(setup, last) returns top
@@ -120,7 +120,7 @@ pub fn make(setup: Setup, request: Request) -> Plan {
   // Nobody is told that they need a shoulder angle that they have, or one for some other pose.
   claim if fails NoGoal { refusal: :shoulder_range(angle) } {
     every stance: Stance {
-      if is_allowed(setup, request, stance) and is_goal(setup, stance) {
+      if is_searched(setup, request, stance) and is_goal(setup, stance) {
         poses.is_needed(setup, stance, angle)
       }
     }
@@ -128,7 +128,7 @@ pub fn make(setup: Setup, request: Request) -> Plan {
 
   claim if succeeds and result.tuck_refusal is some(:not_held(:shoulder_range(angle))) {
     every stance: Stance {
-      if is_allowed(setup, request, stance) and is_tuck(setup, stance) {
+      if is_searched(setup, request, stance) and is_tuck(setup, stance) {
         poses.is_needed(setup, stance, angle)
       }
     }
@@ -136,13 +136,13 @@ pub fn make(setup: Setup, request: Request) -> Plan {
 
   claim if fails NoStart { named, refusal: :not_held(:shoulder_range(angle)) } {
     request.start == :pose(named) and every stance: Stance {
-      if can_name(setup, request, named, stance) { poses.is_needed(setup, stance, angle) }
+      if is_named_and_fits(setup, request, named, stance) { poses.is_needed(setup, stance, angle) }
     }
   }
 
   goal_shape = shapes.goal_shape(setup.body.ranges)
   prove every stance: Stance {
-    if is_allowed(setup, request, stance) and is_goal(setup, stance) {
+    if is_searched(setup, request, stance) and is_goal(setup, stance) {
       stance.shape.bend.hip.abs() <= goal_shape.bend.hip.abs()
         and identical(stance, Stance { shape: goal_shape, counts: setup.stock.none_used() })
     }
@@ -157,7 +157,7 @@ pub fn make(setup: Setup, request: Request) -> Plan {
   // Every torque that's on offer below the goal's has a ranked pose.
   spec all_ranked = ranked
   prove every stance: Stance {
-    if is_allowed(setup, request, stance) and poses.solve(setup, stance) returns pose {
+    if is_searched(setup, request, stance) and poses.solve(setup, stance) returns pose {
       not is_left_out(stance, all_ranked, goal, setup, offered, request.bands_at_once)
         and (pose.effort() >= goal.effort() or has_as_good(all_ranked, pose))
     }
@@ -172,7 +172,7 @@ pub fn make(setup: Setup, request: Request) -> Plan {
   prove has_top(ranked) and ranked[ranked.size - 1] == goal
   prove every pose in ranked { is_sound(setup, pose) }
   prove every pose in ranked {
-    is_allowed(setup, request, pose.stance) or bottom == :exactly(pose)
+    is_searched(setup, request, pose.stance) or bottom == :exactly(pose)
   }
 
   prove every pose in all_ranked {
@@ -203,9 +203,11 @@ spec fn is_tuck(setup: Setup, stance: Stance) -> Bool {
     and stance.shape.bend.hip == setup.body.ranges.hip.max_deg
 }
 
-spec fn can_name(setup: Setup, request: Request, named: Named, stance: Stance) -> Bool {
+// It's the stance that was named, and the member can try it. The search may not, since a named
+// shape needn't be on the angle step.
+spec fn is_named_and_fits(setup: Setup, request: Request, named: Named, stance: Stance) -> Bool {
   naming.is_named_stance(setup.body.ranges, named, stance)
-    and naming.is_permitted(setup.body.ranges, request.styles, stance.shape)
+    and naming.fits_ranges_and_styles(setup.body.ranges, request.styles, stance.shape)
     and setup.stock.covers(stance.counts)
 }
 
@@ -213,8 +215,9 @@ spec fn can_straighten(ranges: Ranges) -> Bool {
   ranges.hip.min_deg <= 0 <= ranges.hip.max_deg and ranges.knee.min_deg <= 0 <= ranges.knee.max_deg
 }
 
-spec fn is_allowed(setup: Setup, request: Request, stance: Stance) -> Bool {
-  shapes.is_offered(setup.body.ranges, request.angle_step, request.styles, stance.shape)
+// The search tries this stance: its shape is on offer, and its bands are an allowed choice.
+spec fn is_searched(setup: Setup, request: Request, stance: Stance) -> Bool {
+  shapes.is_shape_on_offer(setup.body.ranges, request.angle_step, request.styles, stance.shape)
     and setup.stock.allows(stance.counts, request.bands_at_once)
 }
 

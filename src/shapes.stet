@@ -63,7 +63,14 @@ spec fn is_on_the_way(ranges: Ranges, step: AngleStep, shape: Shape) -> Bool {
   }
 }
 
-pub spec fn is_offered(ranges: Ranges, step: AngleStep, styles: [Style], shape: Shape) -> Bool {
+// It's within the member's ranges, and is the tuck, the goal, or a listed style's shape that's on
+// the angle step.
+pub spec fn is_shape_on_offer(
+  ranges: Ranges,
+  step: AngleStep,
+  styles: [Style],
+  shape: Shape,
+) -> Bool {
   legs_fit(ranges, shape)
     and (is_tuck_or_goal(ranges, shape)
       or (styles.has(shape.style()) and is_on_the_way(ranges, step, shape)))
@@ -91,7 +98,9 @@ fn stops(goal: Degrees, greatest: Degrees, step: AngleStep) -> List<Degrees> {
 pub fn on_offer(ranges: Ranges, step: AngleStep, styles: [Style]) -> List<Shape> {
   claim every shape in result { legs_fit(ranges, shape) }
   claim result.size > 0 and result[0].bend.hip == ranges.hip.max_deg and result[0].legs is :together
-  claim every shape: Shape { result.has(shape) == is_offered(ranges, step, styles, shape) }
+  claim every shape: Shape {
+    result.has(shape) == is_shape_on_offer(ranges, step, styles, shape)
+  }
 
   goal = goal_bend(ranges)
   bent = stops(goal.hip, ranges.hip.max_deg, step).map(hip => level_bend(ranges, hip))

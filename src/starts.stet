@@ -67,7 +67,7 @@ fn named_rung(setup: Setup, styles: [Style], named: Named, goal: Pose) -> Pose {
   claim if succeeds {
     poses.is_sound(setup, result)
       and naming.is_named_stance(setup.body.ranges, named, result.stance)
-      and naming.is_permitted(setup.body.ranges, styles, result.stance.shape)
+      and naming.fits_ranges_and_styles(setup.body.ranges, styles, result.stance.shape)
       and (result == goal or result.effort() < goal.effort())
   }
 
