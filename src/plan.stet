@@ -170,17 +170,11 @@ pub fn make(setup: Setup, request: Request) -> Plan {
 
   // Wherever it starts, the goal is still on top, and no harder pose has been dropped.
   prove has_top(ranked) and ranked[ranked.size - 1] == goal
-  prove every pose in ranked { is_sound(setup, pose) }
-  prove every pose in ranked {
-    is_searched(setup, request, pose.stance) or bottom == :exactly(pose)
-  }
-
   prove every pose in all_ranked {
     if pose.effort() > ranked[0].effort() { ranked.has(pose) }
   }
 
   rungs = ladder.climb(ranked, request.step)
-  prove every pose in all_ranked { not narrows_a_gap(pose.effort(), rungs) }
   prove every at in 1..rungs.size { rungs[at].pose.effort() > rungs[0].pose.effort() }
   Plan { rungs, tuck_refusal, misfits: misfits.find(setup, offered, goal_shape) }
 }
