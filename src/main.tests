@@ -76,6 +76,19 @@ test "a table lists each rung, and marks the gaps" with scenarios {
   })
 }
 
+const readme: Str = embed "../README.md"
+
+test "the README's example runs as it's shown" with scenarios {
+  options = "--step 35 --angle-step 180 --max-bands 1"
+  expect readme.contains("examples/member.json --bands examples/bands.json {options}\n")
+  with_tool(() => {
+    for flag in ["", "--table"] {
+      output = run_command("me.json --bands crew.json {options} {flag}").stdout
+      expect readme.contains("```\n{output}```\n")
+    }
+  })
+}
+
 test "a reader that stops early, as head does, ends the command quietly" with scenarios {
   with_tool(() => {
     process = start_command("me.json")
